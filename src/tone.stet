@@ -1,0 +1,156 @@
+// A tone that bends and fades, and the exact samples that it stands for.
+//
+// With u going from 0 to 1 over the tone's length, sample n is close to
+//
+//   amplitude * envelope(u) * cos(2 pi * (phase + frequency * n + glide * u^2 + curve * u^3))
+//
+// The samples are worked out with integers and two tables, so the encoder knows exactly what every
+// decoder will play. Any change to them is a change to the stream's format.
+import arrays
+import math { tau }
+
+// A WAV file of 16-bit samples can't hold more than this.
+pub const max_samples = 2_147_483_629
+
+pub type SampleCount = Int where 0 <= it <= max_samples
+pub type Start = Int where 0 <= it < 1 << 31
+pub type Span = Int where 0 <= it < 64         // Four steps double the length.
+pub type Attack = Int where 0 <= it < 8        // From a sharp strike to a slow swell.
+pub type Pitch = Int where 0 <= it < 1 << 14   // The steps are finest for low sounds.
+pub type Glide = Int where -1024 <= it < 1024  // In half cycles.
+pub type Curve = Int where -512 <= it < 512    // In whole cycles.
+pub type Phase = Int where 0 <= it < 64        // In 64ths of a cycle.
+pub type Level = Int where 0 <= it < 128       // Eight steps double the amplitude.
+
+pub const max_length = 7 << 15
+pub const max_amplitude = 15 << 12
+
+pub type Length = Int where 4 <= it <= max_length
+
+pub data Tone {
+  start: Start,
+  span: Span,
+  attack: Attack,
+  pitch: Pitch,
+  glide: Glide,
+  curve: Curve,
+  phase: Phase,
+  level: Level,
+}
+
+// In samples: 4, 5, 6, 7, 8, 10, 12, 14, 16, 20 and so on.
+pub fn length_of(span: Span) -> Length { (4 + span % 4) << (span / 4) }
+
+// In cycles per sample, from 0 to just under a half.
+pub fn frequency_of(pitch: Pitch) -> F64 { F64(pitch * pitch) / F64(1 << 29) }
+
+// The peak of the envelope, in eighths of a sample's step.
+pub fn eighths_of(level: Level) -> Int {
+  claim 8 <= result <= 8 * max_amplitude
+
+  (8 + level % 8) << (level / 8)
+}
+
+pub fn Tone.length(self) -> Length { length_of(@span) }
+
+// The position just after the tone's last sample.
+pub fn Tone.end(self) -> Int { @start + @length() }
+
+pub fn Tone.fits(self, sample_count: SampleCount) -> Bool { @end() <= sample_count }
+
+// For each attack, how many times its rise would fit in the tone's length.
+pub const rise_rates: [F32; 8] = [1024.0, 256.0, 64.0, 16.0, 8.0, 4.0, 2.0, 1.0]
+
+// A smooth rise, times a fade that's close to exp(-4u) and ends at zero.
+pub inline fn envelope(u: F32, rise_rate: F32) -> F32 {
+  rising = u * rise_rate
+  risen = if rising < 1.0 { rising } else { 1.0 }
+  fade = eighth_power(squared(squared(1.0 - u * 0.125)))
+  risen * risen * (3.0 - 2.0 * risen) * fade * (1.0 - eighth_power(u))
+}
+
+inline fn squared(x: F32) -> F32 { x * x }
+inline fn eighth_power(x: F32) -> F32 { squared(squared(squared(x))) }
+
+const table_size = 4096
+const table_one = 1 << 14
+
+type Entry = i16 where -table_one <= it <= table_one
+
+fn entry(x: F64) -> Entry {
+  i16((x * F64(table_one)).round().to_int(-table_one, table_one) else panic("it's from -1 to 1"))
+}
+
+// The middle of a table's step, from 0 to 1.
+fn middle(step: Int) -> F64 { (F64(step) + 0.5) / F64(table_size) }
+
+fn envelope_at(attack: Attack, step: Int) -> F64 {
+  F64(envelope(F32(middle(step)), rise_rates[attack]))
+}
+
+fn peak_of(attack: Attack) -> F64 {
+  var peak = 0.0
+  for step in 0..table_size { peak = peak.max_ignoring_nan(envelope_at(attack, step)) }
+  peak
+}
+
+// The highest value of `envelope` for each attack. A tone's envelope is scaled to reach 1.
+pub const envelope_peaks: [F64; 8] = arrays.map([0, 1, 2, 3, 4, 5, 6, 7], attack => peak_of(attack))
+
+fn envelope_table() -> [Entry; 8 * table_size] {
+  var entries: [Entry; 8 * table_size] = [0; 8 * table_size]
+  for attack in 0..8 {
+    for step in 0..table_size {
+      entries[attack * table_size + step] =
+        entry(envelope_at(attack, step) / envelope_peaks[attack])
+    }
+  }
+
+  entries
+}
+
+fn cosine_table() -> [Entry; table_size] {
+  var entries: [Entry; table_size] = [0; table_size]
+  for step in 0..table_size { entries[step] = entry((tau * middle(step)).cos()) }
+  entries
+}
+
+const envelopes = envelope_table()
+const cosines = cosine_table()
+
+const whole_cycle: i128 = 1 << 64
+
+// A tone that's ready to be played. Its angles are in 2^-64 of a cycle, so they wrap as angles do.
+pub type Voice {
+  angle: u64,
+  linear: u64,
+  quadratic: u64,
+  cubic: u64,
+  half_step: u32,  // Half a sample, in 2^-32 of the tone's length.
+  attack: Attack,
+  eighths: Int where 0 <= it <= 8 * max_amplitude,
+}
+
+pub fn Tone.voice(self) -> Voice {
+  length = @length()
+  Voice {
+    angle: u64(@phase) << 58,
+    linear: u64(@pitch * @pitch) << 35,
+    quadratic: u64.wrap(i128(@glide) * (whole_cycle / 2) / (length * length)),
+    cubic: u64.wrap(i128(@curve) * whole_cycle / (length * length * length)),
+    half_step: u32((1 << 31) / length),
+    attack: @attack,
+    eighths: eighths_of(@level),
+  }
+}
+
+// The tone's sample n, counting from its start.
+pub inline fn Voice.sample(self, n: Int) -> i32 {
+  claim -max_amplitude <= result <= max_amplitude
+
+  time = u64.wrap(n)
+  angle = ((@cubic *% time +% @quadratic) *% time +% @linear) *% time +% @angle
+  progress = (u32.wrap(n) *% 2 +% 1) *% @half_step
+  shape = Int(envelopes[@attack * table_size + Int(progress >> 20)]) * cosines[Int(angle >> 52)]
+  i32((shape * @eighths + (1 << 30)) >> 31)
+}
