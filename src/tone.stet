@@ -13,6 +13,10 @@ import math { tau }
 pub const max_samples = 2_147_483_629
 
 pub type SampleCount = Int where 0 <= it <= max_samples
+
+// In samples per second. A WAV file's header has to hold twice this.
+pub type SampleRate = Int where 1 <= it < 1 << 31
+
 pub type Start = Int where 0 <= it < 1 << 31
 pub type Span = Int where 0 <= it < 64         // Four steps double the length.
 pub type Attack = Int where 0 <= it < 8        // From a sharp strike to a slow swell.

@@ -1,0 +1,128 @@
+// The stream's format: a header, and then tones of one size, with the most useful first. Nothing
+// says how many tones there are, so a stream that's cut after any of them is still a stream.
+//
+// Numbers are little-endian, and fields are listed from the lowest bit up.
+//
+//   header, 12 bytes   "GDS1", the sample rate (32 bits), the number of samples (32)
+//   tone, 11 bytes     start (31), span (6), pitch (14), phase (6), level (7),
+//                      attack (3), glide + 1024 (11), curve + 512 (10)
+//
+// There's no checksum, so a flipped bit can change a tone or the header.
+import ./tone { SampleCount, SampleRate, Tone }
+
+pub const header_size = 12
+pub const tone_size = 11
+
+const magic: u32 = 0x3153_4447
+
+pub data Header { rate: SampleRate, sample_count: SampleCount }
+
+pub type Stream { pub readonly header: Header, pub readonly tones: List<Tone> }
+  // No tone is placed outside the recording.
+  claim every tone in @tones { 0 <= tone.start and tone.end() <= @header.sample_count }
+
+pub type Damaged = not_a_stream | short_header | bad_header | tone_outside(Size)
+
+Damaged is Shown {
+  fn text(self) -> LogLine {
+    match self {
+      :not_a_stream => "it isn't a drum stream"
+      :short_header => "it ends inside its header"
+      :bad_header => "its header has an impossible sample rate or length"
+      :tone_outside(offset) => "the tone at byte {offset} lies outside the recording"
+    }
+  }
+}
+
+// A stream with no tones, which plays as silence.
+pub fn Stream.new(header: Header) -> Stream { Stream { header, tones: [] } }
+
+pub fn Stream.push(edit self, tone: Tone) {
+  require tone.fits(@header.sample_count)
+
+  @tones.push(tone)
+}
+
+// Keeps at most the first `count` tones.
+pub fn Stream.truncate(edit self, count: Size) { @tones.truncate(count) }
+
+// The number of whole tones in a stream of this many bytes.
+pub fn tones_within(size: Size) -> Size {
+  require size >= header_size
+
+  (size - header_size) / tone_size
+}
+
+pub fn Stream.bytes(self) -> List<u8> {
+  var bytes = List<u8>()
+  bytes.put_le32(magic)
+  bytes.put_le32(u32(@header.rate))
+  bytes.put_le32(u32(@header.sample_count))
+  for tone in @tones { bytes.extend(pack(tone)) }
+  bytes
+}
+
+// Reads the header and every whole tone. Part of a tone at the end is left unread.
+pub fn parse(bytes: [u8]) -> Stream fails Damaged {
+  claim never panics
+
+  var stream = Stream.new(parse_header(bytes))
+  for index in 0..tones_within(bytes.size) {
+    tone = tone_at(bytes, index)
+    if not tone.fits(stream.header.sample_count) {
+      fail :tone_outside(header_size + index * tone_size)
+    }
+
+    stream.push(tone)
+  }
+
+  stream
+}
+
+fn parse_header(bytes: [u8]) -> Header fails Damaged {
+  claim if succeeds { bytes.size >= header_size }
+
+  if bytes.size >= 4 and bytes.load_le32(0) != magic { fail :not_a_stream }
+  if bytes.size < header_size { fail :short_header }
+  rate = SampleRate.of(bytes.load_le32(4)) else fail :bad_header
+  sample_count = SampleCount.of(bytes.load_le32(8)) else fail :bad_header
+  Header { rate, sample_count }
+}
+
+fn tone_at(bytes: [u8], index: Size) -> Tone {
+  require header_size + (index + 1) * tone_size <= bytes.size
+
+  at = header_size + index * tone_size
+  unpack(bytes.load_le64(at), bytes.load_le32(at + 7) >> 8)
+}
+
+fn pack(tone: Tone) -> [u8; tone_size] {
+  low = low_word(tone).le_bytes()
+  high = high_word(tone).le_bytes()
+  [low[0], low[1], low[2], low[3], low[4], low[5], low[6], low[7], high[0], high[1], high[2]]
+}
+
+fn low_word(tone: Tone) -> u64 {
+  u64(tone.start)
+    | (u64(tone.span) << 31)
+    | (u64(tone.pitch) << 37)
+    | (u64(tone.phase) << 51)
+    | (u64(tone.level) << 57)
+}
+
+fn high_word(tone: Tone) -> u32 {
+  u32(tone.attack) | (u32(tone.glide + 1024) << 3) | (u32(tone.curve + 512) << 14)
+}
+
+fn unpack(low: u64, high: u32) -> Tone {
+  Tone {
+    start: Int(low & 0x7fff_ffff),
+    span: Int((low >> 31) & 0x3f),
+    pitch: Int((low >> 37) & 0x3fff),
+    phase: Int((low >> 51) & 0x3f),
+    level: Int(low >> 57),
+    attack: Int(high & 7),
+    glide: Int((high >> 3) & 0x7ff) - 1024,
+    curve: Int((high >> 14) & 0x3ff) - 512,
+  }
+}

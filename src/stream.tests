@@ -1,0 +1,57 @@
+const strike = Tone {
+  start: 1,
+  span: 2,
+  attack: 3,
+  pitch: 4,
+  glide: -5,
+  curve: 6,
+  phase: 7,
+  level: 8,
+}
+
+fn stream_of(header: Header, tones: [Tone]) -> Stream {
+  var stream = Stream.new(header)
+  for tone in tones {
+    if tone.fits(header.sample_count) { stream.push(tone) }
+  }
+
+  stream
+}
+
+fn two_strikes() -> List<u8> {
+  stream_of(Header { rate: 8000, sample_count: 7 }, [strike, strike]).bytes()
+}
+
+test "the format, worked by hand" {
+  bytes = two_strikes()
+  expect bytes[..4] == "GDS1".bytes
+  expect bytes[4..12] == [0x40, 0x1f, 0, 0, 7, 0, 0, 0]
+  expect bytes[12..23] == [0x01, 0, 0, 0, 0x81, 0, 0x38, 0x10, 0xdb, 0x9f, 0x81]
+  expect bytes[23..] == bytes[12..23]
+}
+
+test "a stream that's cut anywhere has its header and its whole tones" (
+  header: Header,
+  tones: List<Tone>,
+) {
+  stream = stream_of(header, tones)
+  bytes = stream.bytes()
+  for size in 12..=bytes.size {
+    piece = parse(bytes[..size])
+    expect piece.header == header and piece.tones == stream.tones[..(size - 12) / 11]
+  }
+}
+
+test "damage is refused, with its reason" {
+  bytes = two_strikes()
+  for size in 0..12 { expect parse(bytes[..size]) fails :short_header }
+  expect parse("RIFF....WAVE") fails :not_a_stream
+
+  var no_rate = copy bytes, too_long = copy bytes, late = copy bytes
+  no_rate.store_le32(4, 0)
+  too_long.store_le32(8, 2_147_483_630)
+  late[23] = 2
+  expect parse(no_rate) fails :bad_header
+  expect parse(too_long) fails :bad_header
+  expect parse(late) fails :tone_outside(23)
+}
