@@ -1,0 +1,67 @@
+fn chunk(name: Str, body: [u8]) -> List<u8> {
+  concat([name, u32(body.size).le_bytes(), body, List.filled(body.size % 2, u8(0))])
+}
+
+fn format_body(tag: u16, channels: u16, bits: u16) -> List<u8> {
+  var body = List<u8>()
+  body.put_le16(tag)
+  body.put_le16(channels)
+  body.put_le32(8000)
+  body.put_le32(8000 * u32(channels * bits / 8))
+  body.put_le16(channels * bits / 8)
+  body.put_le16(bits)
+  body
+}
+
+fn file(format: [u8], sound: [u8]) -> List<u8> {
+  concat(["RIFF....WAVE", chunk("LIST", "odd"), chunk("fmt ", format), chunk("data", sound)])
+}
+
+fn samples_in(tag: u16, channels: u16, bits: u16, sound: [u8]) -> List<i16> {
+  parse(file(format_body(tag, channels, bits), sound)).samples
+}
+
+test "what's written reads back" (rate: SampleRate, samples: List<i16>) {
+  expect parse(header(rate, samples.size) + sample_bytes(samples)) == Recording { rate, samples }
+}
+
+test "the longest recording's sizes fit in the header" {
+  expect header(1, max_samples).load_le32(4) == 0xffff_fffe
+}
+
+test "each encoding is scaled to 16 bits" {
+  expect samples_in(1, 1, 8, [0, 128, 255]) == [-32_768, 0, 32_512]
+  expect samples_in(1, 1, 24, [0, 0, 0x80, 0xc0, 1, 0, 0xff, 0xff, 0x7f]) == [-32_768, 2, 32_767]
+  expect samples_in(1, 1, 32, [0, 0, 0xfe, 0xff]) == [-2]
+  expect samples_in(3, 1, 32, F32(0.5).bits().le_bytes()) == [16_384]
+  expect samples_in(3, 1, 64, F64(-3.0).bits().le_bytes()) == [-32_768]
+}
+
+test "channels are averaged" {
+  expect samples_in(1, 2, 16, sample_bytes([32_767, 32_767, 100, -300])) == [32_767, -100]
+}
+
+test "an extensible format, and a size that a pipe left unknown" {
+  format = concat([format_body(0xfffe, 1, 16), [22, 0, 16, 0, 4, 0, 0, 0, 1, 0]])
+  var bytes = file(format, [7, 0])
+  bytes.store_le32(bytes.size - 6, 0xffff_ffff)
+  expect parse(bytes).samples == [7]
+}
+
+test "what can't be read is refused, with its reason" {
+  whole = file(format_body(1, 1, 16), [1, 2, 3, 4])
+  for size in 12..whole.size { expect parse(whole[..size]) fails :truncated }
+  expect parse("GDS1") fails :not_wav
+  expect parse(concat(["RIFF....WAVE", chunk("data", [])])) fails :bad_format
+  expect samples_in(1, 0, 16, []) fails :bad_format
+  expect samples_in(1, 2, 16, [1, 2]) fails :truncated
+  expect samples_in(7, 1, 8, []) fails :unsupported
+  expect samples_in(3, 1, 32, F32.nan().bits().le_bytes()) fails :not_a_number
+}
+
+test "a damaged file is read or refused" (changes: List<(u8, u8)>) {
+  var bytes = file(format_body(1, 2, 16), List.filled(48, u8(0xff)))
+  for (position, byte) in changes { bytes[Int(position) % bytes.size] = byte }
+  recording = parse(bytes) catch _ { return }
+  expect recording.samples.size <= bytes.size
+}
