@@ -53,6 +53,9 @@ pub fn tones_within(size: Size) -> Size {
   (size - header_size) / tone_size
 }
 
+// In bytes.
+pub fn Stream.size(self) -> Int { header_size + @tones.size * tone_size }
+
 pub fn Stream.bytes(self) -> List<u8> {
   var bytes = List<u8>()
   bytes.put_le32(magic)

@@ -1,0 +1,38 @@
+// Describes a stream's tones in seconds and hertz, for people to read.
+import unicode
+import ./stream { Stream, header_size, tone_size }
+import ./tone { Tone, eighths_of, frequency_of }
+
+const headings: List<Text> = [
+  "rank", "bytes", "start s", "length s", "from Hz", "halfway Hz", "peak dB",
+]
+
+pub fn describe(stream: Stream) -> Text {
+  rate = F64(stream.header.rate)
+  var rows: List<List<Text>> = [headings]
+  for index, tone in stream.tones {
+    peak = F64(eighths_of(tone.level)) / 8.0 / 32_768.0
+    rows.push([
+      "{index + 1}",
+      "{header_size + (index + 1) * tone_size}",
+      (F64(tone.start) / rate).to_fixed(4),
+      (F64(tone.length()) / rate).to_fixed(4),
+      (frequency_at(tone, 0.0) * rate).to_fixed(1),
+      (frequency_at(tone, 0.5) * rate).to_fixed(1),
+      (20.0 * peak.log10()).to_fixed(1),
+    ])
+  }
+
+  seconds = (F64(stream.header.sample_count) / rate).to_fixed(3)
+  summary = "{stream.tones.size.with_noun("tone", "tones")}, {seconds} s at {stream.header.rate} Hz"
+  "{summary}\n{unicode.format_table(rows, List.filled(headings.size, unicode.Align.right))}"
+}
+
+// The frequency that's heard at the fraction u of a tone's length, in cycles per sample.
+fn frequency_at(tone: Tone, u: F64) -> F64 {
+  bend = (F64(tone.glide) * u + 3.0 * F64(tone.curve) * u * u) / F64(tone.length())
+  frequency = frequency_of(tone.pitch) + bend
+
+  // One that glides below zero or above half the sample rate is heard as its mirror image.
+  (frequency - frequency.round()).abs()
+}
