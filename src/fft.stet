@@ -7,6 +7,10 @@ pub const max_size = 1024
 pub type Row = [F32; lanes]
 pub data Point { re: Row = [0.0; lanes], im: Row = [0.0; lanes] }
 
+pub inline fn total(row: Row) -> F32 {
+  ((row[0] + row[4]) + (row[2] + row[6])) + ((row[1] + row[5]) + (row[3] + row[7]))
+}
+
 type Turn { re: F32, im: F32 }
 
 // One clockwise trip around the unit circle.
