@@ -1,11 +1,6 @@
 import math { tau }
 import random
-
-fn bands_of(sound: [F32]) -> Bands {
-  var bands = Bands.silent(sound.size)
-  _ = bands.write(0, sound)
-  bands
-}
+import ./sounds { bands_of }
 
 fn steady(frequency: F64) -> Bands {
   bands_of(List.filled_by(4096, n => F32((tau * frequency * F64(n)).cos())))
