@@ -14,8 +14,9 @@ pub const passband = 0.39
 // Changes are measured in blocks of this many samples.
 pub const block_size = 16
 
-// Each band has this much silence on both sides, so that no loop needs a case for its ends.
-const margin = 64
+// Each band has this much silence on both sides, so that no loop needs a case for its ends, even
+// over a frame that starts on the last sample.
+const margin = fft.max_size
 
 const tap_count = 8
 
