@@ -22,18 +22,21 @@ pub fn Approximation.new(take recording: Recording) -> Approximation {
   }
 }
 
-// Adds the tone if it lies inside the recording and lowers the error, and says whether it did.
-pub fn Approximation.try_add(edit self, tone: Tone) -> Bool {
-  if not tone.fits(@stream.header.sample_count) { return false }
+// A tone that's declined comes with how far it would have lowered the error, if at all.
+pub type Verdict = added | declined(Size)
+
+// Adds the tone if it lies inside the recording and lowers the error by more than `least_gain`.
+pub fn Approximation.offer(edit self, tone: Tone, least_gain: Size) -> Verdict {
+  if not tone.fits(@stream.header.sample_count) { return :declined(0) }
   voice = tone.voice()
   wave = List.filled_by(tone.length(), n => voice.sample(n))
   gain = gain_of(wave, @target[tone.start..tone.end()], @sums[tone.start..tone.end()])
-  if gain <= 0 { return false }
+  if gain <= least_gain { return :declined(max(gain, 0)) }
 
   for n, sample in wave { @sums[tone.start + n] += sample }
   @stream.push(tone)
   @error -= gain
-  true
+  :added
 }
 
 // How far the squared error would fall if the wave were added to the sums.
@@ -50,9 +53,8 @@ simd fn gain_of(wave: [i32], target: [i16], sums: [i32]) -> Int {
   gain
 }
 
-// Writes the sound that's still missing, from the position `from` on.
-pub simd fn Approximation.write_residual(self, from: Size, edit out: [F32]) {
-  target = @target[from..from + out.size]
-  sums = @sums[from..from + out.size]
-  for n in 0..out.size { out[n] = F32(i32(target[n]) - limited(sums[n])) }
+// The sound that's still missing, at the positions from `from` up to `to`.
+pub simd fn Approximation.residual(self, from: Size, to: Size) -> List<F32> {
+  (target, sums) = (@target[from..to], @sums[from..to])
+  List.filled_by(to - from, n => F32(i32(target[n]) - limited(sums[n])))
 }

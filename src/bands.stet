@@ -43,6 +43,11 @@ pub fn Bands.silent(sample_count: Size) -> Bands {
 // A band's samples, and then the silence that follows them.
 pub fn Bands.at(self, depth: Depth) -> [F32] { @padded[depth][margin..] }
 
+// A run of a band's samples, which may hang over either end of the recording.
+pub fn Bands.window(self, depth: Depth, from: Int, count: Size) -> [F32] {
+  @padded[depth][margin + from..margin + from + count]
+}
+
 // Replaces the sound from the position `from` on, and returns the change at each depth.
 pub fn Bands.write(edit self, from: Size, sound: [F32]) -> List<Change> {
   var first = from - from % block_size, end = (from + sound.size).round_up(block_size)

@@ -87,8 +87,12 @@ fn weights_of(atoms: [Point], depth: Depth) -> List<Row> {
 pub fn Scale.hop(self) -> Int { @size / hops_per_frame }
 
 pub fn Scale.frame_count(self, sample_count: Size) -> Size {
-  sample_count.ceil_div(@hop() << @depth)
+  sample_count.ceil_div(@hop() << @depth) + 1
 }
+
+// In the band's samples. The first frame starts a hop before the recording, because one that's
+// still rising hardly hears what's there.
+fn Scale.frame_start(self, frame: Size) -> Int { (frame - 1) * @hop() }
 
 // Room for one frame's transform.
 pub type Spectrum { points: List<Point> }
@@ -97,9 +101,8 @@ pub fn Spectrum.new() -> Spectrum { Spectrum { points: List.filled(max_frame_siz
 
 // The root of the gain of the frame's best tone. As a root, it changes by no more than the sound.
 pub fn Scale.score(self, residual: Bands, frame: Size, edit spectrum: Spectrum) -> F32 {
-  from = frame * @hop()
   edit points = spectrum.points[..@size]
-  load(residual.at(@depth)[from..from + @size], @atoms, edit points)
+  load(residual.window(@depth, @frame_start(frame), @size), @atoms, edit points)
   fft.transform(edit points)
   best_gain(points, @weights).sqrt()
 }
@@ -121,7 +124,7 @@ pub fn Scale.best_match(self, residual: Bands, frame: Size, edit spectrum: Spect
   cycles = way * glide_cycles(lane, @size)
   length = @size << @depth
   Draft {
-    start: (frame * @hop()) << @depth,
+    start: @frame_start(frame) * (1 << @depth),
     span: 4 * (length.trailing_zeros() - 2),
     attack,
     frequency: (F64(min(bin, @size - bin)) - 2.0 * pivot * cycles) / F64(length),

@@ -6,7 +6,7 @@ test "a tone of the dictionary is found exactly, and scored by its energy" {
   scale = Scale.new(length)
   cycles = each(0.0, 1.0, -1.0) * glide_cycles(2, scale.size)
   tone = Draft {
-    start: 3 * length / hops_per_frame,
+    start: 2 * length / hops_per_frame,
     span: Span.of(4 * (length.bit_width() - 3)) else panic("it's a span"),
     attack,
     frequency: (30.0 - 2.0 * pivot * cycles) / F64(length),
@@ -29,15 +29,15 @@ test "a tone of the dictionary is found exactly, and scored by its energy" {
 test "a thump with no pitch isn't scored above its energy" {
   sound = sound_of(Draft { start: 0, span: 20, attack, frequency: 0.0 }, 0.0, 128)
   var spectrum = Spectrum.new()
-  score = Scale.new(128).score(bands_of(sound), 0, edit spectrum)
+  score = Scale.new(128).score(bands_of(sound), 1, edit spectrum)
   expect (F64(score * score) / energy_of(sound)).is_near(1.0, 0.02)
 }
 
-test "every scale's last frame can be scored, however short the recording" {
+test "every scale's first and last frames can be scored, however short the recording" {
   residual = bands_of([1.0])
   var spectrum = Spectrum.new()
   for scale in scales() {
-    expect scale.frame_count(0) == 0 and scale.frame_count(1) == 1
-    expect scale.score(residual, 0, edit spectrum) <= 1.0
+    expect scale.frame_count(1) == 2
+    for frame in 0..2 { expect scale.score(residual, frame, edit spectrum) <= 1.0 }
   }
 }

@@ -59,7 +59,7 @@ type Climb {
 
 // Returns none if no tone fits there, or none is loud enough to be saved.
 pub fn tuned_tone(rough: Draft, residual: Bands, depth: Depth, sample_count: SampleCount) -> Tone? {
-  best = try shortened_to_fit(rough, sample_count)
+  best = try moved_inside(rough, sample_count)
   var climb = Climb { residual, sample_count, depth, best, measured: best.measure(residual, depth) }
   var stride = max(best.length() / 16, 1)
   for _ in 0..max_rounds {
@@ -75,10 +75,11 @@ pub fn tuned_tone(rough: Draft, residual: Bands, depth: Depth, sample_count: Sam
   rounded(climb.best, residual, depth)
 }
 
-// A frame of the dictionary may hang over the end of the recording, and a tone may not.
-fn shortened_to_fit(rough: Draft, sample_count: SampleCount) -> Draft? {
-  for span in reverse 0..=rough.span {
-    if rough.start + length_of(span) <= sample_count { return Draft { ..rough, span } }
+// A frame of the dictionary may hang over either end of the recording, and a tone may not.
+fn moved_inside(rough: Draft, sample_count: SampleCount) -> Draft? {
+  inside = if rough.start < 0 { Draft { ..rough.delayed(-rough.start), attack: 0 } } else { rough }
+  for span in reverse 0..=inside.span {
+    if inside.start + length_of(span) <= sample_count { return Draft { ..inside, span } }
   }
 
   none

@@ -1,11 +1,21 @@
-// Describes a stream's tones in seconds and hertz, for people to read.
+// Describes streams in seconds, hertz and decibels, for people to read.
 import unicode
+import ./approximation { Approximation }
 import ./stream { Stream, header_size, tone_size }
 import ./tone { Tone, eighths_of, frequency_of }
 
 const headings: List<Text> = [
   "rank", "bytes", "start s", "length s", "from Hz", "halfway Hz", "peak dB",
 ]
+
+// The size of a new stream, and how close it comes to the recording.
+pub fn summarize(encoded: Approximation) -> Text {
+  size = "{encoded.stream.tones.size.with_noun("tone", "tones")} in {encoded.stream.size()} bytes"
+  if encoded.error == 0 { return "{size}, with no error" }
+  energy = encoded.target.sum(sample => Int(sample) * Int(sample))
+  ratio = 10.0 * (F64(energy) / F64(encoded.error)).log10()
+  "{size}, with the error {ratio.to_fixed(1)} dB below the sound"
+}
 
 pub fn describe(stream: Stream) -> Text {
   rate = F64(stream.header.rate)

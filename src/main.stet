@@ -3,17 +3,26 @@ import cli
 import error
 import io
 import settings
+import ./encoder
 import ./listing
 import ./player
 import ./stream { Stream, header_size, tones_within }
 import ./wav
 
+const default_tones_per_second = 100
+
 // Describes drum music as tones that bend and fade, with the most useful first, so that a recording
 // can be cut to any size. Any file can be given as -, for standard input or output.
 type Command =
+  | encode(wav: cli.FileOrDash, Encode)     // turn a WAV file into a stream of tones
   | cut(stream: cli.FileOrDash, Cut)        // keep the tones that fit in a smaller size
   | decode(stream: cli.FileOrDash, Decode)  // turn a stream, or the start of one, into a WAV file
   | list(stream: cli.FileOrDash)            // print a stream's tones
+
+data Encode {
+  out: cli.FileOrDash,  // the stream to write
+  size: StreamSize?,  // the most bytes to write, such as 5000 or 20K. By default, 1,100 per second
+}
 
 data Cut {
   out: cli.FileOrDash,  // the stream to write
@@ -25,6 +34,7 @@ data Decode {
 }
 
 Command is cli.Cli
+Encode is cli.Cli { out as "-o --out FILE", size as "-s --size BYTES" }
 Cut is cli.Cli { out as "-o --out FILE", size as "-s --size BYTES" }
 Decode is cli.Cli { out as "-o --out FILE" }
 
@@ -62,6 +72,23 @@ fn read_stream(from: Path?) -> Stream {
   parsed
 }
 
+fn encode(from: Path?, to: Path?, size: StreamSize?) {
+  refuse_overwriting(from, to)
+  recording = wav.parse(read_all(from)) catch wav.Problem(problem) {
+    fail error.other("can't read the recording: {problem}")
+  }
+
+  max_tones = if size is some(limit) {
+    tones_within(limit.bytes)
+  } else {
+    (recording.samples.size * default_tones_per_second).ceil_div(recording.rate)
+  }
+
+  encoded = encoder.encode(recording, max_tones)
+  io.save_or_print(to, add => add(encoded.stream.bytes()))
+  io.print_error(listing.summarize(encoded))
+}
+
 fn cut(from: Path?, to: Path?, size: StreamSize) {
   refuse_overwriting(from, to)
   var kept = read_stream(from)
@@ -80,6 +107,7 @@ fn decode(from: Path?, to: Path?) {
 
 fn run(command: Command) {
   match command {
+    :encode(input, options) => encode(input.path(), options.out.path(), options.size)
     :cut(input, options) => cut(input.path(), options.out.path(), options.size)
     :decode(input, options) => decode(input.path(), options.out.path())
     :list(input) => io.with_stdout(add => add(listing.describe(read_stream(input.path()))))

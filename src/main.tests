@@ -34,6 +34,27 @@ fn failure(message: Str) -> CommandResult {
   CommandResult { exit_code: 1, stderr: "drumcode: {message}\n" }
 }
 
+test "encoding to a size gives the same bytes as cutting to it" with scenarios {
+  with_tool(() => {
+    expect run_command("decode in.drum -o in.wav") == CommandResult {}
+    expect run_command("encode in.wav -o whole").stderr.starts_with("25 tones in 287 bytes, with")
+    expect run_command("encode in.wav -s 60 -o small").exit_code == 0
+    expect run_command("cut whole -s 60 -o cut") == CommandResult {}
+    expect saved("small").size == 56 and saved("small") == saved("cut")
+  })
+}
+
+test "silence needs no tones" with scenarios {
+  with_tool(() => {
+    count = each(0, 500)
+    silence = wav.header(8000, count) + List.filled(2 * count, u8(0))
+    expect run_command("encode - -o out", input: silence)
+      == CommandResult { stderr: "0 tones in 12 bytes, with no error\n" }
+    expect run_command("decode out -o out.wav") == CommandResult {}
+    expect saved("out.wav") == silence
+  })
+}
+
 test "list shows each tone" with scenarios {
   expected = """
     2 tones, 0.250 s at 8000 Hz
@@ -76,6 +97,8 @@ test "mistakes are reported, and nothing is written" with scenarios {
     write_file("text", "some other file")
     expect run_command("decode text -o out")
       == failure("can't read the stream: it isn't a drum stream")
+    expect run_command("encode text -o out")
+      == failure("can't read the recording: it isn't a WAV file")
     expect run_command("decode nothing -o out") == failure("\"nothing\": no such file or folder")
     expect run_command("cut in.drum -s 11 -o out").exit_code == 2
     expect read_file_bytes("out") is none
@@ -84,7 +107,7 @@ test "mistakes are reported, and nothing is written" with scenarios {
 
 test "an input is never replaced" with scenarios {
   with_tool(() => {
-    for command in ["cut -s 12", "decode"] {
+    for command in ["encode", "cut -s 12", "decode"] {
       expect run_command("{command} in.drum -o ./in.drum")
         == failure("the output would replace the input")
     }

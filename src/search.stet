@@ -74,15 +74,16 @@ pub fn Search.write(edit self, from: Size, sound: [F32]) {
 // the change times the norm of the tone.
 fn Frames.mark_stale(edit self, change: Change) {
   blocks_per_hop = @scale.hop() / block_size
-  first_hop = change.first_block / blocks_per_hop
-  end_hop = (change.first_block + change.energies.size).ceil_div(blocks_per_hop)
+
+  // Frame k starts at hop k, counting from the one before the recording.
+  first_block = change.first_block + blocks_per_hop
+  first_hop = first_block / blocks_per_hop
+  end_hop = (first_block + change.energies.size).ceil_div(blocks_per_hop)
   first = max(first_hop - hops_per_frame + 1, 0)
   end = min(end_hop, @is_stale.size)
 
   var norms = List.filled(end_hop + hops_per_frame - first, F32(0))
-  for k, energy in change.energies {
-    norms[(change.first_block + k) / blocks_per_hop - first] += energy
-  }
+  for k, energy in change.energies { norms[(first_block + k) / blocks_per_hop - first] += energy }
 
   for edit norm in norms { norm = (norm * F32(2 << @scale.depth)).sqrt() }
 

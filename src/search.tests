@@ -27,7 +27,7 @@ test "a change leaves the scores of distant frames alone" {
 
   // These are the frames of 128 samples that include samples 512 to 527.
   for frame, is_stale in search.by_scale[0].is_stale {
-    expect is_stale == (25 <= frame <= 32)
+    expect is_stale == (26 <= frame <= 33)
     expect (search.by_scale[0].scores.score(frame) != before.score(frame)) == is_stale
   }
 }

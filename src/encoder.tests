@@ -1,0 +1,90 @@
+import math { tau }
+import random
+import ./player
+import ./sounds { energy_of }
+import ./stream
+
+// Encodes, and then plays each prefix of the saved bytes. Returns the squared error of each, having
+// checked that it has the full length and improves on the one before.
+fn errors_by_prefix(samples: [i16], max_tones: Size) -> List<Int> {
+  encoded = encode(Recording { rate: 8000, samples }, max_tones)
+  bytes = encoded.stream.bytes()
+  var errors = List<Int>()
+  for size in 12..=bytes.size by 11 {
+    var played = List<i16>(), error = 0
+    player.play(stream.parse(bytes[..size]), block => played.extend(block))
+    expect played.size == samples.size
+    for at, sample in samples { error += (Int(sample) - played[at]).pow(2) }
+    if errors.last() is some(previous) { expect error < previous }
+    errors.push(error)
+  }
+
+  expect errors.last() == encoded.error
+  errors
+}
+
+// A stroke whose pitch swings up and levels off, which no tone matches exactly.
+fn stroke(n: Int, loudness: F64) -> F64 {
+  if n < 0 { return 0.0 }
+  t = F64(n) / 8000.0
+  cycles = 260.0 * t - 80.0 * 0.05 * (1.0 - (-t / 0.05).exp())
+  loudness * (-t / 0.04).exp() * (tau * cycles).sin()
+}
+
+fn recorded(count: Size, sound: fn(Int) -> F64) -> List<i16> {
+  List.filled_by(count, n => i16(sound(n).round().to_int_clamped(-32_768, 32_767)))
+}
+
+test "one tone captures a bending stroke" {
+  errors = errors_by_prefix(recorded(2000, n => stroke(n - 300, 20_000.0)), 4)
+  expect errors[1] < errors[0] / 100 and errors[4] < errors[0] / 1000
+}
+
+test "the loudest stroke comes first, wherever it is" {
+  samples = recorded(6000, n => {
+    stroke(n, 3000.0) + stroke(n - 2000, 20_000.0) + stroke(n - 4000, 9000.0)
+  })
+
+  tones = encode(Recording { rate: 8000, samples }, 3).stream.tones
+  expect tones.map(tone => (tone.start + 100) / 2000) == [1, 2, 0]
+}
+
+table Awkward | gain_in_db: F64 {
+  clipped     | 15.0
+  cut_off     | 20.0
+  constant    | 15.0
+  alternating | 15.0
+  clicks      | 20.0
+  whisper     | 5.0
+  noise       | 1.0
+}
+
+test "awkward sounds improve with each tone" {
+  kind = each(Awkward.all)
+  var rng = random.new(1)
+  samples = recorded(700, n => match kind {
+    :clipped => stroke(n, 200_000.0)
+    :cut_off => stroke(n - 500, 20_000.0)
+    :constant => -32_768.0
+    :alternating => if n % 2 == 0 { 32_767.0 } else { -32_768.0 }
+    :clicks => if n % 300 == 0 { 30_000.0 } else { 0.0 }
+    :whisper => stroke(n, 3.0)
+    :noise => rng.normal() * 9000.0
+  })
+
+  errors = errors_by_prefix(samples, 16)
+  expect 10.0 * (F64(errors[0]) / F64(errors[errors.size - 1])).log10() > kind.gain_in_db
+}
+
+test "any short recording improves with each tone" (samples: List<i16>) {
+  _ = errors_by_prefix(samples.first_items(24), 3)
+}
+
+test "with no limit, it stops when it finds no tone that helps" {
+  samples = recorded(40, n => stroke(n, 50.0))
+  errors = errors_by_prefix(samples, 1 << 40)
+
+  // Every tone fades out inside the recording, so none can do much for its last two samples.
+  left = encode(Recording { rate: 8000, samples }, 1 << 40).residual(0, 38)
+  expect energy_of(left) < F64(errors[0]) / 100.0
+}
