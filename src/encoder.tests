@@ -49,6 +49,13 @@ test "the loudest stroke comes first, wherever it is" {
   expect tones.map(tone => (tone.start + 100) / 2000) == [1, 2, 0]
 }
 
+test "the usual search is nearly as good as an exact one" {
+  samples = recorded(3000, n => stroke(n - 100, 9000.0) + stroke(2 * n - 1500, 20_000.0))
+  recording = Recording { rate: 8000, samples }
+  max_tones = each(3, 12)
+  expect encode(recording, max_tones).error < encode(recording, max_tones, 1.0).error * 5 / 4
+}
+
 table Awkward | gain_in_db: F64 {
   clipped     | 15.0
   cut_off     | 20.0

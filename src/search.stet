@@ -1,8 +1,8 @@
 // Finds the frame of the dictionary that best matches the remaining sound.
 //
 // Every frame is scored once. After that, a change to the sound only touches the frames that it
-// overlaps. Even those aren't scored again right away: each is marked as stale and raised by as
-// much as it could have gained, and is only scored if that brings it to the top.
+// overlaps. Even those aren't scored again right away: each is marked as stale and raised by a
+// share of what it could have gained, and is only scored if that brings it to the top.
 import ./bands { Bands, Change, block_size }
 import ./dictionary { Scale, Spectrum, hops_per_frame }
 import ./draft { Draft }
@@ -10,7 +10,12 @@ import ./tournament { Tournament }
 
 type Frames { scale: Scale, scores: Tournament, is_stale: List<Bool> }
 
-pub type Search { pub readonly residual: Bands, by_scale: List<Frames>, spectrum: Spectrum }
+pub type Search {
+  pub readonly residual: Bands,
+  by_scale: List<Frames>,
+  spectrum: Spectrum,
+  caution: F32,
+}
 
 // A frame, the best tone in it, and about how far that tone would lower the squared error.
 pub type Match {
@@ -21,7 +26,9 @@ pub type Match {
   pub readonly gain: F64,
 }
 
-pub fn Search.new(take residual: Bands, sample_count: Size) -> Search {
+// `caution` is that share. At 1, the search always finds the very best frame. But subtracting a
+// good match lowers nearly every score around it, so far less will do.
+pub fn Search.new(take residual: Bands, sample_count: Size, caution: F32) -> Search {
   by_scale = dictionary.scales().map(scale => {
     var scores = List.filled(scale.frame_count(sample_count), F32(0))
     scores.parallel_chunks(256, (first, edit chunk) => {
@@ -32,7 +39,7 @@ pub fn Search.new(take residual: Bands, sample_count: Size) -> Search {
     Frames { scale, is_stale: List.filled(scores.size, false), scores: Tournament.new(scores) }
   })
 
-  Search { residual, by_scale, spectrum: Spectrum.new() }
+  Search { residual, by_scale, spectrum: Spectrum.new(), caution }
 }
 
 // Returns none if no frame could lower the squared error by even 1.
@@ -67,12 +74,12 @@ pub fn Search.demote(edit self, found: Match, gain: Size) {
 // Replaces the remaining sound from the position `from` on.
 pub fn Search.write(edit self, from: Size, sound: [F32]) {
   changes = @residual.write(from, sound)
-  for edit frames in @by_scale { frames.mark_stale(changes[frames.scale.depth]) }
+  for edit frames in @by_scale { frames.mark_stale(changes[frames.scale.depth], @caution) }
 }
 
 // By Cauchy-Schwarz, a score can't rise by more than the sum, over the frame's hops, of the norm of
 // the change times the norm of the tone.
-fn Frames.mark_stale(edit self, change: Change) {
+fn Frames.mark_stale(edit self, change: Change, caution: F32) {
   blocks_per_hop = @scale.hop() / block_size
 
   // Frame k starts at hop k, counting from the one before the recording.
@@ -85,7 +92,7 @@ fn Frames.mark_stale(edit self, change: Change) {
   var norms = List.filled(end_hop + hops_per_frame - first, F32(0))
   for k, energy in change.energies { norms[(first_block + k) / blocks_per_hop - first] += energy }
 
-  for edit norm in norms { norm = (norm * F32(2 << @scale.depth)).sqrt() }
+  for edit norm in norms { norm = caution * (norm * F32(2 << @scale.depth)).sqrt() }
 
   var rises = List.filled(end - first, F32(0))
   for hop, share in @scale.hop_norms {

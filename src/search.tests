@@ -7,21 +7,21 @@ fn noise(edit rng: random.Rng, size: Size, loudness: F64) -> List<F32> {
 
 test "after each change, it finds what a new search would" {
   var rng = random.new(1), sound = noise(edit rng, 700, 100.0)
-  var search = Search.new(bands_of(sound), sound.size)
+  var search = Search.new(bands_of(sound), sound.size, 1.0)
   for round in 0..6 {
     from = rng.below(600)
     patch = noise(edit rng, 1 + rng.below(100), if round % 2 == 0 { 900.0 } else { 0.0 })
     sound[from..from + patch.size].copy_from(patch)
     search.write(from, patch)
 
-    var fresh = Search.new(bands_of(sound), sound.size)
+    var fresh = Search.new(bands_of(sound), sound.size, 1.0)
     expect search.best() == fresh.best()
   }
 }
 
 test "a change leaves the scores of distant frames alone" {
   var rng = random.new(2)
-  var search = Search.new(bands_of(noise(edit rng, 1024, 100.0)), 1024)
+  var search = Search.new(bands_of(noise(edit rng, 1024, 100.0)), 1024, 1.0)
   before = copy search.by_scale[0].scores
   search.write(512, noise(edit rng, 16, 100.0))
 
@@ -34,7 +34,7 @@ test "a change leaves the scores of distant frames alone" {
 
 test "a demoted match gives way, and silence has no match" {
   var rng = random.new(3)
-  var search = Search.new(bands_of(noise(edit rng, 200, 100.0)), 200)
+  var search = Search.new(bands_of(noise(edit rng, 200, 100.0)), 200, 1.0)
   first = search.best() else panic("no match")
   search.demote(first, 0)
   expect search.best() is some(second) and second != first and second.gain <= first.gain
