@@ -1,5 +1,4 @@
 // A tone whose pitch isn't rounded yet, and how well it matches the remaining sound.
-import arrays
 import ./bands { Bands, Depth }
 import ./fft { Row, lanes, total }
 import ./tone { Attack, Length, Span, envelope, length_of, rise_rates }
@@ -94,10 +93,9 @@ pub fn Draft.measure(self, residual: Bands, depth: Depth) -> Measurement {
     cubic: F32(@curve * length.powi(3)),
   }
 
-  sums = arrays.map(
-    correlate(residual.at(depth)[first..first + count.round_up(lanes)], sweep),
-    row => F64(total(row)) * F64(step),
-  )
+  rows = correlate(residual.window(depth, first, count.round_up(lanes)), sweep)
+  var sums = [0.0; 11]
+  for k, row in rows { sums[k] = F64(total(row)) * F64(step) }
 
   Measurement {
     rc: [sums[0], sums[1], sums[2], sums[3]],

@@ -1,5 +1,5 @@
 // Matching pursuit: find the best match to the remaining sound, round it, subtract it, and repeat.
-import ./approximation { Approximation }
+import ./approximation { Approximation, always_improves }
 import ./bands { Bands }
 import ./fit
 import ./search { Search }
@@ -21,6 +21,11 @@ pub fn encode(
   max_tones: Size,
   caution: F32 = usual_caution,
 ) -> Approximation {
+  claim always_improves(old recording.samples, result.stream.tones)
+  claim result.stream.header.sample_count == old recording.samples.size
+  claim result.stream.header.rate == old recording.rate
+  claim result.stream.tones.size <= max_tones
+
   sample_count = recording.samples.size
   var approximation = Approximation.new(recording)
   var residual = Bands.silent(sample_count)

@@ -3,12 +3,12 @@ import math { tau }
 import ./bands { Bands, Depth }
 import ./draft { Draft, Measurement }
 import ./tone {
-  Attack, Level, SampleCount, Span, Tone, eighths_of, envelope, envelope_peaks, frequency_of,
+  Attack, Level, Pitch, SampleCount, Span, Tone, eighths_of, envelope, envelope_peaks, frequency_of,
   length_of, rise_rates,
 }
 
 // Tuning stops when a round adds less than this share to the gain.
-const worthwhile = 0.002
+const worthwhile = 0.0005
 const max_rounds = 12
 
 // A change to a draft's angle, as a polynomial in u. Under one envelope, the bends of degree 0 to 3
@@ -88,7 +88,7 @@ fn moved_inside(rough: Draft, sample_count: SampleCount) -> Draft? {
 // Keeps the draft if the stream could hold it and it explains more, and says whether it did.
 fn Climb.consider(edit self, draft: Draft) -> Bool {
   if draft.start < 0 or draft.start + draft.length() > @sample_count { return false }
-  if glide_steps(draft).abs() > 1000.0 or curve_steps(draft).abs() > 500.0 { return false }
+  if not survives_rounding(draft) { return false }
   measured = draft.measure(@residual, @depth)
   if measured.gain() <= @measured.gain() { return false }
   (@best, @measured) = (draft, measured)
@@ -123,28 +123,43 @@ fn angle_error(measured: Measurement, attack: Attack) -> [F64; 4] {
 }
 
 fn Climb.tune_envelope(edit self) {
-  _ = @walk((best, way) => best.reshaped(try Span.of(best.span + way), best.attack))
-  _ = @walk((best, way) => best.reshaped(best.span, try Attack.of(best.attack + way)))
+  @walk((best, way) => best.reshaped(try Span.of(best.span + way), best.attack))
+  @walk((best, way) => best.reshaped(best.span, try Attack.of(best.attack + way)))
 
   // A slower rise makes a tone wider, so it may only help if the tone is also made shorter.
-  _ = @walk((best, way) => {
+  @walk((best, way) => {
     best.reshaped(try Span.of(best.span - way), try Attack.of(best.attack + way))
   })
 }
 
+// The stride doubles while it helps, since tuning may have made the tone far longer than it began.
 fn Climb.tune_start(edit self, stride: Int) -> Bool {
-  @walk((best, way) => best.delayed(way * stride))
-}
-
-// Takes steps one way for as long as they help, or else the other way. Says whether any did.
-fn Climb.walk(edit self, step: fn(Draft, Int) -> Draft?) -> Bool {
   for way in [1, -1] {
-    var has_moved = false
-    while step(@best, way) is some(draft) and @consider(draft) { has_moved = true }
-    if has_moved { return true }
+    var step = way * stride
+    while @consider(@best.delayed(step)) { step *= 2 }
+    if step != way * stride { return true }
   }
 
   false
+}
+
+// Takes steps one way for as long as they help, or else the other way.
+fn Climb.walk(edit self, step: fn(Draft, Int) -> Draft?) {
+  for way in [1, -1] {
+    var has_moved = false
+    while step(@best, way) is some(draft) and @consider(draft) { has_moved = true }
+    if has_moved { return }
+  }
+}
+
+// Whether the stream has a tone that's close to the draft. Pitches are far apart at the top of the
+// range, so a long tone there would drift out of step with the sound.
+fn survives_rounding(draft: Draft) -> Bool {
+  pitch = nearest_pitch(unaliased(draft).frequency)
+  cycles_per_step = F64(2 * pitch + 1) * frequency_of(1) * F64(draft.length())
+  cycles_per_step <= 0.75
+    and glide_steps(draft).abs() <= 1000.0
+    and curve_steps(draft).abs() <= 500.0
 }
 
 fn glide_steps(draft: Draft) -> F64 { 2.0 * draft.glide * F64(draft.length()).powi(2) }
@@ -157,7 +172,7 @@ fn rounded(draft: Draft, residual: Bands, depth: Depth) -> Tone? {
   near = near.bent(bends[near.attack][3].terms, F64(curve) - curve_steps(near))
   glide = nearest(glide_steps(near), -1024, 1023)
   near = near.bent(bends[near.attack][2].terms, (F64(glide) - glide_steps(near)) / 2.0)
-  pitch = nearest((near.frequency.max_ignoring_nan(0.0) * F64(1 << 29)).sqrt(), 0, 16_383)
+  pitch = nearest_pitch(near.frequency)
   near.frequency = frequency_of(pitch)
 
   measured = near.measure(residual, depth)
@@ -177,6 +192,10 @@ fn rounded(draft: Draft, residual: Bands, depth: Depth) -> Tone? {
 }
 
 fn nearest(x: F64, low: Int, high: Int) -> Int { x.round().to_int_clamped(low, high) }
+
+fn nearest_pitch(frequency: F64) -> Pitch {
+  nearest((frequency.max_ignoring_nan(0.0) / frequency_of(1)).sqrt(), 0, 16_383)
+}
 
 // The same wave, described with a frequency from 0 to a half.
 fn unaliased(draft: Draft) -> Draft {

@@ -33,6 +33,15 @@ test "rounding keeps a wave whose frequency is negative or above a half" {
   expect share_left(sound, tone) < 0.005
 }
 
+test "a high whistle gets a tone that's short enough to stay in tune" {
+  // This frequency is midway between two pitches.
+  frequency = (frequency_of(13_000) + frequency_of(13_001)) / 2.0
+  sound = List.filled_by(60_000, n => F32(9000.0 * (tau * frequency * F64(n)).cos()))
+  start = Draft { start: 20_000, span: 28, attack: 4, frequency }
+  tone = tuned_tone(start, bands_of(sound), 0, sound.size) else panic("no tone")
+  expect 8192 <= tone.length() <= 16_384 and share_left(sound, tone) < 0.9
+}
+
 test "a stroke that the recording cuts off gets a tone that fits" {
   sound = sound_of(rough, 0.0, 2400)[..900]
   tone = tuned_tone(rough, bands_of(sound), 2, 900) else panic("no tone")

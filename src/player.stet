@@ -7,6 +7,16 @@ import ./tone { SampleCount, Tone }
 const block_size = 1 << 16
 const batch_size = 1 << 21
 
+// What one tone adds at a position in the recording.
+pub spec fn share_of(tone: Tone, at: Int) -> Int {
+  if tone.start <= at < tone.end() { Int(tone.voice().sample(at - tone.start)) } else { 0 }
+}
+
+pub spec fn exact_sum(tones: [Tone], at: Int) -> Int { tones.sum(tone => share_of(tone, at)) }
+
+// What a listener should get: the exact sum, or full scale of the same sign if that's too loud.
+pub spec fn heard(tones: [Tone], at: Int) -> Int { max(-32_768, min(exact_sum(tones, at), 32_767)) }
+
 // What's played for a sum of tones.
 pub inline fn limited(sum: Int) -> i16 { i16(sum.clamp(-32_768, 32_767)) }
 
@@ -30,13 +40,27 @@ pub fn play<E>(stream: Stream, emit: fn([i16]) fails E) {
 pub fn samples_between(tones: [Tone], from: SampleCount, to: SampleCount) -> List<i16> {
   require from <= to
 
+  claim result.size == to - from
+  claim every k in 0..to - from { result[k] == heard(tones, from + k) }
+
+  // However loud it gets, no sample has the wrong sign.
+  claim every k in 0..to - from { (result[k] < 0) == (exact_sum(tones, from + k) < 0) }
+
   var sums = List.filled(to - from, 0)
-  for tone in tones { add_tone(edit sums, from, tone) }
+  for done, tone in tones {
+    invariant sums.size == to - from
+    invariant every k in 0..sums.size { sums[k] == exact_sum(tones[..done], from + k) }
+
+    add_tone(edit sums, from, tone)
+  }
+
   sums.map(sum => limited(sum))
 }
 
 // Adds the part of a tone that falls within `sums`, whose first item is at the position `from`.
 fn add_tone(edit sums: [Int], from: SampleCount, tone: Tone) {
+  claim every k in 0..sums.size { sums[k] == (old sums)[k] + share_of(tone, from + k) }
+
   first = max(tone.start, from)
   end = min(tone.end(), from + sums.size)
   if first >= end { return }

@@ -56,18 +56,37 @@ pub fn tones_within(size: Size) -> Size {
 // In bytes.
 pub fn Stream.size(self) -> Int { header_size + @tones.size * tone_size }
 
+// Whether the bytes start with this header and these tones.
+spec fn holds(bytes: [u8], header: Header, tones: [Tone]) -> Bool {
+  bytes.size >= header_size + tones.size * tone_size
+    and bytes.load_le32(0) == magic
+    and bytes.load_le32(4) == header.rate
+    and bytes.load_le32(8) == header.sample_count
+    and every index in 0..tones.size { tone_at(bytes, index) == tones[index] }
+}
+
 pub fn Stream.bytes(self) -> List<u8> {
+  claim result.size == @size() and holds(result, @header, @tones)
+
   var bytes = List<u8>()
   bytes.put_le32(magic)
   bytes.put_le32(u32(@header.rate))
   bytes.put_le32(u32(@header.sample_count))
-  for tone in @tones { bytes.extend(pack(tone)) }
+  for done, tone in @tones {
+    invariant bytes.size == header_size + done * tone_size and holds(bytes, @header, @tones[..done])
+
+    bytes.extend(pack(tone))
+  }
+
   bytes
 }
 
 // Reads the header and every whole tone. Part of a tone at the end is left unread.
 pub fn parse(bytes: [u8]) -> Stream fails Damaged {
   claim never panics
+  claim if succeeds {
+    result.tones.size == tones_within(bytes.size) and holds(bytes, result.header, result.tones)
+  }
 
   var stream = Stream.new(parse_header(bytes))
   for index in 0..tones_within(bytes.size) {
@@ -100,6 +119,8 @@ fn tone_at(bytes: [u8], index: Size) -> Tone {
 }
 
 fn pack(tone: Tone) -> [u8; tone_size] {
+  claim unpack(result.load_le64(0), result.load_le32(7) >> 8) == tone by bits
+
   low = low_word(tone).le_bytes()
   high = high_word(tone).le_bytes()
   [low[0], low[1], low[2], low[3], low[4], low[5], low[6], low[7], high[0], high[1], high[2]]
@@ -128,4 +149,15 @@ fn unpack(low: u64, high: u32) -> Tone {
     glide: Int((high >> 3) & 0x7ff) - 1024,
     curve: Int((high >> 14) & 0x3ff) - 512,
   }
+}
+
+// A stream that's cut anywhere after its header reads back with the same length and sample rate,
+// and with exactly the whole tones before the cut.
+pub fn survives_cut(stream: Stream, size: Size) -> Bool {
+  require header_size <= size <= stream.size()
+
+  claim succeeds and result
+
+  piece = parse(stream.bytes()[..size])
+  piece.header == stream.header and piece.tones == stream.tones[..tones_within(size)]
 }

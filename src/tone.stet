@@ -6,7 +6,6 @@
 //
 // The samples are worked out with integers and two tables, so the encoder knows exactly what every
 // decoder will play. Any change to them is a change to the stream's format.
-import arrays
 import math { tau }
 
 // A WAV file of 16-bit samples can't hold more than this.
@@ -99,7 +98,7 @@ fn peak_of(attack: Attack) -> F64 {
 }
 
 // The highest value of `envelope` for each attack. A tone's envelope is scaled to reach 1.
-pub const envelope_peaks: [F64; 8] = arrays.map([0, 1, 2, 3, 4, 5, 6, 7], attack => peak_of(attack))
+pub const envelope_peaks = List.filled_by(8, attack => peak_of(attack))
 
 fn envelope_table() -> [Entry; 8 * table_size] {
   var entries: [Entry; 8 * table_size] = [0; 8 * table_size]
