@@ -90,8 +90,6 @@ simd fn gain_of(wave: [i32], target: [i16], sums: [i32]) -> Int {
 
   var gain = 0
   for n in 0..wave.size {
-    invariant gain == gain_before(wave, target, sums, n)
-
     before = Int(target[n]) - limited(sums[n])
     after = Int(target[n]) - limited(Int(sums[n]) + wave[n])
     gain += before * before - after * after

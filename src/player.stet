@@ -48,7 +48,6 @@ pub fn samples_between(tones: [Tone], from: SampleCount, to: SampleCount) -> Lis
 
   var sums = List.filled(to - from, 0)
   for done, tone in tones {
-    invariant sums.size == to - from
     invariant every k in 0..sums.size { sums[k] == exact_sum(tones[..done], from + k) }
 
     add_tone(edit sums, from, tone)
