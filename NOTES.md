@@ -17,3 +17,20 @@
 5. The most useful tones come first, and cutting a stream gives the same bytes as encoding to that
    size.
 6. A damaged file never crashes the command, and a command never writes over its own input.
+
+## Other rules
+- A size counts the 12-byte header, and is rounded down to a whole tone. K is 1,000 bytes and Ki is
+  1,024. A size under 12 is refused, and cutting to more than a stream has keeps all of it.
+- `encode` stops short of the size when it finds no tone that helps, so silence is just a header. It
+  reports its tones, bytes and error on standard error.
+- It's never meant to be lossless. In particular, every tone fades out inside the recording, so
+  sound in the last two or three samples is mostly lost.
+- Part of a tone at the end of a stream is left out, with a warning, and the command still succeeds.
+  A stream with a whole tone outside its recording is refused.
+- Streams have no checksum, so other damage changes the sound without a message.
+- A WAV file that ends before its stated size is refused, unless that size is 0xFFFFFFFF, as a pipe
+  leaves it. So is one with a sample that isn't finite. Float samples past full scale are held there.
+- A recording can have up to 2,147,483,629 samples, which is all that the decoded WAV file can hold.
+- An output file is written whole or not at all, and replaces any file of that name. It's refused if
+  it's the file that's named as the input.
+- The exit code is 1 if a file can't be read, understood or written, and 2 for a wrong command line.
