@@ -1,0 +1,168 @@
+// The tones that the search tries. They come in scales, each twice as long as the last. A scale
+// has a frame every eighth of its length, and in each frame every frequency bin with 15 glides.
+//
+// One transform scores a whole frame. Each lane first undoes one glide, so that the tones which
+// rise at that rate appear as its positive frequencies, and those which fall as its negative ones.
+import math { tau }
+import ./bands { Bands, Depth, passband }
+import ./draft { Draft }
+import ./fft { Point, Row, lanes }
+import /src/tone { Attack, envelope, rise_rates }
+
+pub const scale_count = 9
+pub const hops_per_frame = 8
+
+const shortest = 128
+
+// A longer scale looks at a deeper band, so its frames have no more samples than this.
+pub const max_frame_size = 512
+
+// The dictionary has one attack, midway between a strike and a swell. Tuning finds the others.
+const attack: Attack = 4
+
+// Glides pivot on this point of a tone's length, which is the center of its energy.
+const pivot = 0.2
+
+pub type Scale {
+  pub readonly depth: Depth,
+  pub readonly size: Size,  // A frame's samples, in the band at that depth.
+  pub readonly hop_norms: List<F32>,  // The root of the share of a tone's energy in each hop.
+  atoms: List<Point>,  // The envelope, of unit energy, times the opposite of each lane's glide.
+  weights: List<Row>,  // What turns each squared magnitude of the transform into a gain.
+}
+
+pub fn scales() -> List<Scale> {
+  List.filled_by(scale_count, index => Scale.new(shortest << index))
+}
+
+fn Scale.new(length: Size) -> Scale {
+  size = min(length, max_frame_size)
+  depth = (length / size).trailing_zeros()
+  heights = List.filled_by(size, n => envelope((F32(n) + 0.5) / F32(size), rise_rates[attack]))
+  norm = math.dot(heights, heights).sqrt()
+  var atoms = List.filled(size, Point {})
+  for n, edit atom in atoms {
+    for lane in 0..lanes {
+      angle = -tau * glide_cycles(lane, size) * (F64(n) / F64(size) - pivot).powi(2)
+      atom.re[lane] = heights[n] / norm * F32(angle.cos())
+      atom.im[lane] = heights[n] / norm * F32(angle.sin())
+    }
+  }
+
+  hop_norms = heights.chunks(size / hops_per_frame).map(hop => math.dot(hop, hop).sqrt() / norm)
+  Scale { depth, size, hop_norms, weights: weights_of(atoms, depth), atoms }
+}
+
+// A lane's tones turn this many cycles times (u - pivot)^2 further than steady ones.
+fn glide_cycles(lane: Int, size: Size) -> F64 { 6.0 * F64(lane * size) / F64(max_frame_size) }
+
+// A tone's gain is about twice its squared magnitude. But one near zero or half the sample rate
+// overlaps its own mirror image, which would count twice. The overlap is the transform of the
+// atom's square, at double the frequency.
+fn weights_of(atoms: [Point], depth: Depth) -> List<Row> {
+  size = atoms.size
+  var squares = copy atoms
+  for edit square in squares {
+    for lane in 0..lanes {
+      (re, im) = (square.re[lane], square.im[lane])
+      (square.re[lane], square.im[lane]) = (re * re - im * im, 2.0 * re * im)
+    }
+  }
+
+  fft.transform(edit squares)
+  var weights = List.filled(size, [F32(0); lanes])
+  for position, edit row in weights {
+    bin = fft.bin_at(position, size)
+    if depth > 0 and F64(min(bin, size - bin)) > passband * F64(size) { continue }
+    overlap = squares[fft.bin_at(2 * bin % size, size)]
+    for lane in 0..lanes {
+      row[lane] = F32(2 << depth) / (1.0 + overlap.re[lane].hypot(overlap.im[lane]))
+    }
+  }
+
+  weights
+}
+
+// The distance between frames, in the band's samples.
+pub fn Scale.hop(self) -> Int { @size / hops_per_frame }
+
+pub fn Scale.frame_count(self, sample_count: Size) -> Size {
+  sample_count.ceil_div(@hop() << @depth) + 1
+}
+
+// In the band's samples. The first frame starts a hop before the recording, because one that's
+// still rising hardly hears what's there.
+fn Scale.frame_start(self, frame: Size) -> Int { (frame - 1) * @hop() }
+
+// Room for one frame's transform.
+pub type Spectrum { points: List<Point> }
+
+pub fn Spectrum.new() -> Spectrum { Spectrum { points: List.filled(max_frame_size, Point {}) } }
+
+// The root of the gain of the frame's best tone. As a root, it changes by no more than the sound.
+pub fn Scale.score(self, residual: Bands, frame: Size, edit spectrum: Spectrum) -> F32 {
+  edit points = spectrum.points[..@size]
+  load(residual.window(@depth, @frame_start(frame), @size), @atoms, edit points)
+  fft.transform(edit points)
+  best_gain(points, @weights).sqrt()
+}
+
+// The tone that earns a frame its score.
+pub fn Scale.best_match(self, residual: Bands, frame: Size, edit spectrum: Spectrum) -> Draft {
+  _ = @score(residual, frame, edit spectrum)
+  var best = (F32(0), 0, 0)
+  for position, row in @weights {
+    for lane in 0..lanes {
+      gain = gain_at(spectrum.points[position], row, lane)
+      if gain > best.0 { best = (gain, position, lane) }
+    }
+  }
+
+  (_, position, lane) = best
+  bin = fft.bin_at(position, @size)
+  way = if bin <= @size / 2 { 1.0 } else { -1.0 }
+  cycles = way * glide_cycles(lane, @size)
+  length = @size << @depth
+  Draft {
+    start: @frame_start(frame) * (1 << @depth),
+    span: 4 * (length.trailing_zeros() - 2),
+    attack,
+    frequency: (F64(min(bin, @size - bin)) - 2.0 * pivot * cycles) / F64(length),
+    glide: cycles / F64(length).powi(2),
+  }
+}
+
+simd fn load(sound: [F32], atoms: [Point], edit points: [Point]) {
+  require atoms.size == sound.size, points.size == sound.size
+
+  for n, sample in sound {
+    atom = atoms[n]
+    var point = Point {}
+    for k in 0..lanes {
+      (point.re[k], point.im[k]) = (sample * atom.re[k], sample * atom.im[k])
+    }
+
+    points[n] = point
+  }
+}
+
+inline fn gain_at(point: Point, weights: Row, lane: Int) -> F32 {
+  weights[lane] * (point.re[lane] * point.re[lane] + point.im[lane] * point.im[lane])
+}
+
+simd fn best_gain(points: [Point], weights: [Row]) -> F32 {
+  require weights.size == points.size
+
+  var best = [F32(0); lanes]
+  for position in 0..points.size {
+    (point, row) = (points[position], weights[position])
+    for k in 0..lanes {
+      gain = gain_at(point, row, k)
+      best[k] = if gain > best[k] { gain } else { best[k] }
+    }
+  }
+
+  var overall = F32(0)
+  for gain in best { overall = overall.max_ignoring_nan(gain) }
+  overall
+}
