@@ -1,11 +1,14 @@
 // Turns a stream's tones into 16-bit samples.
 import parallel
 import ./stream { Stream }
-import ./tone { SampleCount, Tone }
+import ./tone { SampleCount, Tone, max_amplitude }
 
 // A block's sums stay in the processor's cache, and a batch of blocks is shared among the cores.
 const block_size = 1 << 16
 const batch_size = 1 << 21
+
+// The sum of this many tones fits in 32 bits.
+const group_size = (1 << 31) / max_amplitude
 
 // What one tone adds at a position in the recording.
 pub spec fn share_of(tone: Tone, at: Int) -> Int {
@@ -26,7 +29,7 @@ pub fn play<E>(stream: Stream, emit: fn([i16]) fails E) {
   sample_count = stream.header.sample_count
   for from in 0..sample_count by batch_size {
     to = min(from + batch_size, sample_count)
-    sounding = stream.tones.filter(tone => tone.start < to and from < tone.end())
+    sounding = stream.tones.filter(tone => tone.overlaps(from, to))
     blocks = parallel.filled_by((to - from).ceil_div(block_size), index => {
       start = from + index * block_size
       samples_between(sounding, start, min(start + block_size, to))
@@ -37,32 +40,40 @@ pub fn play<E>(stream: Stream, emit: fn([i16]) fails E) {
 }
 
 // The samples at the positions from `from` up to `to`.
-pub fn samples_between(tones: [Tone], from: SampleCount, to: SampleCount) -> List<i16> {
+pub simd fn samples_between(tones: [Tone], from: SampleCount, to: SampleCount) -> List<i16> {
   require from <= to
 
-  claim result.size == to - from
-  claim every k in 0..to - from { result[k] == heard(tones, from + k) }
+  tested claim result.size == to - from
+  tested claim every k in 0..to - from { result[k] == heard(tones, from + k) }
 
   // However loud it gets, no sample has the wrong sign.
-  claim every k in 0..to - from { (result[k] < 0) == (exact_sum(tones, from + k) < 0) }
+  tested claim every k in 0..to - from { (result[k] < 0) == (exact_sum(tones, from + k) < 0) }
 
-  var sums = List.filled(to - from, 0)
-  for done, tone in tones {
-    invariant every k in 0..sums.size { sums[k] == exact_sum(tones[..done], from + k) }
-
-    add_tone(edit sums, from, tone)
+  if tones.size <= group_size {
+    return sums_between(tones, from, to).map(sum => limited(sum))
   }
 
-  sums.map(sum => limited(sum))
+  var totals = List.filled(to - from, 0)
+  for group in tones.chunks(group_size) {
+    for k, sum in sums_between(group, from, to) { totals[k] += sum }
+  }
+
+  totals.map(total => limited(total))
+}
+
+fn sums_between(tones: [Tone], from: SampleCount, to: SampleCount) -> List<i32> {
+  require from <= to, tones.size <= group_size
+
+  var sums = List.filled(to - from, i32(0))
+  for tone in tones { add_tone(edit sums, from, tone) }
+  sums
 }
 
 // Adds the part of a tone that falls within `sums`, whose first item is at the position `from`.
-fn add_tone(edit sums: [Int], from: SampleCount, tone: Tone) {
-  claim every k in 0..sums.size { sums[k] == (old sums)[k] + share_of(tone, from + k) }
-
+pub fn add_tone(edit sums: [i32], from: Int, tone: Tone) {
   first = max(tone.start, from)
   end = min(tone.end(), from + sums.size)
-  if first >= end { return }
-  voice = tone.voice()
-  for at in first..end { sums[at - from] += voice.sample(at - tone.start) }
+  if first < end {
+    tone.voice().add_to(edit sums[first - from..end - from], first - tone.start)
+  }
 }

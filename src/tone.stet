@@ -7,6 +7,9 @@
 // The samples are worked out with integers and two tables, so the encoder knows exactly what every
 // decoder will play. Any change to them is a change to the stream's format.
 import math { tau }
+import cpu/simd
+import cpu/simd512
+import ./rows { width }
 
 // A WAV file of 16-bit samples can't hold more than this.
 pub const max_samples = 2_147_483_629
@@ -61,6 +64,8 @@ pub fn Tone.end(self) -> Int { @start + @length() }
 
 pub fn Tone.fits(self, sample_count: SampleCount) -> Bool { @end() <= sample_count }
 
+pub fn Tone.overlaps(self, from: Int, to: Int) -> Bool { @start < to and from < @end() }
+
 // For each attack, how many times its rise would fit in the tone's length.
 pub const rise_rates: [F32; 8] = [1024.0, 256.0, 64.0, 16.0, 8.0, 4.0, 2.0, 1.0]
 
@@ -78,10 +83,10 @@ inline fn eighth_power(x: F32) -> F32 { squared(squared(squared(x))) }
 const table_size = 4096
 const table_one = 1 << 14
 
-type Entry = i16 where -table_one <= it <= table_one
+type Entry = i32 where -table_one <= it <= table_one
 
 fn entry(x: F64) -> Entry {
-  i16((x * F64(table_one)).round().to_int(-table_one, table_one) else panic("it's from -1 to 1"))
+  i32((x * F64(table_one)).round().to_int(-table_one, table_one) else panic("it's from -1 to 1"))
 }
 
 // The middle of a table's step, from 0 to 1.
@@ -147,13 +152,74 @@ pub fn Tone.voice(self) -> Voice {
   }
 }
 
+inline fn Voice.angle_at(self, n: Int) -> u64 {
+  time = u64.wrap(n)
+  ((@cubic *% time +% @quadratic) *% time +% @linear) *% time +% @angle
+}
+
+// The middle of sample n, in 2^-32 of the tone's length.
+inline fn Voice.progress_at(self, n: Int) -> u32 { (u32.wrap(n) *% 2 +% 1) *% @half_step }
+
 // The tone's sample n, counting from its start.
 pub inline fn Voice.sample(self, n: Int) -> i32 {
   claim -max_amplitude <= result <= max_amplitude
 
-  time = u64.wrap(n)
-  angle = ((@cubic *% time +% @quadratic) *% time +% @linear) *% time +% @angle
-  progress = (u32.wrap(n) *% 2 +% 1) *% @half_step
-  shape = Int(envelopes[@attack * table_size + Int(progress >> 20)]) * cosines[Int(angle >> 52)]
+  height = envelopes[@attack * table_size + Int(@progress_at(n) >> 20)]
+  shape = Int(height) * cosines[Int(@angle_at(n) >> 52)]
   i32((shape * @eighths + (1 << 30)) >> 31)
+}
+
+// Adds the tone's samples from `first` on to the sums, which need room for them.
+//
+// Each lane takes every 16th sample. Its angle is a cubic, so three differences step it exactly.
+pub simd fn Voice.add_to(self, edit sums: [i32], first: Int) {
+  tested claim every k in 0..sums.size { sums[k] == (old sums)[k] +% @sample(first + k) }
+
+  simd512.enable()
+  simd.enable_gathers()
+  var angle = [u64(0); width], speed = [u64(0); width], bend = [u64(0); width]
+  var progress = [u32(0); width]
+  for k in 0..width {
+    angle[k] = @angle_at(first + k)
+    speed[k] = @angle_at(first + k + width) -% angle[k]
+    bend[k] = @angle_at(first + k + 2 * width) -% angle[k] -% speed[k] *% 2
+  }
+
+  for k in 0..width { progress[k] = @progress_at(first + k) }
+  twist = @cubic *% (6 * width * width * width)
+  stride = @half_step *% (2 * width)
+  eighths = i32(@eighths)
+  heights = envelopes[@attack * table_size..][..table_size]
+  for at in 0..sums.size by width {
+    var height = [i32(0); width], turn = [u32(0); width], wave = [i32(0); width]
+
+    // In a long tone, a row's heights are neighbors in the table, so one load gets them all.
+    step = Int(@progress_at(first + at) >> 20)
+    if @half_step <= 1 << 19 and step <= table_size - width {
+      var near = [i32(0); width]
+      for k in 0..width { near[k] = heights[step + k] }
+      for k in 0..width {
+        height[k] = near[Int(((progress[k] >> 20) -% u32(step)) & 15)]
+      }
+    } else {
+      for k in 0..width { height[k] = heights[Int(progress[k] >> 20)] }
+    }
+
+    for k in 0..width { turn[k] = u32(angle[k] >> 32) }
+    for k in 0..width { wave[k] = height[k] *% cosines[Int(turn[k] >> 20)] }
+    for k in 0..width {
+      wave[k] = i32.wrap((Int(wave[k]) * Int(eighths) + (1 << 30)) >> 31)
+    }
+
+    if at + width > sums.size {
+      for k, edit sum in sums[at..] { sum = sum +% wave[k] }
+      return
+    }
+
+    for k in 0..width { sums[at + k] = sums[at + k] +% wave[k] }
+    for k in 0..width { progress[k] = progress[k] +% stride }
+    for k in 0..width {
+      (angle[k], speed[k], bend[k]) = (angle[k] +% speed[k], speed[k] +% bend[k], bend[k] +% twist)
+    }
+  }
 }

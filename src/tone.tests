@@ -58,3 +58,10 @@ test "the samples are the same as ever" {
 
   expect crc.crc32(0, bytes) == 3_026_336_612
 }
+
+test "a run of samples is the same as one at a time" (tone: Tone, position: u32, count: u8) {
+  first = each(Int(position) % tone.length(), max(tone.length() - count, 0))
+  var sums = List.filled(min(Int(count), tone.length() - first), i32(7))
+  tone.voice().add_to(edit sums, first)
+  expect sums == List.filled_by(sums.size, k => 7 + tone.voice().sample(first + k))
+}
