@@ -5,6 +5,7 @@
 // rise at that rate appear as its positive frequencies, and those which fall as its negative ones.
 import math { tau }
 import ./bands { Bands, Depth, passband }
+import ./bank { Bank, Spectrum }
 import ./draft { Draft }
 import ./fft { Point, Row, lanes }
 import ./tone { Attack, envelope, rise_rates }
@@ -25,20 +26,40 @@ const pivot = 0.2
 
 pub type Scale {
   pub readonly depth: Depth,
-  pub readonly size: Size,  // A frame's samples, in the band at that depth.
+  pub readonly size: Size,            // A frame's samples, in the band at that depth.
   pub readonly hop_norms: List<F32>,  // The root of the share of a tone's energy in each hop.
-  atoms: List<Point>,  // The envelope, of unit energy, times the opposite of each lane's glide.
-  weights: List<Row>,  // What turns each squared magnitude of the transform into a gain.
+  bank: Size,
 }
 
-pub fn scales() -> List<Scale> {
-  List.filled_by(scale_count, index => Scale.new(shortest << index))
-}
+pub const scales = List.filled_by(scale_count, index => Scale.new(shortest << index))
 
 fn Scale.new(length: Size) -> Scale {
   size = min(length, max_frame_size)
-  depth = (length / size).trailing_zeros()
-  heights = List.filled_by(size, n => envelope((F32(n) + 0.5) / F32(size), rise_rates[attack]))
+  heights = heights_of(size)
+  norm = math.dot(heights, heights).sqrt()
+  Scale {
+    depth: (length / size).trailing_zeros(),
+    size,
+    hop_norms: heights.chunks(size / hops_per_frame).map(hop => math.dot(hop, hop).sqrt() / norm),
+    bank: min((length / shortest).trailing_zeros(), 3),
+  }
+}
+
+fn heights_of(size: Size) -> List<F32> {
+  List.filled_by(size, n => envelope((F32(n) + 0.5) / F32(size), rise_rates[attack]))
+}
+
+// The last one serves every band below the first.
+const banks = [bank_of(128, false), bank_of(256, false), bank_of(512, false), bank_of(512, true)]
+
+fn bank_of(size: Size, is_deep: Bool) -> Bank {
+  atoms = atoms_of(size)
+  Bank.new(atoms, weights_of(atoms, is_deep))
+}
+
+// The envelope, of unit energy, times the opposite of each lane's glide.
+fn atoms_of(size: Size) -> List<Point> {
+  heights = heights_of(size)
   norm = math.dot(heights, heights).sqrt()
   var atoms = List.filled(size, Point {})
   for n, edit atom in atoms {
@@ -49,8 +70,7 @@ fn Scale.new(length: Size) -> Scale {
     }
   }
 
-  hop_norms = heights.chunks(size / hops_per_frame).map(hop => math.dot(hop, hop).sqrt() / norm)
-  Scale { depth, size, hop_norms, weights: weights_of(atoms, depth), atoms }
+  atoms
 }
 
 // A lane's tones turn this many cycles times (u - pivot)^2 further than steady ones.
@@ -59,7 +79,7 @@ fn glide_cycles(lane: Int, size: Size) -> F64 { 6.0 * F64(lane * size) / F64(max
 // A tone's gain is about twice its squared magnitude. But one near zero or half the sample rate
 // overlaps its own mirror image, which would count twice. The overlap is the transform of the
 // atom's square, at double the frequency.
-fn weights_of(atoms: [Point], depth: Depth) -> List<Row> {
+fn weights_of(atoms: [Point], is_deep: Bool) -> List<Row> {
   size = atoms.size
   var squares = copy atoms
   for edit square in squares {
@@ -73,10 +93,10 @@ fn weights_of(atoms: [Point], depth: Depth) -> List<Row> {
   var weights = List.filled(size, [F32(0); lanes])
   for position, edit row in weights {
     bin = fft.bin_at(position, size)
-    if depth > 0 and F64(min(bin, size - bin)) > passband * F64(size) { continue }
+    if is_deep and F64(min(bin, size - bin)) > passband * F64(size) { continue }
     overlap = squares[fft.bin_at(2 * bin % size, size)]
     for lane in 0..lanes {
-      row[lane] = F32(2 << depth) / (1.0 + overlap.re[lane].hypot(overlap.im[lane]))
+      row[lane] = 2.0 / (1.0 + overlap.re[lane].hypot(overlap.im[lane]))
     }
   }
 
@@ -94,34 +114,19 @@ pub fn Scale.frame_count(self, sample_count: Size) -> Size {
 // still rising hardly hears what's there.
 fn Scale.frame_start(self, frame: Size) -> Int { (frame - 1) * @hop() }
 
-// Room for one frame's transform.
-pub type Spectrum { points: List<Point> }
-
-pub fn Spectrum.new() -> Spectrum { Spectrum { points: List.filled(max_frame_size, Point {}) } }
-
 // The root of the gain of the frame's best tone. As a root, it changes by no more than the sound.
 pub fn Scale.score(self, residual: Bands, frame: Size, edit spectrum: Spectrum) -> F32 {
-  edit points = spectrum.points[..@size]
-  load(residual.window(@depth, @frame_start(frame), @size), @atoms, edit points)
-  fft.transform(edit points)
-  best_gain(points, @weights).sqrt()
+  sound = residual.window(@depth, @frame_start(frame), @size)
+  (banks[@bank].best_gain(sound, edit spectrum) * F32(1 << @depth)).sqrt()
 }
 
 // The tone that earns a frame its score.
 pub fn Scale.best_match(self, residual: Bands, frame: Size, edit spectrum: Spectrum) -> Draft {
-  _ = @score(residual, frame, edit spectrum)
-  var best = (F32(0), 0, 0)
-  for position, row in @weights {
-    for lane in 0..lanes {
-      gain = gain_at(spectrum.points[position], row, lane)
-      if gain > best.0 { best = (gain, position, lane) }
-    }
-  }
-
-  (_, position, lane) = best
-  bin = fft.bin_at(position, @size)
+  sound = residual.window(@depth, @frame_start(frame), @size)
+  peak = banks[@bank].best_peak(sound, edit spectrum)
+  bin = fft.bin_at(peak.position, @size)
   way = if bin <= @size / 2 { 1.0 } else { -1.0 }
-  cycles = way * glide_cycles(lane, @size)
+  cycles = way * glide_cycles(peak.glide, @size)
   length = @size << @depth
   Draft {
     start: @frame_start(frame) * (1 << @depth),
@@ -130,39 +135,4 @@ pub fn Scale.best_match(self, residual: Bands, frame: Size, edit spectrum: Spect
     frequency: (F64(min(bin, @size - bin)) - 2.0 * pivot * cycles) / F64(length),
     glide: cycles / F64(length).powi(2),
   }
-}
-
-simd fn load(sound: [F32], atoms: [Point], edit points: [Point]) {
-  require atoms.size == sound.size, points.size == sound.size
-
-  for n, sample in sound {
-    atom = atoms[n]
-    var point = Point {}
-    for k in 0..lanes {
-      (point.re[k], point.im[k]) = (sample * atom.re[k], sample * atom.im[k])
-    }
-
-    points[n] = point
-  }
-}
-
-inline fn gain_at(point: Point, weights: Row, lane: Int) -> F32 {
-  weights[lane] * (point.re[lane] * point.re[lane] + point.im[lane] * point.im[lane])
-}
-
-simd fn best_gain(points: [Point], weights: [Row]) -> F32 {
-  require weights.size == points.size
-
-  var best = [F32(0); lanes]
-  for position in 0..points.size {
-    (point, row) = (points[position], weights[position])
-    for k in 0..lanes {
-      gain = gain_at(point, row, k)
-      best[k] = if gain > best[k] { gain } else { best[k] }
-    }
-  }
-
-  var overall = F32(0)
-  for gain in best { overall = overall.max_ignoring_nan(gain) }
-  overall
 }

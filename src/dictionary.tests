@@ -1,3 +1,6 @@
+import random
+import /test/plain/bands as plain_bands
+import /test/plain/dictionary as plain
 import ./sounds { bands_of, energy_of, sound_of }
 import ./tone { Span }
 
@@ -36,8 +39,35 @@ test "a thump with no pitch isn't scored above its energy" {
 test "every scale's first and last frames can be scored, however short the recording" {
   residual = bands_of([1.0])
   var spectrum = Spectrum.new()
-  for scale in scales() {
+  for scale in scales {
     expect scale.frame_count(1) == 2
     for frame in 0..2 { expect scale.score(residual, frame, edit spectrum) <= 1.0 }
   }
 }
+
+test "a frame's score and its tone are exactly the plain dictionary's" (seed: u16, shape: u8) {
+  var rng = random.new(seed)
+  (hiss, pitch, bend) = (F64(shape % 4).powi(4), rng.float().powi(3) / 2.0, rng.normal() * 1e-4)
+  sound = List.filled_by(2048, n => {
+    ring = if shape < 200 {
+      (tau * F64(n) * (pitch + bend * F64(n))).cos()
+    } else {
+      F64(Int(n == 70))
+    }
+
+    F32((100.0 * ring + hiss * rng.normal()).round())
+  })
+
+  residual = bands_of(sound)
+  var plain_residual = plain_bands.Bands.silent(sound.size)
+  _ = plain_residual.write(0, sound)
+  var spectrum = Spectrum.new(), plain_spectrum = plain.Spectrum.new()
+  for index, model in plain_scales[..5] {
+    expect scales[index].score(residual, 1, edit spectrum)
+      == model.score(plain_residual, 1, edit plain_spectrum)
+    expect scales[index].best_match(residual, 1, edit spectrum).frequency
+      == model.best_match(plain_residual, 1, edit plain_spectrum).frequency
+  }
+}
+
+const plain_scales = plain.scales()

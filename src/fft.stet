@@ -11,10 +11,10 @@ pub inline fn total(row: Row) -> F32 {
   ((row[0] + row[4]) + (row[2] + row[6])) + ((row[1] + row[5]) + (row[3] + row[7]))
 }
 
-type Turn { re: F32, im: F32 }
+pub data Turn { re: F32, im: F32 }
 
 // One clockwise trip around the unit circle.
-const turns = List.filled_by(max_size, step => {
+pub const turns = List.filled_by(max_size, step => {
   angle = -tau * F64(step) / F64(max_size)
   Turn { re: F32(angle.cos()), im: F32(angle.sin()) }
 })

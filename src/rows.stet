@@ -26,6 +26,8 @@ pub inline fn pick(a: Row, b: Row, source: fn(Lane) -> Int) -> Row {
 }
 
 pub inline fn plus(a: Row, b: Row) -> Row { row(k => a[k] + b[k]) }
+pub inline fn minus(a: Row, b: Row) -> Row { row(k => a[k] - b[k]) }
+pub inline fn times(a: Row, b: Row) -> Row { row(k => a[k] * b[k]) }
 
 pub inline fn higher(a: F32, b: F32) -> F32 {
   if a > b { a } else { b }

@@ -4,7 +4,8 @@
 // overlaps. Even those aren't scored again right away: each is marked as stale and raised by a
 // share of what it could have gained, and is only scored if that brings it to the top.
 import ./bands { Bands, Change, block_size }
-import ./dictionary { Scale, Spectrum, hops_per_frame }
+import ./bank { Spectrum }
+import ./dictionary { Scale, hops_per_frame }
 import ./draft { Draft }
 import ./tournament { Tournament }
 
@@ -29,7 +30,7 @@ pub type Match {
 // `caution` is that share. At 1, the search always finds the very best frame. But subtracting a
 // good match lowers nearly every score around it, so far less will do.
 pub fn Search.new(take residual: Bands, sample_count: Size, caution: F32) -> Search {
-  by_scale = dictionary.scales().map(scale => {
+  by_scale = dictionary.scales.map(scale => {
     var scores = List.filled(scale.frame_count(sample_count), F32(0))
     scores.parallel_chunks(256, (first, edit chunk) => {
       var spectrum = Spectrum.new()
