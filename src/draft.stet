@@ -1,7 +1,8 @@
 // A tone whose pitch isn't rounded yet, and how well it matches the remaining sound.
+import cpu/simd512
 import ./bands { Bands, Depth }
-import ./fft { Row, lanes, total }
-import ./tone { Attack, Length, Span, envelope, length_of, rise_rates }
+import ./rows { Row, pick, plus, row, times, width }
+import ./tone { Attack, Length, Span, envelope, length_of, rise_rates, risen_envelope }
 
 // At n samples from its start, a draft has turned frequency * n + glide * n^2 + curve * n^3 cycles.
 // It has no phase or level, since a measurement gives the best ones.
@@ -57,6 +58,7 @@ pub data Measurement {
   cc: F64,
   ss: F64,
   cs: F64,
+  has_moments: Bool,  // If not, the sums for k above 0 are left at zero.
 }
 
 // The amounts of the cosine and the sine that leave the least error.
@@ -75,8 +77,14 @@ pub fn Measurement.gain(self) -> F64 {
   cosine * @rc[0] + sine * @rs[0]
 }
 
-// Measures in the band at this depth, and scales the sums up to the full sample rate.
-pub fn Draft.measure(self, residual: Bands, depth: Depth) -> Measurement {
+// Measures in the band at this depth, and scales the sums up to the full sample rate. Only tuning
+// the pitch needs the moments, which are the sums with a power of u.
+pub fn Draft.measure(
+  self,
+  residual: Bands,
+  depth: Depth,
+  with_moments: Bool = false,
+) -> Measurement {
   require @start >= 0
 
   step = 1 << depth
@@ -84,6 +92,8 @@ pub fn Draft.measure(self, residual: Bands, depth: Depth) -> Measurement {
   count = (@start + @length()).ceil_div(step) - first
   length = F64(@length())
   sweep = Sweep {
+    count,
+    rise_count: ((2 * half_rise(@span, @attack)) >> depth) + 3,
     first_u: F32(F64(first * step - @start) / length),
     step_u: F32(F64(step) / length),
     half_sample: F32(0.5 / length),
@@ -93,21 +103,26 @@ pub fn Draft.measure(self, residual: Bands, depth: Depth) -> Measurement {
     cubic: F32(@curve * length.powi(3)),
   }
 
-  rows = correlate(residual.window(depth, first, count.round_up(lanes)), sweep)
-  var sums = [0.0; 11]
-  for k, row in rows { sums[k] = F64(total(row)) * F64(step) }
+  sums = correlate(residual.window(depth, first, count.round_up(width)), sweep, with_moments)
+  var rc = [0.0; 4], rs = [0.0; 4]
+  for k, both in sums.products {
+    (rc[k], rs[k]) = (F64(both[0]) * F64(step), F64(both[half]) * F64(step))
+  }
 
   Measurement {
-    rc: [sums[0], sums[1], sums[2], sums[3]],
-    rs: [sums[4], sums[5], sums[6], sums[7]],
-    cc: sums[8],
-    ss: sums[9],
-    cs: sums[10],
+    rc,
+    rs,
+    cc: F64(sums.squares[0]) * F64(step),
+    ss: F64(sums.squares[half]) * F64(step),
+    cs: F64(sums.cross[0]) * F64(step),
+    has_moments: with_moments,
   }
 }
 
 // A draft in terms of u.
 type Sweep {
+  count: Size,
+  rise_count: Size,  // The envelope has finished rising after this many samples.
   first_u: F32,
   step_u: F32,
   half_sample: F32,
@@ -117,37 +132,98 @@ type Sweep {
   cubic: F32,
 }
 
-// Returns a Measurement's sums in order, each spread over the lanes.
-simd fn correlate(sound: [F32], sweep: Sweep) -> [Row; 11] {
-  var sums = [[F32(0); lanes]; 11]
-  var index: Row = [0.0, 1.0, 2.0, 3.0, 4.0, 5.0, 6.0, 7.0]
-  for row in 0..sound.size / lanes {
-    for k in 0..lanes {
-      u = index[k].mul_add(sweep.step_u, sweep.first_u)
-      index[k] += F32(lanes)
+const half = width / 2
 
-      // The last row may run past the end, where the envelope stays at zero.
-      middle = u + sweep.half_sample
-      height = envelope(if middle < 1.0 { middle } else { 1.0 }, sweep.rise_rate)
-      (cosine, sine) = circle(u * u.mul_add(u.mul_add(sweep.cubic, sweep.quadratic), sweep.linear))
-      (c, s) = (height * cosine, height * sine)
-      r = sound[row * lanes + k]
-      (ru, ruu) = (r * u, r * u * u)
-      sums[0][k] = c.mul_add(r, sums[0][k])
-      sums[1][k] = c.mul_add(ru, sums[1][k])
-      sums[2][k] = c.mul_add(ruu, sums[2][k])
-      sums[3][k] = c.mul_add(ruu * u, sums[3][k])
-      sums[4][k] = s.mul_add(r, sums[4][k])
-      sums[5][k] = s.mul_add(ru, sums[5][k])
-      sums[6][k] = s.mul_add(ruu, sums[6][k])
-      sums[7][k] = s.mul_add(ruu * u, sums[7][k])
-      sums[8][k] = c.mul_add(c, sums[8][k])
-      sums[9][k] = s.mul_add(s, sums[9][k])
-      sums[10][k] = c.mul_add(s, sums[10][k])
-    }
+// Each sum is spread over half a row, with the cosine's in the first half and the sine's in the
+// second. Sample n goes to lane n % 8, since the order of the additions decides the last bits.
+type Sums {
+  products: [Row; 4] = [[0.0; width]; 4],
+  squares: Row = [0.0; width],
+  cross: Row = [0.0; width],
+}
+
+// Returns each total in the first lane of its half.
+simd fn correlate(sound: [F32], sweep: Sweep, with_moments: Bool) -> Sums {
+  simd512.enable()
+  if with_moments { sum_rows(sound, sweep, 4) } else { sum_rows(sound, sweep, 1) }
+}
+
+inline fn sum_rows(sound: [F32], sweep: Sweep, powers: Size) -> Sums {
+  var sums = Sums {}, index = row(k => F32(k))
+  if sound.size < width { return sums }
+  last = sound.size / width - 1
+  risen = min(sweep.rise_count.ceil_div(width), last)
+  for at in 0..risen {
+    sums.add(
+      sound.chunk(at, width),
+      edit index,
+      sweep,
+      powers,
+      (u, _) => envelope(u, sweep.rise_rate),
+    )
   }
 
-  sums
+  for at in risen..last {
+    sums.add(sound.chunk(at, width), edit index, sweep, powers, (u, _) => risen_envelope(u))
+  }
+
+  // The last row may run past the end, where the envelope stays at zero.
+  lanes = F32(sweep.count.round_up(half) - last * width)
+  sums.add(sound.chunk(last, width), edit index, sweep, powers, (u, k) => {
+    envelope(if (u < 1.0) & (F32(k) < lanes) { u } else { 1.0 }, sweep.rise_rate)
+  })
+
+  for power in 0..powers { sums.products[power] = totals(sums.products[power]) }
+  Sums { ..sums, squares: totals(sums.squares), cross: totals(sums.cross) }
+}
+
+// Adds a row of samples, whose numbers are in `index`, and moves that on to the next row.
+inline fn Sums.add(
+  edit self,
+  sound: [F32],
+  edit index: Row,
+  sweep: Sweep,
+  powers: Size,
+  height_at: fn(F32, Int) -> F32,
+) {
+  u = row(k => index[k].mul_add(sweep.step_u, sweep.first_u))
+  index = row(k => index[k] + F32(width))
+  var c = [F32(0); width], s = [F32(0); width]
+  for k in 0..width {
+    height = height_at(u[k] + sweep.half_sample, k)
+    speed = u[k].mul_add(u[k].mul_add(sweep.cubic, sweep.quadratic), sweep.linear)
+    (cosine, sine) = circle(u[k] * speed)
+    (c[k], s[k]) = (height * cosine, height * sine)
+  }
+
+  @add_half(0, sound, u, c, s, powers)
+  @add_half(half, sound, u, c, s, powers)
+}
+
+inline fn Sums.add_half(
+  edit self,
+  first: Size,
+  sound: [F32],
+  u: Row,
+  c: Row,
+  s: Row,
+  powers: Size,
+) {
+  both = pick(c, s, k => first + k % half + k / half * width)
+  sines = pick(s, s, k => k ^ first)
+  @squares = row(k => both[k].mul_add(both[k], @squares[k]))
+  @cross = row(k => both[k].mul_add(sines[k], @cross[k]))
+  var weighted = row(k => sound[first + k % half])
+  for power in 0..powers {
+    @products[power] = row(k => both[k].mul_add(weighted[k], @products[power][k]))
+    weighted = times(weighted, pick(u, u, k => first + k % half))
+  }
+}
+
+inline fn totals(sums: Row) -> Row {
+  of_2 = plus(sums, pick(sums, sums, k => k ^ 4))
+  of_4 = plus(of_2, pick(of_2, of_2, k => k ^ 2))
+  plus(of_4, pick(of_4, of_4, k => k ^ 1))
 }
 
 // The cosine and sine of an angle in cycles, to within 0.0015, by fitted polynomials.

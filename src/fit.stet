@@ -60,7 +60,14 @@ type Climb {
 // Returns none if no tone fits there, or none is loud enough to be saved.
 pub fn tuned_tone(rough: Draft, residual: Bands, depth: Depth, sample_count: SampleCount) -> Tone? {
   best = try moved_inside(rough, sample_count)
-  var climb = Climb { residual, sample_count, depth, best, measured: best.measure(residual, depth) }
+  var climb = Climb {
+    residual,
+    sample_count,
+    depth,
+    best,
+    measured: best.measure(residual, depth, with_moments: true),
+  }
+
   var stride = max(best.length() / 16, 1)
   for _ in 0..max_rounds {
     gain_before = climb.measured.gain()
@@ -86,10 +93,10 @@ fn moved_inside(rough: Draft, sample_count: SampleCount) -> Draft? {
 }
 
 // Keeps the draft if the stream could hold it and it explains more, and says whether it did.
-fn Climb.consider(edit self, draft: Draft) -> Bool {
+fn Climb.consider(edit self, draft: Draft, with_moments: Bool = false) -> Bool {
   if draft.start < 0 or draft.start + draft.length() > @sample_count { return false }
   if not survives_rounding(draft) { return false }
-  measured = draft.measure(@residual, @depth)
+  measured = draft.measure(@residual, @depth, with_moments)
   if measured.gain() <= @measured.gain() { return false }
   (@best, @measured) = (draft, measured)
   true
@@ -98,9 +105,13 @@ fn Climb.consider(edit self, draft: Draft) -> Bool {
 // Gauss-Newton steps on the frequency, the glide and the curve together.
 fn Climb.tune_pitch(edit self) {
   for _ in 0..4 {
+    if not @measured.has_moments {
+      @measured = @best.measure(@residual, @depth, with_moments: true)
+    }
+
     (from, gain_before) = (@best, @measured.gain())
     correction = angle_error(@measured, from.attack)
-    if @consider(from.bent(correction, 1.0)) {
+    if @consider(from.bent(correction, 1.0), with_moments: true) {
       if @measured.gain() <= gain_before * (1.0 + worthwhile) { return }
     } else {
       _ = @consider(from.bent(correction, 0.3))

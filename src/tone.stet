@@ -73,10 +73,13 @@ pub const rise_rates: [F32; 8] = [1024.0, 256.0, 64.0, 16.0, 8.0, 4.0, 2.0, 1.0]
 pub inline fn envelope(u: F32, rise_rate: F32) -> F32 {
   rising = u * rise_rate
   risen = if rising < 1.0 { rising } else { 1.0 }
-  fade = eighth_power(squared(squared(1.0 - u * 0.125)))
-  risen * risen * (3.0 - 2.0 * risen) * fade * (1.0 - eighth_power(u))
+  risen * risen * risen.mul_add(-2.0, 3.0) * fade(u) * (1.0 - eighth_power(u))
 }
 
+// The same, once the rise is over.
+pub inline fn risen_envelope(u: F32) -> F32 { fade(u) * (1.0 - eighth_power(u)) }
+
+inline fn fade(u: F32) -> F32 { eighth_power(squared(squared(u.mul_add(-0.125, 1.0)))) }
 inline fn squared(x: F32) -> F32 { x * x }
 inline fn eighth_power(x: F32) -> F32 { squared(squared(squared(x))) }
 
