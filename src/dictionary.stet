@@ -4,10 +4,13 @@
 // One transform scores a whole frame. Each lane first undoes one glide, so that the tones which
 // rise at that rate appear as its positive frequencies, and those which fall as its negative ones.
 import math { tau }
-import ./bands { Bands, Depth, passband }
-import ./bank { Bank, Spectrum }
+import cpu/simd512
+import ./bands { Depth, Energies, block_size, passband }
+import ./bank { Bank }
 import ./draft { Draft }
 import ./fft { Point, Row, lanes }
+import ./rows { fold_pairs, load, pick, plus, row, store, width }
+import ./tile { Tile }
 import ./tone { Attack, envelope, rise_rates }
 
 pub const scale_count = 9
@@ -112,18 +115,25 @@ pub fn Scale.frame_count(self, sample_count: Size) -> Size {
 
 // In the band's samples. The first frame starts a hop before the recording, because one that's
 // still rising hardly hears what's there.
-fn Scale.frame_start(self, frame: Size) -> Int { (frame - 1) * @hop() }
+pub fn Scale.frame_start(self, frame: Size) -> Int { (frame - 1) * @hop() }
+
+// Room for one frame and its transform.
+pub type Spectrum { sound: List<F32>, transform: bank.Spectrum }
+
+pub fn Spectrum.new() -> Spectrum {
+  Spectrum { sound: List.filled(max_frame_size, F32(0)), transform: bank.Spectrum.new() }
+}
 
 // The root of the gain of the frame's best tone. As a root, it changes by no more than the sound.
-pub fn Scale.score(self, residual: Bands, frame: Size, edit spectrum: Spectrum) -> F32 {
-  sound = residual.window(@depth, @frame_start(frame), @size)
-  (banks[@bank].best_gain(sound, edit spectrum) * F32(1 << @depth)).sqrt()
+pub fn Scale.score(self, tiles: [Tile], frame: Size, edit spectrum: Spectrum) -> F32 {
+  bands.read(tiles, @depth, @frame_start(frame), edit spectrum.sound[..@size])
+  (banks[@bank].best_gain(spectrum.sound, edit spectrum.transform) * F32(1 << @depth)).sqrt()
 }
 
 // The tone that earns a frame its score.
-pub fn Scale.best_match(self, residual: Bands, frame: Size, edit spectrum: Spectrum) -> Draft {
-  sound = residual.window(@depth, @frame_start(frame), @size)
-  peak = banks[@bank].best_peak(sound, edit spectrum)
+pub fn Scale.best_match(self, tiles: [Tile], frame: Size, edit spectrum: Spectrum) -> Draft {
+  bands.read(tiles, @depth, @frame_start(frame), edit spectrum.sound[..@size])
+  peak = banks[@bank].best_peak(spectrum.sound, edit spectrum.transform)
   bin = fft.bin_at(peak.position, @size)
   way = if bin <= @size / 2 { 1.0 } else { -1.0 }
   cycles = way * glide_cycles(peak.glide, @size)
@@ -135,4 +145,56 @@ pub fn Scale.best_match(self, residual: Bands, frame: Size, edit spectrum: Spect
     frequency: (F64(min(bin, @size - bin)) - 2.0 * pivot * cycles) / F64(length),
     glide: cycles / F64(length).powi(2),
   }
+}
+
+// For each of a run of frames, `share` times the most that a sound with these energies could score.
+// By Cauchy-Schwarz, that's the sum, over the frame's hops, of the sound's norm times the tone's.
+pub simd fn Scale.limits(
+  self,
+  energies: Energies,
+  first: Size,
+  count: Size,
+  share: F32,
+) -> List<F32> {
+  simd512.enable()
+  blocks_per_hop = @hop() / block_size
+  blocks = energies.from((first - 1) * blocks_per_hop)
+  var norms = List.filled(count.round_up(width) + width, F32(0))
+  for at in 0..count + hops_per_frame - 1 by width {
+    sums = hop_sums(blocks[at * blocks_per_hop..], blocks_per_hop)
+    store(edit norms, at, row(k => share * (sums[k] * F32(2 << @depth)).sqrt()))
+  }
+
+  tone_norms = @hop_norms[..hops_per_frame]
+  for at in 0..count by width {
+    var limits = [F32(0); width]
+    edit near = norms[at..at + 2 * width]
+    for hop in 0..hops_per_frame {
+      sound_norms = load(near, hop)
+      limits = row(k => limits[k] + tone_norms[hop] * sound_norms[k])
+    }
+
+    store(edit near, 0, limits)
+  }
+
+  norms.truncate(count)
+  norms
+}
+
+// Adds up each hop's blocks, in order.
+inline fn hop_sums(blocks: [F32], blocks_per_hop: Size) -> rows.Row {
+  if blocks_per_hop == 1 { return load(blocks, 0) }
+  (a, b) = (load(blocks, 0), load(blocks, width))
+  if blocks_per_hop == 2 { return fold_pairs(a, b, 1) }
+
+  (c, d) = (load(blocks, 2 * width), load(blocks, 3 * width))
+  plus(
+    plus(plus(fourths(a, b, c, d, 0), fourths(a, b, c, d, 1)), fourths(a, b, c, d, 2)),
+    fourths(a, b, c, d, 3),
+  )
+}
+
+inline fn fourths(a: rows.Row, b: rows.Row, c: rows.Row, d: rows.Row, first: Size) -> rows.Row {
+  (early, late) = (pick(a, b, k => k % 8 * 4 + first), pick(c, d, k => k % 8 * 4 + first))
+  pick(early, late, k => k + k / 8 * width)
 }

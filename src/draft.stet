@@ -1,6 +1,6 @@
 // A tone whose pitch isn't rounded yet, and how well it matches the remaining sound.
 import cpu/simd512
-import ./bands { Bands, Depth }
+import ./bands { Excerpt }
 import ./rows { Row, pick, plus, row, times, width }
 import ./tone { Attack, Length, Span, envelope, length_of, rise_rates, risen_envelope }
 
@@ -77,16 +77,12 @@ pub fn Measurement.gain(self) -> F64 {
   cosine * @rc[0] + sine * @rs[0]
 }
 
-// Measures in the band at this depth, and scales the sums up to the full sample rate. Only tuning
+// Measures in one band, and scales the sums up to the full sample rate. Only tuning
 // the pitch needs the moments, which are the sums with a power of u.
-pub fn Draft.measure(
-  self,
-  residual: Bands,
-  depth: Depth,
-  with_moments: Bool = false,
-) -> Measurement {
+pub fn Draft.measure(self, edit band: Excerpt, with_moments: Bool = false) -> Measurement {
   require @start >= 0
 
+  depth = band.depth
   step = 1 << depth
   first = @start.ceil_div(step)
   count = (@start + @length()).ceil_div(step) - first
@@ -103,7 +99,7 @@ pub fn Draft.measure(
     cubic: F32(@curve * length.powi(3)),
   }
 
-  sums = correlate(residual.window(depth, first, count.round_up(width)), sweep, with_moments)
+  sums = correlate(band.window(first, count.round_up(width)), sweep, with_moments)
   var rc = [0.0; 4], rs = [0.0; 4]
   for k, both in sums.products {
     (rc[k], rs[k]) = (F64(both[0]) * F64(step), F64(both[half]) * F64(step))

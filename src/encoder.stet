@@ -1,8 +1,12 @@
 // Matching pursuit: find the best match to the remaining sound, round it, subtract it, and repeat.
-import ./approximation { Approximation, always_improves }
-import ./bands { Bands }
+import ./approximation { Wave }
+import ./bands
 import ./fit
+import ./player { heard }
 import ./search { Search }
+import ./stream { Header, Stream }
+import ./tile { Tile }
+import ./tone { SampleRate, Tone }
 import ./wav { Recording }
 
 // A tone that delivers less than this share of what its frame promised waits for a later turn.
@@ -11,42 +15,74 @@ const least_share = 0.5
 // On the demo, this is over twice as fast as an exact search, and the error is within 0.1 dB.
 const usual_caution: F32 = 0.1
 
-// The recording is copied into the search in pieces of this many samples.
-const piece_size = 1 << 16
+spec fn miss_squared(target: [i16], tones: [Tone], at: Int) -> Int {
+  miss = Int(target.get(at) else 0) - heard(tones, at)
+  miss * miss
+}
+
+// The squared error between the recording and what these tones play.
+spec fn error_of(target: [i16], tones: [Tone]) -> Int { error_before(target, tones, target.size) }
+
+spec fn error_before(target: [i16], tones: [Tone], end: Int) -> Int {
+  if end <= 0 {
+    0
+  } else {
+    error_before(target, tones, end - 1) + miss_squared(target, tones, end - 1)
+  }
+}
+
+spec fn always_improves(target: [i16], tones: [Tone]) -> Bool {
+  every count in 0..tones.size {
+    error_of(target, tones[..count + 1]) < error_of(target, tones[..count])
+  }
+}
+
+// `energy` is the sum of the squares of the recording, and `error` that of what's still missing.
+pub data Encoded { stream: Stream, energy: Int, error: Int }
 
 // Stops at `max_tones`, or sooner if it finds no tone that would help. The limit plays no other
 // part, so a shorter stream is always the start of a longer one.
-pub fn encode(
-  take recording: Recording,
+pub fn encode(recording: Recording, max_tones: Size, caution: F32 = usual_caution) -> Encoded {
+  // Each tone lowers the squared error of what's played.
+  tested claim always_improves(recording.samples, result.stream.tones)
+  tested claim result.error == error_of(recording.samples, result.stream.tones)
+  tested claim result.stream.header.sample_count == recording.samples.size
+  tested claim result.stream.header.rate == recording.rate
+  tested claim result.stream.tones.size <= max_tones
+
+  encode_tiles(tile.tiles_of(recording.samples), recording.rate, max_tones, caution)
+}
+
+// The same, for a recording that was cut into tiles as it was read.
+pub fn encode_tiles(
+  take tiles: List<Tile>,
+  rate: SampleRate,
   max_tones: Size,
   caution: F32 = usual_caution,
-) -> Approximation {
-  claim always_improves(old recording.samples, result.stream.tones)
-  claim result.stream.header.sample_count == old recording.samples.size
-  claim result.stream.header.rate == old recording.rate
-  claim result.stream.tones.size <= max_tones
-
-  sample_count = recording.samples.size
-  var approximation = Approximation.new(recording)
-  var residual = Bands.silent(sample_count)
-  for from in 0..sample_count by piece_size {
-    _ = residual.write(from, approximation.residual(from, min(from + piece_size, sample_count)))
-  }
-
-  var search = Search.new(residual, sample_count, caution)
-  while approximation.stream.tones.size < max_tones {
-    found = search.best() else break
-    tone = fit.tuned_tone(found.draft, search.residual, found.depth, sample_count) else {
-      search.demote(found, 0)
+) -> Encoded {
+  sample_count = tiles[0].sample_count
+  energy = tiles.sum(each_tile => each_tile.energy)
+  var encoded = Encoded { stream: Stream.new(Header { rate, sample_count }), energy, error: energy }
+  search.prepare(edit tiles)
+  var finder = Search.new(tiles, caution), wave = Wave.new()
+  while encoded.stream.tones.size < max_tones {
+    found = finder.best(edit tiles) else break
+    tone = fit.tuned_tone(found.draft, tiles, found.depth, sample_count) else {
+      finder.demote(edit tiles, found, 0)
       continue
     }
 
     least_gain = (least_share * found.gain).to_int() else panic("gains are finite")
-    match approximation.offer(tone, least_gain) {
-      :added => search.write(tone.start, approximation.residual(tone.start, tone.end()))
-      :declined(gain) => search.demote(found, gain)
+    match approximation.offer(edit tiles, tone, least_gain, edit wave) {
+      :added(gain) => {
+        changes = bands.refresh(edit tiles, tone, wave)
+        finder.mark_stale(edit tiles, changes)
+        encoded.stream.push(tone)
+        encoded.error -= gain
+      }
+      :declined(gain) => finder.demote(edit tiles, found, gain)
     }
   }
 
-  approximation
+  encoded
 }

@@ -92,6 +92,8 @@ test "with no limit, it stops when it finds no tone that helps" {
   errors = errors_by_prefix(samples, 1 << 40)
 
   // Every tone fades out inside the recording, so none can do much for its last two samples.
-  left = encode(Recording { rate: 8000, samples }, 1 << 40).residual(0, 38)
+  tones = encode(Recording { rate: 8000, samples }, 1 << 40).stream.tones
+  played = player.samples_between(tones, 0, 38)
+  left = List.filled_by(38, at => F32(samples[at] - played[at]))
   expect energy_of(left) < F64(errors[0]) / 100.0
 }

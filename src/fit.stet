@@ -1,7 +1,8 @@
 // Tunes a rough match from the dictionary, and rounds it to a tone that the stream can hold.
 import math { tau }
-import ./bands { Bands, Depth }
+import ./bands { Depth, Excerpt }
 import ./draft { Draft, Measurement }
+import ./tile { Tile }
 import ./tone {
   Attack, Level, Pitch, SampleCount, Span, Tone, eighths_of, envelope, envelope_peaks, frequency_of,
   length_of, rise_rates,
@@ -49,25 +50,14 @@ fn mean_product(a: [F64; 4], b: [F64; 4], attack: Attack) -> F64 {
 }
 
 // The best draft so far, in a climb that keeps any change that explains more of the sound.
-type Climb {
-  residual: read Bands,
-  sample_count: SampleCount,
-  depth: Depth,
-  best: Draft,
-  measured: Measurement,
-}
+type Climb { band: Excerpt, sample_count: SampleCount, best: Draft, measured: Measurement }
 
 // Returns none if no tone fits there, or none is loud enough to be saved.
-pub fn tuned_tone(rough: Draft, residual: Bands, depth: Depth, sample_count: SampleCount) -> Tone? {
+pub fn tuned_tone(rough: Draft, tiles: [Tile], depth: Depth, sample_count: SampleCount) -> Tone? {
   best = try moved_inside(rough, sample_count)
-  var climb = Climb {
-    residual,
-    sample_count,
-    depth,
-    best,
-    measured: best.measure(residual, depth, with_moments: true),
-  }
-
+  var band = Excerpt.new(tiles, depth)
+  measured = best.measure(edit band, with_moments: true)
+  var climb = Climb { band, sample_count, best, measured }
   var stride = max(best.length() / 16, 1)
   for _ in 0..max_rounds {
     gain_before = climb.measured.gain()
@@ -79,7 +69,7 @@ pub fn tuned_tone(rough: Draft, residual: Bands, depth: Depth, sample_count: Sam
     }
   }
 
-  rounded(climb.best, residual, depth)
+  rounded(climb.best, edit climb.band)
 }
 
 // A frame of the dictionary may hang over either end of the recording, and a tone may not.
@@ -96,7 +86,7 @@ fn moved_inside(rough: Draft, sample_count: SampleCount) -> Draft? {
 fn Climb.consider(edit self, draft: Draft, with_moments: Bool = false) -> Bool {
   if draft.start < 0 or draft.start + draft.length() > @sample_count { return false }
   if not survives_rounding(draft) { return false }
-  measured = draft.measure(@residual, @depth, with_moments)
+  measured = draft.measure(edit @band, with_moments)
   if measured.gain() <= @measured.gain() { return false }
   (@best, @measured) = (draft, measured)
   true
@@ -105,9 +95,7 @@ fn Climb.consider(edit self, draft: Draft, with_moments: Bool = false) -> Bool {
 // Gauss-Newton steps on the frequency, the glide and the curve together.
 fn Climb.tune_pitch(edit self) {
   for _ in 0..4 {
-    if not @measured.has_moments {
-      @measured = @best.measure(@residual, @depth, with_moments: true)
-    }
+    if not @measured.has_moments { @measured = @best.measure(edit @band, with_moments: true) }
 
     (from, gain_before) = (@best, @measured.gain())
     correction = angle_error(@measured, from.attack)
@@ -177,7 +165,7 @@ fn glide_steps(draft: Draft) -> F64 { 2.0 * draft.glide * F64(draft.length()).po
 fn curve_steps(draft: Draft) -> F64 { draft.curve * F64(draft.length()).powi(3) }
 
 // Rounds from the curve down to the level, and lets each parameter make up for those before it.
-fn rounded(draft: Draft, residual: Bands, depth: Depth) -> Tone? {
+fn rounded(draft: Draft, edit band: Excerpt) -> Tone? {
   var near = unaliased(draft)
   curve = nearest(curve_steps(near), -512, 511)
   near = near.bent(bends[near.attack][3].terms, F64(curve) - curve_steps(near))
@@ -186,7 +174,7 @@ fn rounded(draft: Draft, residual: Bands, depth: Depth) -> Tone? {
   pitch = nearest_pitch(near.frequency)
   near.frequency = frequency_of(pitch)
 
-  measured = near.measure(residual, depth)
+  measured = near.measure(edit band)
   (cosine, sine) = measured.best_mix()
   phase = nearest((-sine).atan2(cosine) / tau * 64.0, -32, 32).floor_mod(64)
   level = try nearest_level(best_amount(measured, phase) * envelope_peaks[near.attack])

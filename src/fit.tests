@@ -29,7 +29,9 @@ test "rounding keeps a wave whose frequency is negative or above a half" {
   frequency = each(0.02, -0.02, 0.98)
   stroke = Draft { ..rough, frequency, glide: 1.23e-6, curve: -4.5e-10 }
   sound = sound_of(stroke, 0.6, 2400)
-  tone = rounded(stroke, bands_of(sound), 0) else panic("no tone")
+  tiles = bands_of(sound)
+  var band = Excerpt.new(tiles, 0)
+  tone = rounded(stroke, edit band) else panic("no tone")
   expect share_left(sound, tone) < 0.005
 }
 

@@ -1,6 +1,6 @@
 // Describes streams in seconds, hertz and decibels, for people to read.
 import unicode
-import ./approximation { Approximation }
+import ./encoder { Encoded }
 import ./stream { Stream, header_size, tone_size }
 import ./tone { Tone, eighths_of, frequency_of }
 
@@ -9,11 +9,10 @@ const headings: List<Text> = [
 ]
 
 // The size of a new stream, and how close it comes to the recording.
-pub fn summarize(encoded: Approximation) -> Text {
+pub fn summarize(encoded: Encoded) -> Text {
   size = "{encoded.stream.tones.size.with_noun("tone", "tones")} in {encoded.stream.size()} bytes"
   if encoded.error == 0 { return "{size}, with no error" }
-  energy = encoded.target.sum(sample => Int(sample) * Int(sample))
-  ratio = 10.0 * (F64(energy) / F64(encoded.error)).log10()
+  ratio = 10.0 * (F64(encoded.energy) / F64(encoded.error)).log10()
   "{size}, with the error {ratio.to_fixed(1)} dB below the sound"
 }
 

@@ -44,3 +44,8 @@ inline fn higher_of_pair(values: Row, distance: Lane) -> Row {
   others = pick(values, values, k => k ^ distance)
   row(k => higher(values[k], others[k]))
 }
+
+// Adds the lanes that are `distance` apart, and has a's sums followed by b's.
+pub inline fn fold_pairs(a: Row, b: Row, distance: Lane) -> Row {
+  plus(pick(a, b, k => k + (k & -distance)), pick(a, b, k => k + (k & -distance) + distance))
+}

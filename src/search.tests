@@ -1,44 +1,59 @@
 import random
-import ./sounds { bands_of }
+import ./approximation { Wave }
+import ./sounds { any_tone, band_of, bands_of, noise, with_tones }
+import ./tone { Tone }
 
-fn noise(edit rng: random.Rng, size: Size, loudness: F64) -> List<F32> {
-  List.filled_by(size, _ => F32(rng.normal() * loudness))
+type Scene { tiles: List<Tile>, search: Search }
+
+fn Scene.new(sound: [F32]) -> Scene {
+  var tiles = bands_of(sound)
+  prepare(edit tiles)
+  Scene { search: Search.new(tiles, 1.0), tiles }
+}
+
+fn Scene.best(edit self) -> Match? { @search.best(edit @tiles) }
+
+fn Scene.subtract(edit self, tone: Tone) {
+  var wave = Wave.new()
+  expect approximation.offer(edit @tiles, tone, 0, edit wave) is :added(..)
+  changes = bands.refresh(edit @tiles, tone, wave)
+  @search.mark_stale(edit @tiles, changes)
 }
 
 test "after each change, it finds what a new search would" {
-  var rng = random.new(1), sound = noise(edit rng, 700, 100.0)
-  var search = Search.new(bands_of(sound), sound.size, 1.0)
-  for round in 0..6 {
-    from = rng.below(600)
-    patch = noise(edit rng, 1 + rng.below(100), if round % 2 == 0 { 900.0 } else { 0.0 })
-    sound[from..from + patch.size].copy_from(patch)
-    search.write(from, patch)
-
-    var fresh = Search.new(bands_of(sound), sound.size, 1.0)
-    expect search.best() == fresh.best()
+  var rng = random.new(1)
+  tones = List.filled_by(6, _ => any_tone(edit rng, 0, 700))
+  var scene = Scene.new(with_tones(noise(edit rng, 700, 100.0), tones))
+  for tone in tones {
+    scene.subtract(tone)
+    var fresh = Scene.new(band_of(scene.tiles, 0, 0, 700))
+    expect scene.best() == fresh.best()
   }
 }
 
 test "a change leaves the scores of distant frames alone" {
   var rng = random.new(2)
-  var search = Search.new(bands_of(noise(edit rng, 1024, 100.0)), 1024, 1.0)
-  before = copy search.by_scale[0].scores
-  search.write(512, noise(edit rng, 16, 100.0))
+  tone = Tone { ..any_tone(edit rng, 0, 700), start: 512, span: 8 }
+  var scene = Scene.new(with_tones(noise(edit rng, 1024, 100.0), [tone]))
+  before = copy scene.tiles[0].frames.scores.scores
+  scene.subtract(tone)
 
   // These are the frames of 128 samples that include samples 512 to 527.
-  for frame, is_stale in search.by_scale[0].is_stale {
-    expect is_stale == (26 <= frame <= 33)
-    expect (search.by_scale[0].scores.score(frame) != before.score(frame)) == is_stale
+  after = scene.tiles[0].frames
+  for frame in 0..frames_per_tile(0) {
+    expect (after.states[frame] is :stale) == (26 <= frame <= 33)
+    expect (after.scores.scores[frame] != before[frame]) == (26 <= frame <= 33)
   }
 }
 
 test "a demoted match gives way, and silence has no match" {
   var rng = random.new(3)
-  var search = Search.new(bands_of(noise(edit rng, 200, 100.0)), 200, 1.0)
-  first = search.best() else panic("no match")
-  search.demote(first, 0)
-  expect search.best() is some(second) and second != first and second.gain <= first.gain
+  tone = any_tone(edit rng, 0, 200)
+  var scene = Scene.new(with_tones(List.filled(200, F32(0)), [tone]))
+  first = scene.best() else panic("no match")
+  scene.search.demote(edit scene.tiles, first, 0)
+  expect scene.best() is some(second) and second != first and second.gain <= first.gain
 
-  search.write(0, List.filled(200, F32(0)))
-  expect search.best() is none
+  scene.subtract(tone)
+  expect scene.best() is none
 }

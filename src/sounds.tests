@@ -1,13 +1,44 @@
 // Sounds for the tests of several modules.
 import math { tau }
-import ./bands { Bands }
+import random
+import ./bands { Depth }
 import ./draft { Draft }
-import ./tone { envelope, rise_rates }
+import ./tile { Tile, tiles_of }
+import ./tone { Tone, envelope, rise_rates }
 
-pub fn bands_of(sound: [F32]) -> Bands {
-  var residual = Bands.silent(sound.size)
-  _ = residual.write(0, sound)
-  residual
+pub fn bands_of(sound: [F32]) -> List<Tile> {
+  var tiles = tiles_of(sound.map(sample => i16(sample.round().to_int() else panic("it's finite"))))
+  bands.fill(edit tiles)
+  tiles
+}
+
+pub fn band_of(tiles: [Tile], depth: Depth, from: Int, to: Int) -> List<F32> {
+  var samples = List.filled(to - from, F32(0))
+  bands.read(tiles, depth, from, edit samples)
+  samples
+}
+
+pub fn noise(edit rng: random.Rng, size: Size, loudness: F64) -> List<F32> {
+  List.filled_by(size, _ => F32((rng.normal() * loudness).round()))
+}
+
+// A tone of up to 448 samples, somewhere from `from` up to `to`.
+pub fn any_tone(edit rng: random.Rng, from: Size, to: Size) -> Tone {
+  loop {
+    (start, span, pitch) = (from + rng.below(to - from), rng.below(28), rng.below(16_384))
+    tone = Tone { start, span, attack: 3, pitch, glide: 1, curve: 0, phase: 5, level: 76 }
+    if tone.end() <= to { return tone }
+  }
+}
+
+// The sound with the tones in it, so that offering them will help.
+pub fn with_tones(sound: [F32], tones: [Tone]) -> List<F32> {
+  var mixed = copy sound
+  for tone in tones {
+    for n in 0..tone.length() { mixed[tone.start + n] += F32(tone.voice().sample(n)) }
+  }
+
+  mixed
 }
 
 // A draft's wave with no rounding, and with silence around it. The phase is in cycles.

@@ -1,76 +1,52 @@
-// A list of scores that keeps track of its highest, when a run of neighbors changes at a time.
+// 4,096 scores that keep track of their highest, when a run of neighbors changes at a time.
+import masks { bitmask_x16, first_set_bit }
+import ./rows { highest, load, width }
 
-// A group of scores fills one cache line.
-const group_size = 16
+pub const capacity = width * width * width
 
-// The first round has the scores, and each later one has the highest of each group in the one
-// before. Rounds are padded with zeros to whole groups, and the last has a single group.
-pub type Tournament { rounds: List<List<F32>>, pub readonly highest: F32 }
-
-// No score may be negative.
-pub fn Tournament.new(take scores: List<F32>) -> Tournament {
-  count = scores.size
-  scores.grow_to(max(count, 1).round_up(group_size), 0.0)
-  var rounds: List<List<F32>> = [scores]
-  while rounds[rounds.size - 1].size > group_size {
-    groups = rounds[rounds.size - 1].size / group_size
-    rounds.push(List.filled(groups.round_up(group_size), F32(0)))
-  }
-
-  var tournament = Tournament { rounds, highest: 0.0 }
-  tournament.replay(0, count)
-  tournament
+// Each round has the highest of each row in the one before. No score may be negative.
+pub type Tournament {
+  pub readonly scores: List<F32> = [],
+  semifinal: [F32; width * width] = [0.0; width * width],
+  final: [F32; width] = [0.0; width],
+  pub readonly highest: F32 = 0.0,
 }
 
-pub fn Tournament.score(self, index: Size) -> F32 { @rounds[0][index] }
+pub fn Tournament.new() -> Tournament { Tournament { scores: List.filled(capacity, F32(0)) } }
+
+// A placeholder, which has no room for scores.
+pub fn Tournament.empty() -> Tournament { Tournament {} }
 
 // The first index that has the highest score.
-pub fn Tournament.winner(self) -> Size {
-  var index = 0
-  for round in reverse @rounds {
-    first = index * group_size
-    group = round[first..first + group_size]
-    index = first + (group.find(@highest) else panic("each round has the highest score"))
-  }
+pub simd fn Tournament.winner(self) -> Size {
+  find(@scores, find(@semifinal, find(@final, 0, @highest), @highest), @highest)
+}
 
-  index
+inline fn find(round: [F32], group: Size, score: F32) -> Size {
+  scores = load(round, group * width)
+  group * width + first_set_bit(bitmask_x16(k => scores[k] == score))
+}
+
+// Lets `change` edit a run of the scores.
+pub inline fn Tournament.update(edit self, first: Size, count: Size, change: fn(edit [F32])) {
+  change(edit @scores[first..first + count])
+  @replay(first, first + count)
 }
 
 pub fn Tournament.set(edit self, index: Size, score: F32) {
-  @rounds[0][index] = score
+  @scores[index] = score
   @replay(index, index + 1)
 }
 
-// Adds the amounts to the scores from the index `first` on.
-pub fn Tournament.raise(edit self, first: Size, amounts: [F32]) {
-  edit scores = @rounds[0][first..first + amounts.size]
-  for k in 0..amounts.size { scores[k] += amounts[k] }
-  @replay(first, first + amounts.size)
-}
-
 // Brings the later rounds up to date with the scores from `from` up to `to`.
-fn Tournament.replay(edit self, from: Size, to: Size) {
-  var first = from, end = to
-  for round in 1..@rounds.size {
-    (first, end) = (first / group_size, end.ceil_div(group_size))
-    for group in first..end {
-      @rounds[round][group] = highest_in(@rounds[round - 1], group)
-    }
+simd fn Tournament.replay(edit self, from: Size, to: Size) {
+  for group in from / width..to.ceil_div(width) {
+    @semifinal[group] = highest(load(@scores, group * width))
   }
 
-  @highest = highest_in(@rounds[@rounds.size - 1], 0)
-}
-
-fn highest_in(round: [F32], group: Size) -> F32 {
-  scores = round[group * group_size..(group + 1) * group_size]
-  var best = [F32(0); 4]
-  for row in 0..group_size / 4 {
-    for k in 0..4 { best[k] = higher(scores[4 * row + k], best[k]) }
+  for group in from / (width * width)..to.ceil_div(width * width) {
+    @final[group] = highest(load(@semifinal, group * width))
   }
 
-  higher(higher(best[0], best[1]), higher(best[2], best[3]))
-}
-
-inline fn higher(a: F32, b: F32) -> F32 {
-  if a > b { a } else { b }
+  @highest = highest(@final)
 }

@@ -1,0 +1,49 @@
+// The scores of one tile's frames, at every scale, and the order that frames are taken in.
+import ./tournament { Tournament, capacity }
+
+pub type ScaleIndex = Int where 0 <= it < 9
+
+// A frame's number counts from the start of the recording.
+pub data Frame { scale: ScaleIndex, number: Int where 0 <= it < 1 << 28 }
+
+pub fn frames_per_tile(scale: ScaleIndex) -> Size { (capacity / 2) >> scale }
+
+pub fn Frame.tile(self) -> Size { @number >> (11 - @scale) }
+
+// Its place among its tile's frames, which go from the shortest scale to the longest.
+pub fn Frame.slot(self) -> Size {
+  capacity - (capacity >> @scale) + (@number & (frames_per_tile(@scale) - 1))
+}
+
+// A score and its frame, as one number. The highest score comes first, then the shortest scale, and
+// then the earliest frame.
+pub type Rank = u64
+
+pub fn Frame.rank(self, score: F32) -> Rank {
+  (u64(score.bits()) << 32) | u64(~u32((@scale << 28) | @number))
+}
+
+pub fn score_of(rank: Rank) -> F32 { F32.from_bits(u32(rank >> 32)) }
+
+pub fn frame_of(rank: Rank) -> Frame {
+  id = Int(~u32.wrap(rank))
+  Frame { scale: id >> 28, number: id & 0xfff_ffff }
+}
+
+pub type State =
+  | fresh
+  | stale  // Its sound has changed since it was scored.
+
+pub data Frames { scores: Tournament = Tournament.empty(), states: List<State> = [] }
+
+pub fn Frames.new() -> Frames {
+  Frames { scores: Tournament.new(), states: List.filled(capacity, State.fresh) }
+}
+
+// The rank of the first frame in the tile that has this index.
+pub fn Frames.top(self, tile: Size) -> Rank {
+  slot = @scores.winner()
+  scale = 12 - (capacity - 1 - slot).bit_width()
+  count = frames_per_tile(scale)
+  Frame { scale, number: tile * count + (slot & (count - 1)) }.rank(@scores.highest)
+}
