@@ -2,7 +2,7 @@
 // the listener.
 import ./page { page_size }
 import ./player { add_tone }
-import ./tile { Tile, each_piece, pages_per_tile, tile_size }
+import ./tile { Tile, each_piece, pages_per_tile, tiles_near }
 import ./tone { Tone }
 
 // Each says how far the tone lowers the error, if at all.
@@ -33,11 +33,8 @@ pub fn offer(edit tiles: [Tile], tone: Tone, least_gain: Size, edit wave: Wave) 
   if gain <= least_gain { return :declined(max(gain, 0)) }
 
   add(edit tiles, edit wave)
-  first = tiles[0].index
-  for index in tone.start / tile_size..tone.end().ceil_div(tile_size) {
-    tiles[index - first].tones.push(tone)
-  }
-
+  (first, end) = tiles_near(tone)
+  for index in first..end { tiles[index - tiles[0].index].tones.push(tone) }
   :added(gain)
 }
 

@@ -187,6 +187,29 @@ inline fn Energies.measure(edit self, at: Size, block: fn(Int) -> Row) {
   store(edit @padded, at / block_size - @first + padding, fold_pairs(sums[0], sums[1], 1))
 }
 
+// Of whole strips of sound, counting from its start.
+pub simd fn Energies.of(sound: [F32]) -> Energies {
+  var energies = Energies.new(0, sound.size)
+  for at in 0..sound.size by strip_size {
+    strip = sound[at..at + strip_size]
+    energies.measure(at, block => load(strip, block * width))
+  }
+
+  energies
+}
+
+// Of the remaining sound from `from` up to `to`.
+pub simd fn loudness(tiles: [Tile], from: Size, to: Size) -> Energies {
+  simd512.enable()
+  var energies = Energies.new(from, to), strip = [F32(0); strip_size]
+  for at in from - from % strip_size..min(to, tiles[0].sample_count) by strip_size {
+    read(tiles, 0, at, edit strip)
+    energies.measure(at, block => load(strip, block * width))
+  }
+
+  energies
+}
+
 // Brings the deeper bands up to date with a tone's wave, and returns how far each band has moved.
 pub simd fn refresh(edit tiles: [Tile], tone: Tone, wave: Wave) -> List<Energies> {
   simd512.enable()

@@ -31,6 +31,7 @@ pub type Scale {
   pub readonly depth: Depth,
   pub readonly size: Size,            // A frame's samples, in the band at that depth.
   pub readonly hop_norms: List<F32>,  // The root of the share of a tone's energy in each hop.
+  heights: List<F32>,                 // The envelope, of unit energy.
   bank: Size,
 }
 
@@ -44,6 +45,7 @@ fn Scale.new(length: Size) -> Scale {
     depth: (length / size).trailing_zeros(),
     size,
     hop_norms: heights.chunks(size / hops_per_frame).map(hop => math.dot(hop, hop).sqrt() / norm),
+    heights: heights.map(height => height / norm),
     bank: min((length / shortest).trailing_zeros(), 3),
   }
 }
@@ -118,7 +120,7 @@ pub fn Scale.frame_count(self, sample_count: Size) -> Size {
 pub fn Scale.frame_start(self, frame: Size) -> Int { (frame - 1) * @hop() }
 
 // Room for one frame and its transform.
-pub type Spectrum { sound: List<F32>, transform: bank.Spectrum }
+pub type Spectrum { sound: List<F32>, pub transform: bank.Spectrum }
 
 pub fn Spectrum.new() -> Spectrum {
   Spectrum { sound: List.filled(max_frame_size, F32(0)), transform: bank.Spectrum.new() }
@@ -127,7 +129,23 @@ pub fn Spectrum.new() -> Spectrum {
 // The root of the gain of the frame's best tone. As a root, it changes by no more than the sound.
 pub fn Scale.score(self, tiles: [Tile], frame: Size, edit spectrum: Spectrum) -> F32 {
   bands.read(tiles, @depth, @frame_start(frame), edit spectrum.sound[..@size])
-  (banks[@bank].best_gain(spectrum.sound, edit spectrum.transform) * F32(1 << @depth)).sqrt()
+  @score_sound(spectrum.sound, edit spectrum.transform)
+}
+
+pub fn Scale.score_sound(self, sound: [F32], edit transform: bank.Spectrum) -> F32 {
+  (banks[@bank].best_gain(sound, edit transform) * F32(1 << @depth)).sqrt()
+}
+
+// The most that a frame could score, which is if a tone matched the sign of every sample.
+pub simd fn Scale.limit(self, tiles: [Tile], frame: Size, edit spectrum: Spectrum) -> F32 {
+  bands.read(tiles, @depth, @frame_start(frame), edit spectrum.sound[..@size])
+  var sums = [F32(0); width]
+  for at in 0..@size by width {
+    (sound, heights) = (load(spectrum.sound, at), load(@heights, at))
+    sums = row(k => sound[k].abs().mul_add(heights[k], sums[k]))
+  }
+
+  rows.total(sums) * F32(2 << @depth).sqrt()
 }
 
 // The tone that earns a frame its score.

@@ -76,7 +76,7 @@ pub fn encode_tiles(
     match approximation.offer(edit tiles, tone, least_gain, edit wave) {
       :added(gain) => {
         changes = bands.refresh(edit tiles, tone, wave)
-        finder.mark_stale(edit tiles, changes)
+        finder.mark_stale(edit tiles, tone, changes)
         encoded.stream.push(tone)
         encoded.error -= gain
       }

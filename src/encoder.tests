@@ -1,13 +1,15 @@
 import math { tau }
 import random
+import /test/plain/encoder as plain
 import ./player
 import ./sounds { energy_of }
 import ./stream
 
-// Encodes, and then plays each prefix of the saved bytes. Returns the squared error of each, having
-// checked that it has the full length and improves on the one before.
+// Encodes as the plain encoder does, and then plays each prefix of the saved bytes. Returns the
+// squared error of each, having checked that it has the full length and improves on the one before.
 fn errors_by_prefix(samples: [i16], max_tones: Size) -> List<Int> {
   encoded = encode(Recording { rate: 8000, samples }, max_tones)
+  expect encoded.stream == plain.encode(Recording { rate: 8000, samples }, max_tones).stream
   bytes = encoded.stream.bytes()
   var errors = List<Int>()
   for size in 12..=bytes.size by 11 {

@@ -32,7 +32,11 @@ pub fn frame_of(rank: Rank) -> Frame {
 
 pub type State =
   | fresh
-  | stale  // Its sound has changed since it was scored.
+  | stale     // Its sound has changed since it was scored.
+  | bounded   // It's asleep, and has an upper limit in place of a score.
+  | measured  // It's asleep, and that limit is its true score.
+
+pub inline fn State.is_asleep(self) -> Bool { self is :bounded | :measured }
 
 pub data Frames { scores: Tournament = Tournament.empty(), states: List<State> = [] }
 

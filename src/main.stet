@@ -1,5 +1,6 @@
 // The command line. Only this module reads or writes files.
 import cli
+import cores
 import error
 import io
 import settings
@@ -73,6 +74,7 @@ fn read_stream(from: Path?) -> Stream {
 }
 
 fn encode(from: Path?, to: Path?, size: StreamSize?) {
+  cores.use_huge_pages()
   refuse_overwriting(from, to)
   recording = wav.parse(read_all(from)) catch wav.Problem(problem) {
     fail error.other("can't read the recording: {problem}")

@@ -49,3 +49,10 @@ inline fn higher_of_pair(values: Row, distance: Lane) -> Row {
 pub inline fn fold_pairs(a: Row, b: Row, distance: Lane) -> Row {
   plus(pick(a, b, k => k + (k & -distance)), pick(a, b, k => k + (k & -distance) + distance))
 }
+
+pub inline fn total(values: Row) -> F32 {
+  of_2 = fold_pairs(values, values, 8)
+  of_4 = fold_pairs(of_2, of_2, 4)
+  of_8 = fold_pairs(of_4, of_4, 2)
+  fold_pairs(of_8, of_8, 1)[0]
+}

@@ -3,12 +3,23 @@
 // Every frame is scored once. After that, a change to the sound only touches the frames that it
 // overlaps. Even those aren't scored again right away: each is marked as stale and raised by a
 // share of what it could have gained, and is only scored if that brings it to the top.
+//
+// Most frames are short, and few of those ever win. So the frames of the first band start *asleep*,
+// ranked by a cheap upper limit on their true score. One that reaches the top even by its true
+// score is woken, by replaying its past. It then has just the score that it would have had all
+// along.
 import parallel
+import cpu/simd512
 import ./bands { Energies, block_size }
-import ./dictionary { Spectrum, hops_per_frame, scales }
+import ./dictionary { Spectrum, hops_per_frame, max_frame_size, scales }
 import ./draft { Draft }
-import ./frames { Frame, Frames, Rank, frame_of, frames_per_tile, score_of }
-import ./tile { Tile, each_piece }
+import ./frames { Frame, Frames, Rank, State, frame_of, frames_per_tile, score_of }
+import ./player { add_tone, limited }
+import ./tile { Tile, each_piece, tile_size, tiles_near }
+import ./tone { Tone }
+
+// A limit is raised by this factor, which is far more than rounding could add to a score.
+const slack: F32 = 1.001
 
 // Works out a whole recording's bands and scores.
 pub fn prepare(edit tiles: [Tile]) {
@@ -19,21 +30,37 @@ pub fn prepare(edit tiles: [Tile]) {
 
 fn first_scores(tiles: [Tile], tile: Size) -> Frames {
   var frames = Frames.new(), spectrum = Spectrum.new()
+  loudness = loudness_around(tiles, tile * tile_size, (tile + 1) * tile_size)
   for index, scale in scales {
     first = Frame { scale: index, number: tile * frames_per_tile(index) }
     count =
       (scale.frame_count(tiles[0].sample_count) - first.number).clamp(0, frames_per_tile(index))
     frames.scores.update(first.slot(), count, (edit scores) => {
-      for k, edit score in scores { score = scale.score(tiles, first.number + k, edit spectrum) }
+      if scale.depth == 0 {
+        scores.copy_from(scale.limits(loudness, first.number, count, slack))
+      } else {
+        for k, edit score in scores { score = scale.score(tiles, first.number + k, edit spectrum) }
+      }
     })
+
+    if scale.depth == 0 {
+      frames.states[first.slot()..first.slot() + count].fill(:bounded)
+    }
   }
 
   frames
 }
 
+// Covers every frame of the first band that overlaps these positions.
+fn loudness_around(tiles: [Tile], from: Size, to: Size) -> Energies {
+  bands.loudness(tiles, max(from - max_frame_size, 0), to + max_frame_size)
+}
+
 // A search in one run of tiles, which is passed to each method.
 pub type Search {
-  ranks: List<Rank>,  // A binary tree, whose leaves are the tiles' tops and whose root is item 1.
+  ranks: List<Rank>,   // A binary tree, whose leaves are the tiles' tops and whose root is item 1.
+  floor: Rank,         // The lowest that has been taken since the last tone.
+  floors: List<Rank>,  // For each tile, the lowest between its own last tone and that one.
   spectrum: Spectrum,
   caution: F32,
 }
@@ -51,6 +78,8 @@ pub type Match {
 pub fn Search.new(tiles: [Tile], caution: F32) -> Search {
   var search = Search {
     ranks: List.filled(2 * tiles.size, u64(0)),
+    floor: u64.max_value(),
+    floors: List.filled(tiles.size, u64.max_value()),
     spectrum: Spectrum.new(),
     caution,
   }
@@ -73,16 +102,63 @@ pub fn Search.best(edit self, edit tiles: [Tile]) -> Match? {
     (score, frame) = (score_of(@ranks[1]), frame_of(@ranks[1]))
     if score < 1.0 { return none }
     (scale, place) = (scales[frame.scale], frame.tile() - tiles[0].index)
-    if tiles[place].frames.states[frame.slot()] is :fresh {
-      draft = scale.best_match(tiles, frame.number, edit @spectrum)
-      return Match { frame, draft, depth: scale.depth, gain: F64(score).powi(2) }
+    @floor = min(@floor, @ranks[1])
+    (revised, state) = match tiles[place].frames.states[frame.slot()] {
+      :fresh => {
+        draft = scale.best_match(tiles, frame.number, edit @spectrum)
+        return Match { frame, draft, depth: scale.depth, gain: F64(score).powi(2) }
+      }
+      :stale => (scale.score(tiles, frame.number, edit @spectrum), State.fresh)
+      :bounded => {
+        limit = scale.limit(tiles, frame.number, edit @spectrum) * slack
+        if limit < score {
+          (limit, State.bounded)
+        } else {
+          (scale.score(tiles, frame.number, edit @spectrum), State.measured)
+        }
+      }
+      :measured => @wake(tiles, frame)
     }
 
-    @set(edit tiles, frame, scale.score(tiles, frame.number, edit @spectrum), :fresh)
+    @set(edit tiles, frame, revised, state)
   }
 }
 
-fn Search.set(edit self, edit tiles: [Tile], frame: Frame, score: F32, state: frames.State) {
+// Starts from the recording, and takes a sleeping frame through each tone that has overlapped it.
+simd fn Search.wake(edit self, tiles: [Tile], frame: Frame) -> (F32, State) {
+  (scale, tile) = (scales[frame.scale], tiles[frame.tile() - tiles[0].index])
+  from = scale.frame_start(frame.number)
+  var sound = [F32(0); max_frame_size], change = [F32(0); max_frame_size]
+  var sums = [i32(0); max_frame_size]
+  bands.read(tiles, 0, from, edit sound[..scale.size])
+  for tone in tile.tones { add_tone(edit sums[..scale.size], from, tone) }
+  for n in 0..max_frame_size { sound[n] += F32(limited(sums[n])) }
+  recorded = sound
+  sums.fill(0)
+
+  var score = scale.score_sound(sound, edit @spectrum.transform), state = State.fresh
+  var floor = u64.max_value()
+  for index, tone in tile.tones {
+    floor = min(floor, tile.floors[index])
+    if not tone.overlaps(from, from + scale.size) { continue }
+    if state is :stale and frame.rank(score) > floor {
+      score = scale.score_sound(sound, edit @spectrum.transform)
+    }
+
+    add_tone(edit sums[..scale.size], from, tone)
+    for n in 0..max_frame_size {
+      left = recorded[n] - F32(limited(sums[n]))
+      (change[n], sound[n]) = (left - sound[n], left)
+    }
+
+    score += scale.limits(Energies.of(change), 1, 1, @caution)[0]
+    (state, floor) = (State.stale, u64.max_value())
+  }
+
+  (score, state)
+}
+
+fn Search.set(edit self, edit tiles: [Tile], frame: Frame, score: F32, state: State) {
   place = frame.tile() - tiles[0].index
   tiles[place].frames.scores.set(frame.slot(), score)
   tiles[place].frames.states[frame.slot()] = state
@@ -94,28 +170,68 @@ pub fn Search.demote(edit self, edit tiles: [Tile], found: Match, gain: Size) {
   @set(edit tiles, found.frame, F32(gain).sqrt(), :fresh)
 }
 
-// Takes account of how far each band has moved.
-pub simd fn Search.mark_stale(edit self, edit tiles: [Tile], changes: [Energies]) {
+// Takes account of a tone, given how far it has moved each band.
+pub fn Search.mark_stale(edit self, edit tiles: [Tile], tone: Tone, changes: [Energies]) {
+  @note_floors(edit tiles, tone)
+  loudness = loudness_around(tiles, tone.start, tone.end())
   first_tile = tiles[0].index
   var low = tiles.size, high = 0
   for index, scale in scales {
     change = changes[scale.depth]
     (first, end) = frames_over(scale, change, tiles[0].sample_count)
     rises = scale.limits(change, first, end - first, @caution)
+    limits = if scale.depth == 0 { scale.limits(loudness, first, end - first, slack) } else { [] }
     each_piece(first, end, frames_per_tile(index), (tile, _, done, count) => {
       edit frames = tiles[tile - first_tile].frames
       slot = Frame { scale: index, number: first + done }.slot()
-      amounts = rises[done..done + count]
-      frames.scores.update(slot, count, (edit scores) => {
-        for k in 0..count { scores[k] += amounts[k] }
-      })
+      if scale.depth == 0 {
+        raise_or_bound(edit frames, slot, rises[done..done + count], limits[done..], @caution)
+      } else {
+        raise(edit frames, slot, rises[done..done + count])
+      }
 
-      frames.states[slot..slot + count].fill(:stale)
       (low, high) = (min(low, tile - first_tile), max(high, tile - first_tile))
     })
   }
 
   for place in low..=high { @rerank(tiles, place) }
+}
+
+fn Search.note_floors(edit self, edit tiles: [Tile], tone: Tone) {
+  latest = replace(edit @floor, u64.max_value())
+  for edit floor in @floors { floor = min(floor, latest) }
+  (first, end) = tiles_near(tone)
+  for place in first - tiles[0].index..end - tiles[0].index {
+    tiles[place].floors.push(replace(edit @floors[place], u64.max_value()))
+  }
+}
+
+simd fn raise(edit frames: Frames, slot: Size, rises: [F32]) {
+  frames.scores.update(slot, rises.size, (edit scores) => {
+    for k in 0..rises.size { scores[k] += rises[k] }
+  })
+
+  frames.states[slot..slot + rises.size].fill(:stale)
+}
+
+// A sleeping frame gets all that it could have gained, unless the sound is now too quiet for that.
+simd fn raise_or_bound(edit frames: Frames, slot: Size, rises: [F32], limits: [F32], caution: F32) {
+  require limits.size >= rises.size, caution > 0.0
+
+  simd512.enable()
+  in_full = 1.0 / caution
+  edit states = frames.states[slot..slot + rises.size]
+  frames.scores.update(slot, rises.size, (edit scores) => {
+    for k in 0..rises.size {
+      most = (scores[k] + rises[k] * in_full) * slack
+      limit = if limits[k] < most { limits[k] } else { most }
+      scores[k] = if states[k].is_asleep() { limit } else { scores[k] + rises[k] }
+    }
+  })
+
+  for edit state in states {
+    state = if state.is_asleep() { :bounded } else { :stale }
+  }
 }
 
 // The first frame that overlaps a change, and the one after the last. Frame k starts at hop k,

@@ -17,7 +17,7 @@ fn Scene.subtract(edit self, tone: Tone) {
   var wave = Wave.new()
   expect approximation.offer(edit @tiles, tone, 0, edit wave) is :added(..)
   changes = bands.refresh(edit @tiles, tone, wave)
-  @search.mark_stale(edit @tiles, changes)
+  @search.mark_stale(edit @tiles, tone, changes)
 }
 
 test "after each change, it finds what a new search would" {
@@ -35,6 +35,7 @@ test "a change leaves the scores of distant frames alone" {
   var rng = random.new(2)
   tone = Tone { ..any_tone(edit rng, 0, 700), start: 512, span: 8 }
   var scene = Scene.new(with_tones(noise(edit rng, 1024, 100.0), [tone]))
+  scene.tiles[0].frames.states.fill(:fresh)
   before = copy scene.tiles[0].frames.scores.scores
   scene.subtract(tone)
 

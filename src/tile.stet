@@ -1,6 +1,7 @@
 // The encoder keeps all that it knows about a stretch of the recording together, in a tile. Its
 // functions work on any run of tiles, and count positions from the start of the recording.
-import ./frames { Frames }
+import ./bank
+import ./frames { Frames, Rank }
 import ./page { Page, page_size }
 import ./tone { SampleCount, Tone }
 
@@ -12,9 +13,15 @@ pub data Tile {
   sample_count: SampleCount = 0,  // Of the whole recording.
   energy: Int,                    // The sum of the squares of its part of the recording.
   pages: List<Page>,
-  tones: List<Tone> = [],  // Those that sound here, in the order they were added.
+  tones: List<Tone> = [],   // Those that it or its short frames overlap, in the order they came.
+  floors: List<Rank> = [],  // For each, the lowest rank that was taken since the tone before it.
   bands: List<F32> = [],
   frames: Frames = Frames {},
+}
+
+// The first tile that lists a tone, and the one after the last.
+pub fn tiles_near(tone: Tone) -> (Size, Size) {
+  (max(tone.start - bank.max_size, 0) / tile_size, (tone.end() + bank.max_size).ceil_div(tile_size))
 }
 
 // Cuts a recording into tiles as it's read.
