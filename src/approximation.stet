@@ -38,6 +38,19 @@ pub fn offer(edit tiles: [Tile], tone: Tone, least_gain: Size, edit wave: Wave) 
   :added(gain)
 }
 
+// Takes back the last tone that was added to these tiles.
+pub fn withdraw(edit tiles: [Tile], tone: Tone, edit wave: Wave) {
+  wave.play(tone)
+  for edit sample in wave.samples { sample = -sample }
+  add(edit tiles, edit wave)
+  (first, end) = tiles_near(tone)
+  offset = tiles[0].index
+  for edit tile in tiles[first - offset..end - offset] {
+    _ = tile.tones.pop()
+    tile.floors.truncate(tile.tones.size)
+  }
+}
+
 fn gain_of(edit tiles: [Tile], wave: Wave) -> Int {
   first = tiles[0].index
   var gain = 0

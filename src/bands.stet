@@ -8,7 +8,7 @@ import cpu/simd512
 import ./approximation { Wave, strip_size }
 import ./page { page_size }
 import ./rows { Row, fold_pairs, load, minus, pick, plus, row, store, times, width }
-import ./tile { Tile, each_piece, pages_per_tile, tile_size }
+import ./tile { Tile, check_reach, each_piece, pages_per_tile, tile_size }
 import ./tone { Tone }
 
 pub const max_depth = 6
@@ -69,8 +69,9 @@ pub type Excerpt {
 
 pub fn Excerpt.new(tiles: [Tile], depth: Depth) -> Excerpt { Excerpt { tiles, depth } }
 
-pub fn Excerpt.window(edit self, from: Size, count: Size) -> edit [F32] {
+pub fn Excerpt.window(edit self, from: Size, count: Size) -> edit [F32] fails tile.OutOfReach {
   if from < @from or from + count > @from + @samples.size {
+    check_reach(@tiles, from << @depth, (from + count) << @depth)
     low = @tiles[0].index * share_of(@depth)
     high = low + @tiles.size * share_of(@depth)
     @from = max(from - count / 4, low)

@@ -1,16 +1,11 @@
-// Matching pursuit: find the best match to the remaining sound, round it, subtract it, and repeat.
-import ./approximation { Wave }
-import ./bands
-import ./fit
+// Turns a recording into a stream, by matching pursuit.
 import ./player { heard }
-import ./search { Search }
+import ./rounds
+import ./search
 import ./stream { Header, Stream }
 import ./tile { Tile }
 import ./tone { SampleRate, Tone }
 import ./wav { Recording }
-
-// A tone that delivers less than this share of what its frame promised waits for a later turn.
-const least_share = 0.5
 
 // On the demo, this is over twice as fast as an exact search, and the error is within 0.1 dB.
 const usual_caution: F32 = 0.1
@@ -64,23 +59,11 @@ pub fn encode_tiles(
   energy = tiles.sum(each_tile => each_tile.energy)
   var encoded = Encoded { stream: Stream.new(Header { rate, sample_count }), energy, error: energy }
   search.prepare(edit tiles)
-  var finder = Search.new(tiles, caution), wave = Wave.new()
   while encoded.stream.tones.size < max_tones {
-    found = finder.best(edit tiles) else break
-    tone = fit.tuned_tone(found.draft, tiles, found.depth, sample_count) else {
-      finder.demote(edit tiles, found, 0)
-      continue
-    }
-
-    least_gain = (least_share * found.gain).to_int() else panic("gains are finite")
-    match approximation.offer(edit tiles, tone, least_gain, edit wave) {
-      :added(gain) => {
-        changes = bands.refresh(edit tiles, tone, wave)
-        finder.mark_stale(edit tiles, tone, changes)
-        encoded.stream.push(tone)
-        encoded.error -= gain
-      }
-      :declined(gain) => finder.demote(edit tiles, found, gain)
+    steps = rounds.next(edit tiles, max_tones - encoded.stream.tones.size, caution) else break
+    for step in steps {
+      encoded.stream.push(step.tone)
+      encoded.error -= step.gain
     }
   }
 

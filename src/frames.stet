@@ -37,8 +37,17 @@ pub type State =
   | measured  // It's asleep, and that limit is its true score.
 
 pub inline fn State.is_asleep(self) -> Bool { self is :bounded | :measured }
+pub inline fn State.is_known(self) -> Bool { self is :fresh | :measured }
 
-pub data Frames { scores: Tournament = Tournament.empty(), states: List<State> = [] }
+// What becomes of a frame when it reaches the top, if it isn't a match.
+pub data Revision { frame: Frame, score: F32, state: State }
+
+pub data Frames {
+  scores: Tournament = Tournament.empty(),
+  states: List<State> = [],
+  foreseen: List<Revision> = [],  // These hold until the sound changes or the round ends.
+  best_known: F32 = 0.0,  // The highest true score that's known. It only guides where rounds cut.
+}
 
 pub fn Frames.new() -> Frames {
   Frames { scores: Tournament.new(), states: List.filled(capacity, State.fresh) }
@@ -46,8 +55,27 @@ pub fn Frames.new() -> Frames {
 
 // The rank of the first frame in the tile that has this index.
 pub fn Frames.top(self, tile: Size) -> Rank {
-  slot = @scores.winner()
+  frame_at(tile, @scores.winner()).rank(@scores.highest)
+}
+
+pub fn frame_at(tile: Size, slot: Size) -> Frame {
   scale = 12 - (capacity - 1 - slot).bit_width()
   count = frames_per_tile(scale)
-  Frame { scale, number: tile * count + (slot & (count - 1)) }.rank(@scores.highest)
+  Frame { scale, number: tile * count + (slot & (count - 1)) }
+}
+
+pub fn Frames.find_best_known(edit self) {
+  var best = F32(0.5)  // This is under every bar.
+  @scores.each_from(best, (slot, score) => {
+    if @states[slot].is_known() { best = score }
+    best
+  })
+
+  @best_known = best
+}
+
+pub fn Frames.foreseen_for(self, frame: Frame) -> Revision? {
+  revision = try @foreseen.first_where(known => known.frame == frame)
+  waiting = if revision.state.is_asleep() { State.bounded } else { State.stale }
+  if @states[frame.slot()] == waiting { revision } else { none }
 }

@@ -13,9 +13,12 @@ import cpu/simd512
 import ./bands { Energies, block_size }
 import ./dictionary { Spectrum, hops_per_frame, max_frame_size, scales }
 import ./draft { Draft }
-import ./frames { Frame, Frames, Rank, State, frame_of, frames_per_tile, score_of }
+import ./frames {
+  Frame, Frames, Rank, Revision, State, frame_at, frame_of, frames_per_tile, score_of,
+}
 import ./player { add_tone, limited }
-import ./tile { Tile, each_piece, tile_size, tiles_near }
+import ./rows { higher }
+import ./tile { Tile, check_reach, each_piece, tile_size, tiles_near }
 import ./tone { Tone }
 
 // A limit is raised by this factor, which is far more than rounding could add to a score.
@@ -48,6 +51,7 @@ fn first_scores(tiles: [Tile], tile: Size) -> Frames {
     }
   }
 
+  frames.find_best_known()
   frames
 }
 
@@ -56,13 +60,76 @@ fn loudness_around(tiles: [Tile], from: Size, to: Size) -> Energies {
   bands.loudness(tiles, max(from - max_frame_size, 0), to + max_frame_size)
 }
 
+// What would become of each of a tile's frames that ranks at or above the bar.
+pub fn preview(tiles: [Tile], tile: Size, bar: F32) -> List<Revision> {
+  frames = tiles[tile].frames
+  var revisions = List<Revision>()
+  if frames.scores.highest < bar { return revisions }
+  var spectrum = Spectrum.new()
+  frames.scores.each_from(bar, (slot, _) => {
+    revisions.push(revise(tiles, frame_at(tile, slot), frames.states[slot], bar, edit spectrum))
+    bar
+  })
+
+  revisions
+}
+
+// Scores a frame, unless it's asleep and a cheaper limit puts it under the bar.
+fn revise(
+  tiles: [Tile],
+  frame: Frame,
+  state: State,
+  bar: F32,
+  edit spectrum: Spectrum,
+) -> Revision {
+  scale = scales[frame.scale]
+  if state.is_asleep() {
+    limit = scale.limit(tiles, frame.number, edit spectrum) * slack
+    if limit < bar { return Revision { frame, score: limit, state: :bounded } }
+  }
+
+  score = scale.score(tiles, frame.number, edit spectrum)
+  Revision { frame, score, state: if state.is_asleep() { :measured } else { :fresh } }
+}
+
+// The scores and states that a search has overwritten, in runs of neighbors.
+pub type Journal {
+  runs: List<(Frame, Size)> = [],
+  scores: List<F32> = [],
+  states: List<State> = [],
+}
+
+fn Journal.note(edit self, frames: Frames, first: Frame, count: Size) {
+  @runs.push((first, count))
+  @scores.extend(frames.scores.scores[first.slot()..first.slot() + count])
+  @states.extend(frames.states[first.slot()..first.slot() + count])
+}
+
+pub fn Journal.undo(self, edit tiles: [Tile]) {
+  var end = @scores.size
+  for (first, count) in reverse @runs {
+    edit frames = tiles[first.tile() - tiles[0].index].frames
+    frames.scores.update(
+      first.slot(),
+      count,
+      (edit scores) => scores.copy_from(@scores[end - count..end]),
+    )
+    frames.states[first.slot()..first.slot() + count].copy_from(@states[end - count..end])
+    end -= count
+  }
+}
+
 // A search in one run of tiles, which is passed to each method.
 pub type Search {
-  ranks: List<Rank>,   // A binary tree, whose leaves are the tiles' tops and whose root is item 1.
-  floor: Rank,         // The lowest that has been taken since the last tone.
+  ranks: List<Rank>,  // A binary tree, whose leaves are the tiles' tops and whose root is item 1.
+  floor: Rank,  // The lowest that has been taken since the last tone.
   floors: List<Rank>,  // For each tile, the lowest between its own last tone and that one.
+  pub readonly lowest: Rank = u64.max_value(),  // Of all that have been taken.
+  journal: Journal = Journal {},
+  is_changed: List<Bool>,  // For each tile, whether its best known score may be gone.
   spectrum: Spectrum,
   caution: F32,
+  bar: F32,
 }
 
 // A frame, the best tone in it, and about how far that tone would lower the squared error.
@@ -75,13 +142,15 @@ pub type Match {
 
 // `caution` is that share. At 1, the search always finds the very best frame. But subtracting a
 // good match lowers nearly every score around it, so far less will do.
-pub fn Search.new(tiles: [Tile], caution: F32) -> Search {
+pub fn Search.new(tiles: [Tile], caution: F32, bar: F32 = 1.0) -> Search {
   var search = Search {
     ranks: List.filled(2 * tiles.size, u64(0)),
     floor: u64.max_value(),
     floors: List.filled(tiles.size, u64.max_value()),
     spectrum: Spectrum.new(),
+    is_changed: List.filled(tiles.size, false),
     caution,
+    bar,
   }
 
   for place in 0..tiles.size { search.rerank(tiles, place) }
@@ -96,37 +165,48 @@ fn Search.rerank(edit self, tiles: [Tile], place: Size) {
   }
 }
 
-// Returns none if no frame could lower the squared error by even 1.
+pub fn Search.finish(take self, edit tiles: [Tile]) -> Journal {
+  for place, edit tile in tiles {
+    if @is_changed[place] { tile.frames.find_best_known() }
+  }
+
+  take @journal
+}
+
+// Returns none if no frame reaches the bar.
 pub fn Search.best(edit self, edit tiles: [Tile]) -> Match? {
   loop {
     (score, frame) = (score_of(@ranks[1]), frame_of(@ranks[1]))
-    if score < 1.0 { return none }
-    (scale, place) = (scales[frame.scale], frame.tile() - tiles[0].index)
+    if score < @bar { return none }
     @floor = min(@floor, @ranks[1])
-    (revised, state) = match tiles[place].frames.states[frame.slot()] {
+    @lowest = min(@lowest, @floor)
+    scale = scales[frame.scale]
+    frames = tiles[frame.tile() - tiles[0].index].frames
+    state = frames.states[frame.slot()]
+    if frames.foreseen_for(frame) is some(revision) {
+      @set(edit tiles, revision)
+      continue
+    }
+
+    from = scale.frame_start(frame.number) * (1 << scale.depth)
+    check_reach(tiles, from, from + (scale.size << scale.depth))
+    revision = match state {
       :fresh => {
         draft = scale.best_match(tiles, frame.number, edit @spectrum)
         return Match { frame, draft, depth: scale.depth, gain: F64(score).powi(2) }
       }
-      :stale => (scale.score(tiles, frame.number, edit @spectrum), State.fresh)
-      :bounded => {
-        limit = scale.limit(tiles, frame.number, edit @spectrum) * slack
-        if limit < score {
-          (limit, State.bounded)
-        } else {
-          (scale.score(tiles, frame.number, edit @spectrum), State.measured)
-        }
-      }
       :measured => @wake(tiles, frame)
+      :stale | :bounded => revise(tiles, frame, state, @bar, edit @spectrum)
     }
 
-    @set(edit tiles, frame, revised, state)
+    @set(edit tiles, revision)
   }
 }
 
 // Starts from the recording, and takes a sleeping frame through each tone that has overlapped it.
-simd fn Search.wake(edit self, tiles: [Tile], frame: Frame) -> (F32, State) {
-  (scale, tile) = (scales[frame.scale], tiles[frame.tile() - tiles[0].index])
+simd fn Search.wake(edit self, tiles: [Tile], frame: Frame) -> Revision {
+  scale = scales[frame.scale]
+  tile = tiles[frame.tile() - tiles[0].index]
   from = scale.frame_start(frame.number)
   var sound = [F32(0); max_frame_size], change = [F32(0); max_frame_size]
   var sums = [i32(0); max_frame_size]
@@ -155,19 +235,26 @@ simd fn Search.wake(edit self, tiles: [Tile], frame: Frame) -> (F32, State) {
     (state, floor) = (State.stale, u64.max_value())
   }
 
-  (score, state)
+  Revision { frame, score, state }
 }
 
-fn Search.set(edit self, edit tiles: [Tile], frame: Frame, score: F32, state: State) {
-  place = frame.tile() - tiles[0].index
-  tiles[place].frames.scores.set(frame.slot(), score)
-  tiles[place].frames.states[frame.slot()] = state
+fn Search.set(edit self, edit tiles: [Tile], revision: Revision) {
+  (place, slot) = (revision.frame.tile() - tiles[0].index, revision.frame.slot())
+  edit frames = tiles[place].frames
+  @journal.note(frames, revision.frame, 1)
+  if frames.states[slot].is_known() { @is_changed[place] = true }
+  if revision.state.is_known() {
+    frames.best_known = higher(frames.best_known, revision.score)
+  }
+
+  frames.scores.set(slot, revision.score)
+  frames.states[slot] = revision.state
   @rerank(tiles, place)
 }
 
 // Ranks a match by what it turned out to be worth, until the sound in its frame changes.
 pub fn Search.demote(edit self, edit tiles: [Tile], found: Match, gain: Size) {
-  @set(edit tiles, found.frame, F32(gain).sqrt(), :fresh)
+  @set(edit tiles, Revision { frame: found.frame, score: F32(gain).sqrt(), state: :fresh })
 }
 
 // Takes account of a tone, given how far it has moved each band.
@@ -183,7 +270,9 @@ pub fn Search.mark_stale(edit self, edit tiles: [Tile], tone: Tone, changes: [En
     limits = if scale.depth == 0 { scale.limits(loudness, first, end - first, slack) } else { [] }
     each_piece(first, end, frames_per_tile(index), (tile, _, done, count) => {
       edit frames = tiles[tile - first_tile].frames
-      slot = Frame { scale: index, number: first + done }.slot()
+      frame = Frame { scale: index, number: first + done }
+      @journal.note(frames, frame, count)
+      slot = frame.slot()
       if scale.depth == 0 {
         raise_or_bound(edit frames, slot, rises[done..done + count], limits[done..], @caution)
       } else {
@@ -194,7 +283,11 @@ pub fn Search.mark_stale(edit self, edit tiles: [Tile], tone: Tone, changes: [En
     })
   }
 
-  for place in low..=high { @rerank(tiles, place) }
+  for place in low..=high {
+    tiles[place].frames.foreseen.clear()
+    @is_changed[place] = true
+    @rerank(tiles, place)
+  }
 }
 
 fn Search.note_floors(edit self, edit tiles: [Tile], tone: Tone) {

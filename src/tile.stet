@@ -24,6 +24,14 @@ pub fn tiles_near(tone: Tone) -> (Size, Size) {
   (max(tone.start - bank.max_size, 0) / tile_size, (tone.end() + bank.max_size).ceil_div(tile_size))
 }
 
+// A step needs a tile outside the run that it was given.
+pub data OutOfReach {}
+
+pub fn check_reach(tiles: [Tile], from: Int, to: Int) {
+  start = tiles[0].index * tile_size
+  if max(from, 0) < start or to > start + tiles.size * tile_size { fail OutOfReach {} }
+}
+
 // Cuts a recording into tiles as it's read.
 pub type Tiler { tiles: List<Tile> = [], pending: List<i16> = [] }
 

@@ -27,6 +27,21 @@ inline fn find(round: [F32], group: Size, score: F32) -> Size {
   group * width + first_set_bit(bitmask_x16(k => scores[k] == score))
 }
 
+// Visits the scores that are at least the bar, from the last to the first. Each visit returns the
+// bar for the rest.
+pub inline fn Tournament.each_from(self, first_bar: F32, visit: fn(Size, F32) -> F32) {
+  var bar = first_bar
+  for section in reverse 0..width {
+    if @final[section] < bar { continue }
+    for group in reverse section * width..(section + 1) * width {
+      if @semifinal[group] < bar { continue }
+      for index in reverse group * width..(group + 1) * width {
+        if @scores[index] >= bar { bar = visit(index, @scores[index]) }
+      }
+    }
+  }
+}
+
 // Lets `change` edit a run of the scores.
 pub inline fn Tournament.update(edit self, first: Size, count: Size, change: fn(edit [F32])) {
   change(edit @scores[first..first + count])

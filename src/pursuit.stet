@@ -1,0 +1,72 @@
+// Matching pursuit in one run of tiles: find the best match to the remaining sound, round it,
+// subtract it, and repeat.
+import ./approximation { Wave }
+import ./bands
+import ./fit
+import ./frames { Rank }
+import ./search { Journal, Search }
+import ./tile { OutOfReach, Tile, check_reach }
+import ./tone { Tone }
+
+// A tone that delivers less than this share of what its frame promised waits for a later turn.
+const least_share = 0.5
+
+// Subtracting a tone touches no band or frame further from it than this.
+const reach_before = 9 * 4096
+const reach_after = 5 * 4096
+
+// A pursuit takes every frame that scores at least `bar`, unless it gets `max_tones` first.
+pub data Goal { bar: F32, max_tones: Size, caution: F32 }
+
+// `turn` is the lowest rank that had been taken when the tone was. One pursuit of the whole
+// recording would take the tones of separate runs in that order.
+pub data Step { tone: Tone, gain: Size, turn: Rank }
+
+// A pursuit is blocked when its next step needs a tile that it doesn't have.
+pub type Progress {
+  pub readonly steps: List<Step>,
+  pub readonly is_blocked: Bool,
+  journal: Journal,
+}
+
+pub fn pursue(edit tiles: [Tile], goal: Goal) -> Progress {
+  var finder = Search.new(tiles, goal.caution, goal.bar), steps = List<Step>(), is_blocked = false
+  take_steps(edit tiles, edit finder, edit steps, goal.max_tones) catch OutOfReach(_) {
+    is_blocked = true
+  }
+
+  Progress { steps, is_blocked, journal: finder.finish(edit tiles) }
+}
+
+fn take_steps(edit tiles: [Tile], edit finder: Search, edit steps: List<Step>, max_tones: Size) {
+  var wave = Wave.new()
+  while steps.size < max_tones {
+    found = finder.best(edit tiles) else break
+    tone = fit.tuned_tone(found.draft, tiles, found.depth, tiles[0].sample_count) else {
+      finder.demote(edit tiles, found, 0)
+      continue
+    }
+
+    check_reach(tiles, tone.start - reach_before, tone.end() + reach_after)
+    least_gain = (least_share * found.gain).to_int() else panic("gains are finite")
+    match approximation.offer(edit tiles, tone, least_gain, edit wave) {
+      :added(gain) => {
+        changes = bands.refresh(edit tiles, tone, wave)
+        finder.mark_stale(edit tiles, tone, changes)
+        steps.push(Step { tone, gain, turn: finder.lowest })
+      }
+      :declined(gain) => finder.demote(edit tiles, found, gain)
+    }
+  }
+}
+
+// Leaves the pursuit's tiles as it found them.
+pub fn Progress.undo(self, edit tiles: [Tile]) {
+  var wave = Wave.new()
+  for step in reverse @steps {
+    approximation.withdraw(edit tiles, step.tone, edit wave)
+    _ = bands.refresh(edit tiles, step.tone, wave)
+  }
+
+  @journal.undo(edit tiles)
+}

@@ -1,0 +1,90 @@
+// Shares the pursuit among the cores, without changing a tone or its place in the order.
+//
+// A round takes every frame above a bar. Steps that are far apart don't affect each other, so it
+// cuts the recording where it expects no step, and pursues the runs between the cuts side by side.
+// That's only a guess. A run that turns out to need its neighbor is undone, and joined to it.
+import parallel
+import ./pursuit { Goal, Step, pursue }
+import ./search
+import ./tile { Tile }
+
+// A round aims for a step in one of this many tiles. More would leave too few places to cut.
+const tiles_per_step = 8
+
+// A cut needs this many idle tiles on each side. Tuning mostly makes a tone end later.
+const idle_before = 4
+const idle_after = 2
+
+// Returns the round's steps in order, or none if no frame could lower the squared error by even 1.
+pub fn next(edit tiles: [Tile], max_tones: Size, caution: F32) -> List<Step>? {
+  bar = try choose_bar(tiles, max_tones)
+  cuts = confirm(edit tiles, likely_cuts(tiles, bar), bar)
+  pursue_runs(edit tiles, cuts, Goal { bar, max_tones, caution })
+}
+
+fn choose_bar(tiles: [Tile], max_tones: Size) -> F32? {
+  top = (try tiles.max_by(tile => tile.frames.scores.highest)).frames.scores.highest
+  if top < 1.0 { return none }
+  var scores = tiles.map(tile => tile.frames.best_known)
+  scores.sort_by_int(score => -Int(score.bits()))
+
+  // Frames that are stale or asleep may be better than any that's known.
+  bar = scores[min(tiles.size / tiles_per_step, max_tones)].clamp(0.8 * top, top)
+  bar.max_ignoring_nan(1.0)
+}
+
+// A cut is the index of the tile after it. There's one in each long enough gap between busy tiles.
+fn likely_cuts(tiles: [Tile], bar: F32) -> List<Size> {
+  var cuts = List<Size>(), gap_start: Size? = none
+  for index, tile in tiles {
+    if tile.frames.best_known < bar { continue }
+    if gap_start is some(start) and index - start >= idle_before + idle_after {
+      cuts.push(index - (index - start) * idle_after / (idle_before + idle_after))
+    }
+
+    gap_start = index + 1
+  }
+
+  cuts
+}
+
+// This many tiles on each side of a cut have their frames scored in advance. That finds the steps
+// that weren't expected there, and means that a frame can lie across the cut.
+const previewed = 2
+
+// Keeps the cuts that have no step beside them.
+fn confirm(edit tiles: [Tile], cuts: [Size], bar: F32) -> List<Size> {
+  nearby = cuts.flat_map(cut => List.filled_by(2 * previewed, k => cut - previewed + k))
+  previews = parallel.map(nearby, index => search.preview(tiles, index, bar))
+  for k, revisions in take previews { tiles[nearby[k]].frames.foreseen = revisions }
+  cuts.filter(cut => tiles[cut - previewed..cut + previewed].all(tile => {
+    tile.frames.foreseen.all(revision => revision.score < bar)
+  }))
+}
+
+// The steps are the same wherever the cuts are.
+fn pursue_runs(edit tiles: [Tile], cuts: [Size], goal: Goal) -> List<Step> {
+  var bounds: List<Int> = [0]
+  for cut in cuts { bounds.push(cut) }
+  bounds.push(tiles.size)
+  var runs = parallel.map_parts(edit tiles, bounds, (_, edit run) => pursue(edit run, goal))
+  while runs.find_where(run => run.is_blocked) is some(blocked) {
+    if runs.size == 1 {
+      panic("the whole recording has every tile that a step needs")
+    }
+
+    (first, end) = (max(blocked - 1, 0), min(blocked + 2, runs.size))
+    edit joined = tiles[bounds[first]..bounds[end]]
+    for run in runs[first..end] { run.undo(edit joined) }
+    runs[first] = pursue(edit joined, goal)
+    runs.remove_range(first + 1, end)
+    bounds.remove_range(first + 1, end)
+  }
+
+  for edit tile in tiles { tile.frames.foreseen.clear() }
+  var steps = List<Step>()
+  for run in runs { steps.extend(run.steps) }
+  steps.sort_by(step => ~step.turn)
+  steps.truncate(goal.max_tones)
+  steps
+}
