@@ -8,6 +8,8 @@ import ./encoder
 import ./listing
 import ./player
 import ./stream { Stream, header_size, tones_within }
+import ./tile { Tile, Tiler }
+import ./tone { SampleRate }
 import ./wav
 
 const default_tones_per_second = 100
@@ -73,20 +75,34 @@ fn read_stream(from: Path?) -> Stream {
   parsed
 }
 
+// Huge pages make a long recording faster, and would only make a short one larger.
+const huge_page_bytes = 4_000_000
+
+fn read_recording(from: Path?) -> (List<Tile>, SampleRate) {
+  var input = io.reader_or_stdin(from), reader = wav.Reader.new(), tiler = Tiler.new(), size = 0
+  while input.next() is some(bytes) {
+    if size < huge_page_bytes <= size + bytes.size { cores.use_huge_pages() }
+    size += bytes.size
+    reader.add(bytes, samples => tiler.add(samples))
+  }
+
+  rate = reader.finish()
+  (tiler.finish(), rate)
+}
+
 fn encode(from: Path?, to: Path?, size: StreamSize?) {
-  cores.use_huge_pages()
   refuse_overwriting(from, to)
-  recording = wav.parse(read_all(from)) catch wav.Problem(problem) {
+  (tiles, rate) = read_recording(from) catch wav.Problem(problem) {
     fail error.other("can't read the recording: {problem}")
   }
 
   max_tones = if size is some(limit) {
     tones_within(limit.bytes)
   } else {
-    (recording.samples.size * default_tones_per_second).ceil_div(recording.rate)
+    (tiles[0].sample_count * default_tones_per_second).ceil_div(rate)
   }
 
-  encoded = encoder.encode(recording, max_tones)
+  encoded = encoder.encode_tiles(tiles, rate, max_tones)
   io.save_or_print(to, add => add(encoded.stream.bytes()))
   io.print_error(listing.summarize(encoded))
 }

@@ -1,5 +1,4 @@
 // Reads a WAV file as one channel of 16-bit samples, and writes such files.
-import cursor
 import ./tone { SampleCount, SampleRate, max_samples }
 
 pub data Recording { rate: SampleRate, samples: List<i16> } where samples.size <= max_samples
@@ -35,42 +34,111 @@ const extensible_tag = 0xfffe
 const unknown_size = 0xffff_ffff
 
 pub fn parse(bytes: [u8]) -> Recording fails Problem {
-  if bytes.size < 12 or bytes[..4] != "RIFF".bytes or bytes[8..12] != "WAVE".bytes { fail :not_wav }
-  (format, sound) = find_sound(bytes[12..]) catch cursor.Error(_) { fail Problem.truncated }
-  frame_size = format.encoding.size * format.channels
-  if sound.size % frame_size != 0 { fail :truncated }
-  if sound.size / frame_size > max_samples { fail :too_long }
+  var reader = Reader.new(), samples = List<i16>()
+  reader.add(bytes, piece => samples.extend(piece))
+  Recording { rate: reader.finish(), samples }
+}
 
-  var samples = List.filled(sound.size / frame_size, i16(0))
+// Reads a file a piece at a time, so that it's never in memory as a whole.
+pub type Reader {
+  unread: List<u8> = [],  // Part of a header, a chunk or a frame.
+  stage: Stage = :start,
+  sound_size: Int = 0,  // The bytes of sound that have been read.
+  is_finite: Bool = true,
+  samples: List<i16> = [],
+}
+
+type Stage = start | chunks(Format?) | sound(Format, stated_size: Int)
+
+pub fn Reader.new() -> Reader { Reader {} }
+
+// Passes on the samples that these bytes complete. They only count if `finish` succeeds.
+pub fn Reader.add(edit self, bytes: [u8], emit: fn([i16])) fails Problem {
+  @unread.extend(bytes)
+  @read_header()
+  :sound(format, stated_size) = @stage else return
+  if stated_size != unknown_size { @unread.truncate(stated_size - @sound_size) }
+
+  count = @unread.size / format.frame_size()
+  size = count * format.frame_size()
+  @samples.grow_to(count, 0)
+  if not mix(@unread[..size], format, edit @samples[..count]) { @is_finite = false }
+  @unread.remove_range(0, size)
+  @sound_size += size
+  if @sound_size / format.frame_size() <= max_samples { emit(@samples[..count]) }
+}
+
+pub fn Reader.finish(self) -> SampleRate fails Problem {
+  if @stage is :start { fail :not_wav }
+  :sound(format, stated_size) = @stage else fail :truncated
+  if not @unread.is_empty() { fail :truncated }
+  if stated_size != unknown_size and @sound_size < stated_size { fail :truncated }
+  if @sound_size / format.frame_size() > max_samples { fail :too_long }
+  if not @is_finite { fail :not_a_number }
+  format.rate
+}
+
+// Goes as far toward the sound as the bytes so far allow.
+fn Reader.read_header(edit self) fails Problem {
+  var at = 0
+  if @stage is :start and @unread.size >= 12 {
+    if @unread[..4] != "RIFF".bytes or @unread[8..12] != "WAVE".bytes { fail :not_wav }
+    (@stage, at) = (Stage.chunks(none), 12)
+  }
+
+  while @stage is :chunks(format) and at + 8 <= @unread.size {
+    (name, size) = (@unread[at..at + 4], Int(@unread.load_le32(at + 4)))
+    if name == "data".bytes {
+      @stage = :sound(format else fail :bad_format, size)
+      at += 8
+    } else {
+      body = @unread.slice(at + 8, at + 8 + size.round_up(2)) else break
+      if name == "fmt ".bytes { @stage = :chunks(parse_format(body)) }
+      at += 8 + body.size
+    }
+  }
+
+  @unread.remove_range(0, at)
+}
+
+fn Format.frame_size(self) -> Int { @encoding.size * @channels }
+
+// Averages each frame's channels. Returns false if one isn't a finite number.
+simd fn mix(sound: [u8], format: Format, edit samples: [i16]) -> Bool {
+  match (format.encoding, format.channels) {
+    (:signed16, 1) => {
+      frames = sound[..2 * samples.size]
+      for index in 0..samples.size { samples[index] = i16.wrap(frames.load_le16(2 * index)) }
+    }
+    (:signed16, 2) => {
+      frames = sound[..4 * samples.size]
+      for index in 0..samples.size {
+        frame = i32.wrap(frames.load_le32(4 * index))
+        sum = ((frame <<% 16) >> 16) + (frame >> 16)
+        samples[index] = i16((sum + 1 + (sum >> 31)) >> 1)  // A half is rounded away from zero.
+      }
+    }
+    else => return mix_any(sound, format, edit samples)
+  }
+
+  true
+}
+
+fn mix_any(sound: [u8], format: Format, edit samples: [i16]) -> Bool {
   for index, edit sample in samples {
     var sum = 0.0
     for channel in 0..Int(format.channels) {
-      at = index * frame_size + channel * format.encoding.size
+      at = index * format.frame_size() + channel * format.encoding.size
       sum += sample_at(sound, at, format.encoding)
     }
 
-    if not sum.is_finite() { fail :not_a_number }
+    if not sum.is_finite() { return false }
 
     // Floats may go past full scale, and the largest 24-bit sample rounds up past it.
     sample = i16((sum / F64(format.channels)).round().to_int_clamped(-32_768, 32_767))
   }
 
-  Recording { rate: format.rate, samples }
-}
-
-fn find_sound(chunks: [u8]) -> (Format, [u8]) {
-  var input = cursor.new(chunks), format: Format? = none
-  loop {
-    name = input.bytes(4)
-    size = Int(input.le32())
-    if name == "data".bytes {
-      known = format else fail Problem.bad_format
-      return (known, if size == unknown_size { input.rest } else { input.bytes(size) })
-    }
-
-    body = input.bytes(size.round_up(2))
-    if name == "fmt ".bytes { format = parse_format(body) }
-  }
+  true
 }
 
 fn parse_format(body: [u8]) -> Format fails Problem {

@@ -1,3 +1,5 @@
+import /test/plain/wav as plain
+
 fn chunk(name: Str, body: [u8]) -> List<u8> {
   concat([name, u32(body.size).le_bytes(), body, List.filled(body.size % 2, u8(0))])
 }
@@ -64,4 +66,34 @@ test "a damaged file is read or refused" (changes: List<(u8, u8)>) {
   for (position, byte) in changes { bytes[Int(position) % bytes.size] = byte }
   recording = parse(bytes) catch _ { return }
   expect recording.samples.size <= bytes.size
+}
+
+fn read_in_pieces(bytes: [u8], piece_size: Size) -> Text {
+  var reader = Reader.new(), samples = List<i16>()
+  for piece in bytes.chunks(piece_size) { reader.add(piece, more => samples.extend(more)) }
+  "{reader.finish()} {samples}"
+}
+
+test "a file that's read in pieces gives the plain reader's samples or its problem" (
+  sound: List<u8>,
+  piece_size: u8,
+  damage: (u8, u8)?,
+) {
+  (tag, channels, bits) = each((1, 1, 16), (1, 2, 16), (1, 3, 8), (3, 1, 32))
+  var bytes =
+    file(format_body(u16(tag), u16(channels), u16(bits)), concat([sound, sound, sound, sound]))
+  if each(false, true) {
+    bytes.store_le32(bytes.size - 4 * sound.size - 4, unknown_size)
+  }
+
+  bytes.extend(each("", "end"))
+  if damage is some((position, byte)) { bytes[Int(position) % bytes.size] = byte }
+
+  found = read_in_pieces(bytes, Int(piece_size) + 1) catch problem { "{problem}" }
+  expected = plain.parse(bytes) catch problem {
+    expect found == "{problem}"
+    return
+  }
+
+  expect found == "{expected.rate} {expected.samples}"
 }

@@ -1,0 +1,99 @@
+// The plain reader of WAV files, which needs the whole file at once.
+import cursor
+import /src/tone { SampleCount, SampleRate, max_samples }
+
+pub data Recording { rate: SampleRate, samples: List<i16> } where samples.size <= max_samples
+
+pub table Problem | message: LogLine {
+  not_wav         | "it isn't a WAV file"
+  truncated       | "it ends before its sound does"
+  bad_format      | "its description of the sound is missing or impossible"
+  unsupported     | "its samples aren't integers of 8, 16, 24 or 32 bits, or floats of 32 or 64"
+  not_a_number    | "one of its samples isn't a finite number"
+  too_long        | "it has more samples than a 16-bit WAV file can hold"
+}
+
+Problem is Shown {
+  fn text(self) -> LogLine { @message }
+}
+
+table Encoding | tag: Int | size: Int {
+  unsigned8    | 1        | 1
+  signed16     | 1        | 2
+  signed24     | 1        | 3
+  signed32     | 1        | 4
+  float32      | 3        | 4
+  float64      | 3        | 8
+}
+
+type Format { rate: SampleRate, channels: u16 where it > 0, encoding: Encoding }
+
+// This tag says that the real one comes later in the chunk.
+const extensible_tag = 0xfffe
+
+// A program that writes to a pipe can't go back to fill in the size, and leaves this.
+const unknown_size = 0xffff_ffff
+
+pub fn parse(bytes: [u8]) -> Recording fails Problem {
+  if bytes.size < 12 or bytes[..4] != "RIFF".bytes or bytes[8..12] != "WAVE".bytes { fail :not_wav }
+  (format, sound) = find_sound(bytes[12..]) catch cursor.Error(_) { fail Problem.truncated }
+  frame_size = format.encoding.size * format.channels
+  if sound.size % frame_size != 0 { fail :truncated }
+  if sound.size / frame_size > max_samples { fail :too_long }
+
+  var samples = List.filled(sound.size / frame_size, i16(0))
+  for index, edit sample in samples {
+    var sum = 0.0
+    for channel in 0..Int(format.channels) {
+      at = index * frame_size + channel * format.encoding.size
+      sum += sample_at(sound, at, format.encoding)
+    }
+
+    if not sum.is_finite() { fail :not_a_number }
+
+    // Floats may go past full scale, and the largest 24-bit sample rounds up past it.
+    sample = i16((sum / F64(format.channels)).round().to_int_clamped(-32_768, 32_767))
+  }
+
+  Recording { rate: format.rate, samples }
+}
+
+fn find_sound(chunks: [u8]) -> (Format, [u8]) {
+  var input = cursor.new(chunks), format: Format? = none
+  loop {
+    name = input.bytes(4)
+    size = Int(input.le32())
+    if name == "data".bytes {
+      known = format else fail Problem.bad_format
+      return (known, if size == unknown_size { input.rest } else { input.bytes(size) })
+    }
+
+    body = input.bytes(size.round_up(2))
+    if name == "fmt ".bytes { format = parse_format(body) }
+  }
+}
+
+fn parse_format(body: [u8]) -> Format fails Problem {
+  if body.size < 16 { fail :bad_format }
+  var tag = body.load_le16(0)
+  if tag == extensible_tag { tag = body.le16(24) else fail :bad_format }
+  channels = body.load_le16(2)
+  rate = SampleRate.of(body.load_le32(4)) else fail :bad_format
+  bits = body.load_le16(14)
+  encoding = Encoding.all.first_where(known => known.tag == tag and known.size * 8 == bits)
+    else fail :unsupported
+  if channels == 0 or body.load_le16(12) != encoding.size * channels { fail :bad_format }
+  Format { rate, channels, encoding }
+}
+
+// One channel's sample, on the scale of 16 bits.
+inline fn sample_at(sound: [u8], at: Int, encoding: Encoding) -> F64 {
+  match encoding {
+    :unsigned8 => F64(Int(sound[at]) - 128) * 256.0
+    :signed16 => F64(i16.wrap(sound.load_le16(at)))
+    :signed24 => F64(i16.wrap(sound.load_le16(at + 1))) + F64(sound[at]) / 256.0
+    :signed32 => F64(i32.wrap(sound.load_le32(at))) / 65_536.0
+    :float32 => F64(F32.from_bits(sound.load_le32(at))) * 32_768.0
+    :float64 => F64.from_bits(sound.load_le64(at)) * 32_768.0
+  }
+}
