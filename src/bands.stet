@@ -59,6 +59,17 @@ pub simd fn read(tiles: [Tile], depth: Depth, from: Int, edit out: [F32]) {
   }
 }
 
+// Starts to fetch what `read` would need, as far as it's in this tile.
+pub fn prefetch(tile: Tile, depth: Depth, from: Int, count: Size) {
+  start = from - tile.index * share_of(depth)
+  (first, end) = (max(start, 0), min(start + count, share_of(depth)))
+  if depth == 0 {
+    for at in first..end by 32 { tile.pages[at / page_size].prefetch(at % page_size) }
+  } else {
+    for at in first..end by 16 { tile.bands.prefetch(share_of(depth) + at) }
+  }
+}
+
 // Part of one band, for many reads that are close together.
 pub type Excerpt {
   tiles: [Tile],

@@ -130,18 +130,9 @@ inline fn Bank.search_half(
   half = @halves[index]
   edit quads = spectrum.quads[..size / 4]
   edit limits = spectrum.limits[..16]
-  begin(sound[..size], half.atoms[..size / 4], edit quads, size / 16)
-  for run in 0..4 {
-    edit points = quads.chunk(run, size / 16)
-    twists = @twists[0].chunk(run, size / 16)
-    energies = if run == 0 {
-      split(edit points, size / 64, (quad, _) => quad)
-    } else {
-      split(edit points, size / 64, (quad, at) => twisted(quad, twists[at]))
-    }
-
-    limits[run] = times(energies, half.ceilings[0][run])
-  }
+  energies =
+    begin(sound[..size], half.atoms[..size / 4], @twists[0][..size / 4], edit quads, size / 64)
+  for run in 0..4 { limits[run] = times(energies[run], half.ceilings[0][run]) }
 
   count = last_run(size) / 4
   var waiting: u64 = 0b1111
@@ -151,8 +142,9 @@ inline fn Bank.search_half(
     top = highest(coarse)
     if top <= best.gain { return }
     leader = first_set_bit(bitmask_x16(k => coarse[k] == top))
-    _ = @split_again(half, edit quads, leader, count)
-    @finish(index, edit quads, leader, count, locates, edit best)
+    if exceeds(@split_again(half, edit quads, leader, count), best.gain) {
+      @finish(index, edit quads, leader, count, locates, edit best)
+    }
 
     bar = best.gain
     var others = u64(bitmask_x16(k => coarse[k] > bar)) & ~(u64(1) << leader)
@@ -177,47 +169,86 @@ inline fn Bank.search_half(
 
 inline fn exceeds(values: Row, bar: F32) -> Bool { bitmask_x16(k => values[k] > bar) != 0 }
 
-// Multiplies the sound by the atoms, and does the first stage.
-inline fn begin(sound: [F32], atoms: [Quad], edit quads: [Quad], quarter: Size) {
-  for at in 0..quarter {
-    var parts = [Quad {}; 4]
-    for part in 0..4 {
-      (samples, atom) = (sound.chunk(at + part * quarter, 4), atoms[at + part * quarter])
-      spread = row(k => samples[k % 4])
-      parts[part] = Quad { re: times(spread, atom.re), im: times(spread, atom.im) }
+// Multiplies the sound by the atoms and does two stages, which leave 16 runs of `count` quads.
+// They're done a column at a time, so that fetching the atoms overlaps with the arithmetic. Returns
+// the energies for each quarter, as `energies_of` has them.
+inline fn begin(
+  sound: [F32],
+  atoms: [Quad],
+  twists: [Twist],
+  edit quads: [Quad],
+  count: Size,
+) -> [Row; 4] {
+  var squares = [[F32(0); width]; 16]
+  for column in 0..count {
+    var grid = [Quad {}; 16]
+    for near in 0..4 {
+      var parts = [Quad {}; 4]
+      for far in 0..4 {
+        at = (4 * far + near) * count + column
+        (samples, atom) = (sound.chunk(at, 4), atoms[at])
+        spread = row(k => samples[k % 4])
+        parts[far] = Quad { re: times(spread, atom.re), im: times(spread, atom.im) }
+      }
+
+      parts = butterfly(parts[0], parts[1], parts[2], parts[3])
+      grid[near] = parts[0]
+      for far in 1..4 {
+        grid[4 * far + near] = twisted(parts[far], twists[(4 * far + near) * count + column])
+      }
     }
 
-    parts = butterfly(parts[0], parts[1], parts[2], parts[3])
-    for part in 0..4 { quads[at + part * quarter] = parts[part] }
+    for far in 0..4 {
+      parts = butterfly(grid[4 * far], grid[4 * far + 1], grid[4 * far + 2], grid[4 * far + 3])
+      for near in 0..4 {
+        quads[(4 * far + near) * count + column] = parts[near]
+        squares[4 * far + near] = plus_squares(squares[4 * far + near], parts[near])
+      }
+    }
   }
+
+  var energies = [[F32(0); width]; 4]
+  for far in 0..4 {
+    energies[far] = energies_of(
+      squares[4 * far],
+      squares[4 * far + 1],
+      squares[4 * far + 2],
+      squares[4 * far + 3],
+    )
+  }
+
+  energies
 }
 
-// Does a stage, once `twist` has finished the one before. Lane k of the result has the energy of
-// the run's part k % 4.
-inline fn split(edit run: [Quad], quarter: Size, twist: fn(Quad, Int) -> Quad) -> Row {
-  var sums = [[F32(0); width]; 4]
-  for at in 0..quarter {
-    var parts = [Quad {}; 4]
-    for part in 0..4 {
-      parts[part] = twist(run[at + part * quarter], at + part * quarter)
-    }
+inline fn plus_squares(sums: Row, quad: Quad) -> Row {
+  row(k => quad.re[k].mul_add(quad.re[k], quad.im[k].mul_add(quad.im[k], sums[k])))
+}
 
-    parts = butterfly(parts[0], parts[1], parts[2], parts[3])
-    for part in 0..4 {
-      (re, im, sum) = (parts[part].re, parts[part].im, sums[part])
-      run[at + part * quarter] = parts[part]
-      sums[part] = row(k => re[k].mul_add(re[k], im[k].mul_add(im[k], sum[k])))
-    }
-  }
-
-  pair_sums(pair_sums(sums[0], sums[1]), pair_sums(sums[2], sums[3]))
+// From the squares in each of a run's parts. Lane k has the energy of part k % 4.
+inline fn energies_of(a: Row, b: Row, c: Row, d: Row) -> Row {
+  pair_sums(pair_sums(a, b), pair_sums(c, d))
 }
 
 // The third stage, for one run of `count` quads. Returns the limits of its parts.
 inline fn Bank.split_again(self, half: Half, edit quads: [Quad], run: Int, count: Size) -> Row {
+  edit points = quads.chunk(run, count)
   twists = @twists[1].chunk(run % 4, count)
-  energies = split(edit quads.chunk(run, count), count / 4, (quad, at) => twisted(quad, twists[at]))
-  times(energies, half.ceilings[1][run])
+  quarter = count / 4
+  var squares = [[F32(0); width]; 4]
+  for at in 0..quarter {
+    var parts = [Quad {}; 4]
+    for part in 0..4 {
+      parts[part] = twisted(points[at + part * quarter], twists[at + part * quarter])
+    }
+
+    parts = butterfly(parts[0], parts[1], parts[2], parts[3])
+    for part in 0..4 {
+      points[at + part * quarter] = parts[part]
+      squares[part] = plus_squares(squares[part], parts[part])
+    }
+  }
+
+  times(energies_of(squares[0], squares[1], squares[2], squares[3]), half.ceilings[1][run])
 }
 
 // Takes the four parts of a run through their last stages side by side, and keeps the best peak.

@@ -64,7 +64,15 @@ pub fn frame_at(tile: Size, slot: Size) -> Frame {
   Frame { scale, number: tile * count + (slot & (count - 1)) }
 }
 
-pub fn Frames.find_best_known(edit self) {
+pub simd fn Frames.prefetch_from(self, bar: F32) {
+  @scores.each_row_from(bar, (first, _) => {
+    @scores.scores.prefetch(first)
+    @states.prefetch(first)
+    bar
+  })
+}
+
+pub simd fn Frames.find_best_known(edit self) {
   var best = F32(0.5)  // This is under every bar.
   @scores.each_from(best, (slot, score) => {
     if @states[slot].is_known() { best = score }

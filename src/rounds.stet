@@ -9,10 +9,10 @@ import ./search
 import ./tile { Tile }
 
 // A round aims for a step in one of this many tiles. More would leave too few places to cut.
-const tiles_per_step = 8
+const tiles_per_step = 14
 
 // A cut needs this many idle tiles on each side. Tuning mostly makes a tone end later.
-const idle_before = 4
+const idle_before = 5
 const idle_after = 2
 
 // Returns the round's steps in order, or none if no frame could lower the squared error by even 1.

@@ -153,12 +153,22 @@ pub fn Search.new(tiles: [Tile], caution: F32, bar: F32 = 1.0) -> Search {
     bar,
   }
 
+  for tile in tiles { tile.frames.prefetch_from(bar) }
   for place in 0..tiles.size { search.rerank(tiles, place) }
   search
 }
 
 fn Search.rerank(edit self, tiles: [Tile], place: Size) {
-  var node = tiles.size + place, rank = tiles[place].frames.top(tiles[place].index)
+  tile = tiles[place]
+  var node = tiles.size + place, rank = u64(0)
+  if tile.frames.scores.highest >= @bar {
+    rank = tile.frames.top(tile.index)
+    frame = frame_of(rank)
+    scale = scales[frame.scale]
+    tile.frames.states.prefetch(frame.slot())
+    bands.prefetch(tile, scale.depth, scale.frame_start(frame.number), scale.size)
+  }
+
   while node > 0 {
     @ranks[node] = rank
     (rank, node) = (max(rank, @ranks[node ^ 1]), node / 2)
@@ -176,8 +186,9 @@ pub fn Search.finish(take self, edit tiles: [Tile]) -> Journal {
 // Returns none if no frame reaches the bar.
 pub fn Search.best(edit self, edit tiles: [Tile]) -> Match? {
   loop {
-    (score, frame) = (score_of(@ranks[1]), frame_of(@ranks[1]))
+    score = score_of(@ranks[1])
     if score < @bar { return none }
+    frame = frame_of(@ranks[1])
     @floor = min(@floor, @ranks[1])
     @lowest = min(@lowest, @floor)
     scale = scales[frame.scale]

@@ -27,19 +27,36 @@ inline fn find(round: [F32], group: Size, score: F32) -> Size {
   group * width + first_set_bit(bitmask_x16(k => scores[k] == score))
 }
 
-// Visits the scores that are at least the bar, from the last to the first. Each visit returns the
-// bar for the rest.
-pub inline fn Tournament.each_from(self, first_bar: F32, visit: fn(Size, F32) -> F32) {
+// Visits each row that has a score of at least the bar, by its first index, from the last row back.
+// Each visit returns the bar for the rest.
+pub inline fn Tournament.each_row_from(self, first_bar: F32, visit: fn(Size, F32) -> F32) {
   var bar = first_bar
   for section in reverse 0..width {
     if @final[section] < bar { continue }
-    for group in reverse section * width..(section + 1) * width {
-      if @semifinal[group] < bar { continue }
-      for index in reverse group * width..(group + 1) * width {
-        if @scores[index] >= bar { bar = visit(index, @scores[index]) }
-      }
+    var groups = reaching(@semifinal, section, bar)
+    while groups != 0 {
+      last = groups.bit_width() - 1
+      bar = visit((section * width + last) * width, bar)
+      groups = reaching(@semifinal, section, bar) & ((u64(1) << last) - 1)
     }
   }
+}
+
+// The same, for each score and its index.
+pub inline fn Tournament.each_from(self, first_bar: F32, visit: fn(Size, F32) -> F32) {
+  @each_row_from(first_bar, (first, row_bar) => {
+    var bar = row_bar
+    for index in first..first + width {
+      if @scores[index] >= bar { bar = visit(index, @scores[index]) }
+    }
+
+    bar
+  })
+}
+
+inline fn reaching(round: [F32], group: Size, bar: F32) -> u64 {
+  scores = load(round, group * width)
+  bitmask_x16(k => scores[k] >= bar)
 }
 
 // Lets `change` edit a run of the scores.
