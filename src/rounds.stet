@@ -3,8 +3,9 @@
 // A round takes every frame above a bar. Steps that are far apart don't affect each other, so it
 // cuts the recording where it expects no step, and pursues the runs between the cuts side by side.
 // That's only a guess. A run that turns out to need its neighbor is undone, and joined to it.
+import cores
 import parallel
-import ./pursuit { Goal, Step, pursue }
+import ./pursuit { Goal, Progress, Step, pursue }
 import ./search
 import ./tile { Tile }
 
@@ -67,7 +68,7 @@ fn pursue_runs(edit tiles: [Tile], cuts: [Size], goal: Goal) -> List<Step> {
   var bounds: List<Int> = [0]
   for cut in cuts { bounds.push(cut) }
   bounds.push(tiles.size)
-  var runs = parallel.map_parts(edit tiles, bounds, (_, edit run) => pursue(edit run, goal))
+  var runs = pursue_each(edit tiles, bounds, goal)
   while runs.find_where(run => run.is_blocked) is some(blocked) {
     if runs.size == 1 {
       panic("the whole recording has every tile that a step needs")
@@ -87,4 +88,56 @@ fn pursue_runs(edit tiles: [Tile], cuts: [Size], goal: Goal) -> List<Step> {
   steps.sort_by(step => ~step.turn)
   steps.truncate(goal.max_tones)
   steps
+}
+
+// A run whose tiles have been lent to a core.
+type Job { first: Size, tiles: List<Tile>, goal: Goal }
+
+type Agenda { waiting: List<Job>, done: List<(Job, Progress)> = [] }
+
+// The busiest runs go first, so that the cores finish together.
+fn pursue_each(edit tiles: [Tile], bounds: [Int], goal: Goal) -> List<Progress> {
+  if bounds.size == 2 { return [pursue(edit tiles, goal)] }
+
+  var waiting = List<Job>()
+  for run in 1..bounds.size {
+    var job = Job { first: bounds[run - 1], tiles: [], goal }
+    job.tiles.reserve(bounds[run] - job.first)
+    for edit tile in tiles[job.first..bounds[run]] {
+      job.tiles.push(replace(edit tile, Tile { index: 0, energy: 0, pages: [] }))
+    }
+
+    waiting.push(job)
+  }
+
+  waiting.sort_by_int(job => job.tiles.sum(tile => if tile.frames.best_known < goal.bar {
+    1
+  } else {
+    tiles_per_step
+  }))
+
+  var agenda = parallel.work_through(
+    Agenda { waiting },
+    at_once: cores.count(),
+    next: (edit left) => left.waiting.pop(),
+    run: (take job) => {
+      progress = pursue(edit job.tiles, job.goal)
+      (job, progress)
+    },
+    finish: (edit left, take outcome) => left.done.push(outcome),
+  )
+
+  agenda.done.sort_by_int(outcome => -outcome.0.first)
+  var runs = List<Progress>()
+  while agenda.done.pop() is some(outcome) {
+    (job, progress) = take outcome
+    for tile in take job.tiles {
+      index = tile.index
+      tiles[index] = tile
+    }
+
+    runs.push(progress)
+  }
+
+  runs
 }

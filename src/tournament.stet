@@ -7,12 +7,17 @@ pub const capacity = width * width * width
 // Each round has the highest of each row in the one before. No score may be negative.
 pub type Tournament {
   pub readonly scores: List<F32> = [],
-  semifinal: [F32; width * width] = [0.0; width * width],
+  semifinal: List<F32> = [],
   final: [F32; width] = [0.0; width],
   pub readonly highest: F32 = 0.0,
 }
 
-pub fn Tournament.new() -> Tournament { Tournament { scores: List.filled(capacity, F32(0)) } }
+pub fn Tournament.new() -> Tournament {
+  Tournament {
+    scores: List.filled(capacity, F32(0)),
+    semifinal: List.filled(capacity / width, F32(0)),
+  }
+}
 
 // A placeholder, which has no room for scores.
 pub fn Tournament.empty() -> Tournament { Tournament {} }
