@@ -1,6 +1,5 @@
 // The command line. Only this module reads or writes files.
 import cli
-import cores
 import error
 import io
 import settings
@@ -75,17 +74,9 @@ fn read_stream(from: Path?) -> Stream {
   parsed
 }
 
-// Huge pages make a long recording faster, and would only make a short one larger.
-const huge_page_bytes = 4_000_000
-
 fn read_recording(from: Path?) -> (List<Tile>, SampleRate) {
-  var input = io.reader_or_stdin(from), reader = wav.Reader.new(), tiler = Tiler.new(), size = 0
-  while input.next() is some(bytes) {
-    if size < huge_page_bytes <= size + bytes.size { cores.use_huge_pages() }
-    size += bytes.size
-    reader.add(bytes, samples => tiler.add(samples))
-  }
-
+  var input = io.reader_or_stdin(from), reader = wav.Reader.new(), tiler = Tiler.new()
+  while input.next() is some(bytes) { reader.add(bytes, samples => tiler.add(samples)) }
   rate = reader.finish()
   (tiler.finish(), rate)
 }
