@@ -45,7 +45,7 @@ pub data Revision { frame: Frame, score: F32, state: State }
 pub data Frames {
   scores: Tournament = Tournament.empty(),
   states: List<State> = [],
-  foreseen: List<Revision> = [],  // These hold until the sound changes or the round ends.
+  foreseen: List<Revision> = [],  // By slot. They hold until the sound changes or the round ends.
   best_known: F32 = 0.0,  // The highest true score that's known. It only guides where rounds cut.
 }
 
@@ -83,7 +83,11 @@ pub simd fn Frames.find_best_known(edit self) {
 }
 
 pub fn Frames.foreseen_for(self, frame: Frame) -> Revision? {
-  revision = try @foreseen.first_where(known => known.frame == frame)
-  waiting = if revision.state.is_asleep() { State.bounded } else { State.stale }
-  if @states[frame.slot()] == waiting { revision } else { none }
+  revision =
+    try @foreseen.get(@foreseen.partition_point(known => known.frame.slot() < frame.slot()))
+  if revision.frame != frame { return none }
+
+  // It's out of date if it has been used, or the frame has woken since.
+  state = @states[frame.slot()]
+  if state is :bounded or (state is :stale and revision.state is :fresh) { revision } else { none }
 }

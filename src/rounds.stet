@@ -16,10 +16,18 @@ const tiles_per_step = 14
 const idle_before = 5
 const idle_after = 2
 
+// With fewer cuts than this, cores would be left over. So every idle tile is scored in advance.
+const few_cuts = 4
+
 // Returns the round's steps in order, or none if no frame could lower the squared error by even 1.
 pub fn next(edit tiles: [Tile], max_tones: Size, caution: F32) -> List<Step>? {
   bar = try choose_bar(tiles, max_tones)
   cuts = confirm(edit tiles, likely_cuts(tiles, bar), bar)
+  if cuts.size < few_cuts {
+    idle = List.filled_by(tiles.size, k => k).filter(k => tiles[k].frames.best_known < bar)
+    preview(edit tiles, idle, bar)
+  }
+
   pursue_runs(edit tiles, cuts, Goal { bar, max_tones, caution })
 }
 
@@ -56,11 +64,20 @@ const previewed = 2
 // Keeps the cuts that have no step beside them.
 fn confirm(edit tiles: [Tile], cuts: [Size], bar: F32) -> List<Size> {
   nearby = cuts.flat_map(cut => List.filled_by(2 * previewed, k => cut - previewed + k))
-  previews = parallel.map(nearby, index => search.preview(tiles, index, bar))
-  for k, revisions in take previews { tiles[nearby[k]].frames.foreseen = revisions }
+  preview(edit tiles, nearby, bar)
   cuts.filter(cut => tiles[cut - previewed..cut + previewed].all(tile => {
     tile.frames.foreseen.all(revision => revision.score < bar)
   }))
+}
+
+// Scores the frames that the round will come to in these tiles, on all cores.
+fn preview(edit tiles: [Tile], indexes: [Int], bar: F32) {
+  due = indexes.filter(index => {
+    tiles[index].frames.scores.highest >= bar and tiles[index].frames.foreseen.is_empty()
+  })
+
+  previews = parallel.map(due, index => search.preview(tiles, index, bar))
+  for k, revisions in take previews { tiles[due[k]].frames.foreseen = revisions }
 }
 
 // The steps are the same wherever the cuts are.

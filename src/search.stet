@@ -63,14 +63,13 @@ fn loudness_around(tiles: [Tile], from: Size, to: Size) -> Energies {
 // What would become of each of a tile's frames that ranks at or above the bar.
 pub fn preview(tiles: [Tile], tile: Size, bar: F32) -> List<Revision> {
   frames = tiles[tile].frames
-  var revisions = List<Revision>()
-  if frames.scores.highest < bar { return revisions }
-  var spectrum = Spectrum.new()
+  var revisions = List<Revision>(), spectrum = Spectrum.new()
   frames.scores.each_from(bar, (slot, _) => {
     revisions.push(revise(tiles, frame_at(tile, slot), frames.states[slot], bar, edit spectrum))
     bar
   })
 
+  revisions.sort_by(revision => revision.frame.slot())
   revisions
 }
 
@@ -89,7 +88,12 @@ fn revise(
   }
 
   score = scale.score(tiles, frame.number, edit spectrum)
-  Revision { frame, score, state: if state.is_asleep() { :measured } else { :fresh } }
+
+  // A sleeping frame that no tone has overlapped has no past to replay, so it wakes for nothing.
+  from = scale.frame_start(frame.number)
+  past = tiles[frame.tile() - tiles[0].index].tones
+  sleeps_on = state.is_asleep() and past.any(tone => tone.overlaps(from, from + scale.size))
+  Revision { frame, score, state: if sleeps_on { :measured } else { :fresh } }
 }
 
 // The scores and states that a search has overwritten, in runs of neighbors.
