@@ -42,8 +42,8 @@ pub fn encode(recording: Recording, max_tones: Size, caution: F32 = usual_cautio
   tested claim always_improves(recording.samples, result.stream.tones)
   tested claim result.error == error_of(recording.samples, result.stream.tones)
   tested claim result.stream.header.sample_count == recording.samples.size
-  tested claim result.stream.header.rate == recording.rate
-  tested claim result.stream.tones.size <= max_tones
+  claim result.stream.header.rate == recording.rate
+  claim result.stream.tones.size <= max_tones
 
   encode_tiles(tile.tiles_of(recording.samples), recording.rate, max_tones, caution)
 }
@@ -55,6 +55,8 @@ pub fn encode_tiles(
   max_tones: Size,
   caution: F32 = usual_caution,
 ) -> Encoded {
+  claim result.stream.header.rate == rate and result.stream.tones.size <= max_tones
+
   sample_count = tiles[0].sample_count
   energy = tiles.sum(each_tile => each_tile.energy)
   var encoded = Encoded { stream: Stream.new(Header { rate, sample_count }), energy, error: energy }

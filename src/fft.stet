@@ -1,4 +1,5 @@
-// Eight Fourier transforms side by side, one in each lane of a vector.
+// Eight Fourier transforms side by side, one in each lane of a vector. They only set up the
+// dictionary. Frames are scored by bank.stet, which does the part of this arithmetic that matters.
 import math { tau }
 
 pub const lanes = 8
@@ -6,10 +7,6 @@ pub const max_size = 1024
 
 pub type Row = [F32; lanes]
 pub data Point { re: Row = [0.0; lanes], im: Row = [0.0; lanes] }
-
-pub inline fn total(row: Row) -> F32 {
-  ((row[0] + row[4]) + (row[2] + row[6])) + ((row[1] + row[5]) + (row[3] + row[7]))
-}
 
 pub data Turn { re: F32, im: F32 }
 

@@ -43,7 +43,7 @@ pub fn play<E>(stream: Stream, emit: fn([i16]) fails E) {
 pub simd fn samples_between(tones: [Tone], from: SampleCount, to: SampleCount) -> List<i16> {
   require from <= to
 
-  tested claim result.size == to - from
+  claim result.size == to - from
   tested claim every k in 0..to - from { result[k] == heard(tones, from + k) }
 
   // However loud it gets, no sample has the wrong sign.

@@ -21,6 +21,8 @@ const few_cuts = 4
 
 // Returns the round's steps in order, or none if no frame could lower the squared error by even 1.
 pub fn next(edit tiles: [Tile], max_tones: Size, caution: F32) -> List<Step>? {
+  claim if result is some(steps) { steps.size <= max_tones }
+
   bar = try choose_bar(tiles, max_tones)
   cuts = confirm(edit tiles, likely_cuts(tiles, bar), bar)
   if cuts.size < few_cuts {
@@ -82,6 +84,8 @@ fn preview(edit tiles: [Tile], indexes: [Int], bar: F32) {
 
 // The steps are the same wherever the cuts are.
 fn pursue_runs(edit tiles: [Tile], cuts: [Size], goal: Goal) -> List<Step> {
+  claim result.size <= goal.max_tones
+
   var bounds: List<Int> = [0]
   for cut in cuts { bounds.push(cut) }
   bounds.push(tiles.size)

@@ -1,8 +1,9 @@
 // Finds the frame of the dictionary that best matches the remaining sound.
 //
-// Every frame is scored once. After that, a change to the sound only touches the frames that it
-// overlaps. Even those aren't scored again right away: each is marked as stale and raised by a
-// share of what it could have gained, and is only scored if that brings it to the top.
+// The result is as if every frame were scored once. After that, a change to the sound only touches
+// the frames that it overlaps. Even those aren't scored again right away: each is marked as stale
+// and raised by a share of what it could have gained, and is only scored if that brings it to the
+// top.
 //
 // Most frames are short, and few of those ever win. So the frames of the first band start *asleep*,
 // ranked by a cheap upper limit on their true score. One that reaches the top even by its true
