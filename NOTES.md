@@ -23,6 +23,7 @@
   1,024. A size under 12 is refused, and cutting to more than a stream has keeps all of it.
 - `encode` stops short of the size when it finds no tone that helps, so silence is just a header. It
   reports its tones, bytes and error on standard error.
+- A recording gives the same stream on any number of cores, with or without vector instructions.
 - It's never meant to be lossless. In particular, every tone fades out inside the recording, so
   sound in the last two or three samples is mostly lost.
 - Part of a tone at the end of a stream is left out, with a warning, and the command still succeeds.

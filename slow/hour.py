@@ -1,7 +1,7 @@
 #!/usr/bin/env python3
 """Encodes and decodes an hour of drumming with the program that $PROGRAM names.
 
-It takes about three minutes, 2.3 GB of memory and 650 MB of temporary files.
+It takes about a minute, 1.4 GB of memory and 650 MB of temporary files.
 """
 import os
 import pathlib
