@@ -12,10 +12,16 @@ const group_size = (1 << 31) / max_amplitude
 
 // What one tone adds at a position in the recording.
 pub spec fn share_of(tone: Tone, at: Int) -> Int {
+  claim -max_amplitude <= result <= max_amplitude
+
   if tone.start <= at < tone.end() { Int(tone.voice().sample(at - tone.start)) } else { 0 }
 }
 
-pub spec fn exact_sum(tones: [Tone], at: Int) -> Int { tones.sum(tone => share_of(tone, at)) }
+pub spec fn exact_sum(tones: [Tone], at: Int) -> Int {
+  claim -max_amplitude * tones.size <= result <= max_amplitude * tones.size
+
+  tones.sum(tone => share_of(tone, at))
+}
 
 // What a listener should get: the exact sum, or full scale of the same sign if that's too loud.
 pub spec fn heard(tones: [Tone], at: Int) -> Int { max(-32_768, min(exact_sum(tones, at), 32_767)) }
@@ -44,33 +50,49 @@ pub simd fn samples_between(tones: [Tone], from: SampleCount, to: SampleCount) -
   require from <= to
 
   claim result.size == to - from
-  tested claim every k in 0..to - from { result[k] == heard(tones, from + k) }
+  claim every k in 0..to - from { result[k] == heard(tones, from + k) }
 
   // However loud it gets, no sample has the wrong sign.
-  tested claim every k in 0..to - from { (result[k] < 0) == (exact_sum(tones, from + k) < 0) }
+  claim every k in 0..to - from { (result[k] < 0) == (exact_sum(tones, from + k) < 0) }
 
   if tones.size <= group_size {
     return sums_between(tones, from, to).map(sum => limited(sum))
   }
 
   var totals = List.filled(to - from, 0)
-  for group in tones.chunks(group_size) {
+  for first in 0..tones.size by group_size {
+    invariant every k in 0..to - from { totals[k] == exact_sum(tones.first_items(first), from + k) }
+
+    group = tones[first..min(first + group_size, tones.size)]
     for k, sum in sums_between(group, from, to) { totals[k] += sum }
   }
 
   totals.map(total => limited(total))
 }
 
-fn sums_between(tones: [Tone], from: SampleCount, to: SampleCount) -> List<i32> {
-  require from <= to, tones.size <= group_size
+// The tones' sums at the positions from `from` up to `to`. They're exact wherever they fit.
+fn sums_between(tones: [Tone], from: Size, to: Size) -> List<i32> {
+  require from <= to
+
+  claim result.size == to - from
+  claim every k in 0..to - from { result[k] == i32.wrap(exact_sum(tones, from + k)) }
 
   var sums = List.filled(to - from, i32(0))
-  for tone in tones { add_tone(edit sums, from, tone) }
+  for done, tone in tones {
+    invariant every k in 0..to - from { sums[k] == i32.wrap(exact_sum(tones[..done], from + k)) }
+
+    add_tone(edit sums, from, tone)
+  }
+
   sums
 }
 
 // Adds the part of a tone that falls within `sums`, whose first item is at the position `from`.
 pub fn add_tone(edit sums: [i32], from: Int, tone: Tone) {
+  claim every k in 0..sums.size {
+    sums[k] == i32.wrap((old sums)[k] + share_of(tone, from + k))
+  }
+
   first = max(tone.start, from)
   end = min(tone.end(), from + sums.size)
   if first < end {

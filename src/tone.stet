@@ -6,6 +6,8 @@
 //
 // The samples are worked out with integers and two tables, so the encoder knows exactly what every
 // decoder will play. Any change to them is a change to the stream's format.
+part proofs/tone
+
 import math { tau }
 import cpu/simd
 import cpu/simd512
@@ -175,14 +177,17 @@ pub inline fn Voice.sample(self, n: Int) -> i32 {
 // Adds the tone's samples from `first` on to the sums, which need room for them.
 //
 // Each lane takes every 16th sample. Its angle is a cubic, so three differences step it exactly.
-pub simd fn Voice.add_to(self, edit sums: [i32], first: Int) {
-  tested claim every k in 0..sums.size { sums[k] == (old sums)[k] +% @sample(first + k) }
+pub simd fn Voice.add_to(self, edit sums: [i32], first: Size) {
+  claim every k in 0..sums.size { sums[k] == (old sums)[k] +% @sample(first + k) }
 
   simd512.enable()
   simd.enable_gathers()
   var angle = [u64(0); width], speed = [u64(0); width], bend = [u64(0); width]
   var progress = [u32(0); width]
   for k in 0..width {
+    invariant every j in 0..k { @is_lane(first + j, angle[j], speed[j], bend[j]) }
+
+    proof lane_starts(self, first + k)
     angle[k] = @angle_at(first + k)
     speed[k] = @angle_at(first + k + width) -% angle[k]
     bend[k] = @angle_at(first + k + 2 * width) -% angle[k] -% speed[k] *% 2
@@ -194,6 +199,11 @@ pub simd fn Voice.add_to(self, edit sums: [i32], first: Int) {
   eighths = i32(@eighths)
   heights = envelopes[@attack * table_size..][..table_size]
   for at in 0..sums.size by width {
+    invariant every k in 0..min(at, sums.size) { sums[k] == (old sums)[k] +% @sample(first + k) }
+    invariant every k in at..sums.size { sums[k] == (old sums)[k] }
+    invariant every k in 0..width { progress[k] == @progress_at(first + at + k) }
+    invariant every k in 0..width { @is_lane(first + at + k, angle[k], speed[k], bend[k]) }
+
     var height = [i32(0); width], turn = [u32(0); width], wave = [i32(0); width]
 
     // In a long tone, a row's heights are neighbors in the table, so one load gets them all.
@@ -201,6 +211,10 @@ pub simd fn Voice.add_to(self, edit sums: [i32], first: Int) {
     if @half_step <= 1 << 19 and step <= table_size - width {
       var near = [i32(0); width]
       for k in 0..width { near[k] = heights[step + k] }
+      prove every k in 0..width { step <= progress[k] >> 20 < step + width } by {
+        heights_are_near(self, first + at, k)
+      }
+
       for k in 0..width {
         height[k] = near[Int(((progress[k] >> 20) -% u32(step)) & 15)]
       }
@@ -208,12 +222,15 @@ pub simd fn Voice.add_to(self, edit sums: [i32], first: Int) {
       for k in 0..width { height[k] = heights[Int(progress[k] >> 20)] }
     }
 
+    prove every k in 0..width { height[k] == heights[Int(progress[k] >> 20)] }
+    prove every k in 0..width { angle[k] == @angle_at(first + at + k) }
     for k in 0..width { turn[k] = u32(angle[k] >> 32) }
     for k in 0..width { wave[k] = height[k] *% cosines[Int(turn[k] >> 20)] }
     for k in 0..width {
       wave[k] = i32.wrap((Int(wave[k]) * Int(eighths) + (1 << 30)) >> 31)
     }
 
+    prove every k in 0..width { wave[k] == @sample(first + at + k) }
     if at + width > sums.size {
       for k, edit sum in sums[at..] { sum = sum +% wave[k] }
       return
@@ -221,6 +238,12 @@ pub simd fn Voice.add_to(self, edit sums: [i32], first: Int) {
 
     for k in 0..width { sums[at + k] = sums[at + k] +% wave[k] }
     for k in 0..width { progress[k] = progress[k] +% stride }
+    prove every k in 0..width {
+      @is_lane(first + at + k + width, angle[k] +% speed[k], speed[k] +% bend[k], bend[k] +% twist)
+    } by {
+      lane_steps(self, first + at + k, angle[k], speed[k], bend[k])
+    }
+
     for k in 0..width {
       (angle[k], speed[k], bend[k]) = (angle[k] +% speed[k], speed[k] +% bend[k], bend[k] +% twist)
     }
