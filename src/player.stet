@@ -32,17 +32,50 @@ pub inline fn limited(sum: Int) -> i16 { i16(sum.clamp(-32_768, 32_767)) }
 // Passes all of the recording's samples to `emit`, in order, a block at a time. The memory that it
 // needs doesn't depend on the length that the header gives.
 pub fn play<E>(stream: Stream, emit: fn([i16]) fails E) {
+  // Each block starts where the one before it ended, and has all of the tones that sound in it.
+  claim before pass_on(block, _) {
+    from = pass_on.calls.size * block_size
+    block.size == min(block_size, stream.header.sample_count - from)
+      and every k in 0..block.size { block[k] == heard(stream.tones, from + k) }
+  }
+
+  // They last as long as the recording, however few tones there are.
+  claim if succeeds {
+    pass_on.calls.size == stream.header.sample_count.ceil_div(block_size)
+  }
+
   sample_count = stream.header.sample_count
   for from in 0..sample_count by batch_size {
-    to = min(from + batch_size, sample_count)
-    sounding = stream.tones.filter(tone => tone.overlaps(from, to))
-    blocks = parallel.filled_by((to - from).ceil_div(block_size), index => {
-      start = from + index * block_size
-      samples_between(sounding, start, min(start + block_size, to))
-    })
+    invariant pass_on.calls.size * block_size == from
 
-    for block in blocks { emit(block) }
+    blocks = blocks_between(stream.tones, from, min(from + batch_size, sample_count))
+    for index, block in blocks {
+      invariant pass_on.calls.size * block_size == from + index * block_size
+
+      pass_on(block, emit)
+    }
   }
+}
+
+// A claim can't name the calls of `emit` itself, so they all go through here.
+fn pass_on<E>(block: [i16], emit: fn([i16]) fails E) { emit(block) }
+
+fn blocks_between(tones: [Tone], from: SampleCount, to: SampleCount) -> List<List<i16>> {
+  require from <= to
+
+  claim result.size == (to - from).ceil_div(block_size)
+  claim every index, block in result {
+    start = from + index * block_size
+    block.size == min(block_size, to - start)
+      and every k in 0..block.size { block[k] == heard(tones, start + k) }
+  }
+
+  sounding = tones.filter(tone => tone.overlaps(from, to))
+  prove every at in from..to { exact_sum(sounding, at) == exact_sum(tones, at) }
+  parallel.filled_by((to - from).ceil_div(block_size), index => {
+    start = from + index * block_size
+    samples_between(sounding, start, min(start + block_size, to))
+  })
 }
 
 // The samples at the positions from `from` up to `to`.

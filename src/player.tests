@@ -45,6 +45,14 @@ test "a tone is played whole across the edge of a block or a batch" {
   expect samples.size == start + 200 and samples[start..] == played(200, [loud])
 }
 
+test "tones that cancel are heard exactly, though their sums on the way pass 32 bits" {
+  (tone, quiet) = (Tone { ..loud, span: 4 }, Tone { ..loud, span: 4, level: 60 })
+  tones = List.filled(40_000, tone) + [quiet] + List.filled(40_000, Tone { ..tone, phase: 32 })
+  expect played(8, tones).map(sample => Int(sample))
+    == List.filled_by(8, at => plain_sample(tones, at))
+  expect played(8, tones).all(sample => -32_768 < sample < 32_767)
+}
+
 test "a sum that's too large for 32 bits keeps its sign" {
   tone = Tone { ..loud, span: 4 }
   one = played(8, [tone])

@@ -168,6 +168,9 @@ inline fn sample_at(sound: [u8], at: Int, encoding: Encoding) -> F64 {
 
 // The start of a file, which `sample_bytes` of all its samples then follow.
 pub fn header(rate: SampleRate, sample_count: SampleCount) -> List<u8> {
+  claim result.size == 44 and result.load_le32(24) == rate
+  claim result.load_le32(4) == 36 + 2 * sample_count and result.load_le32(40) == 2 * sample_count
+
   var bytes = copy "RIFF".bytes
   bytes.put_le32(u32(36 + 2 * sample_count))
   bytes.extend("WAVEfmt ")
@@ -184,6 +187,9 @@ pub fn header(rate: SampleRate, sample_count: SampleCount) -> List<u8> {
 }
 
 pub fn sample_bytes(samples: [i16]) -> List<u8> {
+  claim result.size == 2 * samples.size
+  claim every index, sample in samples { i16.wrap(result.load_le16(2 * index)) == sample }
+
   var bytes = List.filled(2 * samples.size, u8(0))
   for index, sample in samples { bytes.store_le16(2 * index, u16.wrap(sample)) }
   bytes
