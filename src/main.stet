@@ -75,8 +75,15 @@ fn read_stream(from: Path?) -> Stream {
 }
 
 fn read_recording(from: Path?) -> (List<Tile>, SampleRate) {
+  claim never panics
+
   var input = io.reader_or_stdin(from), reader = wav.Reader.new(), tiler = Tiler.new()
-  while input.next() is some(bytes) { reader.add(bytes, samples => tiler.add(samples)) }
+  while input.next() is some(bytes) {
+    invariant tiler.samples.size == reader.sample_count
+
+    tiler.add(reader.add(bytes))
+  }
+
   rate = reader.finish()
   (tiler.finish(), rate)
 }

@@ -32,32 +32,55 @@ pub fn check_reach(tiles: [Tile], from: Int, to: Int) {
   if max(from, 0) < start or to > start + tiles.size * tile_size { fail OutOfReach {} }
 }
 
+simd fn Tile.new(index: Size, samples: [i16]) -> Tile {
+  require samples.size == tile_size
+
+  pages = List.filled_by(pages_per_tile, page => Page.new(samples.chunk(page, page_size)))
+  var energy = 0
+  for sample in samples { energy += i32(sample) * i32(sample) }
+  Tile { index, energy, pages }
+}
+
 // Cuts a recording into tiles as it's read.
-pub type Tiler { tiles: List<Tile> = [], pending: List<i16> = [] }
+pub type Tiler {
+  tiles: List<Tile> = [],
+  pending: List<i16> = [],
+  pub readonly samples: ProofOnly<List<i16>> = proof_only([]),  // All that it has been given.
+}
+  claim @pending.size < tile_size and @samples.size == @tiles.size * tile_size + @pending.size
 
 pub fn Tiler.new() -> Tiler { Tiler {} }
 
 pub fn Tiler.add(edit self, samples: [i16]) {
-  each_piece(@pending.size, @pending.size + samples.size, tile_size, (_, _, done, count) => {
-    @pending.extend(samples[done..done + count])
-    if @pending.size == tile_size { @close_tile() }
-  })
+  claim @samples == old @samples + samples
+
+  var done: Size = 0
+  while done < samples.size {
+    invariant done <= samples.size and @samples == old @samples + samples[..done]
+
+    piece = samples[done..].first_items(tile_size - @pending.size)
+    @add_to_tile(piece)
+    done += piece.size
+  }
 }
 
-simd fn Tiler.close_tile(edit self) {
-  @pending.grow_to(tile_size, 0)
-  pages = List.filled_by(pages_per_tile, page => Page.new(@pending.chunk(page, page_size)))
-  var energy = 0
-  for sample in @pending[..tile_size] { energy += i32(sample) * i32(sample) }
-  @tiles.push(Tile { index: @tiles.size, energy, pages })
-  @pending.clear()
+fn Tiler.add_to_tile(edit self, piece: [i16]) {
+  require @pending.size + piece.size <= tile_size
+
+  claim @samples == old @samples + piece
+
+  @pending.extend(piece)
+  @samples = proof_only(@samples + piece)
+  if @pending.size == tile_size {
+    @tiles.push(Tile.new(@tiles.size, @pending))
+    @pending.clear()
+  }
 }
 
 // The last tile is all silence, for the frames that hang over the recording's end.
 pub fn Tiler.finish(take self) -> List<Tile> {
   sample_count = @tiles.size * tile_size + @pending.size
-  if not @pending.is_empty() { @close_tile() }
-  @close_tile()
+  @add(List.filled((sample_count.ceil_div(tile_size) + 1) * tile_size - sample_count, i16(0)))
   for edit tile in @tiles { tile.sample_count = sample_count }
   take @tiles
 }

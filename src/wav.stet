@@ -34,8 +34,8 @@ const extensible_tag = 0xfffe
 const unknown_size = 0xffff_ffff
 
 pub fn parse(bytes: [u8]) -> Recording fails Problem {
-  var reader = Reader.new(), samples = List<i16>()
-  reader.add(bytes, piece => samples.extend(piece))
+  var reader = Reader.new()
+  samples = reader.add(bytes)
   Recording { rate: reader.finish(), samples }
 }
 
@@ -43,37 +43,50 @@ pub fn parse(bytes: [u8]) -> Recording fails Problem {
 pub type Reader {
   unread: List<u8> = [],  // Part of a header, a chunk or a frame.
   stage: Stage = :start,
-  sound_size: Int = 0,  // The bytes of sound that have been read.
+  pub readonly sample_count: SampleCount = 0,  // Those that it has returned.
   is_finite: Bool = true,
-  samples: List<i16> = [],
 }
+  claim if @stage is :sound(format, stated_size) {
+    stated_size == unknown_size or @sample_count * format.frame_size() <= stated_size
+  } else {
+    @sample_count == 0
+  }
 
-type Stage = start | chunks(Format?) | sound(Format, stated_size: Int)
+type Stage = start | chunks(Format?) | sound(Format, stated_size: Size)
 
 pub fn Reader.new() -> Reader { Reader {} }
 
-// Passes on the samples that these bytes complete. They only count if `finish` succeeds.
-pub fn Reader.add(edit self, bytes: [u8], emit: fn([i16])) fails Problem {
+// Returns the samples that these bytes complete. They only count if `finish` succeeds.
+pub fn Reader.add(edit self, bytes: [u8]) -> List<i16> fails Problem {
+  claim never panics
+  claim if succeeds { @sample_count == old @sample_count + result.size }
+
   @unread.extend(bytes)
   @read_header()
-  :sound(format, stated_size) = @stage else return
-  if stated_size != unknown_size { @unread.truncate(stated_size - @sound_size) }
+  :sound(format, stated_size) = @stage else return []
+  if stated_size != unknown_size {
+    @unread.truncate(stated_size - @sample_count * format.frame_size())
+  }
 
   count = @unread.size / format.frame_size()
   size = count * format.frame_size()
-  @samples.grow_to(count, 0)
-  if not mix(@unread[..size], format, edit @samples[..count]) { @is_finite = false }
+  @sample_count = SampleCount.of(@sample_count + count) else fail :too_long
+  var samples = List.filled(count, i16(0))
+  if not mix(@unread[..size], format, edit samples) { @is_finite = false }
   @unread.remove_range(0, size)
-  @sound_size += size
-  if @sound_size / format.frame_size() <= max_samples { emit(@samples[..count]) }
+  samples
 }
 
 pub fn Reader.finish(self) -> SampleRate fails Problem {
+  claim never panics
+
   if @stage is :start { fail :not_wav }
   :sound(format, stated_size) = @stage else fail :truncated
   if not @unread.is_empty() { fail :truncated }
-  if stated_size != unknown_size and @sound_size < stated_size { fail :truncated }
-  if @sound_size / format.frame_size() > max_samples { fail :too_long }
+  if stated_size != unknown_size and @sample_count * format.frame_size() < stated_size {
+    fail :truncated
+  }
+
   if not @is_finite { fail :not_a_number }
   format.rate
 }
@@ -105,6 +118,8 @@ fn Format.frame_size(self) -> Int { @encoding.size * @channels }
 
 // Averages each frame's channels. Returns false if one isn't a finite number.
 simd fn mix(sound: [u8], format: Format, edit samples: [i16]) -> Bool {
+  require sound.size == samples.size * format.frame_size()
+
   match (format.encoding, format.channels) {
     (:signed16, 1) => {
       frames = sound[..2 * samples.size]
@@ -125,6 +140,8 @@ simd fn mix(sound: [u8], format: Format, edit samples: [i16]) -> Bool {
 }
 
 fn mix_any(sound: [u8], format: Format, edit samples: [i16]) -> Bool {
+  require sound.size == samples.size * format.frame_size()
+
   for index, edit sample in samples {
     var sum = 0.0
     for channel in 0..Int(format.channels) {

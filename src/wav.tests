@@ -70,7 +70,7 @@ test "a damaged file is read or refused" (changes: List<(u8, u8)>) {
 
 fn read_in_pieces(bytes: [u8], piece_size: Size) -> Text {
   var reader = Reader.new(), samples = List<i16>()
-  for piece in bytes.chunks(piece_size) { reader.add(piece, more => samples.extend(more)) }
+  for piece in bytes.chunks(piece_size) { samples.extend(reader.add(piece)) }
   "{reader.finish()} {samples}"
 }
 
@@ -96,4 +96,11 @@ test "a file that's read in pieces gives the plain reader's samples or its probl
   }
 
   expect found == "{expected.rate} {expected.samples}"
+}
+
+test "a pipe is refused as soon as it has more samples than a WAV file can hold" {
+  format = Format { rate: 8000, channels: 1, encoding: :unsigned8 }
+  var reader = Reader { stage: :sound(format, unknown_size), sample_count: max_samples - 1 }
+  expect reader.add([128]) == [0] and reader.finish() == 8000
+  expect reader.add([128]) fails :too_long
 }
