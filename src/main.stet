@@ -11,6 +11,15 @@ import ./tile { Tile, Tiler }
 import ./tone { SampleRate }
 import ./wav
 
+// Nothing is saved over a file that was named as the input.
+claim before io.save_or_print(to, _) {
+  every io.reader_or_stdin(from) returned _ {
+    if from is some(input) and to is some(output) { io.is_same_file(input, output) returned false }
+  }
+}
+
+claim never uses files except [files.read, io.save_or_print]
+
 const default_tones_per_second = 100
 
 // Describes drum music as tones that bend and fade, with the most useful first, so that a recording
@@ -106,6 +115,8 @@ fn encode(from: Path?, to: Path?, size: StreamSize?) {
 }
 
 fn cut(from: Path?, to: Path?, size: StreamSize) {
+  claim never panics
+
   refuse_overwriting(from, to)
   var kept = read_stream(from)
   kept.truncate(tones_within(size.bytes))
@@ -113,6 +124,8 @@ fn cut(from: Path?, to: Path?, size: StreamSize) {
 }
 
 fn decode(from: Path?, to: Path?) {
+  claim never panics
+
   refuse_overwriting(from, to)
   coded = read_stream(from)
   io.save_or_print(to, add => {
@@ -121,12 +134,18 @@ fn decode(from: Path?, to: Path?) {
   })
 }
 
+fn list(from: Path?) {
+  claim never panics
+
+  io.with_stdout(add => add(listing.describe(read_stream(from))))
+}
+
 fn run(command: Command) {
   match command {
     :encode(input, options) => encode(input.path(), options.out.path(), options.size)
     :cut(input, options) => cut(input.path(), options.out.path(), options.size)
     :decode(input, options) => decode(input.path(), options.out.path())
-    :list(input) => io.with_stdout(add => add(listing.describe(read_stream(input.path()))))
+    :list(input) => list(input.path())
   }
 }
 

@@ -92,7 +92,7 @@ pub simd fn samples_between(tones: [Tone], from: SampleCount, to: SampleCount) -
     return sums_between(tones, from, to).map(sum => limited(sum))
   }
 
-  var totals = List.filled(to - from, 0)
+  var totals = List.filled(to - from, i128(0))
   for first in 0..tones.size by group_size {
     invariant every k in 0..to - from { totals[k] == exact_sum(tones.first_items(first), from + k) }
 
@@ -100,7 +100,7 @@ pub simd fn samples_between(tones: [Tone], from: SampleCount, to: SampleCount) -
     for k, sum in sums_between(group, from, to) { totals[k] += sum }
   }
 
-  totals.map(total => limited(total))
+  totals.map(total => i16(total.clamp(-32_768, 32_767)))
 }
 
 // The tones' sums at the positions from `from` up to `to`. They're exact wherever they fit.
