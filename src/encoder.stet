@@ -62,8 +62,8 @@ pub fn encode_tiles(
   var encoded = Encoded { stream: Stream.new(Header { rate, sample_count }), energy, error: energy }
   search.prepare(edit tiles)
   while encoded.stream.tones.size < max_tones {
-    steps = rounds.next(edit tiles, max_tones - encoded.stream.tones.size, caution) else break
-    for step in steps {
+    steps = rounds.next(edit tiles, caution) else break
+    for step in steps.first_items(max_tones - encoded.stream.tones.size) {
       encoded.stream.push(step.tone)
       encoded.error -= step.gain
     }

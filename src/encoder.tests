@@ -51,6 +51,20 @@ test "the loudest stroke comes first, wherever it is" {
   expect tones.map(tone => (tone.start + 100) / 2000) == [1, 2, 0]
 }
 
+test "a limit that falls inside a round keeps that round's first tones" {
+  // Equal strokes tie, so one round takes them all.
+  samples = recorded(3 * 1024, n => stroke(4 * (n % 1024) - 400, 9000.0))
+  var tiles = tile.tiles_of(samples)
+  search.prepare(edit tiles)
+  while rounds.next(edit tiles, usual_caution) is some(steps) {
+    if steps.is_empty() { continue }  // It only woke frames.
+    expect steps.size > 2
+    break
+  }
+
+  expect errors_by_prefix(samples, 2) == errors_by_prefix(samples, 4)[..3]
+}
+
 test "the usual search is nearly as good as an exact one" {
   samples = recorded(3000, n => stroke(n - 100, 9000.0) + stroke(2 * n - 1500, 20_000.0))
   recording = Recording { rate: 8000, samples }

@@ -15,8 +15,8 @@ const least_share = 0.5
 const reach_before = 9 * 4096
 const reach_after = 5 * 4096
 
-// A pursuit takes every frame that scores at least `bar`, unless it gets `max_tones` first.
-pub data Goal { bar: F32, max_tones: Size, caution: F32 }
+// A pursuit takes every frame that scores at least `bar`.
+pub data Goal { bar: F32, caution: F32 }
 
 // `turn` is the lowest rank that had been taken when the tone was. One pursuit of the whole
 // recording would take the tones of separate runs in that order.
@@ -31,17 +31,14 @@ pub type Progress {
 
 pub fn pursue(edit tiles: [Tile], goal: Goal) -> Progress {
   var finder = Search.new(tiles, goal.caution, goal.bar), steps = List<Step>(), is_blocked = false
-  take_steps(edit tiles, edit finder, edit steps, goal.max_tones) catch OutOfReach(_) {
-    is_blocked = true
-  }
+  take_steps(edit tiles, edit finder, edit steps) catch OutOfReach(_) { is_blocked = true }
 
   Progress { steps, is_blocked, journal: finder.finish(edit tiles) }
 }
 
-fn take_steps(edit tiles: [Tile], edit finder: Search, edit steps: List<Step>, max_tones: Size) {
+fn take_steps(edit tiles: [Tile], edit finder: Search, edit steps: List<Step>) {
   var wave = Wave.new()
-  while steps.size < max_tones {
-    found = finder.best(edit tiles) else break
+  while finder.best(edit tiles) is some(found) {
     tone = fit.tuned_tone(found.draft, tiles, found.depth, tiles[0].sample_count) else {
       finder.demote(edit tiles, found, 0)
       continue

@@ -20,27 +20,25 @@ const idle_after = 2
 const few_cuts = 4
 
 // Returns the round's steps in order, or none if no frame could lower the squared error by even 1.
-pub fn next(edit tiles: [Tile], max_tones: Size, caution: F32) -> List<Step>? {
-  claim if result is some(steps) { steps.size <= max_tones }
-
-  bar = try choose_bar(tiles, max_tones)
+pub fn next(edit tiles: [Tile], caution: F32) -> List<Step>? {
+  bar = try choose_bar(tiles)
   cuts = confirm(edit tiles, likely_cuts(tiles, bar), bar)
   if cuts.size < few_cuts {
     idle = List.filled_by(tiles.size, k => k).filter(k => tiles[k].frames.best_known < bar)
     preview(edit tiles, idle, bar)
   }
 
-  pursue_runs(edit tiles, cuts, Goal { bar, max_tones, caution })
+  pursue_runs(edit tiles, cuts, Goal { bar, caution })
 }
 
-fn choose_bar(tiles: [Tile], max_tones: Size) -> F32? {
+fn choose_bar(tiles: [Tile]) -> F32? {
   top = (try tiles.max_by(tile => tile.frames.scores.highest)).frames.scores.highest
   if top < 1.0 { return none }
   var scores = tiles.map(tile => tile.frames.best_known)
   scores.sort_by_int(score => -Int(score.bits()))
 
   // Frames that are stale or asleep may be better than any that's known.
-  bar = scores[min(tiles.size / tiles_per_step, max_tones)].clamp(0.8 * top, top)
+  bar = scores[tiles.size / tiles_per_step].clamp(0.8 * top, top)
   bar.max_ignoring_nan(1.0)
 }
 
@@ -84,8 +82,6 @@ fn preview(edit tiles: [Tile], indexes: [Int], bar: F32) {
 
 // The steps are the same wherever the cuts are.
 fn pursue_runs(edit tiles: [Tile], cuts: [Size], goal: Goal) -> List<Step> {
-  claim result.size <= goal.max_tones
-
   var bounds: List<Int> = [0]
   for cut in cuts { bounds.push(cut) }
   bounds.push(tiles.size)
@@ -107,7 +103,6 @@ fn pursue_runs(edit tiles: [Tile], cuts: [Size], goal: Goal) -> List<Step> {
   var steps = List<Step>()
   for run in runs { steps.extend(run.steps) }
   steps.sort_by(step => ~step.turn)
-  steps.truncate(goal.max_tones)
   steps
 }
 

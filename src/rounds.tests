@@ -13,22 +13,19 @@ test "a round takes the same steps and leaves the same tiles, wherever it's cut"
 
   var start = bands_of(with_tones(List.filled(4 * tile_size + 9600, F32(0)), tones))
   search.prepare(edit start)
-  for max_tones in [2, 100] {
-    goal = Goal { bar: 500.0, max_tones, caution: 0.1 }
-    var whole = copy start
-    steps = pursue_runs(edit whole, [], goal)
-    expect steps.size >= min(max_tones, 4)
+  goal = Goal { bar: 500.0, caution: 0.1 }
+  var whole = copy start
+  steps = pursue_runs(edit whole, [], goal)
+  expect steps.size >= 4
 
-    choices: List<List<Size>> = [[1], [3], [1, 2, 3, 4, 5]]
-    for cuts in choices {
-      var tiles = copy start
-      expect confirm(edit tiles, [3], goal.bar).is_empty()
-      expect pursue_runs(edit tiles, cuts, goal) == steps
-      if steps.size == max_tones { continue }
-      for index, tile in tiles {
-        expect tile.tones == whole[index].tones and tile.bands == whole[index].bands
-        expect tile.floors.size == tile.tones.size and tile.frames.scores.highest < goal.bar
-      }
+  choices: List<List<Size>> = [[1], [3], [1, 2, 3, 4, 5]]
+  for cuts in choices {
+    var tiles = copy start
+    expect confirm(edit tiles, [3], goal.bar).is_empty()
+    expect pursue_runs(edit tiles, cuts, goal) == steps
+    for index, tile in tiles {
+      expect tile.tones == whole[index].tones and tile.bands == whole[index].bands
+      expect tile.floors.size == tile.tones.size and tile.frames.scores.highest < goal.bar
     }
   }
 }
