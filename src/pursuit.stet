@@ -22,18 +22,23 @@ pub data Goal { bar: F32, caution: F32 }
 // recording would take the tones of separate runs in that order.
 pub data Step { tone: Tone, gain: Size, turn: Rank }
 
-// A pursuit is blocked when its next step needs a tile that it doesn't have.
-pub type Progress {
-  pub readonly steps: List<Step>,
-  pub readonly is_blocked: Bool,
-  journal: Journal,
+// Neighboring tiles, and what a pursuit has done in them. It's blocked when its next step needs a
+// tile that it doesn't have.
+pub type Run {
+  pub readonly tiles: List<Tile>,
+  pub readonly steps: List<Step> = [],
+  pub readonly is_blocked: Bool = false,
+  journal: Journal = Journal.new(),
 }
 
-pub fn pursue(edit tiles: [Tile], goal: Goal) -> Progress {
-  var finder = Search.new(tiles, goal.caution, goal.bar), steps = List<Step>(), is_blocked = false
-  take_steps(edit tiles, edit finder, edit steps) catch OutOfReach(_) { is_blocked = true }
+pub fn Run.new(take tiles: List<Tile>) -> Run { Run { tiles } }
 
-  Progress { steps, is_blocked, journal: finder.finish(edit tiles) }
+pub fn Run.pursue(edit self, goal: Goal) {
+  require @steps.is_empty()
+
+  var finder = Search.new(@tiles, goal.caution, goal.bar)
+  take_steps(edit @tiles, edit finder, edit @steps) catch OutOfReach(_) { @is_blocked = true }
+  @journal = finder.finish(edit @tiles)
 }
 
 fn take_steps(edit tiles: [Tile], edit finder: Search, edit steps: List<Step>) {
@@ -57,13 +62,18 @@ fn take_steps(edit tiles: [Tile], edit finder: Search, edit steps: List<Step>) {
   }
 }
 
-// Leaves the pursuit's tiles as it found them.
-pub fn Progress.undo(self, edit tiles: [Tile]) {
-  var wave = Wave.new()
-  for step in reverse @steps {
+// Returns the tiles as the pursuit left them.
+pub fn Run.keep(take self) -> List<Tile> { take @tiles }
+
+// Returns the tiles as the pursuit found them.
+pub fn Run.undo(take self) -> List<Tile> {
+  Run { tiles: pursued, steps, journal, .. } = take self
+  var tiles = pursued, wave = Wave.new()
+  for step in reverse steps {
     approximation.withdraw(edit tiles, step.tone, edit wave)
     _ = bands.refresh(edit tiles, step.tone, wave)
   }
 
-  @journal.undo(edit tiles)
+  journal.undo(edit tiles)
+  tiles
 }

@@ -3,9 +3,9 @@
 // A round takes every frame above a bar. Steps that are far apart don't affect each other, so it
 // cuts the recording where it expects no step, and pursues the runs between the cuts side by side.
 // That's only a guess. A run that turns out to need its neighbor is undone, and joined to it.
-import cores
 import parallel
-import ./pursuit { Goal, Progress, Step, pursue }
+import ./pursuit { Goal, Run, Step }
+import ./frames { Rank }
 import ./search
 import ./tile { Tile }
 
@@ -20,7 +20,7 @@ const idle_after = 2
 const few_cuts = 4
 
 // Returns the round's steps in order, or none if no frame could lower the squared error by even 1.
-pub fn next(edit tiles: [Tile], caution: F32) -> List<Step>? {
+pub fn next(edit tiles: List<Tile>, caution: F32) -> List<Step>? {
   bar = try choose_bar(tiles)
   cuts = confirm(edit tiles, likely_cuts(tiles, bar), bar)
   if cuts.size < few_cuts {
@@ -81,79 +81,56 @@ fn preview(edit tiles: [Tile], indexes: [Int], bar: F32) {
 }
 
 // The steps are the same wherever the cuts are.
-fn pursue_runs(edit tiles: [Tile], cuts: [Size], goal: Goal) -> List<Step> {
-  var bounds: List<Int> = [0]
-  for cut in cuts { bounds.push(cut) }
-  bounds.push(tiles.size)
-  var runs = pursue_each(edit tiles, bounds, goal)
-  while runs.find_where(run => run.is_blocked) is some(blocked) {
-    if runs.size == 1 {
-      panic("the whole recording has every tile that a step needs")
-    }
+fn pursue_runs(edit tiles: List<Tile>, cuts: [Size], goal: Goal) -> List<Step> {
+  var runs = List<Run>()
+  for cut in reverse cuts { runs.push(Run.new(tiles.split_off(cut))) }
+  runs.push(Run.new(replace(edit tiles, [])))
+  pursue_each(edit runs, goal)
+  while runs.find_where(run => run.is_blocked) is some(blocked) { rejoin(edit runs, blocked, goal) }
 
-    (first, end) = (max(blocked - 1, 0), min(blocked + 2, runs.size))
-    edit joined = tiles[bounds[first]..bounds[end]]
-    for run in runs[first..end] { run.undo(edit joined) }
-    runs[first] = pursue(edit joined, goal)
-    runs.remove_range(first + 1, end)
-    bounds.remove_range(first + 1, end)
-  }
-
-  for edit tile in tiles { tile.frames.foreseen.clear() }
-  var steps = List<Step>()
-  for run in runs { steps.extend(run.steps) }
-  steps.sort_by(step => ~step.turn)
+  steps = merged_steps(runs)
+  for run in take runs { tile.join(edit tiles, run.keep()) }
+  for edit each_tile in tiles { each_tile.frames.foreseen.clear() }
   steps
 }
 
-// A run whose tiles have been lent to a core.
-type Job { first: Size, tiles: List<Tile>, goal: Goal }
+// The busiest runs go first, so that the cores finish together. They end up in the recording's
+// order.
+fn pursue_each(edit runs: [Run], goal: Goal) {
+  runs.sort_by_int(run => -expected_work(run, goal.bar))
+  runs.parallel_each((_, edit run) => run.pursue(goal))
+  runs.sort_by_int(run => run.tiles[0].index)
+}
 
-type Agenda { waiting: List<Job>, done: List<(Job, Progress)> = [] }
+fn expected_work(run: Run, bar: F32) -> Int {
+  run.tiles.sum(tile => if tile.frames.best_known < bar { 1 } else { tiles_per_step })
+}
 
-// The busiest runs go first, so that the cores finish together.
-fn pursue_each(edit tiles: [Tile], bounds: [Int], goal: Goal) -> List<Progress> {
-  if bounds.size == 2 { return [pursue(edit tiles, goal)] }
-
-  var waiting = List<Job>()
-  for run in 1..bounds.size {
-    var job = Job { first: bounds[run - 1], tiles: [], goal }
-    job.tiles.reserve(bounds[run] - job.first)
-    for edit tile in tiles[job.first..bounds[run]] {
-      job.tiles.push(replace(edit tile, Tile { index: 0, energy: 0, pages: [] }))
-    }
-
-    waiting.push(job)
+// Undoes a blocked run and its neighbors, and pursues their tiles as one run.
+fn rejoin(edit runs: List<Run>, blocked: Size, goal: Goal) {
+  if runs.size == 1 {
+    panic("the whole recording has every tile that a step needs")
   }
 
-  waiting.sort_by_int(job => job.tiles.sum(tile => if tile.frames.best_known < goal.bar {
-    1
-  } else {
-    tiles_per_step
-  }))
+  (first, end) = (max(blocked - 1, 0), min(blocked + 2, runs.size))
+  var tiles = List<Tile>()
+  for _ in first..end { tile.join(edit tiles, runs.remove(first).undo()) }
+  var joined = Run.new(tiles)
+  joined.pursue(goal)
+  runs.insert(first, joined)
+}
 
-  var agenda = parallel.work_through(
-    Agenda { waiting },
-    at_once: cores.count(),
-    next: (edit left) => left.waiting.pop(),
-    run: (take job) => {
-      progress = pursue(edit job.tiles, job.goal)
-      (job, progress)
-    },
-    finish: (edit left, take outcome) => left.done.push(outcome),
-  )
+// The turns only choose which run goes next, so each run's steps stay in their order.
+fn merged_steps(runs: [Run]) -> List<Step> {
+  var turns = List<(Rank, Size)>()
+  for index, run in runs { turns.append(run.steps.map(step => (step.turn, index))) }
+  turns.sort_by(((turn, _)) => ~turn)
 
-  agenda.done.sort_by_int(outcome => -outcome.0.first)
-  var runs = List<Progress>()
-  while agenda.done.pop() is some(outcome) {
-    (job, progress) = take outcome
-    for tile in take job.tiles {
-      index = tile.index
-      tiles[index] = tile
-    }
-
-    runs.push(progress)
+  var steps = List<Step>(), taken = List.filled(runs.size, 0)
+  for (_, index) in turns {
+    steps.push(runs[index].steps[taken[index]])
+    taken[index] += 1
   }
 
-  runs
+  steps
 }

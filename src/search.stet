@@ -104,6 +104,8 @@ pub type Journal {
   states: List<State> = [],
 }
 
+pub fn Journal.new() -> Journal { Journal {} }
+
 fn Journal.note(edit self, frames: Frames, first: Frame, count: Size) {
   @runs.push((first, count))
   @scores.extend(frames.scores.scores[first.slot()..first.slot() + count])

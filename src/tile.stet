@@ -24,6 +24,13 @@ pub fn tiles_near(tone: Tone) -> (Size, Size) {
   (max(tone.start - bank.max_size, 0) / tile_size, (tone.end() + bank.max_size).ceil_div(tile_size))
 }
 
+// Adds the tiles that come next in the recording.
+pub fn join(edit tiles: List<Tile>, take next: List<Tile>) {
+  require tiles.is_empty() or next[0].index == tiles[0].index + tiles.size
+
+  if tiles.is_empty() { tiles = next } else { tiles.append(next) }
+}
+
 // A step needs a tile outside the run that it was given.
 pub data OutOfReach {}
 
