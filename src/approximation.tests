@@ -1,4 +1,4 @@
-import ./sounds { band_of }
+import ./sounds { any_residual, band_of }
 import ./tile { tiles_of }
 
 fn played_error(target: [i16], tones: [Tone]) -> Int {
@@ -25,12 +25,12 @@ test "a tone is kept exactly when it fits and what's played gets closer" (
   target: [i16; 32],
   drawn: List<Tone>,
 ) {
-  var tiles = tiles_of(target), wave = Wave.new()
+  var tiles = tiles_of(target).into_tiles(), wave = Wave.new()
   var kept = List<Tone>(), error = tiles[0].energy
   for each_tone in drawn {
     tone = Tone { ..each_tone, start: each_tone.start % 32, span: each_tone.span % 14 }
     helps = tone.end() <= 32 and played_error(target, kept + [tone]) < played_error(target, kept)
-    verdict = offer(edit tiles, tone, 0, edit wave)
+    verdict = offer(edit tiles, tone, 0, edit wave, any_residual())
     expect (verdict is :added(..)) == helps
     if verdict is :added(gain) { error -= gain }
     if helps { kept.push(tone) }
@@ -39,21 +39,25 @@ test "a tone is kept exactly when it fits and what's played gets closer" (
 }
 
 test "a tone that would change nothing is refused" {
-  var tiles = tiles_of(List.filled(16, i16(9))), wave = Wave.new()
-  expect offer(edit tiles, Tone { ..thump, level: 0, phase: 16 }, 0, edit wave) == :declined(0)
+  var tiles = tiles_of(List.filled(16, i16(9))).into_tiles(), wave = Wave.new()
+  expect offer(edit tiles, Tone { ..thump, level: 0, phase: 16 }, 0, edit wave, any_residual())
+    == :declined(0)
 }
 
 test "going past full scale costs nothing where the recording is clipped" {
   samples = List.filled(16, i16(32_767))
-  var tiles = tiles_of(samples), wave = Wave.new()
-  for _ in 0..2 { expect offer(edit tiles, thump, 0, edit wave) is :added(..) }
+  var tiles = tiles_of(samples).into_tiles(), wave = Wave.new()
+  for _ in 0..2 {
+    expect offer(edit tiles, thump, 0, edit wave, any_residual()) is :added(..)
+  }
+
   expect band_of(tiles, 0, 1, 3) == [0.0, 0.0]
 }
 
 test "a tone that gains too little is declined, with its gain" {
   samples = List.filled(16, i16(32_767))
   gain = played_error(samples, []) - played_error(samples, [thump])
-  var tiles = tiles_of(samples), wave = Wave.new()
-  expect offer(edit tiles, thump, gain, edit wave) == :declined(gain)
-  expect offer(edit tiles, thump, gain - 1, edit wave) is :added(..)
+  var tiles = tiles_of(samples).into_tiles(), wave = Wave.new()
+  expect offer(edit tiles, thump, gain, edit wave, any_residual()) == :declined(gain)
+  expect offer(edit tiles, thump, gain - 1, edit wave, any_residual()) is :added(..)
 }

@@ -1,7 +1,7 @@
 import math { tau }
 import random
 import /test/plain/bands as plain
-import ./sounds { any_tone, band_of, bands_of, noise, with_tones }
+import ./sounds { any_residual, any_tone, band_of, bands_of, noise, with_tones }
 
 fn steady(frequency: F64) -> List<Tile> {
   bands_of(List.filled_by(4096, n => F32(1e4 * (tau * frequency * F64(n)).cos())))
@@ -29,7 +29,10 @@ test "a tone gives the same bands as starting over, and all that changed is repo
   var tiles = bands_of(sound)
   _ = model.write(0, sound)
   for tone in tones {
-    if approximation.offer(edit tiles, tone, 0, edit wave) is :declined(..) { continue }
+    if approximation.offer(edit tiles, tone, 0, edit wave, any_residual()) is :declined(..) {
+      continue
+    }
+
     changes = refresh(edit tiles, tone, wave)
     for depth, change in model.write(tone.start, band_of(tiles, 0, tone.start, tone.end())) {
       (first, end) = (changes[depth].first, changes[depth].end)

@@ -2,7 +2,7 @@ import math { tau }
 import random
 import /test/plain/encoder as plain
 import ./player
-import ./sounds { energy_of }
+import ./sounds { any_residual, energy_of }
 import ./stream
 
 // Encodes as the plain encoder does, and then plays each prefix of the saved bytes. Returns the
@@ -54,9 +54,9 @@ test "the loudest stroke comes first, wherever it is" {
 test "a limit that falls inside a round keeps that round's first tones" {
   // Equal strokes tie, so one round takes them all.
   samples = recorded(3 * 1024, n => stroke(4 * (n % 1024) - 400, 9000.0))
-  var tiles = tile.tiles_of(samples)
+  var tiles = tile.tiles_of(samples).into_tiles()
   search.prepare(edit tiles)
-  while rounds.next(edit tiles, usual_caution) is some(steps) {
+  while rounds.next(edit tiles, usual_caution, any_residual()) is some(steps) {
     if steps.is_empty() { continue }  // It only woke frames.
     expect steps.size > 2
     break

@@ -7,7 +7,7 @@ import ./encoder
 import ./listing
 import ./player
 import ./stream { Stream, header_size, tones_within }
-import ./tile { Tile, Tiler }
+import ./tile { Tiled, Tiler }
 import ./tone { SampleRate }
 import ./wav
 
@@ -83,7 +83,7 @@ fn read_stream(from: Path?) -> Stream {
   parsed
 }
 
-fn read_recording(from: Path?) -> (List<Tile>, SampleRate) {
+fn read_recording(from: Path?) -> (Tiled, SampleRate) {
   claim never panics
 
   var input = io.reader_or_stdin(from), reader = wav.Reader.new(), tiler = Tiler.new()
@@ -99,17 +99,17 @@ fn read_recording(from: Path?) -> (List<Tile>, SampleRate) {
 
 fn encode(from: Path?, to: Path?, size: StreamSize?) {
   refuse_overwriting(from, to)
-  (tiles, rate) = read_recording(from) catch wav.Problem(problem) {
+  (recording, rate) = read_recording(from) catch wav.Problem(problem) {
     fail error.other("can't read the recording: {problem}")
   }
 
   max_tones = if size is some(limit) {
     tones_within(limit.bytes)
   } else {
-    (tiles[0].sample_count * default_tones_per_second).ceil_div(rate)
+    (recording.sample_count() * default_tones_per_second).ceil_div(rate)
   }
 
-  encoded = encoder.encode_tiles(tiles, rate, max_tones)
+  encoded = encoder.encode_tiles(recording, rate, max_tones)
   io.save_or_print(to, add => add(encoded.stream.bytes()))
   io.print_error(listing.summarize(encoded))
 }

@@ -1,6 +1,8 @@
 // A short run of the recording, and exactly what the tones so far leave of it.
 import cpu/simd512
 import ./player { limited }
+import ./residual { Residual, squared_miss }
+import ./tone { max_amplitude }
 
 pub const page_size = 2048
 
@@ -10,16 +12,64 @@ pub type Page {
   peak: i32 where 0 <= it <= 32_768,  // Of the recording.
   sums: List<i32>,                    // Empty in a narrow page.
   samples: [i16; page_size],
+  pub readonly recorded: ProofOnly<List<i16>>,
+}
+  claim @recorded.size == page_size and (@sums.is_empty() or @sums.size == page_size)
+  claim every n in 0..page_size {
+    if @is_wide() {
+      @samples[n] == @recorded[n]
+    } else {
+      -@peak <= @recorded[n] <= @peak and is_16_bits(@sum(n))
+    }
+  }
+
+pub spec fn Page.is_wide(self) -> Bool { @sums.size > 0 }
+
+// The exact sum of the waves that have been added at n.
+pub spec fn Page.sum(self, n: Int) -> Int {
+  if @is_wide() {
+    Int(@sums.get(n) else 0)
+  } else {
+    Int(@recorded.get(n) else 0) - (@samples.get(n) else 0)
+  }
 }
 
-// Silence follows the recording's last sample.
+// Whether this is the residual's page that starts at the position `start`.
+pub spec fn Page.holds(self, residual: Residual, start: Int) -> Bool {
+  opaque
+
+  every n in 0..page_size {
+    @recorded.get(n) is some(sample)
+      and sample == residual.recorded(start + n)
+      and @sum(n) == residual.sum(start + n)
+  }
+}
+
+pub spec fn is_16_bits(n: Int) -> Bool { -32_768 <= n <= 32_767 }
+
+// Whether the page could keep this sum at n, as it is.
+pub spec fn Page.has_room(self, n: Int, sum: Int) -> Bool {
+  @is_wide() or (is_16_bits(sum) and is_16_bits(Int(@recorded.get(n) else 0) - sum))
+}
+
+// How far the squared error would fall if the first `count` samples of a wave were added at `at`.
+pub spec fn Page.exact_gain(self, at: Int, wave: [i32], count: Int) -> Int {
+  if count <= 0 { return 0 }
+  (recorded, sum) = (Int(@recorded.get(at + count - 1) else 0), @sum(at + count - 1))
+  @exact_gain(at, wave, count - 1)
+    + squared_miss(recorded, sum)
+    - squared_miss(recorded, sum + (wave.get(count - 1) else 0))
+}
+
 pub simd fn Page.new(recorded: [i16]) -> Page {
-  require recorded.size <= page_size
+  require recorded.size == page_size
+
+  claim result.recorded == recorded and every n in 0..page_size { result.sum(n) == 0 }
 
   var samples = [i16(0); page_size], low = i16(0), high = i16(0)
-  samples[..recorded.size].copy_from(recorded)
+  samples.copy_from(recorded)
   for sample in recorded { (low, high) = (min(low, sample), max(high, sample)) }
-  Page { peak: max(-i32(low), i32(high)), sums: [], samples }
+  Page { peak: max(-i32(low), i32(high)), sums: [], samples, recorded: proof_only(recorded) }
 }
 
 // The sound that's still missing, from the position `at` on.
@@ -39,6 +89,15 @@ pub inline fn Page.prefetch(self, at: Size) { @samples.prefetch(at) }
 // How far the squared error would fall if a tone's wave were added at `at`. Returns none if the
 // page has to be widened first.
 pub simd fn Page.gain_of(self, at: Size, wave: [i32]) -> Int? {
+  proved require every sample in wave { -max_amplitude <= sample <= max_amplitude }
+
+  claim if result is some(gain) {
+    gain == @exact_gain(at, wave, wave.size)
+      and every n in 0..wave.size { @has_room(at + n, @sum(at + n) + wave[n]) }
+  } else {
+    not @is_wide()
+  }
+
   simd512.enable()
   samples = @samples[at..at + wave.size]
   var gain = 0
@@ -46,9 +105,21 @@ pub simd fn Page.gain_of(self, at: Size, wave: [i32]) -> Int? {
     // A tone's samples have 17 bits, so none of this wraps.
     var low = i32(0), high = i32(0)
     for n in 0..wave.size {
+      invariant -(n << 34) <= gain <= n << 34
+      invariant every k in 0..n { low <= Int(samples[k]) - wave[k] <= high }
+      invariant if max(-Int(low), Int(high)) + @peak <= 32_767 { gain == @exact_gain(at, wave, n) }
+
+      proof difference_of_squares(samples[n], wave[n])
       after = i32(samples[n]) -% wave[n]
       gain = gain +% Int(wave[n]) * Int(after +% i32(samples[n]))
       (low, high) = (min(low, after), max(high, after))
+      prove if max(-Int(low), Int(high)) + @peak <= 32_767 {
+        squared_miss(@recorded[at + n], @sum(at + n)) == Int(samples[n]) * samples[n]
+          and squared_miss(@recorded[at + n], @sum(at + n) + wave[n]) == Int(after) * after
+      } by {
+        miss_in_range(@recorded[at + n], @sum(at + n), samples[n])
+        miss_in_range(@recorded[at + n], @sum(at + n) + wave[n], after)
+      }
     }
 
     // Each sum is the recording's sample less what's missing.
@@ -57,6 +128,8 @@ pub simd fn Page.gain_of(self, at: Size, wave: [i32]) -> Int? {
 
   sums = @sums[at..at + wave.size]
   for n in 0..wave.size {
+    invariant gain == @exact_gain(at, wave, n)
+
     before = Int(samples[n]) - limited(sums[n])
     after = Int(samples[n]) - limited(Int(sums[n]) + wave[n])
     gain += before * before - after * after
@@ -69,13 +142,25 @@ pub simd fn Page.gain_of(self, at: Size, wave: [i32]) -> Int? {
 pub fn Page.widen(edit self, take sums: List<i32>) {
   require @sums.is_empty(), sums.size == page_size
 
+  proved require every n in 0..page_size { sums[n] == @sum(n) }
+
+  claim @is_wide() and @recorded == old @recorded
+  claim every n in 0..page_size { @sum(n) == (old self).sum(n) }
+
   for n, sum in sums { @samples[n] = i16(sum + @samples[n]) }
   @sums = sums
 }
 
-// Adds a wave that `gain_of` has measured, or the opposite of the last one added. Leaves `wave` as
-// the change in what's played, which is less where a sum is held at full scale.
+// Adds a wave that `gain_of` has measured. Leaves `wave` as the change in what's played, which is
+// less where a sum is held at full scale.
 pub simd fn Page.add(edit self, at: Size, edit wave: [i32]) {
+  proved require every n in 0..wave.size { @has_room(at + n, @sum(at + n) + wave[n]) }
+
+  claim @recorded == old @recorded
+  claim every n in 0..page_size {
+    @sum(n) == (old self).sum(n) + ((old wave).get(n - at) else 0)
+  }
+
   simd512.enable()
   if @sums.is_empty() {
     edit missing = @samples[at..at + wave.size]
@@ -87,4 +172,19 @@ pub simd fn Page.add(edit self, at: Size, edit wave: [i32]) {
       wave[n] = i32(limited(sum)) - before
     }
   }
+}
+
+proof fn difference_of_squares(missing: i16, added: i32) {
+  require -max_amplitude <= added <= max_amplitude
+
+  spec after = Int(missing) - added
+  spec gain = Int(added) * (after + missing)
+
+  claim gain == Int(missing) * missing - after * after and -(1 << 34) <= gain <= 1 << 34
+}
+
+proof fn miss_in_range(recorded: Int, sum: Int, missing: Int) {
+  require is_16_bits(sum), missing == recorded - sum
+
+  claim squared_miss(recorded, sum) == missing * missing
 }

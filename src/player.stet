@@ -104,7 +104,7 @@ pub simd fn samples_between(tones: [Tone], from: SampleCount, to: SampleCount) -
 }
 
 // The tones' sums at the positions from `from` up to `to`. They're exact wherever they fit.
-fn sums_between(tones: [Tone], from: Size, to: Size) -> List<i32> {
+pub fn sums_between(tones: [Tone], from: Size, to: Size) -> List<i32> {
   require from <= to
 
   claim result.size == to - from

@@ -3,11 +3,16 @@
 // A round takes every frame above a bar. Steps that are far apart don't affect each other, so it
 // cuts the recording where it expects no step, and pursues the runs between the cuts side by side.
 // That's only a guess. A run that turns out to need its neighbor is undone, and joined to it.
+part proofs/rounds
+
 import parallel
-import ./pursuit { Goal, Run, Step }
+import ./player { share_of }
+import ./pursuit { Goal, Run, Step, after, all_gain, one_more }
 import ./frames { Rank }
+import ./residual { Residual }
 import ./search
-import ./tile { Tile }
+import ./tile { Tile, hold, is_near, near, sum_of_near, surround, tile_size, tiles_near }
+import ./tone { Tone }
 
 // A round aims for a step in one of this many tiles. More would leave too few places to cut.
 const tiles_per_step = 14
@@ -20,7 +25,11 @@ const idle_after = 2
 const few_cuts = 4
 
 // Returns the round's steps in order, or none if no frame could lower the squared error by even 1.
-pub fn next(edit tiles: List<Tile>, caution: F32) -> List<Step>? {
+pub fn next(edit tiles: List<Tile>, caution: F32, start: ProofOnly<Residual>) -> List<Step>? {
+  proved require hold(tiles, start)
+
+  claim if result is some(steps) { all_gain(start, steps) and hold(tiles, after(start, steps)) }
+
   bar = try choose_bar(tiles)
   cuts = confirm(edit tiles, likely_cuts(tiles, bar), bar)
   if cuts.size < few_cuts {
@@ -28,7 +37,7 @@ pub fn next(edit tiles: List<Tile>, caution: F32) -> List<Step>? {
     preview(edit tiles, idle, bar)
   }
 
-  pursue_runs(edit tiles, cuts, Goal { bar, caution })
+  pursue_runs(edit tiles, cuts, Goal { bar, caution }, start)
 }
 
 fn choose_bar(tiles: [Tile]) -> F32? {
@@ -81,25 +90,76 @@ fn preview(edit tiles: [Tile], indexes: [Int], bar: F32) {
 }
 
 // The steps are the same wherever the cuts are.
-fn pursue_runs(edit tiles: List<Tile>, cuts: [Size], goal: Goal) -> List<Step> {
-  var runs = List<Run>()
-  for cut in reverse cuts { runs.push(Run.new(tiles.split_off(cut))) }
-  runs.push(Run.new(replace(edit tiles, [])))
-  pursue_each(edit runs, goal)
-  while runs.find_where(run => run.is_blocked) is some(blocked) { rejoin(edit runs, blocked, goal) }
+fn pursue_runs(
+  edit tiles: List<Tile>,
+  cuts: [Size],
+  goal: Goal,
+  start: ProofOnly<Residual>,
+) -> List<Step> {
+  proved require hold(tiles, start)
 
-  steps = merged_steps(runs)
-  for run in take runs { tile.join(edit tiles, run.keep()) }
+  claim all_gain(start, result) and hold(tiles, after(start, result))
+
+  var runs = cut_up(replace(edit tiles, []), cuts, start)
+  pursue_each(edit runs, goal, start)
+  while runs.find_where(run => run.is_blocked) is some(blocked) {
+    invariant all_from(runs, start)
+
+    rejoin(edit runs, blocked, goal, start)
+  }
+
+  steps = merged_steps(runs, start)
+  prove every run in runs { hold(run.tiles, after(start, steps)) } by { run_holds_all(run, steps) }
+  tiles = joined_tiles(runs, proof_only(after(start, steps)))
   for edit each_tile in tiles { each_tile.frames.foreseen.clear() }
   steps
 }
 
+fn cut_up(take tiles: List<Tile>, cuts: [Size], start: ProofOnly<Residual>) -> List<Run> {
+  proved require hold(tiles, start)
+
+  claim all_from(result, start)
+
+  var runs = List<Run>()
+  for cut in reverse cuts {
+    invariant hold(tiles, start) and every run in runs { run.start == start }
+
+    if not (0 < cut < tiles.size) {
+      panic("each cut lies between two tiles, after the one before it")
+    }
+
+    runs.push(Run.new(tiles.split_off(cut), start))
+  }
+
+  runs.push(Run.new(tiles, start))
+  runs
+}
+
+fn joined_tiles(take runs: List<Run>, residual: ProofOnly<Residual>) -> List<Tile> {
+  proved require runs.size > 0 and every run in runs { hold(run.tiles, residual) }
+
+  claim hold(result, residual)
+
+  var tiles = List<Tile>()
+  for done, run in take runs {
+    invariant if done == 0 { tiles.is_empty() } else { hold(tiles, residual) }
+
+    tile.join(edit tiles, run.keep())
+  }
+
+  tiles
+}
+
 // The busiest runs go first, so that the cores finish together. They end up in the recording's
 // order.
-fn pursue_each(edit runs: [Run], goal: Goal) {
+fn pursue_each(edit runs: [Run], goal: Goal, start: ProofOnly<Residual>) {
+  proved require all_from(runs, start)
+
+  claim all_from(runs, start)
+
   runs.sort_by_int(run => -expected_work(run, goal.bar))
   runs.parallel_each((_, edit run) => run.pursue(goal))
-  runs.sort_by_int(run => run.tiles[0].index)
+  runs.sort_by_int(run => run.first())
 }
 
 fn expected_work(run: Run, bar: F32) -> Int {
@@ -107,30 +167,90 @@ fn expected_work(run: Run, bar: F32) -> Int {
 }
 
 // Undoes a blocked run and its neighbors, and pursues their tiles as one run.
-fn rejoin(edit runs: List<Run>, blocked: Size, goal: Goal) {
+fn rejoin(edit runs: List<Run>, blocked: Size, goal: Goal, start: ProofOnly<Residual>) {
+  require blocked < runs.size
+
+  proved require all_from(runs, start)
+
+  claim all_from(runs, start)
+
   if runs.size == 1 {
     panic("the whole recording has every tile that a step needs")
   }
 
   (first, end) = (max(blocked - 1, 0), min(blocked + 2, runs.size))
   var tiles = List<Tile>()
-  for _ in first..end { tile.join(edit tiles, runs.remove(first).undo()) }
-  var joined = Run.new(tiles)
+  for done in first..end {
+    invariant if done == first { tiles.is_empty() } else { hold(tiles, start) }
+    invariant every run in runs { run.start == start }
+
+    tile.join(edit tiles, runs.remove(first).undo())
+  }
+
+  var joined = Run.new(tiles, start)
   joined.pursue(goal)
   runs.insert(first, joined)
 }
 
 // The turns only choose which run goes next, so each run's steps stay in their order.
-fn merged_steps(runs: [Run]) -> List<Step> {
-  var turns = List<(Rank, Size)>()
-  for index, run in runs { turns.append(run.steps.map(step => (step.turn, index))) }
-  turns.sort_by(((turn, _)) => ~turn)
+fn merged_steps(runs: [Run], start: ProofOnly<Residual>) -> List<Step> {
+  require every r in 1..runs.size { runs[r - 1].end() <= runs[r].first() }
 
+  proved require all_from(runs, start)
+
+  claim all_gain(start, result) and every run in runs { has_steps_of(result, run, run.steps.size) }
+
+  order = order_of_turns(runs)
   var steps = List<Step>(), taken = List.filled(runs.size, 0)
-  for (_, index) in turns {
-    steps.push(runs[index].steps[taken[index]])
+  for done, index in order {
+    invariant all_gain(start, steps) and taken.size == runs.size
+    invariant every r in 0..runs.size { taken[r] == order[..done].count_of(r) }
+    invariant every r in 0..runs.size { has_steps_of(steps, runs[r], taken[r]) }
+
+    step = runs[index].steps[taken[index]]
+    proof {
+      gain_is_the_runs(steps, runs[index], taken[index])
+      one_more(start, steps, step)
+    }
+
+    prove every r in 0..runs.size {
+      has_steps_of(steps + [step], runs[r], if r == index { taken[r] + 1 } else { taken[r] })
+    } by {
+      if r == index {
+        own_step(steps, runs[r], taken[r])
+      } else {
+        are_apart(runs, min(r, index), max(r, index))
+        distant_step(steps, runs[r], taken[r], step)
+      }
+    }
+
+    steps.push(step)
     taken[index] += 1
   }
 
   steps
+}
+
+// For each of the round's steps in turn, the index of its run.
+fn order_of_turns(runs: [Run]) -> List<Int> {
+  claim every r in 0..runs.size { result.count_of(r) == runs[r].steps.size }
+
+  var turns = List<(Rank, Int)>()
+  for index, run in runs {
+    invariant every r in 0..runs.size {
+      turns.count(turn => turn.1 == r) == if r < index { runs[r].steps.size } else { 0 }
+    }
+
+    for done, step in run.steps {
+      invariant every r in 0..runs.size {
+        turns.count(turn => turn.1 == r)
+          == if r < index { runs[r].steps.size } else if r == index { done } else { 0 }
+      }
+
+      turns.push((step.turn, index))
+    }
+  }
+
+  turns.sort_by(turn => ~turn.0)
+  turns.map(turn => turn.1)
 }

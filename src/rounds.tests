@@ -1,5 +1,5 @@
 import random
-import ./sounds { any_tone, bands_of, with_tones }
+import ./sounds { any_residual, any_tone, bands_of, with_tones }
 import ./tile { tile_size }
 
 test "a round takes the same steps and leaves the same tiles, wherever it's cut" {
@@ -15,14 +15,14 @@ test "a round takes the same steps and leaves the same tiles, wherever it's cut"
   search.prepare(edit start)
   goal = Goal { bar: 500.0, caution: 0.1 }
   var whole = copy start
-  steps = pursue_runs(edit whole, [], goal)
+  steps = pursue_runs(edit whole, [], goal, any_residual())
   expect steps.size >= 4
 
   choices: List<List<Size>> = [[1], [3], [1, 2, 3, 4, 5]]
   for cuts in choices {
     var tiles = copy start
     expect confirm(edit tiles, [3], goal.bar).is_empty()
-    expect pursue_runs(edit tiles, cuts, goal) == steps
+    expect pursue_runs(edit tiles, cuts, goal, any_residual()) == steps
     for index, tile in tiles {
       expect tile.tones == whole[index].tones and tile.bands == whole[index].bands
       expect tile.floors.size == tile.tones.size and tile.frames.scores.highest < goal.bar

@@ -1,6 +1,6 @@
 import random
 import ./approximation { Wave }
-import ./sounds { any_tone, band_of, bands_of, noise, with_tones }
+import ./sounds { any_residual, any_tone, band_of, bands_of, noise, with_tones }
 import ./tone { Tone }
 
 type Scene { tiles: List<Tile>, search: Search }
@@ -15,7 +15,7 @@ fn Scene.best(edit self) -> Match? { @search.best(edit @tiles) }
 
 fn Scene.subtract(edit self, tone: Tone) {
   var wave = Wave.new()
-  expect approximation.offer(edit @tiles, tone, 0, edit wave) is :added(..)
+  expect approximation.offer(edit @tiles, tone, 0, edit wave, any_residual()) is :added(..)
   changes = bands.refresh(edit @tiles, tone, wave)
   @search.mark_stale(edit @tiles, tone, changes)
 }

@@ -3,14 +3,19 @@ import math { tau }
 import random
 import ./bands { Depth }
 import ./draft { Draft }
+import ./residual { Residual }
 import ./tile { Tile, tiles_of }
 import ./tone { Tone, envelope, rise_rates }
 
 pub fn bands_of(sound: [F32]) -> List<Tile> {
   var tiles = tiles_of(sound.map(sample => i16(sample.round().to_int() else panic("it's finite"))))
+    .into_tiles()
   bands.fill(edit tiles)
   tiles
 }
+
+// Tests keep no proof-only values, so any residual will do.
+pub fn any_residual() -> ProofOnly<Residual> { proof_only(Residual { recording: [], tones: [] }) }
 
 pub fn band_of(tiles: [Tile], depth: Depth, from: Int, to: Int) -> List<F32> {
   var samples = List.filled(to - from, F32(0))

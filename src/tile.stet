@@ -3,6 +3,8 @@
 import ./bank
 import ./frames { Frames, Rank }
 import ./page { Page, page_size }
+import ./player { exact_sum }
+import ./residual { Residual, energy_of, error_of_silence }
 import ./tone { SampleCount, Tone }
 
 pub const tile_size = 1 << 15
@@ -10,8 +12,8 @@ pub const pages_per_tile = tile_size / page_size
 
 pub data Tile {
   index: Size,
-  sample_count: SampleCount = 0,  // Of the whole recording.
-  energy: Int,                    // The sum of the squares of its part of the recording.
+  sample_count: SampleCount = 0,         // Of the whole recording.
+  energy: Int where 0 <= it <= 1 << 45,  // The sum of the squares of its part of the recording.
   pages: List<Page>,
   tones: List<Tone> = [],   // Those that it or its short frames overlap, in the order they came.
   floors: List<Rank> = [],  // For each, the lowest rank that was taken since the tone before it.
@@ -24,9 +26,76 @@ pub fn tiles_near(tone: Tone) -> (Size, Size) {
   (max(tone.start - bank.max_size, 0) / tile_size, (tone.end() + bank.max_size).ceil_div(tile_size))
 }
 
+pub spec fn is_near(tone: Tone, index: Int) -> Bool {
+  tiles_near(tone).0 <= index < tiles_near(tone).1
+}
+
+// The tones that the tile with this index lists.
+pub spec fn near(tones: [Tone], index: Int) -> [Tone] { tones.filter(tone => is_near(tone, index)) }
+
+// A tile lists every tone that sounds in it.
+pub proof fn sum_of_near(tones: [Tone], index: Int, at: Int) {
+  require index * tile_size <= at < (index + 1) * tile_size
+
+  claim exact_sum(near(tones, index), at) == exact_sum(tones, at)
+}
+
+pub spec fn Tile.page_start(self, page: Int) -> Int { @index * tile_size + page * page_size }
+
+// Whether the tile has exactly its part of the residual. Its bands and frames only guide the
+// search.
+pub spec fn Tile.holds(self, residual: Residual) -> Bool {
+  @sample_count == residual.recording.size
+    and @tones == near(residual.tones, @index)
+    and @pages.size == pages_per_tile
+    and every p in 0..pages_per_tile { @pages[p].holds(residual, @page_start(p)) }
+}
+
+// A tile doesn't depend on the tones that it doesn't list.
+pub proof fn holds_alike(tile: Tile, a: Residual, b: Residual) {
+  require tile.holds(a),
+    a.recording == b.recording,
+    near(a.tones, tile.index) == near(b.tones, tile.index)
+
+  claim tile.holds(b)
+
+  prove every at in tile.index * tile_size..(tile.index + 1) * tile_size {
+    a.sum(at) == b.sum(at) and a.recorded(at) == b.recorded(at)
+  } by {
+    sum_of_near(a.tones, tile.index, at)
+    sum_of_near(b.tones, tile.index, at)
+  }
+}
+
+// The same, of a run of neighbors.
+pub spec fn hold(tiles: [Tile], residual: Residual) -> Bool {
+  tiles.size > 0 and every k in 0..tiles.size {
+    tiles[k].index == tiles[0].index + k and tiles[k].holds(residual)
+  }
+}
+
+// Whether a run has every tile that lists this tone.
+pub spec fn surround(tiles: [Tile], tone: Tone) -> Bool {
+  tiles.size > 0
+    and tiles[0].index <= tiles_near(tone).0
+    and tiles_near(tone).1 <= tiles[0].index + tiles.size
+}
+
+// Whether two runs have the same tiles, with the same tones, whatever their pages have.
+pub spec fn same_lists(tiles: [Tile], others: [Tile]) -> Bool {
+  tiles.size == others.size and every k in 0..tiles.size {
+    tiles[k].index == others[k].index
+      and tiles[k].sample_count == others[k].sample_count
+      and tiles[k].tones == others[k].tones
+      and tiles[k].pages.size == others[k].pages.size
+  }
+}
+
 // Adds the tiles that come next in the recording.
 pub fn join(edit tiles: List<Tile>, take next: List<Tile>) {
   require tiles.is_empty() or next[0].index == tiles[0].index + tiles.size
+
+  claim identical(tiles, old tiles + next)
 
   if tiles.is_empty() { tiles = next } else { tiles.append(next) }
 }
@@ -39,8 +108,20 @@ pub fn check_reach(tiles: [Tile], from: Int, to: Int) {
   if max(from, 0) < start or to > start + tiles.size * tile_size { fail OutOfReach {} }
 }
 
+// Whether it has the samples from `from` on, and no tones yet.
+spec fn Tile.is_new(self, samples: [i16], from: Int) -> Bool {
+  @tones.is_empty() and @pages.size == pages_per_tile and every p in 0..pages_per_tile {
+    every n in 0..page_size {
+      @pages[p].sum(n) == 0 and @pages[p].recorded.get(n) == samples.get(from + p * page_size + n)
+    }
+  }
+}
+
 simd fn Tile.new(index: Size, samples: [i16]) -> Tile {
   require samples.size == tile_size
+
+  claim result.index == index and result.is_new(samples, 0)
+  claim result.energy == energy_of(samples)
 
   pages = List.filled_by(pages_per_tile, page => Page.new(samples.chunk(page, page_size)))
   var energy = 0
@@ -55,8 +136,15 @@ pub type Tiler {
   pub readonly samples: ProofOnly<List<i16>> = proof_only([]),  // All that it has been given.
 }
   claim @pending.size < tile_size and @samples.size == @tiles.size * tile_size + @pending.size
+  claim @pending == @samples[@tiles.size * tile_size..]
+  claim every k, tile in @tiles { tile.index == k and tile.is_new(@samples, k * tile_size) }
+  claim @tiles.sum(tile => tile.energy) == energy_of(@samples[..@tiles.size * tile_size])
 
-pub fn Tiler.new() -> Tiler { Tiler {} }
+pub fn Tiler.new() -> Tiler {
+  claim result.samples.is_empty()
+
+  Tiler {}
+}
 
 pub fn Tiler.add(edit self, samples: [i16]) {
   claim @samples == old @samples + samples
@@ -84,15 +172,57 @@ fn Tiler.add_to_tile(edit self, piece: [i16]) {
   }
 }
 
-// The last tile is all silence, for the frames that hang over the recording's end.
-pub fn Tiler.finish(take self) -> List<Tile> {
-  sample_count = @tiles.size * tile_size + @pending.size
-  @add(List.filled((sample_count.ceil_div(tile_size) + 1) * tile_size - sample_count, i16(0)))
-  for edit tile in @tiles { tile.sample_count = sample_count }
-  take @tiles
+// A whole recording in tiles, with no tones yet.
+pub type Tiled {
+  pub readonly tiles: List<Tile>,
+  pub readonly energy: Int,  // The sum of the squares of its samples.
+  pub readonly samples: ProofOnly<List<i16>>,
+}
+  claim hold(@tiles, Residual { recording: @samples, tones: [] })
+  claim @energy == Residual { recording: @samples, tones: [] }.error()
+
+pub fn Tiled.sample_count(self) -> SampleCount {
+  claim result == @samples.size
+
+  @tiles[0].sample_count
 }
 
-pub fn tiles_of(samples: [i16]) -> List<Tile> {
+pub fn Tiled.into_tiles(take self) -> List<Tile> { take @tiles }
+
+// The last tile is all silence, for the frames that hang over the recording's end.
+pub fn Tiler.finish(take self) -> Tiled {
+  claim result.samples == @samples
+
+  samples: ProofOnly<List<i16>> = @samples
+  sample_count = @tiles.size * tile_size + @pending.size
+  silence = List.filled((sample_count.ceil_div(tile_size) + 1) * tile_size - sample_count, i16(0))
+  @add(silence)
+  proof error_of_silence(samples, samples.size)
+  prove energy_of(silence) == 0
+  prove @samples[..@tiles.size * tile_size] == samples + silence
+  energy = @tiles.sum(tile => tile.energy)
+  prove energy == energy_of(samples)
+  spec padded = @samples
+  var tiles = take @tiles
+  for edit tile in tiles { tile.sample_count = sample_count }
+  prove every k in 0..tiles.size { tiles[k].holds(Residual { recording: samples, tones: [] }) } by {
+    new_tile_holds(tiles[k], samples, padded)
+  }
+
+  Tiled { tiles, energy, samples }
+}
+
+proof fn new_tile_holds(tile: Tile, samples: [i16], padded: [i16]) {
+  require tile.is_new(padded, tile.index * tile_size), tile.sample_count == samples.size
+  require (tile.index + 1) * tile_size <= padded.size
+  require every at in 0..padded.size { padded[at] == (samples.get(at) else 0) }
+
+  claim tile.holds(Residual { recording: samples, tones: [] })
+}
+
+pub fn tiles_of(samples: [i16]) -> Tiled {
+  claim result.samples == samples
+
   var tiler = Tiler.new()
   tiler.add(samples)
   tiler.finish()
