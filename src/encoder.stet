@@ -1,10 +1,12 @@
 // Turns a recording into a stream, by matching pursuit.
+part proofs/encoder
+
 import ./pursuit { Step, after, all_gain, one_more }
 import ./residual { Residual }
 import ./rounds
 import ./search
 import ./stream { Header, Stream }
-import ./tile { Tiled, hold }
+import ./tile { Tile, Tiled, hold }
 import ./tone { SampleRate }
 import ./wav { Recording }
 
@@ -44,45 +46,84 @@ pub fn encode_tiles(
   claim result.stream.header.sample_count == recording.samples.size
   claim result.stream.header.rate == rate and result.stream.tones.size <= max_tones
 
-  (samples, energy) = (recording.samples, recording.energy)
+  // It only stops short when the search has nothing left.
+  claim result.stream.tones.size == max_tones or last rounds.next returned none
+
+  start: ProofOnly<Residual> = proof_only(Residual { recording: recording.samples, tones: [] })
   header = Header { rate, sample_count: recording.sample_count() }
-  var encoded = Encoded { stream: Stream.new(header), energy, error: energy }
-  var tiles = recording.into_tiles()
-  search.prepare(edit tiles)
-  while encoded.stream.tones.size < max_tones {
-    spec so_far = encoded.left_of(samples)
-
-    invariant so_far.always_improves() and encoded.error == so_far.error()
-    invariant encoded.stream.tones.size == max_tones or hold(tiles, so_far)
-    invariant encoded.stream.header == header
-      and encoded.energy == energy
-      and encoded.stream.tones.size <= max_tones
-
-    start: ProofOnly<Residual> = proof_only(so_far)
-    steps = rounds.next(edit tiles, caution, start) else break
-    encoded.add(steps, max_tones - encoded.stream.tones.size, start)
-  }
-
-  encoded
+  energy = recording.energy
+  steps = find_steps(recording, max_tones, caution)
+  Encoded.new(header, energy, steps.first_items(max_tones), start)
 }
 
-// Adds at most the first `room` of a round's steps.
-fn Encoded.add(edit self, steps: [Step], room: Size, start: ProofOnly<Residual>) {
-  proved require start.tones == @stream.tones
-    and start.always_improves()
-    and @error == start.error()
-  proved require all_gain(start, steps)
-  spec left = after(start, steps[..min(room, steps.size)])
+// Takes whole rounds until it has at least `count` steps, or there are no more.
+fn find_steps(take recording: Tiled, count: Size, caution: F32) -> List<Step> {
+  claim all_gain(Residual { recording: recording.samples, tones: [] }, result)
+  claim result.size >= count or last rounds.next returned none
 
-  claim @stream.tones == left.tones and left.always_improves() and @error == left.error()
-  claim @stream.header == old @stream.header and @energy == old @energy
+  var progress = Progress.new(recording)
+  while progress.steps.size < count {
+    if not progress.take_round(caution) { break }
+  }
 
-  for done, step in steps.first_items(room) {
+  take progress.steps
+}
+
+// The steps of the rounds so far, and what they've left in the tiles.
+type Progress { tiles: List<Tile>, steps: List<Step>, start: ProofOnly<Residual> }
+  claim all_gain(@start, @steps) and hold(@tiles, after(@start, @steps))
+
+fn Progress.new(take recording: Tiled) -> Progress {
+  claim result.start == Residual { recording: recording.samples, tones: [] }
+
+  start: ProofOnly<Residual> = proof_only(Residual { recording: recording.samples, tones: [] })
+  var tiles = recording.into_tiles()
+  search.prepare(edit tiles)
+  Progress { tiles, steps: [], start }
+}
+
+// Returns false if the search has nothing left.
+fn Progress.take_round(edit self, caution: F32) -> Bool {
+  claim @start == old @start and (old @steps).is_prefix_of(@steps)
+  claim result or (@steps == old @steps and last rounds.next returned none)
+
+  round = rounds.next(edit @tiles, caution, proof_only(after(@start, @steps))) else return false
+  proof gains_join(@start, @steps, round)
+  @steps.append(round)
+  true
+}
+
+// The limit only says where to stop, so encoding to a size gives the same stream as cutting to it.
+pub proof fn shorter_is_a_cut(
+  recording: Tiled,
+  rate: SampleRate,
+  fewer: Size,
+  more: Size,
+  caution: F32,
+) {
+  require fewer <= more
+
+  claim if encode_tiles(recording, rate, fewer, caution) returns short
+      and encode_tiles(recording, rate, more, caution) returns long {
+    short.stream.header == long.stream.header
+      and short.stream.tones == long.stream.tones.first_items(fewer)
+  }
+
+  steps_agree(recording, fewer, more, caution)
+}
+
+fn Encoded.new(header: Header, energy: Int, steps: [Step], start: ProofOnly<Residual>) -> Encoded {
+  proved require start.tones.is_empty() and energy == start.error() and all_gain(start, steps)
+
+  claim result.stream.header == header and result.energy == energy
+  claim result.stream.tones == steps.map(step => step.tone)
+  claim after(start, steps).always_improves() and result.error == after(start, steps).error()
+
+  var stream = Stream.new(header), error = energy
+  for done, step in steps {
     spec so_far = after(start, steps[..done])
 
-    invariant @stream.tones == so_far.tones
-      and so_far.always_improves()
-      and @error == so_far.error()
+    invariant stream.tones == so_far.tones and so_far.always_improves() and error == so_far.error()
 
     proof {
       one_more(start, steps[..done], step)
@@ -90,7 +131,9 @@ fn Encoded.add(edit self, steps: [Step], room: Size, start: ProofOnly<Residual>)
     }
 
     prove steps[..done] + [step] == steps[..done + 1]
-    @stream.push(step.tone)
-    @error -= step.gain
+    stream.push(step.tone)
+    error -= step.gain
   }
+
+  Encoded { stream, energy, error }
 }

@@ -29,6 +29,9 @@ pub fn next(edit tiles: List<Tile>, caution: F32, start: ProofOnly<Residual>) ->
   proved require hold(tiles, start)
 
   claim if result is some(steps) { all_gain(start, steps) and hold(tiles, after(start, steps)) }
+  claim if result is none {
+    hold(tiles, start) and not tiles.any(tile => tile.frames.scores.highest >= 1.0)
+  }
 
   bar = try choose_bar(tiles)
   cuts = confirm(edit tiles, likely_cuts(tiles, bar), bar)
