@@ -61,3 +61,33 @@ test "a tone that gains too little is declined, with its gain" {
   expect offer(edit tiles, thump, gain, edit wave, any_residual()) == :declined(gain)
   expect offer(edit tiles, thump, gain - 1, edit wave, any_residual()) is :added(..)
 }
+
+// What's missing, according to the player.
+fn left_by(target: [i16], tones: [Tone], from: Size, to: Size) -> List<F32> {
+  played = player.samples_between(tones, from, to)
+  List.filled_by(to - from, n => F32(Int(target[from + n]) - played[n]))
+}
+
+test "tones are added and taken back across the edge of a page or a tile, however loud" {
+  (edge, level) = (each(page_size, tile_size), each(90, 117, 127))
+  (from, to) = (edge - 100, edge + 200)
+  tones = [
+    Tone { ..thump, start: edge - 90, span: 20, pitch: 3000, level },
+    Tone { ..thump, start: edge - 1, span: 16, pitch: 3000, level },
+    Tone { ..thump, start: edge - 60, span: 18, attack: 7, level },
+  ]
+
+  target = player.samples_between(tones, 0, to)
+  var tiles = tiles_of(target).into_tiles(), wave = Wave.new()
+  for count, tone in tones {
+    expect offer(edit tiles, tone, 0, edit wave, any_residual()) is :added(..)
+    expect band_of(tiles, 0, from, to) == left_by(target, tones[..=count], from, to)
+  }
+
+  for count in reverse 0..tones.size {
+    withdraw(edit tiles, tones[count], edit wave, any_residual())
+    expect band_of(tiles, 0, from, to) == left_by(target, tones[..count], from, to)
+  }
+
+  expect tiles.all(each_tile => each_tile.tones.is_empty())
+}

@@ -4,6 +4,7 @@ import /test/plain/encoder as plain
 import ./player
 import ./sounds { any_residual, energy_of }
 import ./stream
+import ./tone { Tone }
 
 // Encodes as the plain encoder does, and then plays each prefix of the saved bytes. Returns the
 // squared error of each, having checked that it has the full length and improves on the one before.
@@ -112,4 +113,42 @@ test "with no limit, it stops when it finds no tone that helps" {
   played = player.samples_between(tones, 0, 38)
   left = List.filled_by(38, at => F32(samples[at] - played[at]))
   expect energy_of(left) < F64(errors[0]) / 100.0
+}
+
+test "it finds tones in a recording of any one tone" (drawn: Tone) {
+  tone = Tone {
+    ..drawn,
+    start: drawn.start % 100,
+    span: drawn.span % 28,
+    glide: drawn.glide % 8,
+    curve: drawn.curve % 2,
+    level: 64 + drawn.level % 64,
+  }
+
+  samples = player.samples_between([tone], 0, tone.end() + 50)
+  encoded = encode(Recording { rate: 8000, samples }, 4)
+
+  // It only stops short when what's left averages under a step for each sample, or when a tone has
+  // overshot, as in the next test.
+  played = player.samples_between(encoded.stream.tones, 0, samples.size)
+  has_overshot = any at in 0..samples.size {
+    played[at] is -32_768 | 32_767 and played[at] != samples[at]
+  }
+
+  expect encoded.stream.tones.size == 4 or encoded.error <= samples.size or has_overshot
+
+  // The dictionary has nothing shorter than this, so it takes many tones for a quicker sweep.
+  if tone.length() >= 128 { expect encoded.error <= encoded.energy / 2 + samples.size }
+}
+
+// The search doesn't know how far past full scale a sum is, so the quiet tones that it proposes
+// there change nothing. Their frames then give up, and leave the sound around that sample too.
+test "a sample that a tone has overshot can stay at full scale" {
+  click = Tone { start: 1, span: 3, attack: 2, pitch: 0, glide: 0, curve: 0, phase: 1, level: 122 }
+  samples = player.samples_between([click], 0, 58)
+  errors = errors_by_prefix(samples, 100)
+  expect errors.size == 4 and errors[3] < errors[0] / 30_000
+
+  tones = encode(Recording { rate: 8000, samples }, 100).stream.tones
+  expect samples[1] == 32_558 and player.samples_between(tones, 1, 2) == [32_767]
 }

@@ -85,6 +85,11 @@ fn read_stream(from: Path?) -> Stream {
 
 fn read_recording(from: Path?) -> (Tiled, SampleRate) {
   claim never panics
+  claim if succeeds {
+    any wav.Reader.finish(reader) returned rate {
+      result.0.samples.size == reader.sample_count and result.1 == rate
+    }
+  }
 
   var input = io.reader_or_stdin(from), reader = wav.Reader.new(), tiler = Tiler.new()
   while input.next() is some(bytes) {

@@ -80,6 +80,13 @@ pub fn Reader.add(edit self, bytes: [u8]) -> List<i16> fails Problem {
 pub fn Reader.finish(self) -> SampleRate fails Problem {
   claim never panics
 
+  // A file is only accepted with all of the samples that it says it has.
+  claim if succeeds {
+    @stage is :sound(format, stated_size)
+      and result == format.rate
+      and (stated_size == unknown_size or @sample_count * format.frame_size() == stated_size)
+  }
+
   if @stage is :start { fail :not_wav }
   :sound(format, stated_size) = @stage else fail :truncated
   if not @unread.is_empty() { fail :truncated }
