@@ -83,11 +83,12 @@ pub fn withdraw(edit tiles: [Tile], tone: Tone, edit wave: Wave, residual: Proof
   change: ProofOnly<Change> = proof_only(Change { without: residual, tone, is_undo: true })
   wave.play(tone)
   for edit sample in wave.samples { sample = -sample }
-  _ = measure(edit tiles, wave, change)
+  _ = measure(edit tiles, wave, change)  // This makes room for it.
   add(edit tiles, edit wave, change)
   unlist(edit tiles, tone)
 }
 
+// Adds a tone to the lists of the tiles that are near it.
 fn list(edit tiles: [Tile], tone: Tone) {
   claim surround(tiles, tone)
   claim every k in 0..tiles.size {
@@ -171,6 +172,7 @@ fn measure(edit tiles: [Tile], wave: Wave, change: ProofOnly<Change>) -> Int {
   gain
 }
 
+// The same, for the page that begins at `start`, given the tones that its tile lists.
 fn measure_piece(
   edit page: Page,
   start: Size,
@@ -196,6 +198,7 @@ fn measure_piece(
   gain
 }
 
+// Adds a wave that has been measured, and leaves it as the change in what's played.
 fn add(edit tiles: [Tile], edit wave: Wave, change: ProofOnly<Change>) {
   proved require hold(tiles, change.before()) and wave.makes(change)
   proved require have_room(tiles, change, wave.first_page(), wave.end_page())

@@ -16,12 +16,12 @@ const usual_caution: F32 = 0.1
 // `energy` is the sum of the squares of the recording, and `error` that of what's still missing.
 pub data Encoded { stream: Stream, energy: Int, error: Int }
 
+// What its tones leave of a recording.
 spec fn Encoded.left_of(self, recording: [i16]) -> Residual {
   Residual { recording, tones: @stream.tones }
 }
 
-// Stops at `max_tones`, or sooner if it finds no tone that would help. The limit plays no other
-// part, so a shorter stream is always the start of a longer one.
+// Stops at `max_tones`, or sooner if it finds no tone that would help.
 pub fn encode(recording: Recording, max_tones: Size, caution: F32 = usual_caution) -> Encoded {
   claim result.left_of(recording.samples).always_improves()
   claim result.error == result.left_of(recording.samples).error()
@@ -32,7 +32,7 @@ pub fn encode(recording: Recording, max_tones: Size, caution: F32 = usual_cautio
   encode_tiles(tile.tiles_of(recording.samples), recording.rate, max_tones, caution)
 }
 
-// The same, for a recording that was cut into tiles as it was read.
+// The same, for a recording that was cut into tiles as it was read. The command calls this one.
 pub fn encode_tiles(
   take recording: Tiled,
   rate: SampleRate,
@@ -54,6 +54,25 @@ pub fn encode_tiles(
   energy = recording.energy
   steps = find_steps(recording, max_tones, caution)
   Encoded.new(header, energy, steps.first_items(max_tones), start)
+}
+
+// The limit only says where to stop, so encoding to a size gives the same stream as cutting to it.
+pub proof fn shorter_is_a_cut(
+  recording: Tiled,
+  rate: SampleRate,
+  fewer: Size,
+  more: Size,
+  caution: F32,
+) {
+  require fewer <= more
+
+  claim if encode_tiles(recording, rate, fewer, caution) returns short
+      and encode_tiles(recording, rate, more, caution) returns long {
+    short.stream.header == long.stream.header
+      and short.stream.tones == long.stream.tones.first_items(fewer)
+  }
+
+  steps_agree(recording, fewer, more, caution)
 }
 
 // Takes whole rounds until it has at least `count` steps, or there are no more.
@@ -91,25 +110,6 @@ fn Progress.take_round(edit self, caution: F32) -> Bool {
   proof gains_join(@start, @steps, round)
   @steps.append(round)
   true
-}
-
-// The limit only says where to stop, so encoding to a size gives the same stream as cutting to it.
-pub proof fn shorter_is_a_cut(
-  recording: Tiled,
-  rate: SampleRate,
-  fewer: Size,
-  more: Size,
-  caution: F32,
-) {
-  require fewer <= more
-
-  claim if encode_tiles(recording, rate, fewer, caution) returns short
-      and encode_tiles(recording, rate, more, caution) returns long {
-    short.stream.header == long.stream.header
-      and short.stream.tones == long.stream.tones.first_items(fewer)
-  }
-
-  steps_agree(recording, fewer, more, caution)
 }
 
 fn Encoded.new(header: Header, energy: Int, steps: [Step], start: ProofOnly<Residual>) -> Encoded {

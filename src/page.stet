@@ -1,4 +1,6 @@
 // A short run of the recording, and exactly what the tones so far leave of it.
+part proofs/page
+
 import cpu/simd512
 import ./player { limited }
 import ./residual { Residual, squared_miss }
@@ -172,19 +174,4 @@ pub simd fn Page.add(edit self, at: Size, edit wave: [i32]) {
       wave[n] = i32(limited(sum)) - before
     }
   }
-}
-
-proof fn difference_of_squares(missing: i16, added: i32) {
-  require -max_amplitude <= added <= max_amplitude
-
-  spec after = Int(missing) - added
-  spec gain = Int(added) * (after + missing)
-
-  claim gain == Int(missing) * missing - after * after and -(1 << 34) <= gain <= 1 << 34
-}
-
-proof fn miss_in_range(recorded: Int, sum: Int, missing: Int) {
-  require is_16_bits(sum), missing == recorded - sum
-
-  claim squared_miss(recorded, sum) == missing * missing
 }

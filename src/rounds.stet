@@ -118,6 +118,7 @@ fn pursue_runs(
   steps
 }
 
+// Returns the runs from the last to the first.
 fn cut_up(take tiles: List<Tile>, cuts: [Size], start: ProofOnly<Residual>) -> List<Run> {
   proved require hold(tiles, start)
 
@@ -127,10 +128,7 @@ fn cut_up(take tiles: List<Tile>, cuts: [Size], start: ProofOnly<Residual>) -> L
   for cut in reverse cuts {
     invariant hold(tiles, start) and every run in runs { run.start == start }
 
-    if not (0 < cut < tiles.size) {
-      panic("each cut lies between two tiles, after the one before it")
-    }
-
+    if not (0 < cut < tiles.size) { panic("cuts are in order, and between tiles") }
     runs.push(Run.new(tiles.split_off(cut), start))
   }
 
@@ -153,8 +151,7 @@ fn joined_tiles(take runs: List<Run>, residual: ProofOnly<Residual>) -> List<Til
   tiles
 }
 
-// The busiest runs go first, so that the cores finish together. They end up in the recording's
-// order.
+// The busiest runs go first, so that the cores finish together. Then they're put in order.
 fn pursue_each(edit runs: [Run], goal: Goal, start: ProofOnly<Residual>) {
   proved require all_from(runs, start)
 

@@ -1,5 +1,7 @@
 // The encoder keeps all that it knows about a stretch of the recording together, in a tile. Its
 // functions work on any run of tiles, and count positions from the start of the recording.
+part proofs/tile
+
 import ./bank
 import ./frames { Frames, Rank }
 import ./page { Page, page_size }
@@ -33,13 +35,6 @@ pub spec fn is_near(tone: Tone, index: Int) -> Bool {
 // The tones that the tile with this index lists.
 pub spec fn near(tones: [Tone], index: Int) -> [Tone] { tones.filter(tone => is_near(tone, index)) }
 
-// A tile lists every tone that sounds in it.
-pub proof fn sum_of_near(tones: [Tone], index: Int, at: Int) {
-  require index * tile_size <= at < (index + 1) * tile_size
-
-  claim exact_sum(near(tones, index), at) == exact_sum(tones, at)
-}
-
 pub spec fn Tile.page_start(self, page: Int) -> Int { @index * tile_size + page * page_size }
 
 // Whether the tile has exactly its part of the residual. Its bands and frames only guide the
@@ -49,22 +44,6 @@ pub spec fn Tile.holds(self, residual: Residual) -> Bool {
     and @tones == near(residual.tones, @index)
     and @pages.size == pages_per_tile
     and every p in 0..pages_per_tile { @pages[p].holds(residual, @page_start(p)) }
-}
-
-// A tile doesn't depend on the tones that it doesn't list.
-pub proof fn holds_alike(tile: Tile, a: Residual, b: Residual) {
-  require tile.holds(a),
-    a.recording == b.recording,
-    near(a.tones, tile.index) == near(b.tones, tile.index)
-
-  claim tile.holds(b)
-
-  prove every at in tile.index * tile_size..(tile.index + 1) * tile_size {
-    a.sum(at) == b.sum(at) and a.recorded(at) == b.recorded(at)
-  } by {
-    sum_of_near(a.tones, tile.index, at)
-    sum_of_near(b.tones, tile.index, at)
-  }
 }
 
 // The same, of a run of neighbors.
@@ -210,14 +189,6 @@ pub fn Tiler.finish(take self) -> Tiled {
   }
 
   Tiled { tiles, energy, samples }
-}
-
-proof fn new_tile_holds(tile: Tile, samples: [i16], padded: [i16]) {
-  require tile.is_new(padded, tile.index * tile_size), tile.sample_count == samples.size
-  require (tile.index + 1) * tile_size <= padded.size
-  require every at in 0..padded.size { padded[at] == (samples.get(at) else 0) }
-
-  claim tile.holds(Residual { recording: samples, tones: [] })
 }
 
 pub fn tiles_of(samples: [i16]) -> Tiled {
