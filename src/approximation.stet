@@ -144,6 +144,7 @@ fn measure(edit tiles: [Tile], wave: Wave, change: ProofOnly<Change>) -> Int {
   for number in wave.first_page()..wave.end_page() {
     spec reached = max(wave.from, min(number * page_size, wave.end()))
 
+    // The pages' gains add up to the fall in the error so far.
     invariant gain == change.gain_before(reached) - change.gain_before(wave.from)
     invariant hold(tiles, change.before()) and tiles[0].index == first
     invariant have_room(tiles, change, wave.first_page(), number)
@@ -151,7 +152,6 @@ fn measure(edit tiles: [Tile], wave: Wave, change: ProofOnly<Change>) -> Int {
     (start, (from, to)) = (number * page_size, wave.part_in(number))
     edit tile = tiles[number / pages_per_tile - first]
     piece = wave.samples[from - wave.from..to - wave.from]
-    prove change.is_piece(piece, start, from - start)
     prove tile.page_start(number % pages_per_tile) == start
     prove every n in 0..page_size {
       exact_sum(tile.tones, start + n) == change.before().sum(start + n)
@@ -222,9 +222,6 @@ fn add(edit tiles: [Tile], edit wave: Wave, change: ProofOnly<Change>) {
 
   first = tiles[0].index
   for number in wave.first_page()..wave.end_page() {
-    invariant same_lists(tiles, old tiles)
-      and wave.from == old wave.from
-      and wave.samples.size == old wave.samples.size
     invariant every n in max(number * page_size - wave.from, 0)..wave.samples.size {
       wave.samples[n] == (old wave).samples[n]
     }

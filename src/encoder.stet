@@ -107,7 +107,6 @@ fn Progress.take_round(edit self, caution: F32) -> Bool {
   claim result or (@steps == old @steps and last rounds.next returned none)
 
   round = rounds.next(edit @tiles, caution, proof_only(after(@start, @steps))) else return false
-  proof gains_join(@start, @steps, round)
   @steps.append(round)
   true
 }
@@ -123,14 +122,11 @@ fn Encoded.new(header: Header, energy: Int, steps: [Step], start: ProofOnly<Resi
   for done, step in steps {
     spec so_far = after(start, steps[..done])
 
-    invariant stream.tones == so_far.tones and so_far.always_improves() and error == so_far.error()
-
     proof {
       one_more(start, steps[..done], step)
       residual.still_improves(so_far, step.tone)
     }
 
-    prove steps[..done] + [step] == steps[..done + 1]
     stream.push(step.tone)
     error -= step.gain
   }

@@ -120,7 +120,6 @@ pub simd fn Page.gain_of(self, at: Size, wave: [i32]) -> Int? {
           and squared_miss(@recorded[at + n], @sum(at + n) + wave[n]) == Int(after) * after
       } by {
         miss_in_range(@recorded[at + n], @sum(at + n), samples[n])
-        miss_in_range(@recorded[at + n], @sum(at + n) + wave[n], after)
       }
     }
 
@@ -130,8 +129,6 @@ pub simd fn Page.gain_of(self, at: Size, wave: [i32]) -> Int? {
 
   sums = @sums[at..at + wave.size]
   for n in 0..wave.size {
-    invariant gain == @exact_gain(at, wave, n)
-
     before = Int(samples[n]) - limited(sums[n])
     after = Int(samples[n]) - limited(Int(sums[n]) + wave[n])
     gain += before * before - after * after

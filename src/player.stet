@@ -46,8 +46,6 @@ pub fn play<E>(stream: Stream, emit: fn([i16]) fails E) {
 
   sample_count = stream.header.sample_count
   for from in 0..sample_count by batch_size {
-    invariant pass_on.calls.size * block_size == from
-
     blocks = blocks_between(stream.tones, from, min(from + batch_size, sample_count))
     for index, block in blocks {
       invariant pass_on.calls.size * block_size == from + index * block_size

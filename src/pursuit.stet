@@ -42,8 +42,6 @@ pub proof fn one_more(start: Residual, steps: [Step], step: Step) {
       and step.gain == after(start, steps).gain_of(step.tone) {
     all_gain(start, steps + [step])
   }
-
-  prove every k in 0..=steps.size { (steps + [step])[..k] == steps[..k] }
 }
 
 // Neighboring tiles, and what a pursuit has done in them. It's blocked when its next step needs a
@@ -97,7 +95,6 @@ fn take_steps(
   var wave = Wave.new()
   while finder.best(edit tiles) is some(found) {
     invariant hold(tiles, after(start, steps)) and all_gain(start, steps)
-    invariant every step in steps { surround(tiles, step.tone) }
 
     tone = fit.tuned_tone(found.draft, tiles, found.depth, tiles[0].sample_count) else {
       finder.demote(edit tiles, found, 0)
@@ -138,7 +135,6 @@ pub fn Run.undo(take self) -> List<Tile> {
     invariant hold(tiles, after(start, steps[..k]))
 
     proof one_more(start, steps[..k], step)
-    prove steps[..k] + [step] == steps[..k + 1]
     approximation.withdraw(edit tiles, step.tone, edit wave, proof_only(after(start, steps[..k])))
     _ = bands.refresh(edit tiles, step.tone, wave)
   }

@@ -51,9 +51,6 @@ pub proof fn still_improves(residual: Residual, tone: Tone) {
   prove every count in 0..=residual.tones.size {
     residual.plus(tone).first(count) == residual.first(count)
   }
-
-  prove residual.first(residual.tones.size) == residual
-  prove residual.plus(tone).first(residual.tones.size + 1) == residual.plus(tone)
 }
 
 pub spec fn energy_of(samples: [i16]) -> Int { samples.sum(sample => Int(sample) * sample) }

@@ -106,8 +106,6 @@ fn pursue_runs(
   var runs = cut_up(replace(edit tiles, []), cuts, start)
   pursue_each(edit runs, goal, start)
   while runs.find_where(run => run.is_blocked) is some(blocked) {
-    invariant all_from(runs, start)
-
     rejoin(edit runs, blocked, goal, start)
   }
 
@@ -142,11 +140,7 @@ fn joined_tiles(take runs: List<Run>, residual: ProofOnly<Residual>) -> List<Til
   claim hold(result, residual)
 
   var tiles = List<Tile>()
-  for done, run in take runs {
-    invariant if done == 0 { tiles.is_empty() } else { hold(tiles, residual) }
-
-    tile.join(edit tiles, run.keep())
-  }
+  for run in take runs { tile.join(edit tiles, run.keep()) }
 
   tiles
 }
@@ -203,7 +197,8 @@ fn merged_steps(runs: [Run], start: ProofOnly<Residual>) -> List<Step> {
   order = order_of_turns(runs)
   var steps = List<Step>(), taken = List.filled(runs.size, 0)
   for done, index in order {
-    invariant all_gain(start, steps) and taken.size == runs.size
+    // Each step gains as much in the merged order as it did in its own run.
+    invariant all_gain(start, steps)
     invariant every r in 0..runs.size { taken[r] == order[..done].count_of(r) }
     invariant every r in 0..runs.size { has_steps_of(steps, runs[r], taken[r]) }
 
@@ -216,9 +211,7 @@ fn merged_steps(runs: [Run], start: ProofOnly<Residual>) -> List<Step> {
     prove every r in 0..runs.size {
       has_steps_of(steps + [step], runs[r], if r == index { taken[r] + 1 } else { taken[r] })
     } by {
-      if r == index {
-        own_step(steps, runs[r], taken[r])
-      } else {
+      if r != index {
         are_apart(runs, min(r, index), max(r, index))
         distant_step(steps, runs[r], taken[r], step)
       }
@@ -237,10 +230,6 @@ fn order_of_turns(runs: [Run]) -> List<Int> {
 
   var turns = List<(Rank, Int)>()
   for index, run in runs {
-    invariant every r in 0..runs.size {
-      turns.count(turn => turn.1 == r) == if r < index { runs[r].steps.size } else { 0 }
-    }
-
     for done, step in run.steps {
       invariant every r in 0..runs.size {
         turns.count(turn => turn.1 == r)

@@ -130,8 +130,6 @@ pub fn Tiler.add(edit self, samples: [i16]) {
 
   var done: Size = 0
   while done < samples.size {
-    invariant done <= samples.size and @samples == old @samples + samples[..done]
-
     piece = samples[done..].first_items(tile_size - @pending.size)
     @add_to_tile(piece)
     done += piece.size
@@ -177,7 +175,6 @@ pub fn Tiler.finish(take self) -> Tiled {
   silence = List.filled((sample_count.ceil_div(tile_size) + 1) * tile_size - sample_count, i16(0))
   @add(silence)
   proof error_of_silence(samples, samples.size)
-  prove energy_of(silence) == 0
   prove @samples[..@tiles.size * tile_size] == samples + silence
   energy = @tiles.sum(tile => tile.energy)
   prove energy == energy_of(samples)

@@ -185,8 +185,6 @@ pub simd fn Voice.add_to(self, edit sums: [i32], first: Size) {
   var angle = [u64(0); width], speed = [u64(0); width], bend = [u64(0); width]
   var progress = [u32(0); width]
   for k in 0..width {
-    invariant every j in 0..k { @is_lane(first + j, angle[j], speed[j], bend[j]) }
-
     proof lane_starts(self, first + k)
     angle[k] = @angle_at(first + k)
     speed[k] = @angle_at(first + k + width) -% angle[k]
@@ -230,6 +228,7 @@ pub simd fn Voice.add_to(self, edit sums: [i32], first: Size) {
       wave[k] = i32.wrap((Int(wave[k]) * Int(eighths) + (1 << 30)) >> 31)
     }
 
+    // The row is now just what `sample` gives.
     prove every k in 0..width { wave[k] == @sample(first + at + k) }
     if at + width > sums.size {
       for k, edit sum in sums[at..] { sum = sum +% wave[k] }

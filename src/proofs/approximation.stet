@@ -64,10 +64,6 @@ proof fn untouched(page: Page, change: Change, start: Int) {
       and (change.tone.end() <= start or start + page_size <= change.tone.start) {
     page.holds(change.after(), start)
   }
-
-  prove every n in 0..page_size {
-    change.after().sum(start + n) == change.before().sum(start + n) + change.step(start + n)
-  }
 }
 
 proof fn page_gain_is_exact(
@@ -113,7 +109,5 @@ proof fn gain_stays(change: Change, end: Int) {
   if end > 0 {
     gain_stays(change, end - 1)
     prove change.after().sum(end - 1) == change.before().sum(end - 1) + change.step(end - 1)
-    prove change.after().recorded(end - 1) == change.before().recorded(end - 1)
-    prove if change.step(end - 1) == 0 { change.gain_before(end) == change.gain_before(end - 1) }
   }
 }

@@ -1,20 +1,5 @@
-// Why rounds can be joined, and why a shorter stream is the start of a longer one.
+// Why a shorter stream is the start of a longer one.
 part of encoder
-
-proof fn gains_join(start: Residual, steps: [Step], later: [Step]) {
-  require all_gain(start, steps), all_gain(after(start, steps), later)
-
-  claim all_gain(start, steps + later)
-  claim after(start, steps + later) == after(after(start, steps), later)
-
-  if later.last() is some(step) {
-    others = later[..later.size - 1]
-    prove every k in 0..=others.size { others[..k] == later[..k] }
-    gains_join(start, steps, others)
-    one_more(start, steps + others, step)
-    prove steps + others + [step] == steps + later
-  }
-}
 
 // Two searches that differ only in their counts take the same rounds, until one of them stops.
 proof fn rounds_agree(tiled: Tiled, fewer: Size, more: Size, caution: F32, n: Int) {
@@ -65,9 +50,7 @@ proof fn steps_agree(tiled: Tiled, fewer: Size, more: Size, caution: F32) {
     n = find_steps.given(tiled, fewer, caution).passes()
     rounds_agree(tiled, fewer, more, caution, n)
     steps_stay(tiled, more, caution, n)
-    ends_with_its_last_round(tiled, fewer, caution, n)
     if find_steps.given(tiled, fewer, caution).after(n).progress.steps.size < fewer {
-      prove not find_steps.given(tiled, more, caution).reaches(n + 1)
       ends_with_its_last_round(tiled, more, caution, n)
     }
   }

@@ -23,23 +23,11 @@ proof fn are_apart(runs: [Run], a: Int, b: Int) {
   if a < b - 1 { are_apart(runs, a, b - 1) }
 }
 
-proof fn own_step(steps: [Step], run: Run, count: Int) {
-  require has_steps_of(steps, run, count), count < run.steps.size
-
-  claim has_steps_of(steps + [run.steps[count]], run, count + 1)
-
-  one_more(run.start, steps, run.steps[count])
-  one_more(run.start, run.steps[..count], run.steps[count])
-  prove run.steps[..count] + [run.steps[count]] == run.steps[..count + 1]
-}
-
 proof fn distant_step(steps: [Step], run: Run, count: Int, step: Step) {
   require has_steps_of(steps, run, count)
   require tiles_near(step.tone).1 <= run.first() or run.end() <= tiles_near(step.tone).0
 
   claim has_steps_of(steps + [step], run, count)
-
-  one_more(run.start, steps, step)
 }
 
 proof fn same_sum(steps: [Step], run: Run, count: Int, at: Int) {
@@ -59,7 +47,6 @@ proof fn gain_is_the_runs(steps: [Step], run: Run, count: Int) {
   claim step.gain > 0 and step.gain == after(run.start, steps).gain_of(step.tone)
 
   (merged, own) = (after(run.start, steps), after(run.start, run.steps[..count]))
-  prove surround(run.tiles, step.tone)
   prove every at in step.tone.start..step.tone.end() { merged.sum(at) == own.sum(at) } by {
     same_sum(steps, run, count, at)
   }
@@ -89,7 +76,6 @@ proof fn run_holds_all(run: Run, steps: [Step]) {
 
   claim hold(run.tiles, after(run.start, steps))
 
-  prove run.steps[..run.steps.size] == run.steps
   prove every k in 0..run.tiles.size { run.tiles[k].holds(after(run.start, steps)) } by {
     tile.holds_alike(run.tiles[k], after(run.start, run.steps), after(run.start, steps))
   }

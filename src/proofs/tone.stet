@@ -45,7 +45,6 @@ proof fn angle_wraps(voice: Voice, n: Int) {
 
   claim voice.angle_at(n) == u64.wrap(voice.unwrapped_angle(n))
 
-  wrapping_step(Int(voice.cubic), n, voice.quadratic)
   wrapping_step(Int(voice.cubic) * n + Int(voice.quadratic), n, voice.linear)
   wrapping_step(
     (Int(voice.cubic) * n + Int(voice.quadratic)) * n + Int(voice.linear),
@@ -59,6 +58,7 @@ proof fn bend_is_linear(voice: Voice, n: Int) {
 
   claim voice.bend_at(n + width) == voice.bend_at(n) +% voice.cubic *% (6 * width * width * width)
 
+  // A cubic's third difference is a constant.
   prove voice.unwrapped_angle(n + 3 * width)
       - 3 * voice.unwrapped_angle(n + 2 * width)
       + 3 * voice.unwrapped_angle(n + width)
