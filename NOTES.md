@@ -25,13 +25,15 @@
   reports its tones, bytes and error on standard error.
 - A recording gives the same stream on any number of cores, with or without vector instructions.
 - It's never meant to be lossless. In particular, every tone fades out inside the recording, so
-  sound in the last two or three samples is mostly lost.
+  sound in the last two or three samples is mostly lost. And where a tone overshoots a loud sample,
+  that sample can stay at full scale, and the sound just around it may get no more tones.
 - Part of a tone at the end of a stream is left out, with a warning, and the command still succeeds.
   A stream with a whole tone outside its recording is refused.
 - Streams have no checksum, so other damage changes the sound without a message.
 - A WAV file that ends before its stated size is refused, unless that size is 0xFFFFFFFF, as a pipe
   leaves it. So is one with a sample that isn't finite. Float samples past full scale are held there.
 - A recording can have up to 2,147,483,629 samples, which is all that the decoded WAV file can hold.
+  A longer one is refused as soon as that many have been read.
 - An output file is written whole or not at all, and replaces any file of that name. It's refused if
   it's the file that's named as the input.
 - The exit code is 1 if a file can't be read, understood or written, and 2 for a wrong command line.
