@@ -1,0 +1,22 @@
+#!/bin/sh
+# Only the built program can have its standard input redirected from a file.
+set -e
+python3 "$(dirname "$0")/../demo/drums.py" encode.in 0.5
+"$PROGRAM" encode encode.in -o cut.in
+cp cut.in decode.in
+
+for command in encode "cut -s 23" decode; do
+  input=${command%% *}.in
+  cp "$input" kept
+  ln -sf "$input" link
+  for output in "$input" link; do
+    status=0
+    "$PROGRAM" $command - -o "$output" <"$input" 2>message || status=$?
+    cmp "$input" kept
+    test "$status $(cat message)" = "1 drumcode: the output would replace the input"
+  done
+
+  # Another file is replaced, even if it has the same bytes.
+  "$PROGRAM" $command - -o kept <"$input"
+  "$PROGRAM" $command "$input" -o - | cmp - kept
+done
