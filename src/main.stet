@@ -11,10 +11,24 @@ import ./tile { Tiled, Tiler }
 import ./tone { SampleRate }
 import ./wav
 
-// Nothing is saved over a file that was named as the input.
+// Nothing is saved over the input, whether that's named or is redirected to standard input.
 claim before io.save_or_print(to, _) {
   every io.reader_or_stdin(from) returned _ {
-    if from is some(input) and to is some(output) { io.is_same_file(input, output) returned false }
+    match (from, to) {
+      (some(input), some(output)) => io.is_same_file(input, output) returned false
+      (none, some(output)) => differs_from_stdin(output)
+      (_, none) => true
+    }
+  }
+}
+
+spec fn differs_from_stdin(output: Path) -> Bool {
+  any Stdin.stat_file() returned source {
+    if source is :ok(input) {
+      any io.stat(path) returned found {
+        path == output and not (found is some(file) and file.is_same_file(input))
+      }
+    }
   }
 }
 
