@@ -35,5 +35,6 @@
 - A recording can have up to 2,147,483,629 samples, which is all that the decoded WAV file can hold.
   A longer one is refused as soon as that many have been read.
 - An output file is written whole or not at all, and replaces any file of that name. It's refused if
-  it's the file that's named as the input.
+  it's the input, whether that's named or comes by `<`. The command can't see which file is behind a
+  pipe or `<>`, and doesn't check where the shell sends standard output.
 - The exit code is 1 if a file can't be read, understood or written, and 2 for a wrong command line.

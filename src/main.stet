@@ -81,9 +81,15 @@ StreamSize is FromText {
 fn read_all(from: Path?) -> List<u8> { io.reader_or_stdin(from).read_all() }
 
 fn refuse_overwriting(from: Path?, to: Path?) {
-  if from is some(input) and to is some(output) and io.is_same_file(input, output) {
+  if to is some(output) and is_input(output, from) {
     fail error.other("the output would replace the input")
   }
+}
+
+fn is_input(path: Path, from: Path?) -> Bool {
+  if from is some(input) { return io.is_same_file(input, path) }
+  :ok(redirected) = Stdin.stat_file() else return false
+  io.stat(path) is some(file) and file.is_same_file(redirected)
 }
 
 // A download that stopped partway through a tone still plays.
