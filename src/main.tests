@@ -55,6 +55,16 @@ test "silence needs no tones" with scenarios {
   })
 }
 
+const left_out = "drumcode: the WAV file goes on after the sound that its header counts, and the rest is left out\n"
+
+test "a recorder that never filled in its header gets a warning" with scenarios {
+  unfinished = wav.header(8000, 0) + wav.sample_bytes(List.filled(500, i16(9000)))
+  with_tool(() => {
+    expect run_command("encode - -o out", input: unfinished)
+      == CommandResult { stderr: "{left_out}0 tones in 12 bytes, with no error\n" }
+  })
+}
+
 test "list shows each tone" with scenarios {
   expected = """
     2 tones, 0.250 s at 8000 Hz
