@@ -65,6 +65,27 @@ test "a recorder that never filled in its header gets a warning" with scenarios 
   })
 }
 
+// The samples are multiples of 256, so they never spell a chunk's name.
+test "encode warns just when it leaves out some of a file's sound" (
+  levels: List<i8>,
+  missed: u8,
+  tags: List<List<u8>>,
+) with scenarios {
+  samples = levels.map(level => i16(level) * 256)
+  counted = each(samples.size, max(samples.size - missed, 0), 0)
+  var file = wav.header(8000, counted) + wav.sample_bytes(samples)
+  for tag in tags {
+    file.extend(concat(["LIST", u32(tag.size).le_bytes(), tag, List.filled(tag.size % 2, u8(0))]))
+  }
+
+  with_tool(() => {
+    outcome = run_command("encode - -s 12 -o out", input: file)
+    expect outcome.exit_code == 0
+    is_whole = stream.parse(saved("out")).header.sample_count == samples.size
+    expect outcome.stderr.starts_with(if is_whole { "0 tones" } else { left_out })
+  })
+}
+
 test "list shows each tone" with scenarios {
   expected = """
     2 tones, 0.250 s at 8000 Hz
