@@ -32,6 +32,8 @@
 - Streams have no checksum, so other damage changes the sound without a message.
 - A WAV file that ends before its stated size is refused, unless that size is 0xFFFFFFFF, as a pipe
   leaves it. So is one with a sample that isn't finite. Float samples past full scale are held there.
+- If a WAV file goes on after its stated size with anything but whole chunks, such as tags, the rest
+  is left out, with a warning, and the command still succeeds.
 - A recording can have up to 2,147,483,629 samples, which is all that the decoded WAV file can hold.
   A longer one is refused as soon as that many have been read.
 - An output file is written whole or not at all, and replaces any file of that name. It's refused if

@@ -119,6 +119,12 @@ fn read_recording(from: Path?) -> (Tiled, SampleRate) {
   }
 
   rate = reader.finish()
+  if reader.has_left_out() {
+    io.print_error(
+      "drumcode: the WAV file goes on after the sound that its header counts, and the rest is left out"
+    )
+  }
+
   (tiler.finish(), rate)
 }
 

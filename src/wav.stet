@@ -45,6 +45,7 @@ pub type Reader {
   stage: Stage = :start,
   pub readonly sample_count: SampleCount = 0,  // Those that it has returned.
   is_finite: Bool = true,
+  tail: Tail = Tail {},
 }
   claim if @stage is :sound(format, stated_size) {
     stated_size == unknown_size or @sample_count * format.frame_size() <= stated_size
@@ -65,7 +66,9 @@ pub fn Reader.add(edit self, bytes: [u8]) -> List<i16> fails Problem {
   @read_header()
   :sound(format, stated_size) = @stage else return []
   if stated_size != unknown_size {
-    @unread.truncate(stated_size - @sample_count * format.frame_size())
+    end = min(stated_size - @sample_count * format.frame_size(), @unread.size)
+    @tail.add(@unread[end..])
+    @unread.truncate(end)
   }
 
   count = @unread.size / format.frame_size()
@@ -98,6 +101,42 @@ pub fn Reader.finish(self) -> SampleRate fails Problem {
   format.rate
 }
 
+// Whether the file has bytes after its stated sound that may be more sound, as when a recorder
+// stopped before it could fill in the size.
+pub fn Reader.has_left_out(self) -> Bool { not @tail.is_only_chunks() }
+
+// What follows the sound, which should be whole chunks, such as tags.
+type Tail {
+  to_skip: Size = 0,      // The rest of a chunk, and the byte that pads an odd one.
+  header: List<u8> = [],  // The start of the next.
+  is_other: Bool = false,
+}
+
+fn Tail.add(edit self, bytes: [u8]) {
+  for byte in bytes {
+    if @is_other { return }
+    if @to_skip > 0 {
+      @to_skip -= 1
+      continue
+    }
+
+    @header.push(byte)
+    if @header.size == 8 {
+      @is_other = not is_chunk_name(@header[..4])
+      @to_skip = Int(@header.load_le32(4)).round_up(2)
+      @header.clear()
+    }
+  }
+}
+
+// Some programs don't pad the last one.
+fn Tail.is_only_chunks(self) -> Bool { not @is_other and @header.is_empty() and @to_skip <= 1 }
+
+// "RIFF" would be the start of a second file.
+fn is_chunk_name(name: [u8]) -> Bool {
+  name.all(byte => byte is ' '..='~') and name != "RIFF".bytes
+}
+
 // Goes as far toward the sound as the bytes so far allow.
 fn Reader.read_header(edit self) fails Problem {
   var at = 0
@@ -110,6 +149,7 @@ fn Reader.read_header(edit self) fails Problem {
     (name, size) = (@unread[at..at + 4], Int(@unread.load_le32(at + 4)))
     if name == "data".bytes {
       @stage = :sound(format else fail :bad_format, size)
+      @tail = Tail { to_skip: size % 2 }
       at += 8
     } else {
       body = @unread.slice(at + 8, at + 8 + size.round_up(2)) else break

@@ -104,3 +104,23 @@ test "a pipe is refused as soon as it has more samples than a WAV file can hold"
   expect reader.add([128]) == [0] and reader.finish() == 8000
   expect reader.add([128]) fails :too_long
 }
+
+test "only whole chunks may follow the sound unremarked" {
+  whole = file(format_body(1, 1, 8), each("even", "odd"))
+  tags = concat([chunk("id3 ", "even"), chunk("LIST", "odd")])
+  piece_size = each(1, 5, 1000)
+  for (bytes, has_left_out) in [
+    (whole, false),
+    (concat([whole[..whole.size - Int(whole.last() == 0)]]), false),  // With no padding.
+    (whole + tags, false),
+    (concat([whole, tags[..tags.size - 1]]), false),
+    (concat([whole, tags, "more"]), true),
+    (concat([whole, "loud sound that reads as text"]), true),
+    (whole + List.filled(16, u8(0)), true),
+    (whole + header(8000, 0), true),
+  ] {
+    var reader = Reader.new()
+    for piece in bytes.chunks(piece_size) { _ = reader.add(piece) }
+    expect reader.finish() == 8000 and reader.has_left_out() == has_left_out
+  }
+}
