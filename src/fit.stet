@@ -87,7 +87,7 @@ fn Climb.consider(edit self, draft: Draft, with_moments: Bool = false) -> Bool {
   if draft.start < 0 or draft.start + draft.length() > @sample_count { return false }
   if not survives_rounding(draft) { return false }
   measured = draft.measure(edit @band, with_moments)
-  if measured.gain() <= @measured.gain() { return false }
+  if measured.gain() <= @measured.gain() or is_too_faint(draft, measured) { return false }
   (@best, @measured) = (draft, measured)
   true
 }
@@ -159,6 +159,13 @@ fn survives_rounding(draft: Draft) -> Bool {
   cycles_per_step <= 0.75
     and glide_steps(draft).abs() <= 1000.0
     and curve_steps(draft).abs() <= 500.0
+}
+
+// Whether the draft is under the quietest level. Its samples would round to little of use, and in
+// near silence every frame would grow such a draft to the greatest length, only to drop it.
+fn is_too_faint(draft: Draft, measured: Measurement) -> Bool {
+  (cosine, sine) = measured.best_mix()
+  cosine.hypot(sine) * envelope_peaks[draft.attack] < F64(eighths_of(0)) / 8.0
 }
 
 fn glide_steps(draft: Draft) -> F64 { 2.0 * draft.glide * F64(draft.length()).powi(2) }

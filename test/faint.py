@@ -3,18 +3,24 @@
 import array
 import math
 import os
+import pathlib
 import random
 import subprocess
 import wave
 
 RATE = 48000
+MAIN = pathlib.Path(__file__).resolve().parent.parent / "src" / "main.stet"
+
+# $PROGRAM may be a development build, which is some 35 times slower.
+OPTIMIZED = os.path.abspath("optimized")
+subprocess.run(["stet", "build", MAIN, "-o", OPTIMIZED], check=True)
 
 
 def encode(samples, seconds_allowed):
     with wave.open("faint.wav", "wb") as file:
         file.setparams((1, 2, RATE, 0, "NONE", ""))
         file.writeframes(array.array("h", samples).tobytes())
-    command = [os.environ["PROGRAM"], "encode", "faint.wav", "-o", "faint.drum"]
+    command = [OPTIMIZED, "encode", "faint.wav", "-o", "faint.drum"]
     subprocess.run(command, check=True, timeout=seconds_allowed, stderr=subprocess.DEVNULL)
 
 
