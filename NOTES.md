@@ -7,6 +7,20 @@
   to fit. A stroke that the recording cuts off is described by several shorter tones.
 - **Which error has to fall?** The one that a listener gets: between the 16-bit recording and the
   16-bit samples that are decoded, after loud sums have been held at full scale.
+- **Should a WAV file with a wrong size be read to its end?** Taken as no, since only a guess could
+  tell its sound from damage. So a recording whose header was never finished gets a warning and may
+  give an empty stream, and one from a pipe that states a huge size, such as 0x7FFFF000, is refused.
+- **Is a rough order enough?** Taken as yes. The search only tries long tones at low pitches, so it
+  underrates a high bell: one at 6 kHz that was third in use came 55th. Trying them at every pitch
+  would take much longer.
+- **Will recordings sit flat just under full scale, as after a hard limiter?** Taken as rarely. Tones
+  overshoot there, and the search doesn't see by how much. On the demo, made ten times as loud and
+  held at 32,000, that's 3% of the error at the default size, and half of it at ten times that. Ten
+  seconds of a constant 32,600 take over two minutes to encode. The search could be shown the sums
+  past full scale, which would change the streams of all loud recordings.
+- **Should a damaged stream play as far as it can?** Taken as no. One flipped bit can put a tone
+  outside the recording, which refuses the whole stream, or can turn three seconds into a WAV file of
+  2 GB with no message. A checksum would change the format.
 
 ## Rules that must always hold
 1. A longer piece of a stream is always closer to the recording: each tone, as it's rounded and
@@ -14,8 +28,8 @@
 2. A stream that's cut after any whole tone plays, and lasts exactly as long as the recording.
 3. No tone starts before the recording or ends after it.
 4. A sum that's too loud stays at full scale. It never wraps around to the other sign.
-5. The most useful tones come first, and cutting a stream gives the same bytes as encoding to that
-   size.
+5. The most useful tones come first, as far as the search can tell, and cutting a stream gives the
+   same bytes as encoding to that size.
 6. A damaged file never crashes the command, and a command never writes over its own input.
 
 ## Other rules
@@ -39,4 +53,6 @@
 - An output file is written whole or not at all, and replaces any file of that name. It's refused if
   it's the input, whether that's named or comes by `<`. The command can't see which file is behind a
   pipe or `<>`, and doesn't check where the shell sends standard output.
+- A command that's killed while it saves leaves a hidden file beside the output, until the next save
+  to that name.
 - The exit code is 1 if a file can't be read, understood or written, and 2 for a wrong command line.
