@@ -1,26 +1,11 @@
 # Notes
 
 ## Open questions about the spec
-- **Is one channel enough?** The spec doesn't say. Channels are averaged into one 16-bit channel, so
-  that every byte goes to the drum. Sound that's in opposite phase in two channels cancels.
-- **May a tone begin inside the recording and ring past its end?** Taken as no: the whole tone has
-  to fit. A stroke that the recording cuts off is described by several shorter tones.
-- **Which error has to fall?** The one that a listener gets: between the 16-bit recording and the
-  16-bit samples that are decoded, after loud sums have been held at full scale.
 - **Should a WAV file with a wrong size be read to its end?** Taken as no, since only a guess could
   tell its sound from damage. So a recording whose header was never finished gets a warning and may
   give an empty stream, and one from a pipe that states a huge size, such as 0x7FFFF000, is refused.
-- **Is a rough order enough?** Taken as yes. The search only tries long tones at low pitches, so it
-  underrates a high bell: one at 6 kHz that was third in use came 55th. Trying them at every pitch
-  would take much longer.
-- **Will recordings sit flat just under full scale, as after a hard limiter?** Taken as rarely. Tones
-  overshoot there, and the search doesn't see by how much. On the demo, made ten times as loud and
-  held at 32,000, that's 3% of the error at the default size, and half of it at ten times that. Ten
-  seconds of a constant 32,600 take over two minutes to encode. The search could be shown the sums
-  past full scale, which would change the streams of all loud recordings.
 - **Should a damaged stream play as far as it can?** Taken as no. One flipped bit can put a tone
-  outside the recording, which refuses the whole stream, or can turn three seconds into a WAV file of
-  2 GB with no message. A checksum would change the format.
+  outside the recording, which refuses the whole stream.
 
 ## Rules that must always hold
 1. A longer piece of a stream is always closer to the recording: each tone, as it's rounded and
@@ -33,6 +18,18 @@
 6. A damaged file never crashes the command, and a command never writes over its own input.
 
 ## Other rules
+- Channels are averaged into one 16-bit channel, so that every byte goes to the drum. Sound that's in
+  opposite phase in two channels cancels.
+- A tone must fit whole in the recording. A stroke that the recording cuts off is described by
+  several shorter tones.
+- The error that has to fall is that of what's played: between the 16-bit recording and the 16-bit
+  samples that are decoded, after loud sums have been held at full scale.
+- A rough order is enough. The search only tries long tones at low pitches, so it underrates a high
+  bell: one at 6 kHz that was third in use came 55th.
+- Tones overshoot where a recording sits flat just under full scale, as after a hard limiter. That's
+  an accepted limit, and so is the time that it takes. On the demo, made ten times as loud and held
+  at 32,000, it's 3% of the error at the default size, and half of it at ten times that. Ten seconds
+  of a constant 32,600 take over two minutes to encode.
 - A size counts the 12-byte header, and is rounded down to a whole tone. K is 1,000 bytes and Ki is
   1,024. A size under 12 is refused, and cutting to more than a stream has keeps all of it.
 - `encode` stops short of the size when it finds no tone that helps, so silence is just a header. It
@@ -43,7 +40,8 @@
   that sample can stay at full scale, and the sound just around it may get no more tones.
 - Part of a tone at the end of a stream is left out, with a warning, and the command still succeeds.
   A stream with a whole tone outside its recording is refused.
-- Streams have no checksum, so other damage changes the sound without a message.
+- This format gets no checksum, so other damage changes the sound without a message. One flipped bit
+  in the header can turn three seconds into a WAV file of 2 GB.
 - A WAV file that ends before its stated size is refused, unless that size is 0xFFFFFFFF, as a pipe
   leaves it. So is one with a sample that isn't finite. Float samples past full scale are held there.
 - If a WAV file goes on after its stated size with anything but whole chunks, such as tags, the rest
