@@ -57,11 +57,47 @@ test "silence needs no tones" with scenarios {
 
 const left_out = "drumcode: the WAV file goes on after the sound that its header counts, and the rest is left out\n"
 
-test "a recorder that never filled in its header gets a warning" with scenarios {
-  unfinished = wav.header(8000, 0) + wav.sample_bytes(List.filled(500, i16(9000)))
+const unfinished = "drumcode: the WAV file is unfinished, and is read to its end\n"
+
+// 24 samples, under a header that states this many bytes.
+fn short_take(stated_size: u32) -> List<u8> {
+  samples = List.filled_by(24, n => i16(4096 * min(n % 6, 6 - n % 6)))
+  var file = wav.header(4096, 24) + wav.sample_bytes(samples)
+  file.store_le32(40, stated_size)
+  file
+}
+
+test "an unfinished recording gives the stream of a correct one" with scenarios {
   with_tool(() => {
-    expect run_command("encode - -o out", input: unfinished)
-      == CommandResult { stderr: "{left_out}0 tones in 12 bytes, with no error\n" }
+    write_file("correct.wav", short_take(48))
+    report = run_command("encode correct.wav -s 45 -o expected").stderr
+    expect saved("expected").size == 45
+
+    for file in [
+      short_take(0),            // The recorder lost power.
+      short_take(50),           // The copy stopped.
+      short_take(0x7fff_f000),  // A converter wrote it to a pipe.
+      concat([short_take(0x7f7f_7f7f), [1]]),
+      concat([short_take(0xffff_ffff), [1]]),
+    ] {
+      write_file("take.wav", file)
+      for source in ["take.wav", "-"] {
+        expect run_command("encode {source} -s 45 -o out", input: file)
+          == CommandResult { stderr: "{unfinished}{report}" }
+        expect saved("out") == saved("expected")
+      }
+    }
+  })
+}
+
+test "an empty recording's tags aren't sound, and half a header isn't a recording" with scenarios {
+  tagged = concat([wav.header(4096, 0), "LIST", u32(4).le_bytes(), "INFO"])
+  with_tool(() => {
+    expect run_command("encode - -s 12 -o out", input: tagged)
+      == CommandResult { stderr: "0 tones in 12 bytes, with no error\n" }
+    expect stream.parse(saved("out")).header == Header { rate: 4096, sample_count: 0 }
+    expect run_command("encode - -s 12 -o -", input: short_take(48)[..30])
+      == failure("can't read the recording: it ends before its sound does")
   })
 }
 
