@@ -101,6 +101,35 @@ test "an empty recording's tags aren't sound, and half a header isn't a recordin
   })
 }
 
+// Both channels are the same. The samples are multiples of 256, so they never spell a chunk's name.
+fn stereo_file(levels: [i8]) -> List<u8> {
+  var file = wav.header(8000, 2 * levels.size)
+  file.store_le16(22, 2)
+  file.store_le32(28, 4 * 8000)
+  file.store_le16(32, 4)
+  file + wav.sample_bytes(levels.flat_map(level => List.filled(2, i16(level) * 256)))
+}
+
+test "wherever a recording stops, all of its whole frames are encoded" (
+  levels: List<i8>,
+  lost: u8,
+  never_recorded: u16,
+) with scenarios {
+  size = 4 * levels.size - Int(lost) % (4 * levels.size + 1)
+  stated = each(0, 4 * levels.size, size + never_recorded + 1, 0xffff_ffff)
+  var file = copy stereo_file(levels)[..44 + size]
+  file.store_le32(40, u32(stated))
+  is_finished = stated == size or (stated == 0xffff_ffff and size % 4 == 0)
+
+  with_tool(() => {
+    report =
+      run_command("encode - -s 34 -o expected", input: stereo_file(levels[..size / 4])).stderr
+    expect run_command("encode - -s 34 -o out", input: file)
+      == CommandResult { stderr: if is_finished { report } else { "{unfinished}{report}" } }
+    expect saved("out") == saved("expected")
+  })
+}
+
 // The samples are multiples of 256, so they never spell a chunk's name.
 test "encode warns just when it leaves out some of a file's sound" (
   levels: List<i8>,

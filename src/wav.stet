@@ -90,6 +90,12 @@ pub fn Reader.finish(self) -> SampleRate fails Problem {
       and (stated_size == unknown_size or @sample_count * format.frame_size() == stated_size)
   }
 
+  // Once its sound has begun, no file is refused for where it ends, unless it says itself that its
+  // sound ends inside a frame.
+  claim if fails :truncated and @stage is :sound(format, stated_size) {
+    stated_size != unknown_size and stated_size % format.frame_size() != 0
+  }
+
   if @stage is :start { fail :not_wav }
   :sound(format, stated_size) = @stage else fail :truncated
   if not @unread.is_empty() { fail :truncated }
