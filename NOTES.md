@@ -1,9 +1,14 @@
 # Notes
 
 ## Open questions about the spec
-- **Should a WAV file with a wrong size be read to its end?** Taken as no, since only a guess could
-  tell its sound from damage. So a recording whose header was never finished gets a warning and may
-  give an empty stream, and one from a pipe that states a huge size, such as 0x7FFFF000, is refused.
+- **Is a last tag that's one byte short a whole chunk?** Taken as yes, as it is with no padding, even
+  if its size is even. After a size of 0, such a file was read as empty with no warning, so it has to
+  give the same bytes.
+- **Is a file that stops right after the header of its sound unfinished?** Taken as yes, if it states
+  any sound: it ends where its sound begins, and not before. It gives the warning and an empty stream.
+- **Should a header that counts only the first part of the sound be read to its end too?** It isn't,
+  since it's none of the three unfinished kinds. That includes a pipe that states 0x7FFFF000 and goes
+  on past 2 GiB, which is refused if that size isn't whole frames, as with 24 bits.
 - **Should a damaged stream play as far as it can?** Taken as no. One flipped bit can put a tone
   outside the recording, which refuses the whole stream.
 
@@ -16,6 +21,8 @@
 5. The most useful tones come first, as far as the search can tell, and cutting a stream gives the
    same bytes as encoding to that size.
 6. A damaged file never crashes the command, and a command never writes over its own input.
+7. A WAV file that's accepted with no warning about its size has exactly the sound that it states,
+   unless it states 0xFFFFFFFF.
 
 ## Other rules
 - Channels are averaged into one 16-bit channel, so that every byte goes to the drum. Sound that's in
@@ -42,10 +49,14 @@
   A stream with a whole tone outside its recording is refused.
 - This format gets no checksum, so other damage changes the sound without a message. One flipped bit
   in the header can turn three seconds into a WAV file of 2 GB.
-- A WAV file that ends before its stated size is refused, unless that size is 0xFFFFFFFF, as a pipe
-  leaves it. So is one with a sample that isn't finite. Float samples past full scale are held there.
-- If a WAV file goes on after its stated size with anything but whole chunks, such as tags, the rest
-  is left out, with a warning, and the command still succeeds.
+- A WAV file is unfinished if it states a size of 0 and anything but whole chunks follows, if it ends
+  before its stated size, or if it states 0xFFFFFFFF, as a pipe does, and ends partway through a frame.
+  It's encoded as a correct file of all its whole frames would be, with one warning about its size.
+- If any other WAV file goes on after its stated size with anything but whole chunks, such as tags,
+  the rest is left out, with a warning, and the command still succeeds.
+- A WAV file is refused if it ends before its sound begins, or if it has all of a stated size that
+  isn't whole frames. So is one with a sample that isn't finite, even if it's unfinished and that
+  sample is part of a tag. Float samples past full scale are held there.
 - A recording can have up to 2,147,483,629 samples, which is all that the decoded WAV file can hold.
   A longer one is refused as soon as that many have been read.
 - An output file is written whole or not at all, and replaces any file of that name. It's refused if

@@ -106,8 +106,10 @@ fn read_stream(from: Path?) -> Stream {
 fn read_recording(from: Path?) -> (Tiled, SampleRate) {
   claim never panics
   claim if succeeds {
-    any wav.Reader.finish(reader) returned rate {
-      result.0.samples.size == reader.sample_count and result.1 == rate
+    any wav.Reader.finish(reader) returned ending {
+      result.0.samples.size == reader.sample_count + ending.last_samples.size
+        and result.1 == ending.rate
+        and (ending.size_fault is none or io.print_error called)
     }
   }
 
@@ -118,14 +120,10 @@ fn read_recording(from: Path?) -> (Tiled, SampleRate) {
     tiler.add(reader.add(bytes))
   }
 
-  rate = reader.finish()
-  if reader.has_left_out() {
-    io.print_error(
-      "drumcode: the WAV file goes on after the sound that its header counts, and the rest is left out"
-    )
-  }
-
-  (tiler.finish(), rate)
+  ending = reader.finish()
+  tiler.add(ending.last_samples)
+  if ending.size_fault is some(fault) { io.print_error("drumcode: {fault.warning}") }
+  (tiler.finish(), ending.rate)
 }
 
 fn encode(from: Path?, to: Path?, size: StreamSize?) {

@@ -131,7 +131,7 @@ test "wherever a recording stops, all of its whole frames are encoded" (
 }
 
 // The samples are multiples of 256, so they never spell a chunk's name.
-test "encode warns just when it leaves out some of a file's sound" (
+test "encode warns just when a file has more sound than it states" (
   levels: List<i8>,
   missed: u8,
   tags: List<List<u8>>,
@@ -146,8 +146,16 @@ test "encode warns just when it leaves out some of a file's sound" (
   with_tool(() => {
     outcome = run_command("encode - -s 12 -o out", input: file)
     expect outcome.exit_code == 0
-    is_whole = stream.parse(saved("out")).header.sample_count == samples.size
-    expect outcome.stderr.starts_with(if is_whole { "0 tones" } else { left_out })
+    (warning, kept) = if counted == samples.size {
+      ("", counted)
+    } else if counted == 0 {
+      (unfinished, (file.size - 44) / 2)  // Its tags are taken as sound too.
+    } else {
+      (left_out, counted)
+    }
+
+    expect outcome.stderr.starts_with("{warning}0 tones")
+    expect stream.parse(saved("out")).header.sample_count == kept
   })
 }
 

@@ -36,24 +36,41 @@ const unknown_size = 0xffff_ffff
 pub fn parse(bytes: [u8]) -> Recording fails Problem {
   var reader = Reader.new()
   samples = reader.add(bytes)
-  Recording { rate: reader.finish(), samples }
+  ending = reader.finish()
+  Recording { rate: ending.rate, samples: samples + ending.last_samples }
 }
 
-// Reads a file a piece at a time, so that it's never in memory as a whole.
+// Reads a file a piece at a time, so that it's seldom in memory as a whole.
 pub type Reader {
-  unread: List<u8> = [],  // Part of a header, a chunk or a frame.
+  unread: List<u8> = [],  // Part of a header, a chunk or a frame, or what may be tags or sound.
   stage: Stage = :start,
   pub readonly sample_count: SampleCount = 0,  // Those that it has returned.
   is_finite: Bool = true,
   tail: Tail = Tail {},
+  given: ProofOnly<Count> = proof_only(Count { bytes: 0 }),  // All from where the sound begins.
 }
   claim if @stage is :sound(format, stated_size) {
-    stated_size == unknown_size or @sample_count * format.frame_size() <= stated_size
+    @sample_count * format.frame_size() + @unread.size == bytes_kept(@given.bytes, stated_size)
+      and (stated_size > 0 or @tail.is_other or @sample_count == 0)
   } else {
-    @sample_count == 0
+    @sample_count == 0 and @given.bytes == 0
   }
 
+spec data Count { bytes: Int }
+
+spec fn bytes_kept(given: Int, stated_size: Int) -> Int {
+  if stated_size == 0 or stated_size == unknown_size { given } else { min(given, stated_size) }
+}
+
 type Stage = start | chunks(Format?) | sound(Format, stated_size: Size)
+
+// What's only known at the end of a file.
+pub data Ending { rate: SampleRate, last_samples: List<i16>, size_fault: SizeFault? }
+
+pub table SizeFault | warning: Str {
+  unfinished        | "the WAV file is unfinished, and is read to its end"
+  goes_on           | "the WAV file goes on after the sound that its header counts, and the rest is left out"
+}
 
 pub fn Reader.new() -> Reader { Reader {} }
 
@@ -61,15 +78,42 @@ pub fn Reader.new() -> Reader { Reader {} }
 pub fn Reader.add(edit self, bytes: [u8]) -> List<i16> fails Problem {
   claim never panics
   claim if succeeds { @sample_count == old @sample_count + result.size }
+  claim if old @stage is :sound(_, _) { @given.bytes == old @given.bytes + bytes.size }
 
-  @unread.extend(bytes)
-  @read_header()
-  :sound(format, stated_size) = @stage else return []
-  if stated_size != unknown_size {
-    end = min(stated_size - @sample_count * format.frame_size(), @unread.size)
-    @tail.add(@unread[end..])
-    @unread.truncate(end)
+  if @stage is :sound(_, _) {
+    @add_sound(bytes)
+  } else {
+    @unread.extend(bytes)
+    rest = @read_header()
+    @add_sound(rest)
   }
+
+  @read_frames()
+}
+
+fn Reader.add_sound(edit self, bytes: [u8]) {
+  :sound(format, stated_size) = @stage else return
+  end = if stated_size == 0 or stated_size == unknown_size {
+    bytes.size
+  } else {
+    min(stated_size - @sound_size(format), bytes.size)
+  }
+
+  @unread.extend(bytes[..end])
+  @tail.add(if stated_size == 0 { bytes } else { bytes[end..] })
+  @given = proof_only(Count { bytes: @given.bytes + bytes.size })
+}
+
+// In bytes, with those that aren't samples yet.
+fn Reader.sound_size(self, format: Format) -> Int {
+  @sample_count * format.frame_size() + @unread.size
+}
+
+fn Reader.read_frames(edit self) -> List<i16> fails Problem {
+  :sound(format, stated_size) = @stage else return []
+
+  // Sound can begin like a chunk, so what follows a size of 0 waits for as long as it may be tags.
+  if stated_size == 0 and not @tail.is_other { return [] }
 
   count = @unread.size / format.frame_size()
   size = count * format.frame_size()
@@ -80,14 +124,28 @@ pub fn Reader.add(edit self, bytes: [u8]) -> List<i16> fails Problem {
   samples
 }
 
-pub fn Reader.finish(self) -> SampleRate fails Problem {
+pub fn Reader.finish(take self) -> Ending fails Problem {
   claim never panics
 
-  // A file is only accepted with all of the samples that it says it has.
+  // A file gives just the samples that it states, unless it's unfinished or doesn't know its size.
+  // Then it gives one for every whole frame.
   claim if succeeds {
     @stage is :sound(format, stated_size)
-      and result == format.rate
-      and (stated_size == unknown_size or @sample_count * format.frame_size() == stated_size)
+      and result.rate == format.rate
+      and if result.size_fault == :unfinished or stated_size == unknown_size {
+        @sample_count + result.last_samples.size == @given.bytes / format.frame_size()
+      } else {
+        (@sample_count + result.last_samples.size) * format.frame_size() == stated_size
+      }
+  }
+
+  // It's unfinished just when it stops early. Only the tail can tell if it states no sound.
+  claim if succeeds and @stage is :sound(format, stated_size) {
+    (result.size_fault == :unfinished) == match stated_size {
+      0 => not @tail.is_only_chunks()
+      wav.unknown_size => @given.bytes % format.frame_size() != 0
+      else => @given.bytes < stated_size
+    }
   }
 
   // Once its sound has begun, no file is refused for where it ends, unless it says itself that its
@@ -98,18 +156,25 @@ pub fn Reader.finish(self) -> SampleRate fails Problem {
 
   if @stage is :start { fail :not_wav }
   :sound(format, stated_size) = @stage else fail :truncated
-  if not @unread.is_empty() { fail :truncated }
-  if stated_size != unknown_size and @sample_count * format.frame_size() < stated_size {
-    fail :truncated
+  @tail.is_other = not @tail.is_only_chunks()  // No more is coming to complete one.
+  last_samples = @read_frames()
+  is_unfinished = match stated_size {
+    0 => @tail.is_other
+    wav.unknown_size => not @unread.is_empty()
+    else => @sound_size(format) < stated_size
+  }
+
+  var size_fault: SizeFault? = none
+  if is_unfinished {
+    size_fault = :unfinished
+  } else {
+    if stated_size > 0 and not @unread.is_empty() { fail :truncated }
+    if @tail.is_other { size_fault = :goes_on }
   }
 
   if not @is_finite { fail :not_a_number }
-  format.rate
+  Ending { rate: format.rate, last_samples, size_fault }
 }
-
-// Whether the file has bytes after its stated sound that may be more sound, as when a recorder
-// stopped before it could fill in the size.
-pub fn Reader.has_left_out(self) -> Bool { not @tail.is_only_chunks() }
 
 // What follows the sound, which should be whole chunks, such as tags.
 type Tail {
@@ -143,8 +208,8 @@ fn is_chunk_name(name: [u8]) -> Bool {
   name.all(byte => byte is ' '..='~') and name != "RIFF".bytes
 }
 
-// Goes as far toward the sound as the bytes so far allow.
-fn Reader.read_header(edit self) fails Problem {
+// Goes as far toward the sound as the bytes so far allow, and returns any that are past its start.
+fn Reader.read_header(edit self) -> List<u8> fails Problem {
   var at = 0
   if @stage is :start and @unread.size >= 12 {
     if @unread[..4] != "RIFF".bytes or @unread[8..12] != "WAVE".bytes { fail :not_wav }
@@ -156,15 +221,18 @@ fn Reader.read_header(edit self) fails Problem {
     if name == "data".bytes {
       @stage = :sound(format else fail :bad_format, size)
       @tail = Tail { to_skip: size % 2 }
-      at += 8
-    } else {
-      body = @unread.slice(at + 8, at + 8 + size.round_up(2)) else break
-      if name == "fmt ".bytes { @stage = :chunks(parse_format(body)) }
-      at += 8 + body.size
+      rest = @unread.split_off(at + 8)
+      @unread.clear()
+      return rest
     }
+
+    body = @unread.slice(at + 8, at + 8 + size.round_up(2)) else break
+    if name == "fmt ".bytes { @stage = :chunks(parse_format(body)) }
+    at += 8 + body.size
   }
 
   @unread.remove_range(0, at)
+  []
 }
 
 fn Format.frame_size(self) -> Int { @encoding.size * @channels }

@@ -52,7 +52,7 @@ test "an extensible format, and a size that a pipe left unknown" {
 
 test "what can't be read is refused, with its reason" {
   whole = file(format_body(1, 1, 16), [1, 2, 3, 4])
-  for size in 12..whole.size { expect parse(whole[..size]) fails :truncated }
+  for size in 12..whole.size - 4 { expect parse(whole[..size]) fails :truncated }
   expect parse("GDS1") fails :not_wav
   expect parse(concat(["RIFF....WAVE", chunk("data", [])])) fails :bad_format
   expect samples_in(1, 0, 16, []) fails :bad_format
@@ -71,7 +71,8 @@ test "a damaged file is read or refused" (changes: List<(u8, u8)>) {
 fn read_in_pieces(bytes: [u8], piece_size: Size) -> Text {
   var reader = Reader.new(), samples = List<i16>()
   for piece in bytes.chunks(piece_size) { samples.extend(reader.add(piece)) }
-  "{reader.finish()} {samples}"
+  ending = reader.finish()
+  "{ending.rate} {samples + ending.last_samples} {ending.size_fault?.name else ""}"
 }
 
 test "a file that's read in pieces gives the plain reader's samples or its problem" (
@@ -82,11 +83,9 @@ test "a file that's read in pieces gives the plain reader's samples or its probl
   (tag, channels, bits) = each((1, 1, 16), (1, 2, 16), (1, 3, 8), (3, 1, 32))
   var bytes =
     file(format_body(u16(tag), u16(channels), u16(bits)), concat([sound, sound, sound, sound]))
-  if each(false, true) {
-    bytes.store_le32(bytes.size - 4 * sound.size - 4, unknown_size)
-  }
-
-  bytes.extend(each("", "end"))
+  stated_size = each(4 * sound.size, unknown_size, 0, 4 * sound.size + 3, 0x7fff_f000)
+  bytes.store_le32(bytes.size - 4 * sound.size - 4, u32(stated_size))
+  bytes.extend(each("", "end", "LIST\u{2}\0\0\0ok"))
   if damage is some((position, byte)) { bytes[Int(position) % bytes.size] = byte }
 
   found = read_in_pieces(bytes, Int(piece_size) + 1) catch problem { "{problem}" }
@@ -95,13 +94,13 @@ test "a file that's read in pieces gives the plain reader's samples or its probl
     return
   }
 
-  expect found == "{expected.rate} {expected.samples}"
+  expect found == "{expected.rate} {expected.samples} {expected.size_fault?.name else ""}"
 }
 
 test "a pipe is refused as soon as it has more samples than a WAV file can hold" {
   format = Format { rate: 8000, channels: 1, encoding: :unsigned8 }
   var reader = Reader { stage: :sound(format, unknown_size), sample_count: max_samples - 1 }
-  expect reader.add([128]) == [0] and reader.finish() == 8000
+  expect reader.add([128]) == [0] and reader.finish().rate == 8000
   expect reader.add([128]) fails :too_long
 }
 
@@ -121,6 +120,34 @@ test "only whole chunks may follow the sound unremarked" {
   ] {
     var reader = Reader.new()
     for piece in bytes.chunks(piece_size) { _ = reader.add(piece) }
-    expect reader.finish() == 8000 and reader.has_left_out() == has_left_out
+    ending = reader.finish()
+    expect ending.rate == 8000 and ending.size_fault == if has_left_out { :goes_on } else { none }
   }
+}
+
+test "what follows a size of 0 is sound, all of it, unless it's whole chunks" {
+  empty = file(format_body(1, 1, 8), [])
+  tags = concat([chunk("id3 ", "even"), chunk("LIST", "odd")])
+  piece_size = each(1, 5, 1000)
+  for rest in [tags, copy tags[..tags.size - 1], copy tags[..11]] {
+    expect read_in_pieces(empty + rest, piece_size) == "8000 [] "
+  }
+
+  for rest in [
+    concat(["a"]),
+    concat(["loud sound that reads as text"]),
+    concat([tags[..10]]),
+    concat([tags, "more"]),
+    concat([tags, List.filled(16, u8(0))]),
+    concat([List.filled(16, u8(0)), tags]),
+  ] {
+    expect read_in_pieces(empty + rest, piece_size) == "8000 {samples_in(1, 1, 8, rest)} unfinished"
+  }
+}
+
+test "a sample that isn't finite refuses an unfinished file, but a tag isn't a sample" {
+  empty = file(format_body(3, 1, 32), [])
+  tag = chunk("LIST", F32.nan().bits().le_bytes())
+  expect parse(empty + tag).samples == []
+  expect parse(concat([empty, tag, "more"])) fails :not_a_number
 }

@@ -2,7 +2,10 @@
 import cursor
 import /src/tone { SampleCount, SampleRate, max_samples }
 
-pub data Recording { rate: SampleRate, samples: List<i16> } where samples.size <= max_samples
+pub data Recording { rate: SampleRate, samples: List<i16>, size_fault: SizeFault? }
+  where samples.size <= max_samples
+
+pub type SizeFault = unfinished | goes_on
 
 pub table Problem | message: LogLine {
   not_wav         | "it isn't a WAV file"
@@ -36,8 +39,15 @@ const unknown_size = 0xffff_ffff
 
 pub fn parse(bytes: [u8]) -> Recording fails Problem {
   if bytes.size < 12 or bytes[..4] != "RIFF".bytes or bytes[8..12] != "WAVE".bytes { fail :not_wav }
-  (format, sound) = find_sound(bytes[12..]) catch cursor.Error(_) { fail Problem.truncated }
+  (format, stated, rest) = find_sound(bytes[12..]) catch cursor.Error(_) { fail Problem.truncated }
   frame_size = format.encoding.size * format.channels
+  size_fault = size_fault_of(stated, rest, frame_size)
+  sound = if size_fault == :unfinished or stated == unknown_size {
+    rest[..rest.size - rest.size % frame_size]
+  } else {
+    rest[..stated]
+  }
+
   if sound.size % frame_size != 0 { fail :truncated }
   if sound.size / frame_size > max_samples { fail :too_long }
 
@@ -55,17 +65,39 @@ pub fn parse(bytes: [u8]) -> Recording fails Problem {
     sample = i16((sum / F64(format.channels)).round().to_int_clamped(-32_768, 32_767))
   }
 
-  Recording { rate: format.rate, samples }
+  Recording { rate: format.rate, samples, size_fault }
 }
 
-fn find_sound(chunks: [u8]) -> (Format, [u8]) {
+fn size_fault_of(stated: Int, rest: [u8], frame_size: Int) -> SizeFault? {
+  if stated == unknown_size {
+    return if rest.size % frame_size == 0 { none } else { :unfinished }
+  }
+
+  if rest.size < stated { return :unfinished }
+  if is_whole_chunks(rest, from: stated.round_up(2)) { return none }
+  if stated == 0 { :unfinished } else { :goes_on }
+}
+
+// The last one may be a byte short, as it is with no padding.
+fn is_whole_chunks(bytes: [u8], from: Int) -> Bool {
+  var at = from
+  while at + 8 <= bytes.size {
+    name = bytes[at..at + 4]
+    if name == "RIFF".bytes or name.any(byte => byte < ' ' or byte > '~') { return false }
+    at += 8 + Int(bytes.load_le32(at + 4)).round_up(2)
+  }
+
+  at == bytes.size or at == bytes.size + 1
+}
+
+// Returns the sound's format, its stated size, and the file from where it begins.
+fn find_sound(chunks: [u8]) -> (Format, Int, [u8]) {
   var input = cursor.new(chunks), format: Format? = none
   loop {
     name = input.bytes(4)
     size = Int(input.le32())
     if name == "data".bytes {
-      known = format else fail Problem.bad_format
-      return (known, if size == unknown_size { input.rest } else { input.bytes(size) })
+      return (format else fail Problem.bad_format, size, input.rest)
     }
 
     body = input.bytes(size.round_up(2))
