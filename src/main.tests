@@ -1,4 +1,5 @@
 // These tests run the real main on a simulated machine.
+import codec
 import server/scenarios {
   CommandResult, check_all_or_nothing, read_file_bytes, run_command, write_file,
 }
@@ -193,6 +194,57 @@ test "a stream that stops anywhere after its header plays in full" with scenario
       expect recording.rate == 8000 and recording.samples.size == 2000
       expect recording.samples.any(sample => sample != 0) == (size >= 23)
     }
+  })
+}
+
+fn outside_at(offset: Int) -> Text {
+  "drumcode: the tone at byte {offset} lies outside the recording, and the stream is read only up to it\n"
+}
+
+fn from_hex(digits: Str) -> List<u8> { codec.from_hex(digits) else panic("it isn't hex") }
+
+// The second tone ends with the recording's last sample.
+fn good_start() -> List<u8> {
+  concat([
+    from_hex("474453310010000060000000"),
+    from_hex("000000000800017800207f"),
+    from_hex("400000000600016800207f"),
+  ])
+}
+
+test "cut keeps the tones before one that ends a sample too late" with scenarios {
+  damaged = good_start() + from_hex("410000000600017000207f") + from_hex("100000000400015800207f")
+  with_tool(() => {
+    write_file("got.drum", damaged)
+    for (size, kept) in [("1K", 34), ("23", 23)] {
+      expect run_command("cut got.drum -s {size} -o out")
+        == CommandResult { stderr: outside_at(34) }
+      expect saved("out") == good_start()[..kept]
+    }
+  })
+}
+
+test "list shows the tones before an error page" with scenarios {
+  expected = """
+    2 tones, 0.023 s at 4096 Hz
+    rank  bytes  start s  length s  from Hz  halfway Hz  peak dB
+       1     23   0.0000    0.0156     32.0       160.0    -44.6
+       2     34   0.0156    0.0078     32.0       352.0    -50.7
+
+    """
+
+  with_tool(() => {
+    expect run_command("list -", input: concat([good_start(), "<html>502 Bad Gateway</html>"]))
+      == CommandResult { stdout: expected, stderr: outside_at(34) }
+  })
+}
+
+test "decode gives silence if the first tone lies outside" with scenarios {
+  damaged = from_hex("474453310010000008000000050000000000017800207f000000000000017800207f")
+  with_tool(() => {
+    expect run_command("decode - -o out", input: damaged)
+      == CommandResult { stderr: outside_at(12) }
+    expect saved("out") == wav.header(4096, 8) + List.filled(16, u8(0))
   })
 }
 
