@@ -183,12 +183,13 @@ test "cut keeps the whole tones that fit" with scenarios {
   })
 }
 
+const partway = "drumcode: the stream ends partway through a tone, which is left out\n"
+
 test "a stream that stops anywhere after its header plays in full" with scenarios {
-  warning = "drumcode: the stream ends partway through a tone, which is left out\n"
   with_tool(() => {
     for size in 12..=34 {
       expect run_command("decode - -o out", input: short_stream()[..size])
-        == CommandResult { stderr: if size is 12 | 23 | 34 { "" } else { warning } }
+        == CommandResult { stderr: if size is 12 | 23 | 34 { "" } else { partway } }
 
       recording = wav.parse(saved("out"))
       expect recording.rate == 8000 and recording.samples.size == 2000
@@ -245,6 +246,41 @@ test "decode gives silence if the first tone lies outside" with scenarios {
     expect run_command("decode - -o out", input: damaged)
       == CommandResult { stderr: outside_at(12) }
     expect saved("out") == wav.header(4096, 8) + List.filled(16, u8(0))
+  })
+}
+
+// Goes by the format's description, and not by the reader.
+fn first_outside(bytes: [u8]) -> Int? {
+  for at in 12..bytes.size - 10 by 11 {
+    (start, span) = (Int(bytes.load_le64(at) & 0x7fff_ffff), Int((bytes.load_le64(at) >> 31) & 63))
+    if start + ((4 + span % 4) << (span / 4)) > bytes.load_le32(8) { return at }
+  }
+
+  none
+}
+
+test "a damaged stream gives what the bytes before its first bad tone give" (
+  flips: List<(u8, u8)>,
+  added: List<u8>,
+) with scenarios {
+  var damaged = concat([short_stream(), short_stream()[12..], added])
+  for (position, bit) in flips.first_items(2) { damaged[12 + position % 44] ^= u8(1 << (bit % 8)) }
+  outside = first_outside(damaged)
+  good = damaged[..outside else damaged.size - (damaged.size - 12) % 11]
+  warning = match outside {
+    some(offset) => outside_at(offset)
+    none => if good.size < damaged.size { partway } else { "" }
+  }
+
+  with_tool(() => {
+    for command in ["decode -", "cut - -s 1K", "cut - -s 23"] {
+      expect run_command("{command} -o expected", input: good) == CommandResult {}
+      expect run_command("{command} -o out", input: damaged) == CommandResult { stderr: warning }
+      expect saved("out") == saved("expected")
+    }
+
+    expect run_command("list -", input: damaged)
+      == CommandResult { ..run_command("list -", input: good), stderr: warning }
   })
 }
 

@@ -8,7 +8,7 @@
 //                      attack (3), glide + 1024 (11), curve + 512 (10)
 //
 // There's no checksum, so a flipped bit can change a tone or the header.
-import ./tone { SampleCount, SampleRate, Tone }
+import ./tone { SampleCount, SampleRate, Tone, max_samples }
 
 pub const header_size = 12
 pub const tone_size = 11
@@ -88,6 +88,9 @@ pub fn parse(bytes: [u8]) -> Stream fails Damaged {
     result.tones.size == tones_within(bytes.size) and holds(bytes, result.header, result.tones)
   }
 
+  // Nothing after the header can lose the whole stream.
+  claim succeeds == has_good_header(bytes)
+
   var stream = Stream.new(parse_header(bytes))
   for index in 0..tones_within(bytes.size) {
     tone = tone_at(bytes, index)
@@ -99,6 +102,13 @@ pub fn parse(bytes: [u8]) -> Stream fails Damaged {
   }
 
   stream
+}
+
+spec fn has_good_header(bytes: [u8]) -> Bool {
+  bytes.size >= header_size
+    and bytes.load_le32(0) == magic
+    and 1 <= bytes.load_le32(4) < 1 << 31
+    and bytes.load_le32(8) <= max_samples
 }
 
 fn parse_header(bytes: [u8]) -> Header fails Damaged {
