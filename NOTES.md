@@ -9,8 +9,6 @@
 - **Should a header that counts only the first part of the sound be read to its end too?** It isn't,
   since it's none of the three unfinished kinds. That includes a pipe that states 0x7FFFF000 and goes
   on past 2 GiB, which is refused if that size isn't whole frames, as with 24 bits.
-- **Should a damaged stream play as far as it can?** Taken as no. One flipped bit can put a tone
-  outside the recording, which refuses the whole stream.
 
 ## Rules that must always hold
 1. A longer piece of a stream is always closer to the recording: each tone, as it's rounded and
@@ -23,6 +21,9 @@
 6. A damaged file never crashes the command, and a command never writes over its own input.
 7. A WAV file that's accepted with no warning about its size has exactly the sound that it states,
    unless it states 0xFFFFFFFF.
+8. No tone outside the recording is ever played, listed or saved, and no good tone before the first
+   such tone is lost to it.
+9. Whatever an earlier version read without a warning gives the same bytes as it did then.
 
 ## Other rules
 - Channels are averaged into one 16-bit channel, so that every byte goes to the drum. Sound that's in
@@ -46,7 +47,9 @@
   sound in the last two or three samples is mostly lost. And where a tone overshoots a loud sample,
   that sample can stay at full scale, and the sound just around it may get no more tones.
 - Part of a tone at the end of a stream is left out, with a warning, and the command still succeeds.
-  A stream with a whole tone outside its recording is refused.
+- A stream ends just before its first tone that lies outside the recording. The command succeeds, and
+  its one warning gives that tone's offset, even if `cut` wouldn't have kept it. A header that's cut
+  short or impossible is refused.
 - This format gets no checksum, so other damage changes the sound without a message. One flipped bit
   in the header can turn three seconds into a WAV file of 2 GB.
 - A WAV file is unfinished if it states a size of 0 and anything but whole chunks follows, if it ends

@@ -92,11 +92,22 @@ fn is_input(path: Path, from: Path?) -> Bool {
   io.stat(path) is some(file) and file.is_same_file(redirected)
 }
 
-// A download that stopped partway through a tone still plays.
+// A stream that's damaged after its header, or stops partway through a tone, still plays.
 fn read_stream(from: Path?) -> Stream {
+  // There's one warning if any bytes are left out, and otherwise none.
+  claim if succeeds {
+    any read_all(_) returned bytes {
+      io.print_error.calls.size == if result.size() < bytes.size { 1 } else { 0 }
+    }
+  }
+
   bytes = read_all(from)
   parsed = stream.parse(bytes) catch e { fail error.other("can't read the stream: {e}") }
-  if bytes.size > parsed.size() {
+  if parsed.tones.size < tones_within(bytes.size) {
+    io.print_error(
+      "drumcode: the tone at byte {parsed.size()} lies outside the recording, and the stream is read only up to it"
+    )
+  } else if bytes.size > parsed.size() {
     io.print_error("drumcode: the stream ends partway through a tone, which is left out")
   }
 

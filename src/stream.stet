@@ -21,7 +21,7 @@ pub type Stream { pub readonly header: Header, pub readonly tones: List<Tone> }
   // No tone is placed outside the recording.
   claim every tone in @tones { 0 <= tone.start and tone.end() <= @header.sample_count }
 
-pub type Damaged = not_a_stream | short_header | bad_header | tone_outside(Size)
+pub type Damaged = not_a_stream | short_header | bad_header
 
 Damaged is Shown {
   fn text(self) -> LogLine {
@@ -29,7 +29,6 @@ Damaged is Shown {
       :not_a_stream => "it isn't a drum stream"
       :short_header => "it ends inside its header"
       :bad_header => "its header has an impossible sample rate or length"
-      :tone_outside(offset) => "the tone at byte {offset} lies outside the recording"
     }
   }
 }
@@ -81,11 +80,16 @@ pub fn Stream.bytes(self) -> List<u8> {
   bytes
 }
 
-// Reads the header and every whole tone. Part of a tone at the end is left unread.
+// Reads the header, and the whole tones before the first that lies outside the recording. The rest
+// is left unread.
 pub fn parse(bytes: [u8]) -> Stream fails Damaged {
   claim never panics
+  claim if succeeds { holds(bytes, result.header, result.tones) }
+
+  // No good tone is lost.
   claim if succeeds {
-    result.tones.size == tones_within(bytes.size) and holds(bytes, result.header, result.tones)
+    result.tones.size == tones_within(bytes.size)
+      or tone_at(bytes, result.tones.size).end() > result.header.sample_count
   }
 
   // Nothing after the header can lose the whole stream.
@@ -94,10 +98,7 @@ pub fn parse(bytes: [u8]) -> Stream fails Damaged {
   var stream = Stream.new(parse_header(bytes))
   for index in 0..tones_within(bytes.size) {
     tone = tone_at(bytes, index)
-    if not tone.fits(stream.header.sample_count) {
-      fail :tone_outside(header_size + index * tone_size)
-    }
-
+    if not tone.fits(stream.header.sample_count) { break }
     stream.push(tone)
   }
 

@@ -42,16 +42,20 @@ test "a stream that's cut anywhere has its header and its whole tones" (
   }
 }
 
-test "damage is refused, with its reason" {
+test "a damaged header is refused, with its reason" {
   bytes = two_strikes()
   for size in 0..12 { expect parse(bytes[..size]) fails :short_header }
   expect parse("RIFF....WAVE") fails :not_a_stream
 
-  var no_rate = copy bytes, too_long = copy bytes, late = copy bytes
+  var no_rate = copy bytes, too_long = copy bytes
   no_rate.store_le32(4, 0)
   too_long.store_le32(8, 2_147_483_630)
-  late[23] = 2
   expect parse(no_rate) fails :bad_header
   expect parse(too_long) fails :bad_header
-  expect parse(late) fails :tone_outside(23)
+}
+
+test "a stream ends just before a tone that's one sample late" {
+  var late = two_strikes() + two_strikes()[12..]
+  late[23] = 2
+  expect parse(late).tones == [strike]
 }
