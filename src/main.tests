@@ -102,29 +102,31 @@ test "an empty recording's tags aren't sound, and half a header isn't a recordin
   })
 }
 
-// Both channels are the same. The samples are multiples of 256, so they never spell a chunk's name.
-fn stereo_file(levels: [i8]) -> List<u8> {
-  var file = wav.header(8000, 2 * levels.size)
+fn stereo_file(frames: [(i16, i16)]) -> List<u8> {
+  var file = wav.header(4096, 2 * frames.size)
   file.store_le16(22, 2)
-  file.store_le32(28, 4 * 8000)
+  file.store_le32(28, 4 * 4096)
   file.store_le16(32, 4)
-  file + wav.sample_bytes(levels.flat_map(level => List.filled(2, i16(level) * 256)))
+  for (left, right) in frames { file.extend(wav.sample_bytes([left, right])) }
+  file
 }
 
+// The samples are multiples of 256, so they never spell a chunk's name.
 test "wherever a recording stops, all of its whole frames are encoded" (
   levels: List<i8>,
   lost: u8,
   never_recorded: u16,
 ) with scenarios {
+  frames = levels.map(level => (i16(level) * 256, i16(level) * 256))
   size = 4 * levels.size - Int(lost) % (4 * levels.size + 1)
   stated = each(0, 4 * levels.size, size + never_recorded + 1, 0xffff_ffff)
-  var file = copy stereo_file(levels)[..44 + size]
+  var file = copy stereo_file(frames)[..44 + size]
   file.store_le32(40, u32(stated))
   is_finished = stated == size or (stated == 0xffff_ffff and size % 4 == 0)
 
   with_tool(() => {
     report =
-      run_command("encode - -s 34 -o expected", input: stereo_file(levels[..size / 4])).stderr
+      run_command("encode - -s 34 -o expected", input: stereo_file(frames[..size / 4])).stderr
     expect run_command("encode - -s 34 -o out", input: file)
       == CommandResult { stderr: if is_finished { report } else { "{unfinished}{report}" } }
     expect saved("out") == saved("expected")
@@ -157,6 +159,23 @@ test "encode warns just when a file has more sound than it states" (
 
     expect outcome.stderr.starts_with("{warning}0 tones")
     expect stream.parse(saved("out")).header.sample_count == kept
+  })
+}
+
+const cancels = "drumcode: the channels cancel each other, so most of the sound is lost\n"
+
+test "a lead that's wired backwards gets a warning, after any about the size" with scenarios {
+  file = stereo_file(List.filled(12, (i16(24_382), i16(-24_382))))
+  with_tool(() => {
+    for (input, warning) in [
+      (file, ""),
+      (concat([file, "more"]), left_out),
+      (concat([file[..40], u32(0).le_bytes(), file[44..]]), unfinished),
+    ] {
+      expect run_command("encode - -o out", input: input)
+        == CommandResult { stderr: "{warning}{cancels}0 tones in 12 bytes, with no error\n" }
+      expect saved("out") == from_hex("47445331001000000c000000")
+    }
   })
 }
 
