@@ -179,6 +179,22 @@ test "a lead that's wired backwards gets a warning, after any about the size" wi
   })
 }
 
+test "encode warns just when mixing keeps under a tenth of the channels' energy" (
+  sounds: List<(i8, i8)>,
+) with scenarios {
+  // The right channel is the left one, times some eighths, with or without a sound of its own.
+  (eighths, own) = (each(-8, -5, -4, -3, 0, 8), each(0, 20))
+  frames = sounds.map(((a, b)) => (i16(a) * 128, i16(eighths * 16 * a + own * b)))
+  mixed = frames.sum(((left, right)) => ((F64(left) + F64(right)) / 2.0).powi(2))
+  apart = frames.sum(((left, right)) => (F64(left).powi(2) + F64(right).powi(2)) / 2.0)
+
+  with_tool(() => {
+    outcome = run_command("encode - -s 12 -o out", input: stereo_file(frames))
+    expect outcome.exit_code == 0
+    expect outcome.stderr.starts_with("{if 10.0 * mixed < apart { cancels } else { "" }}0 tones")
+  })
+}
+
 test "list shows each tone" with scenarios {
   expected = """
     2 tones, 0.250 s at 8000 Hz
