@@ -28,6 +28,11 @@
 ## Other rules
 - Channels are averaged into one 16-bit channel, so that every byte goes to the drum. Sound that's in
   opposite phase in two channels cancels.
+- If the average has less than a tenth of the energy that a channel has on average, over the whole
+  recording, `encode` warns, after any warning about the file's size and before its report. The
+  energies are those of the file's own samples, before they're rounded to 16 bits or held at full
+  scale. They're added up in floating point, so a long or 32-bit recording that's within a rounding
+  error of a tenth may go either way. Silence and a single channel never get this warning.
 - A tone must fit whole in the recording. A stroke that the recording cuts off is described by
   several shorter tones.
 - The error that has to fall is that of what's played: between the 16-bit recording and the 16-bit

@@ -120,7 +120,8 @@ fn read_recording(from: Path?) -> (Tiled, SampleRate) {
     any wav.Reader.finish(reader) returned ending {
       result.0.samples.size == reader.sample_count + ending.last_samples.size
         and result.1 == ending.rate
-        and (ending.size_fault is none or io.print_error called)
+        and io.print_error.calls.size
+          == Int(ending.size_fault is not none) + Int(ending.channels_cancel)
     }
   }
 
@@ -134,6 +135,10 @@ fn read_recording(from: Path?) -> (Tiled, SampleRate) {
   ending = reader.finish()
   tiler.add(ending.last_samples)
   if ending.size_fault is some(fault) { io.print_error("drumcode: {fault.warning}") }
+  if ending.channels_cancel {
+    io.print_error("drumcode: the channels cancel each other, so most of the sound is lost")
+  }
+
   (tiler.finish(), ending.rate)
 }
 

@@ -1,4 +1,5 @@
 // Reads a WAV file as one channel of 16-bit samples, and writes such files.
+import ./cancellation { Meter }
 import ./tone { SampleCount, SampleRate, max_samples }
 
 pub data Recording { rate: SampleRate, samples: List<i16> } where samples.size <= max_samples
@@ -47,6 +48,7 @@ pub type Reader {
   pub readonly sample_count: SampleCount = 0,  // Those that it has returned.
   is_finite: Bool = true,
   tail: Tail = Tail {},
+  meter: Meter = Meter.new(),
   given: ProofOnly<Count> = proof_only(Count { bytes: 0 }),  // All from where the sound begins.
 }
   claim if @stage is :sound(format, stated_size) {
@@ -65,7 +67,12 @@ spec fn bytes_kept(given: Int, stated_size: Int) -> Int {
 type Stage = start | chunks(Format?) | sound(Format, stated_size: Size)
 
 // What's only known at the end of a file.
-pub data Ending { rate: SampleRate, last_samples: List<i16>, size_fault: SizeFault? }
+pub data Ending {
+  rate: SampleRate,
+  last_samples: List<i16>,
+  size_fault: SizeFault?,
+  channels_cancel: Bool,
+}
 
 pub table SizeFault | warning: Str {
   unfinished        | "the WAV file is unfinished, and is read to its end"
@@ -119,7 +126,7 @@ fn Reader.read_frames(edit self) -> List<i16> fails Problem {
   size = count * format.frame_size()
   @sample_count = SampleCount.of(@sample_count + count) else fail :too_long
   var samples = List.filled(count, i16(0))
-  if not mix(@unread[..size], format, edit samples) { @is_finite = false }
+  if not mix(@unread[..size], format, edit samples, edit @meter) { @is_finite = false }
   @unread.remove_range(0, size)
   samples
 }
@@ -173,7 +180,7 @@ pub fn Reader.finish(take self) -> Ending fails Problem {
   }
 
   if not @is_finite { fail :not_a_number }
-  Ending { rate: format.rate, last_samples, size_fault }
+  Ending { rate: format.rate, last_samples, size_fault, channels_cancel: @meter.cancels() }
 }
 
 // What follows the sound, which should be whole chunks, such as tags.
@@ -237,9 +244,10 @@ fn Reader.read_header(edit self) -> List<u8> fails Problem {
 
 fn Format.frame_size(self) -> Int { @encoding.size * @channels }
 
-// Averages each frame's channels. Returns false if one isn't a finite number.
-simd fn mix(sound: [u8], format: Format, edit samples: [i16]) -> Bool {
-  require sound.size == samples.size * format.frame_size()
+// Averages each frame's channels, and measures how far they cancel. Returns false if one isn't a
+// finite number.
+simd fn mix(sound: [u8], format: Format, edit samples: [i16], edit meter: Meter) -> Bool {
+  require sound.size == samples.size * format.frame_size() and samples.size <= max_samples
 
   match (format.encoding, format.channels) {
     (:signed16, 1) => {
@@ -248,29 +256,38 @@ simd fn mix(sound: [u8], format: Format, edit samples: [i16]) -> Bool {
     }
     (:signed16, 2) => {
       frames = sound[..4 * samples.size]
+      var squares = 0, squared_sums = 0
       for index in 0..samples.size {
         frame = i32.wrap(frames.load_le32(4 * index))
-        sum = ((frame <<% 16) >> 16) + (frame >> 16)
+        (left, right) = ((frame <<% 16) >> 16, frame >> 16)
+        sum = left + right
         samples[index] = i16((sum + 1 + (sum >> 31)) >> 1)  // A half is rounded away from zero.
+        squares += Int(left * left) + Int(right * right)
+        squared_sums += Int(sum) * Int(sum)
       }
+
+      meter.add_pairs(squares, squared_sums)
     }
-    else => return mix_any(sound, format, edit samples)
+    else => return mix_any(sound, format, edit samples, edit meter)
   }
 
   true
 }
 
-fn mix_any(sound: [u8], format: Format, edit samples: [i16]) -> Bool {
+fn mix_any(sound: [u8], format: Format, edit samples: [i16], edit meter: Meter) -> Bool {
   require sound.size == samples.size * format.frame_size()
 
+  var frame = List.filled(Int(format.channels), 0.0)
   for index, edit sample in samples {
     var sum = 0.0
-    for channel in 0..Int(format.channels) {
+    for channel, edit value in frame {
       at = index * format.frame_size() + channel * format.encoding.size
-      sum += sample_at(sound, at, format.encoding)
+      value = sample_at(sound, at, format.encoding)
+      sum += value
     }
 
     if not sum.is_finite() { return false }
+    if frame.size > 1 { meter.add_frame(frame) }
 
     // Floats may go past full scale, and the largest 24-bit sample rounds up past it.
     sample = i16((sum / F64(format.channels)).round().to_int_clamped(-32_768, 32_767))

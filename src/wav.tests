@@ -68,11 +68,17 @@ test "a damaged file is read or refused" (changes: List<(u8, u8)>) {
   expect recording.samples.size <= bytes.size
 }
 
+// Gives the rate, the samples and a word for each warning.
 fn read_in_pieces(bytes: [u8], piece_size: Size) -> Text {
   var reader = Reader.new(), samples = List<i16>()
   for piece in bytes.chunks(piece_size) { samples.extend(reader.add(piece)) }
   ending = reader.finish()
-  "{ending.rate} {samples + ending.last_samples} {ending.size_fault?.name else ""}"
+  warnings = words_for(ending.size_fault?.name, ending.channels_cancel)
+  "{ending.rate} {samples + ending.last_samples} {warnings}"
+}
+
+fn words_for(size_fault: Str?, channels_cancel: Bool) -> Text {
+  "{size_fault else ""}{if channels_cancel { " cancel" } else { "" }}"
 }
 
 test "a file that's read in pieces gives the plain reader's samples or its problem" (
@@ -94,7 +100,8 @@ test "a file that's read in pieces gives the plain reader's samples or its probl
     return
   }
 
-  expect found == "{expected.rate} {expected.samples} {expected.size_fault?.name else ""}"
+  warnings = words_for(expected.size_fault?.name, expected.channels_cancel)
+  expect found == "{expected.rate} {expected.samples} {warnings}"
 }
 
 test "a pipe is refused as soon as it has more samples than a WAV file can hold" {
@@ -150,4 +157,64 @@ test "a sample that isn't finite refuses an unfinished file, but a tag isn't a s
   tag = chunk("LIST", F32.nan().bits().le_bytes())
   expect parse(empty + tag).samples == []
   expect parse(concat([empty, tag, "more"])) fails :not_a_number
+}
+
+// Each value is a fraction of full scale.
+fn sound_of(encoding: Encoding, values: [F64]) -> List<u8> {
+  values.flat_map(value => match encoding {
+    :unsigned8 => concat([[u8((128.0 + 128.0 * value).to_int_clamped(0, 255))]])
+    :signed16 | :signed24 | :signed32 => {
+      word = u32.wrap((value * 2.0.powi(31)).to_int() else panic("it's past full scale"))
+      concat([word.le_bytes()[4 - encoding.size..]])
+    }
+    :float32 => concat([F32(value).bits().le_bytes()])
+    :float64 => concat([value.bits().le_bytes()])
+  })
+}
+
+// Has the same answer whether the file is read whole or a few bytes at a time.
+fn cancels(encoding: Encoding, channels: u16, steps: [Int], step: F64 = 1.0 / 128.0) -> Bool {
+  format = format_body(u16(encoding.tag), channels, u16(8 * encoding.size))
+  bytes = file(format, sound_of(encoding, steps.map(count => F64(count) * step)))
+  found = read_in_pieces(bytes, bytes.size)
+  expect read_in_pieces(bytes, 5) == found
+  found.ends_with("cancel")
+}
+
+test "channels cancel below a tenth of their energy, over the whole recording" {
+  encoding = each(Encoding.all)
+  expect cancels(encoding, 2, [100, -100]) and cancels(encoding, 2, [100, -51])
+  expect not cancels(encoding, 2, [100, -50])  // Exactly a tenth.
+  expect not cancels(encoding, 2, [-128, -128]) and not cancels(encoding, 2, [100, 0])
+  expect cancels(encoding, 3, [100, -60, -40]) and not cancels(encoding, 3, [100, -100, 100])
+
+  // One live channel among ten is exactly a tenth.
+  expect not cancels(encoding, 10, List.filled(9, 0) + [99])
+  expect cancels(encoding, 11, List.filled(10, 0) + [99])
+
+  // So is a stroke in phase that's a third as loud as one that cancels, in either order.
+  expect not cancels(encoding, 2, [30, 30, 90, -90]) and cancels(encoding, 2, [30, 30, 91, -91])
+  expect not cancels(encoding, 2, [90, -90, 30, 30]) and cancels(encoding, 2, [91, -91, 30, 30])
+}
+
+test "silence and a single channel never cancel" {
+  encoding = each(Encoding.all)
+  expect not cancels(encoding, 2, []) and not cancels(encoding, 2, [0, 0, 0, 0])
+  expect not cancels(encoding, 1, [100, -100])
+}
+
+test "how loud the channels are has no part in whether they cancel" {
+  (encoding, power) = each(
+    (Encoding.signed16, -15),
+    (Encoding.signed24, -23),
+    (Encoding.signed32, -31),
+    (Encoding.float32, -149),
+    (Encoding.float32, 120),
+    (Encoding.float64, -1000),
+    (Encoding.float64, 1000),
+  )
+
+  step = 2.0.powi(power)
+  expect cancels(encoding, 2, [1, -1], step) and cancels(encoding, 2, [1, 1, 4, -4], step)
+  expect not cancels(encoding, 2, [1, 1], step) and not cancels(encoding, 2, [1, 1, 3, -3], step)
 }

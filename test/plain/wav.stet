@@ -2,8 +2,12 @@
 import cursor
 import /src/tone { SampleCount, SampleRate, max_samples }
 
-pub data Recording { rate: SampleRate, samples: List<i16>, size_fault: SizeFault? }
-  where samples.size <= max_samples
+pub data Recording {
+  rate: SampleRate,
+  samples: List<i16>,
+  size_fault: SizeFault?,
+  channels_cancel: Bool,
+} where samples.size <= max_samples
 
 pub type SizeFault = unfinished | goes_on
 
@@ -52,20 +56,26 @@ pub fn parse(bytes: [u8]) -> Recording fails Problem {
   if sound.size / frame_size > max_samples { fail :too_long }
 
   var samples = List.filled(sound.size / frame_size, i16(0))
+  var energy_of_channels = 0.0, energy_of_sums = 0.0
   for index, edit sample in samples {
     var sum = 0.0
     for channel in 0..Int(format.channels) {
       at = index * frame_size + channel * format.encoding.size
-      sum += sample_at(sound, at, format.encoding)
+      value = sample_at(sound, at, format.encoding)
+      sum += value
+      energy_of_channels += value * value
     }
 
     if not sum.is_finite() { fail :not_a_number }
+    energy_of_sums += sum * sum
 
     // Floats may go past full scale, and the largest 24-bit sample rounds up past it.
     sample = i16((sum / F64(format.channels)).round().to_int_clamped(-32_768, 32_767))
   }
 
-  Recording { rate: format.rate, samples, size_fault }
+  // The average has energy_of_sums / channels², and a channel has energy_of_channels / channels.
+  channels_cancel = 10.0 * energy_of_sums < F64(format.channels) * energy_of_channels
+  Recording { rate: format.rate, samples, size_fault, channels_cancel }
 }
 
 fn size_fault_of(stated: Int, rest: [u8], frame_size: Int) -> SizeFault? {
