@@ -1,0 +1,34 @@
+#!/usr/bin/env python3
+"""Runs the built program on unfinished recordings that take many reads, and on a damaged download."""
+import os
+import pathlib
+import struct
+import subprocess
+import sys
+
+DEMO = pathlib.Path(__file__).resolve().parent.parent / "demo" / "drums.py"
+UNFINISHED = "drumcode: the WAV file is unfinished, and is read to its end\n"
+OUTSIDE = "drumcode: the tone at byte 342 lies outside the recording, and the stream is read only up to it\n"
+
+
+def run(command, piped):
+    done = subprocess.run([os.environ["PROGRAM"], *command.split()], input=piped, capture_output=True, check=True)
+    return done.stdout, done.stderr.decode()
+
+
+subprocess.run([sys.executable, DEMO, "drums.wav", "5"], check=True)
+correct = pathlib.Path("drums.wav").read_bytes()
+
+# This one's sound begins like a chunk of 2 GB, so only its end shows that it isn't a tag.
+like_a_tag = correct[:44] + b"loud~~~~" + correct[52:]
+
+for whole in (correct, like_a_tag):
+    stream, report = run("encode - -s 342 -o -", whole)
+    assert len(stream) == 342 and "drumcode" not in report
+    for stated in (0, 0x7FFFF000, 0xFFFFFFFF):
+        unfinished = whole[:40] + struct.pack("<I", stated) + whole[44:] + b"\1"
+        assert run("encode - -s 342 -o -", unfinished) == (stream, UNFINISHED + report), stated
+
+for command in ("decode - -o -", "cut - -s 100 -o -", "list -"):
+    expected, _ = run(command, stream)
+    assert run(command, stream + b"<html>502 Bad Gateway</html>" * 10_000) == (expected, OUTSIDE), command
