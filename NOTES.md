@@ -23,7 +23,7 @@
    unless it states 0xFFFFFFFF.
 8. No tone outside the recording is ever played, listed or saved, and no good tone before the first
    such tone is lost to it.
-9. Whatever an earlier version read without a warning gives the same bytes as it did then.
+9. Reading unfinished files and damaged streams changes no bytes that were given without a warning.
 
 ## Other rules
 - Channels are averaged into one 16-bit channel, so that every byte goes to the drum. Sound that's in
@@ -60,6 +60,7 @@
 - A WAV file is unfinished if it states a size of 0 and anything but whole chunks follows, if it ends
   before its stated size, or if it states 0xFFFFFFFF, as a pipe does, and ends partway through a frame.
   It's encoded as a correct file of all its whole frames would be, with one warning about its size.
+  What follows a size of 0 is kept in memory for as long as it may be tags, which can be all of it.
 - If any other WAV file goes on after its stated size with anything but whole chunks, such as tags,
   the rest is left out, with a warning, and the command still succeeds.
 - A WAV file is refused if it ends before its sound begins, or if it has all of a stated size that

@@ -146,7 +146,7 @@ pub fn Reader.finish(take self) -> Ending fails Problem {
       }
   }
 
-  // It's unfinished just when it stops early. Only the tail can tell if it states no sound.
+  // A file is unfinished in just these three cases.
   claim if succeeds and @stage is :sound(format, stated_size) {
     (result.size_fault == :unfinished) == match stated_size {
       0 => not @tail.is_only_chunks()
@@ -163,7 +163,7 @@ pub fn Reader.finish(take self) -> Ending fails Problem {
 
   if @stage is :start { fail :not_wav }
   :sound(format, stated_size) = @stage else fail :truncated
-  @tail.is_other = not @tail.is_only_chunks()  // No more is coming to complete one.
+  @tail.is_other = not @tail.is_only_chunks()  // Part of a chunk will now never be whole.
   last_samples = @read_frames()
   is_unfinished = match stated_size {
     0 => @tail.is_other
