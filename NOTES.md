@@ -1,29 +1,30 @@
 # Notes
 
 ## Open questions about the spec
-- **Is a last tag that's one byte short a whole chunk?** Taken as yes, as it is with no padding, even
-  if its size is even. After a size of 0, such a file was read as empty with no warning, so it has to
-  give the same bytes.
-- **Is a file that stops right after the header of its sound unfinished?** Taken as yes, if it states
-  any sound: it ends where its sound begins, and not before. It gives the warning and an empty stream.
-- **Should a header that counts only the first part of the sound be read to its end too?** It isn't,
-  since it's none of the three unfinished kinds. That includes a pipe that states 0x7FFFF000 and goes
-  on past 2 GiB, which is refused if that size isn't whole frames, as with 24 bits.
+- **Does the warning about channels that cancel measure only the songs?** Taken as no: the ticket says
+  that of the report alone. So loud talk can hide a lead that was wired backwards for one song.
+- **Are `.5` and `5.` times?** Taken as no: a fraction has digits on both sides of its point.
 
 ## Rules that must always hold
 1. A longer piece of a stream is always closer to the recording: each tone, as it's rounded and
    saved, lowers the squared error of what's played.
-2. A stream that's cut after any whole tone plays, and lasts exactly as long as the recording.
-3. No tone starts before the recording or ends after it.
+2. A stream that's cut anywhere after its header plays, and lasts exactly as long as the recording.
+3. No tone starts before the recording or ends after it. With songs, a tone that isn't wholly inside
+   one of them counts as outside the recording, so everything between songs is silent.
 4. A sum that's too loud stays at full scale. It never wraps around to the other sign.
 5. The most useful tones come first, as far as the search can tell, and cutting a stream gives the
-   same bytes as encoding to that size.
-6. A damaged file never crashes the command, and a command never writes over its own input.
+   same bytes as encoding to that size. With songs, that order holds within each song.
+6. A damaged file never crashes the command, and a command never writes over its own input, which
+   includes a list of songs.
 7. A WAV file that's accepted with no warning about its size has exactly the sound that it states,
    unless it states 0xFFFFFFFF.
 8. No tone outside the recording is ever played, listed or saved, and no good tone before the first
    such tone is lost to it.
 9. Reading unfinished files and damaged streams changes no bytes that were given without a warning.
+10. A song that's taken out is exactly what encoding it alone gives for that many tones, and plays
+    exactly as it does in the whole.
+11. At every size, songs share the tones by length, however soft they are, until one has no more.
+    Each next tone comes from the song with the fewest so far per sample, the earliest on a tie.
 
 ## Other rules
 - Channels are averaged into one 16-bit channel, so that every byte goes to the drum. Sound that's in
@@ -43,10 +44,11 @@
   an accepted limit, and so is the time that it takes. On the demo, made ten times as loud and held
   at 32,000, it's 3% of the error at the default size, and half of it at ten times that. Ten seconds
   of a constant 32,600 take over two minutes to encode.
-- A size counts the 12-byte header, and is rounded down to a whole tone. K is 1,000 bytes and Ki is
-  1,024. A size under 12 is refused, and cutting to more than a stream has keeps all of it.
+- A size counts the whole header, and is rounded down to a whole tone. K is 1,000 bytes and Ki is
+  1,024. A size under 12 is a wrong command line. One of 12 or more that can't hold a header's songs
+  exits with 1, giving the bytes needed. Cutting to more than a stream has keeps all of it.
 - `encode` stops short of the size when it finds no tone that helps, so silence is just a header. It
-  reports its tones, bytes and error on standard error.
+  reports its tones, bytes and error on standard error. With songs, it measures only the songs.
 - A recording gives the same stream on any number of cores, with or without vector instructions.
 - It's never meant to be lossless. In particular, every tone fades out inside the recording, so
   sound in the last two or three samples is mostly lost. And where a tone overshoots a loud sample,
@@ -54,20 +56,35 @@
 - Part of a tone at the end of a stream is left out, with a warning, and the command still succeeds.
 - A stream ends just before its first tone that lies outside the recording. The command succeeds, and
   its one warning gives that tone's offset, even if `cut` wouldn't have kept it. A header that's cut
-  short or impossible is refused.
+  short or impossible is refused, as is one whose songs break the rules for a list.
 - This format gets no checksum, so other damage changes the sound without a message. One flipped bit
   in the header can turn three seconds into a WAV file of 2 GB.
 - A WAV file is unfinished if it states a size of 0 and anything but whole chunks follows, if it ends
   before its stated size, or if it states 0xFFFFFFFF, as a pipe does, and ends partway through a frame.
   It's encoded as a correct file of all its whole frames would be, with one warning about its size.
   What follows a size of 0 is kept in memory for as long as it may be tags, which can be all of it.
+- A last tag that's one byte short counts as a whole chunk, even if its size is even.
+- A file that stops right after the header of its sound is unfinished, if it states any sound. It
+  gives the warning and an empty stream.
 - If any other WAV file goes on after its stated size with anything but whole chunks, such as tags,
-  the rest is left out, with a warning, and the command still succeeds.
+  the rest is left out, with a warning, and the command still succeeds. That includes a header that
+  counts only the first part of the sound, such as a pipe's that states 0x7FFFF000 and goes on past
+  2 GiB. That one is refused if its size isn't whole frames, as with 24 bits.
 - A WAV file is refused if it ends before its sound begins, or if it has all of a stated size that
   isn't whole frames. So is one with a sample that isn't finite, even if it's unfinished and that
   sample is part of a tag. Float samples past full scale are held there.
 - A recording can have up to 2,147,483,629 samples, which is all that the decoded WAV file can hold.
   A longer one is refused as soon as that many have been read.
+- A time in a list of songs is seconds, M:SS or H:MM:SS. Its first number and its fraction can have
+  any number of digits, so `90:00` is an hour and a half. It's rounded exactly to the nearest sample,
+  halves up, and songs are judged after that rounding. A song stops just before its end sample.
+- There are 1 to 255 songs, in order, inside the recording, none empty or overlapping. A name has 1 to
+  255 bytes of UTF-8 and no control characters, which are U+0000 to U+001F and U+007F to U+009F. So a
+  tab inside a name is refused. Two songs can have the same name.
+- A list that's refused exits with 1, naming its first bad line. Blank lines are counted. Giving `-`
+  for both the list and the recording exits with 2.
+- `--song` takes digits alone. A song that the stream doesn't have exits with 1, however large its
+  number is. One whose tones haven't arrived yet is taken out as silence of its length.
 - An output file is written whole or not at all, and replaces any file of that name. It's refused if
   it's the input, whether that's named or comes by `<`. The command can't see which file is behind a
   pipe or `<>`, and doesn't check where the shell sends standard output.
