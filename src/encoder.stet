@@ -1,11 +1,12 @@
 // Turns a recording into a stream, by matching pursuit.
 part proofs/encoder
 
+import ./header { Header }
 import ./pursuit { Step, after, all_gain, one_more }
 import ./residual { Residual }
 import ./rounds
 import ./search
-import ./stream { Header, Stream }
+import ./stream { Stream }
 import ./tile { Tile, Tiled, hold }
 import ./tone { SampleRate }
 import ./wav { Recording }

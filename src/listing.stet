@@ -1,7 +1,7 @@
 // Describes streams in seconds, hertz and decibels, for people to read.
 import unicode
 import ./encoder { Encoded }
-import ./stream { Stream, header_size, tone_size }
+import ./stream { Stream, tone_size }
 import ./tone { Tone, eighths_of, frequency_of }
 
 const headings: List<Text> = [
@@ -17,7 +17,7 @@ pub fn summarize(encoded: Encoded) -> Text {
 }
 
 pub fn describe(stream: Stream) -> Text {
-  rate = F64(stream.header.rate)
+  (rate, header_size) = (F64(stream.header.rate), stream.header.size())
   var rows: List<List<Text>> = [headings]
   for index, tone in stream.tones {
     peak = F64(eighths_of(tone.level)) / 8.0 / 32_768.0
@@ -33,7 +33,14 @@ pub fn describe(stream: Stream) -> Text {
   }
 
   seconds = (F64(stream.header.sample_count) / rate).to_fixed(3)
-  summary = "{stream.tones.size.with_noun("tone", "tones")}, {seconds} s at {stream.header.rate} Hz"
+  var summary =
+    "{stream.tones.size.with_noun("tone", "tones")}, {seconds} s at {stream.header.rate} Hz"
+  for index, song in stream.header.songs {
+    (start, end) = ((F64(song.start) / rate).to_fixed(3), (F64(song.end) / rate).to_fixed(3))
+    tones = stream.tones.count(tone => song.has(tone)).with_noun("tone", "tones")
+    summary.add("\nsong {index + 1}, {start} s to {end} s, {tones}: {song.name}")
+  }
+
   "{summary}\n{unicode.format_table(rows, List.filled(headings.size, unicode.Align.right))}"
 }
 

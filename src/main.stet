@@ -4,9 +4,10 @@ import error
 import io
 import settings
 import ./encoder
+import ./header { Header, min_header_size }
 import ./listing
 import ./player
-import ./stream { Stream, header_size, tones_within }
+import ./stream { Stream, tones_within }
 import ./tile { Tiled, Tiler }
 import ./tone { SampleRate }
 import ./wav
@@ -63,7 +64,7 @@ Encode is cli.Cli { out as "-o --out FILE", size as "-s --size BYTES" }
 Cut is cli.Cli { out as "-o --out FILE", size as "-s --size BYTES" }
 Decode is cli.Cli { out as "-o --out FILE" }
 
-type StreamSize { bytes: Size where it >= header_size }
+type StreamSize { bytes: Size where it >= min_header_size }
 
 StreamSize is Shown {
   fn text(self) -> Text { "{@bytes}" }
@@ -74,8 +75,17 @@ StreamSize is FromText {
 
   fn read(text: Str) -> StreamSize? {
     bytes = try Size.of(try settings.SizeBase.decimal.parse_size(text))
-    if bytes < header_size { none } else { StreamSize { bytes } }
+    if bytes < min_header_size { none } else { StreamSize { bytes } }
   }
+}
+
+// The number of whole tones that fit after a header.
+fn StreamSize.tones_after(self, header: Header) -> Size {
+  if @bytes < header.size() {
+    fail error.other("the size is too small: the header with its songs needs {header.size()} bytes")
+  }
+
+  tones_within(header, @bytes)
 }
 
 fn read_all(from: Path?) -> List<u8> { io.reader_or_stdin(from).read_all() }
@@ -103,7 +113,7 @@ fn read_stream(from: Path?) -> Stream {
 
   bytes = read_all(from)
   parsed = stream.parse(bytes) catch e { fail error.other("can't read the stream: {e}") }
-  if parsed.tones.size < tones_within(bytes.size) {
+  if parsed.tones.size < tones_within(parsed.header, bytes.size) {
     io.print_error(
       "drumcode: the tone at byte {parsed.size()} lies outside the recording, and the stream is read only up to it"
     )
@@ -149,7 +159,7 @@ fn encode(from: Path?, to: Path?, size: StreamSize?) {
   }
 
   max_tones = if size is some(limit) {
-    tones_within(limit.bytes)
+    limit.tones_after(Header { rate, sample_count: recording.sample_count() })
   } else {
     (recording.sample_count() * default_tones_per_second).ceil_div(rate)
   }
@@ -164,7 +174,7 @@ fn cut(from: Path?, to: Path?, size: StreamSize) {
 
   refuse_overwriting(from, to)
   var kept = read_stream(from)
-  kept.truncate(tones_within(size.bytes))
+  kept.truncate(size.tones_after(kept.header))
   io.save_or_print(to, add => add(kept.bytes()))
 }
 

@@ -3,7 +3,6 @@ import codec
 import server/scenarios {
   CommandResult, check_all_or_nothing, read_file_bytes, run_command, write_file,
 }
-import ./stream { Header }
 import ./tone { Tone }
 
 // Two tones in a quarter of a second.
@@ -316,6 +315,78 @@ test "a damaged stream gives what the bytes before its first bad tone give" (
 
     expect run_command("list -", input: damaged)
       == CommandResult { ..run_command("list -", input: good), stderr: warning }
+  })
+}
+
+// Two songs that touch, from sample 0 to 48 and from there to 112, in a header of 46 bytes.
+fn day_stream() -> List<u8> {
+  concat([
+    from_hex("47445332001000007800000002"),
+    from_hex("00000000300000000757656c636f6d65"),
+    from_hex("300000007000000008426c657373696e67"),
+    from_hex("000000000600017800207f"),
+    from_hex("300000000800017800207f"),
+    from_hex("500000000600016800207f"),
+    from_hex("100000000600016000207f"),
+    from_hex("380000000400015800207f"),
+  ])
+}
+
+fn too_small(needed: Int) -> CommandResult {
+  failure("the size is too small: the header with its songs needs {needed} bytes")
+}
+
+test "cut keeps a header's songs, and counts them in the size" with scenarios {
+  with_tool(() => {
+    write_file("day.drum", day_stream())
+    for size in [12, 45] {
+      expect run_command("cut day.drum --size {size} -o out") == too_small(46)
+      expect read_file_bytes("out") is none
+    }
+
+    for (size, kept) in [("46", 46), ("56", 46), ("57", 57), ("100", 90), ("1K", 101)] {
+      expect run_command("cut day.drum --size {size} -o out") == CommandResult {}
+      expect saved("out") == day_stream()[..kept]
+    }
+  })
+}
+
+test "a tone that lies across two songs is outside the recording" with scenarios {
+  damaged = concat([day_stream()[..68], from_hex("200000000600017800207f"), day_stream()[68..]])
+  with_tool(() => {
+    expect run_command("cut - --size 1K -o out", input: damaged)
+      == CommandResult { stderr: outside_at(68) }
+    expect saved("out") == day_stream()[..68]
+  })
+}
+
+test "a stream with songs plays in full from the end of its header on" with scenarios {
+  with_tool(() => {
+    for size in 0..=101 {
+      outcome = run_command("decode - -o out", input: day_stream()[..size])
+      if size < 46 {
+        expect outcome == failure("can't read the stream: it ends inside its header")
+        continue
+      }
+
+      expect outcome == CommandResult { stderr: if (size - 46) % 11 == 0 { "" } else { partway } }
+      without_songs = concat(["GDS1", day_stream()[4..12], day_stream()[46..size]])
+      expect run_command("decode - -o expected", input: without_songs) == outcome
+      expect saved("out") == saved("expected") and saved("out").size == 44 + 2 * 120
+    }
+  })
+}
+
+test "list shows each song, with the tones that it has so far" with scenarios {
+  with_tool(() => {
+    lines = run_command("list -", input: day_stream()[..79]).stdout.lines().map(line => Text(line))
+    expect lines[..3] == [
+      "3 tones, 0.029 s at 4096 Hz",
+      "song 1, 0.000 s to 0.012 s, 1 tone: Welcome",
+      "song 2, 0.012 s to 0.027 s, 2 tones: Blessing",
+    ]
+
+    expect lines.size == 7 and lines[4].starts_with("   1     57 ")
   })
 }
 

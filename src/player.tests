@@ -1,4 +1,4 @@
-import ./stream { Header }
+import ./header { Header }
 
 fn played(sample_count: SampleCount, tones: [Tone]) -> List<i16> {
   var stream = Stream.new(Header { rate: 8000, sample_count }), samples = List<i16>()

@@ -1,3 +1,5 @@
+import ./song { Song }
+
 const strike = Tone {
   start: 1,
   span: 2,
@@ -12,7 +14,7 @@ const strike = Tone {
 fn stream_of(header: Header, tones: [Tone]) -> Stream {
   var stream = Stream.new(header)
   for tone in tones {
-    if tone.fits(header.sample_count) { stream.push(tone) }
+    if header.has_room_for(tone) { stream.push(tone) }
   }
 
   stream
@@ -36,9 +38,10 @@ test "a stream that's cut anywhere has its header and its whole tones" (
 ) {
   stream = stream_of(header, tones)
   bytes = stream.bytes()
-  for size in 12..=bytes.size {
+  header_size = bytes.size - 11 * stream.tones.size
+  for size in header_size..=bytes.size {
     piece = parse(bytes[..size])
-    expect piece.header == header and piece.tones == stream.tones[..(size - 12) / 11]
+    expect piece.header == header and piece.tones == stream.tones[..(size - header_size) / 11]
   }
 }
 
@@ -58,4 +61,19 @@ test "a stream ends just before a tone that's one sample late" {
   var late = two_strikes() + two_strikes()[12..]
   late[23] = 2
   expect parse(late).tones == [strike]
+}
+
+test "with songs, a stream ends just before a tone that isn't wholly inside one" {
+  songs: List<Song> = [
+    Song { start: 2, end: 10, name: "a" },
+    Song { start: 10, end: 16, name: "b" },
+    Song { start: 30, end: 37, name: "c" },
+  ]
+
+  // The tone has six samples.
+  tone = Tone { ..strike, start: each(0..45) }
+  last = Tone { ..strike, start: 30 }
+  bytes = concat([Header { rate: 8000, sample_count: 48, songs }.bytes(), pack(tone), pack(last)])
+  expected: List<Tone> = if tone.start is 2..=4 | 10 | 30 | 31 { [tone, last] } else { [] }
+  expect parse(bytes).tones == expected
 }

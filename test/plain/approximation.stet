@@ -1,7 +1,8 @@
 // A stream that's being built, and how close it is to the recording. The search only proposes
 // tones. This module decides, in exact integers, whether one would help the listener.
 import /src/player { exact_sum, heard, limited, share_of }
-import /src/stream { Header, Stream }
+import /src/header { Header }
+import /src/stream { Stream }
 import /src/tone { Tone }
 import /src/wav { Recording }
 
