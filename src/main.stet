@@ -52,17 +52,40 @@ data Encode {
 
 data Cut {
   out: cli.FileOrDash,  // the stream to write
-  size: StreamSize,     // the most bytes to keep, such as 5000 or 20K
-}
+  size: StreamSize?,    // the most bytes to keep, such as 5000 or 20K (required without --song)
+  song: SongNumber?,    // take out just this song, counting from 1
+} where size is not none or song is not none, "--size is needed"
 
 data Decode {
   out: cli.FileOrDash,  // the WAV file to write
+  song: SongNumber?,    // play just this song, counting from 1
 }
 
 Command is cli.Cli
 Encode is cli.Cli { out as "-o --out FILE", size as "-s --size BYTES" }
-Cut is cli.Cli { out as "-o --out FILE", size as "-s --size BYTES" }
-Decode is cli.Cli { out as "-o --out FILE" }
+
+Cut is cli.Cli {
+  out as "-o --out FILE", size as "-s --size BYTES", song as "--song N"
+}
+
+Decode is cli.Cli { out as "-o --out FILE", song as "--song N" }
+
+// It's kept as text, because a number that's too large for an Int is still just a missing song.
+type SongNumber { digits: Text }
+
+SongNumber is Shown {
+  fn text(self) -> Text { @digits }
+}
+
+SongNumber is FromText {
+  misfit = "must be a whole number from 1 up"
+
+  fn read(text: Str) -> SongNumber? {
+    digits = text.trim_start_chars("0")
+    if digits.is_empty() or not digits.bytes.all(byte => byte.is_digit()) { return none }
+    SongNumber { digits }
+  }
+}
 
 type StreamSize { bytes: Size where it >= min_header_size }
 
@@ -124,6 +147,18 @@ fn read_stream(from: Path?) -> Stream {
   parsed
 }
 
+// The whole stream, or the one song that was asked for.
+fn read_part(from: Path?, number: SongNumber?) -> Stream {
+  whole = read_stream(from)
+  wanted = number else return whole
+  songs = whole.header.songs
+  if wanted.digits.to_int() is some(n) and 1 <= n <= songs.size {
+    return whole.take_out(songs[n - 1])
+  }
+
+  fail error.other("there's no song {wanted}: the stream has {songs.size}")
+}
+
 fn read_recording(from: Path?) -> (Tiled, SampleRate) {
   claim never panics
   claim if succeeds {
@@ -169,20 +204,20 @@ fn encode(from: Path?, to: Path?, size: StreamSize?) {
   io.print_error(listing.summarize(encoded))
 }
 
-fn cut(from: Path?, to: Path?, size: StreamSize) {
+fn cut(from: Path?, to: Path?, size: StreamSize?, song: SongNumber?) {
   claim never panics
 
   refuse_overwriting(from, to)
-  var kept = read_stream(from)
-  kept.truncate(size.tones_after(kept.header))
+  var kept = read_part(from, song)
+  if size is some(limit) { kept.truncate(limit.tones_after(kept.header)) }
   io.save_or_print(to, add => add(kept.bytes()))
 }
 
-fn decode(from: Path?, to: Path?) {
+fn decode(from: Path?, to: Path?, song: SongNumber?) {
   claim never panics
 
   refuse_overwriting(from, to)
-  coded = read_stream(from)
+  coded = read_part(from, song)
   io.save_or_print(to, add => {
     add(wav.header(coded.header.rate, coded.header.sample_count))
     player.play(coded, block => add(wav.sample_bytes(block)))
@@ -198,8 +233,8 @@ fn list(from: Path?) {
 fn run(command: Command) {
   match command {
     :encode(input, options) => encode(input.path(), options.out.path(), options.size)
-    :cut(input, options) => cut(input.path(), options.out.path(), options.size)
-    :decode(input, options) => decode(input.path(), options.out.path())
+    :cut(input, options) => cut(input.path(), options.out.path(), options.size, options.song)
+    :decode(input, options) => decode(input.path(), options.out.path(), options.song)
     :list(input) => list(input.path())
   }
 }

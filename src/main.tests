@@ -34,6 +34,10 @@ fn failure(message: Str) -> CommandResult {
   CommandResult { exit_code: 1, stderr: "drumcode: {message}\n" }
 }
 
+fn wrong_usage(message: Str) -> CommandResult {
+  CommandResult { exit_code: 2, stderr: "drumcode: {message} (see --help)\n" }
+}
+
 test "encoding to a size gives the same bytes as cutting to it" with scenarios {
   with_tool(() => {
     expect run_command("decode in.drum -o in.wav") == CommandResult {}
@@ -387,6 +391,80 @@ test "list shows each song, with the tones that it has so far" with scenarios {
     ]
 
     expect lines.size == 7 and lines[4].starts_with("   1     57 ")
+  })
+}
+
+test "cut takes out one song, and a size then limits the new stream" with scenarios {
+  blessing = concat([
+    from_hex("474453310010000040000000"),
+    from_hex("000000000800017800207f"),
+    from_hex("200000000600016800207f"),
+    from_hex("080000000400015800207f"),
+  ])
+
+  with_tool(() => {
+    write_file("day.drum", day_stream())
+    for (options, kept) in [("2", 45), ("02", 45), ("2 --size 44", 34), ("2 --size 12", 12)] {
+      expect run_command("cut day.drum --song {options} -o out") == CommandResult {}
+      expect saved("out") == blessing[..kept]
+    }
+  })
+}
+
+test "decode plays one song of a partial download" with scenarios {
+  partial = concat([
+    from_hex("47445332001000003c00000002"),
+    from_hex("00000000200000000757656c636f6d65"),
+    from_hex("280000003400000008426c657373696e67"),
+    from_hex("000000000600017800207f"),
+    from_hex("2a0000000200005828207f"),
+    from_hex("2c000000020001"),
+  ])
+
+  with_tool(() => {
+    expect run_command("decode - --song 2 -o out", input: partial)
+      == CommandResult { stderr: partway }
+    expect saved("out")
+      == wav.header(4096, 12) + wav.sample_bytes([0, 0, 37, 22, 11, 5, 3, 3, 0, 0, 0, 0])
+  })
+}
+
+test "a song plays as it does in the whole, wherever the download stopped" with scenarios {
+  with_tool(() => {
+    for size in [46, 56, 57, 68, 80, 101] {
+      write_file("got.drum", day_stream()[..size])
+      outcome = run_command("decode got.drum -o whole.wav")
+      for (number, start, end) in [(1, 0, 48), (2, 48, 112)] {
+        expect run_command("decode got.drum --song {number} -o song.wav") == outcome
+        expect wav.parse(saved("song.wav")).samples
+          == wav.parse(saved("whole.wav")).samples[start..end]
+        expect run_command("cut got.drum --song {number} -o song.drum") == outcome
+        expect run_command("decode song.drum -o again.wav") == CommandResult {}
+        expect saved("again.wav") == saved("song.wav")
+      }
+    }
+  })
+}
+
+test "a missing song exits with 1, and what isn't a song's number with 2" with scenarios {
+  with_tool(() => {
+    write_file("day.drum", day_stream())
+    for command in ["cut", "decode"] {
+      expect run_command("{command} in.drum --song 1 -o out")
+        == failure("there's no song 1: the stream has 0")
+      for number in ["3", "256", "99999999999999999999"] {
+        expect run_command("{command} day.drum --song {number} -o out")
+          == failure("there's no song {number}: the stream has 2")
+      }
+
+      for number in ["0", "00", "-1", "1.5", "two", "1K"] {
+        expect run_command("{command} day.drum --song {number} -o out")
+          == wrong_usage("--song must be a whole number from 1 up")
+      }
+    }
+
+    expect run_command("cut day.drum -o out") == wrong_usage("--size is needed")
+    expect read_file_bytes("out") is none
   })
 }
 

@@ -18,6 +18,11 @@ pub fn Song.length(self) -> SampleCount { @end - @start }
 // Whether the tone lies wholly inside it.
 pub fn Song.has(self, tone: Tone) -> Bool { @start <= tone.start and tone.end() <= @end }
 
+// Its own tones among these, in their order, moved to start from 0.
+pub fn Song.own_tones(self, tones: [Tone]) -> List<Tone> {
+  tones.filter(tone => @has(tone)).map(tone => tone.moved(-@start))
+}
+
 // Whether one recording can have all of these songs: they're in order and inside it, and none
 // overlaps another.
 pub fn songs_fit(songs: [Song], sample_count: SampleCount) -> Bool {

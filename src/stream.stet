@@ -9,6 +9,7 @@
 //
 // There's no checksum, so a flipped bit can change a tone or the header.
 import ./header { Damaged, Header, parse_header }
+import ./song { Song }
 import ./tone { Tone }
 
 pub const tone_size = 11
@@ -31,6 +32,15 @@ pub fn Stream.push(edit self, tone: Tone) {
 
 // Keeps at most the first `count` tones.
 pub fn Stream.truncate(edit self, count: Size) { @tones.truncate(count) }
+
+// A stream of just one song.
+pub fn Stream.take_out(self, song: Song) -> Stream {
+  claim result.header == Header { rate: @header.rate, sample_count: song.end - song.start }
+  claim result.tones == song.own_tones(@tones)
+
+  header = Header { rate: @header.rate, sample_count: song.length() }
+  Stream { header, tones: song.own_tones(@tones) }
+}
 
 // The number of whole tones in a stream of this many bytes.
 pub fn tones_within(header: Header, size: Size) -> Size {

@@ -66,6 +66,9 @@ pub fn Tone.end(self) -> Int { @start + @length() }
 
 pub fn Tone.fits(self, sample_count: SampleCount) -> Bool { @end() <= sample_count }
 
+// The same sound, this many samples later.
+pub fn Tone.moved(self, samples: Int) -> Tone { Tone { ..self, start: @start + samples } }
+
 pub fn Tone.overlaps(self, from: Int, to: Int) -> Bool { @start < to and from < @end() }
 
 // For each attack, how many times its rise would fit in the tone's length.
