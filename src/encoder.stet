@@ -1,11 +1,12 @@
 // Turns a recording into a stream, by matching pursuit.
-part proofs/encoder
+part medley, proofs/encoder
 
 import ./header { Header }
 import ./pursuit { Step, after, all_gain, one_more }
 import ./residual { Residual }
 import ./rounds
 import ./search
+import ./song { Song }
 import ./stream { Stream }
 import ./tile { Tile, Tiled, hold }
 import ./tone { SampleRate }
@@ -113,11 +114,12 @@ fn Progress.take_round(edit self, caution: F32) -> Bool {
 }
 
 fn Encoded.new(header: Header, energy: Int, steps: [Step], start: ProofOnly<Residual>) -> Encoded {
-  proved require start.tones.is_empty() and energy == start.error() and all_gain(start, steps)
+  proved require start.tones.is_empty() and all_gain(start, steps)
 
   claim result.stream.header == header and result.energy == energy
   claim result.stream.tones == steps.map(step => step.tone)
-  claim after(start, steps).always_improves() and result.error == after(start, steps).error()
+  claim after(start, steps).always_improves()
+  claim energy - result.error == start.error() - after(start, steps).error()
 
   var stream = Stream.new(header), error = energy
   for done, step in steps {

@@ -29,6 +29,11 @@ fn size_with(songs: [Song]) -> Int {
   min_header_size + 1 + songs.sum(song => name_offset + song.name.size)
 }
 
+// How many samples can have tones: those of the songs, or all of them if there are no songs.
+pub fn Header.coded_samples(self) -> Int {
+  if @songs.is_empty() { @sample_count } else { @songs.sum(song => song.length()) }
+}
+
 // Whether a tone lies inside the recording. With songs, that means wholly inside one of them.
 pub fn Header.has_room_for(self, tone: Tone) -> Bool {
   tone.fits(@sample_count) and (@songs.is_empty() or @songs.any(song => song.has(tone)))

@@ -7,6 +7,7 @@ import ./encoder
 import ./header { Header, min_header_size }
 import ./listing
 import ./player
+import ./song_list
 import ./stream { Stream, tones_within }
 import ./tile { Tiled, Tiler }
 import ./tone { SampleRate }
@@ -48,6 +49,7 @@ type Command =
 data Encode {
   out: cli.FileOrDash,  // the stream to write
   size: StreamSize?,  // the most bytes to write, such as 5000 or 20K. By default, 1,100 per second
+  songs: cli.FileOrDash?,  // encode only these songs, one to a line, as in: 12:30 15:02.5 A name
 }
 
 data Cut {
@@ -62,7 +64,10 @@ data Decode {
 }
 
 Command is cli.Cli
-Encode is cli.Cli { out as "-o --out FILE", size as "-s --size BYTES" }
+
+Encode is cli.Cli {
+  out as "-o --out FILE", size as "-s --size BYTES", songs as "--songs FILE"
+}
 
 Cut is cli.Cli {
   out as "-o --out FILE", size as "-s --size BYTES", song as "--song N"
@@ -187,19 +192,40 @@ fn read_recording(from: Path?) -> (Tiled, SampleRate) {
   (tiler.finish(), ending.rate)
 }
 
-fn encode(from: Path?, to: Path?, size: StreamSize?) {
+// The list is read first, since a recording can take a while.
+fn read_list(list: cli.FileOrDash?, to: Path?) -> List<u8>? {
+  from = (try list).path()
   refuse_overwriting(from, to)
+  read_all(from)
+}
+
+fn encode(from: Path?, to: Path?, size: StreamSize?, songs: cli.FileOrDash?) {
+  refuse_overwriting(from, to)
+  list_bytes = read_list(songs, to)
   (recording, rate) = read_recording(from) catch wav.Problem(problem) {
     fail error.other("can't read the recording: {problem}")
   }
 
-  max_tones = if size is some(limit) {
-    limit.tones_after(Header { rate, sample_count: recording.sample_count() })
+  header = if list_bytes is some(bytes) {
+    song_list.parse(bytes, rate, recording.sample_count()) catch e {
+      fail error.other("can't read the list of songs: {e}")
+    }
   } else {
-    (recording.sample_count() * default_tones_per_second).ceil_div(rate)
+    Header { rate, sample_count: recording.sample_count() }
   }
 
-  encoded = encoder.encode_tiles(recording, rate, max_tones)
+  max_tones = if size is some(limit) {
+    limit.tones_after(header)
+  } else {
+    (header.coded_samples() * default_tones_per_second).ceil_div(rate)
+  }
+
+  encoded = if header.songs.is_empty() {
+    encoder.encode_tiles(recording, rate, max_tones)
+  } else {
+    encoder.encode_songs(recording, header, max_tones)
+  }
+
   io.save_or_print(to, add => add(encoded.stream.bytes()))
   io.print_error(listing.summarize(encoded))
 }
@@ -232,7 +258,7 @@ fn list(from: Path?) {
 
 fn run(command: Command) {
   match command {
-    :encode(input, options) => encode(input.path(), options.out.path(), options.size)
+    :encode(input, options) => encode(input.path(), options.out.path(), options.size, options.songs)
     :cut(input, options) => cut(input.path(), options.out.path(), options.size, options.song)
     :decode(input, options) => decode(input.path(), options.out.path(), options.song)
     :list(input) => list(input.path())
@@ -241,6 +267,13 @@ fn run(command: Command) {
 
 fn main() -> u8 {
   command = cli.read<Command>("drumcode") catch e { return cli.report(e) }
+  if command is :encode(input, options)
+      and input.file() is none
+      and options.songs is some(songs)
+      and songs.file() is none {
+    return cli.report(cli.invalid("drumcode", "the recording and the songs can't both be -"))
+  }
+
   run(command) catch e { return io.report(1, "drumcode: {e}") }
   0
 }

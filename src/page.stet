@@ -74,6 +74,15 @@ pub simd fn Page.new(recorded: [i16]) -> Page {
   Page { peak: max(-i32(low), i32(high)), sums: [], samples, recorded: proof_only(recorded) }
 }
 
+// The recording's samples, before any wave has been added.
+pub fn Page.untouched(self) -> [i16] {
+  proved require every n in 0..page_size { @sum(n) == 0 }
+
+  claim result == @recorded
+
+  @samples[..]
+}
+
 // The sound that's still missing, from the position `at` on.
 pub simd fn Page.read(self, at: Size, edit out: [F32]) {
   simd512.enable()

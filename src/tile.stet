@@ -164,6 +164,20 @@ pub fn Tiled.sample_count(self) -> SampleCount {
   @tiles[0].sample_count
 }
 
+pub fn Tiled.samples_between(self, from: Size, to: Size) -> List<i16> {
+  require from <= to <= @sample_count()
+
+  claim result == @samples[from..to]
+
+  var samples = List<i16>()
+  each_piece(from, to, page_size, (number, at, _, count) => {
+    page = @tiles[number / pages_per_tile].pages[number % pages_per_tile]
+    samples.extend(page.untouched()[at..at + count])
+  })
+
+  samples
+}
+
 pub fn Tiled.into_tiles(take self) -> List<Tile> { take @tiles }
 
 // The last tile is all silence, for the frames that hang over the recording's end.
