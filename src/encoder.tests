@@ -1,10 +1,11 @@
 import math { tau }
 import random
 import /test/plain/encoder as plain
+import /test/plain/medley as plain_medley
 import ./player
 import ./sounds { any_residual, energy_of }
 import ./stream
-import ./tone { Tone }
+import ./tone { SampleCount, Tone }
 
 // Encodes as the plain encoder does, and then plays each prefix of the saved bytes. Returns the
 // squared error of each, having checked that it has the full length and improves on the one before.
@@ -151,4 +152,78 @@ test "a sample that a tone has overshot can stay at full scale" {
 
   tones = encode(Recording { rate: 8000, samples }, 100).stream.tones
   expect samples[1] == 32_558 and player.samples_between(tones, 1, 2) == [32_767]
+}
+
+fn song_between(start: SampleCount, end: SampleCount) -> Song { Song { start, end, name: "song" } }
+
+fn encoded_by_song(samples: [i16], songs: [Song], max_tones: Size) -> Encoded {
+  header = Header { rate: 8000, sample_count: samples.size, songs }
+  encode_songs(tile.tiles_of(samples), header, max_tones)
+}
+
+fn played_in_full(coded: Stream) -> List<i16> {
+  var played = List<i16>()
+  player.play(coded, block => played.extend(block))
+  played
+}
+
+// Encodes as the plain encoder does, and checks each prefix of the saved bytes, and each song.
+fn checked_medley(samples: [i16], songs: [Song], max_tones: Size) -> Stream {
+  encoded = encoded_by_song(samples, songs, max_tones)
+  expect encoded.stream.tones
+    == plain_medley.tones_of(Recording { rate: 8000, samples }, songs, max_tones)
+
+  bytes = encoded.stream.bytes()
+  var errors = List<Int>()
+  for size in encoded.stream.header.size()..=bytes.size by 11 {
+    piece = stream.parse(bytes[..size])
+    played = played_in_full(piece)
+    expect played.size == samples.size
+    var error = 0
+    for song in songs {
+      expect played_in_full(piece.take_out(song)) == played[song.start..song.end]
+      for at in song.start..song.end { error += (Int(samples[at]) - played[at]).pow(2) }
+    }
+
+    if errors.last() is some(previous) { expect error < previous }
+    errors.push(error)
+  }
+
+  expect errors[0] == encoded.energy and errors.last() == encoded.error
+  encoded.stream
+}
+
+test "songs share the tones by length, however soft they are" {
+  samples = recorded(1500, n => stroke(n % 150, if n < 600 { 20_000.0 } else { 200.0 }))
+  songs = [song_between(0, 400), song_between(600, 1400), song_between(1400, 1500)]
+  whole = checked_medley(samples, songs, 14)
+  expect whole.tones.map(tone => songs.find_where(song => song.has(tone)) else -1)
+    == [0, 1, 2, 1, 0, 1, 1, 0, 1, 1, 0, 1, 1, 0]
+
+  for fewer in [0, 1, 2, 5] {
+    expect encoded_by_song(samples, songs, fewer).stream.tones == whole.tones[..fewer]
+  }
+}
+
+test "with no limit, songs drop out one by one until all have" {
+  samples = recorded(100, n => if n < 20 { 0.0 } else { stroke(n % 30, 40.0) })
+  songs = [song_between(0, 20), song_between(20, 21), song_between(30, 42), song_between(60, 100)]
+  tones = checked_medley(samples, songs, 1 << 40).tones
+  counts = songs.map(song => song.own_tones(tones).size)
+  expect counts[..2] == [0, 0] and 0 < counts[2] < counts[3]
+}
+
+test "any songs of a short recording are encoded as they would be alone" (
+  drawn: List<i16>,
+  spacing: [(u8, u8); 3],
+) {
+  var songs = List<Song>(), end = 0
+  for (gap, length) in spacing {
+    start = end + gap % 3
+    end = start + 1 + length % 12
+    songs.push(song_between(start, end))
+  }
+
+  samples = List.filled_by(end + 1, n => drawn.get(n % max(drawn.size, 1)) else 0)
+  _ = checked_medley(samples, songs, 5)
 }

@@ -2,8 +2,12 @@
 import math { tau }
 import random
 import /src/encoder
+import /src/header { Header }
+import /src/song { Song }
+import /src/tile
 import /src/wav { Recording }
 import ./encoder as plain
+import ./medley
 
 table Sound | sample_count: Size | max_tones: Size {
   drums     | 1_500_000          | 2500
@@ -39,6 +43,18 @@ fn Sound.at(self, n: Int, edit rng: random.Rng) -> F64 {
   }
 }
 
+// The songs start partway through pages and tiles, and two of them touch.
+fn agree_on_songs(recording: Recording, max_tones: Size) -> Bool {
+  size = recording.samples.size
+  songs = [(1001, size / 7), (size / 7, size / 3), (size / 2, size)].map(((start, end)) => {
+    Song { start, end, name: "song" }
+  })
+
+  header = Header { rate: recording.rate, sample_count: size, songs }
+  encoder.encode_songs(tile.tiles_of(recording.samples), header, max_tones).stream.tones
+    == medley.tones_of(recording, songs, max_tones)
+}
+
 fn main() -> u8 {
   for sound in Sound.all {
     var rng = random.new(1)
@@ -51,6 +67,11 @@ fn main() -> u8 {
     encoded = encoder.encode(recording, sound.max_tones)
     if encoded.stream != expected.stream or encoded.error != expected.error {
       Log.line("the encoders disagree on {sound.name}")
+      return 1
+    }
+
+    if not agree_on_songs(recording, sound.max_tones / 2) {
+      Log.line("the encoders disagree on the songs of {sound.name}")
       return 1
     }
   }
