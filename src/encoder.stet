@@ -115,6 +115,8 @@ fn Progress.take_round(edit self, caution: F32) -> Bool {
 
 fn Encoded.new(header: Header, energy: Int, steps: [Step], start: ProofOnly<Residual>) -> Encoded {
   proved require start.tones.is_empty() and all_gain(start, steps)
+  proved require header.songs.is_empty()
+    or every step in steps { header.songs.any(song => song.has(step.tone)) }
 
   claim result.stream.header == header and result.energy == energy
   claim result.stream.tones == steps.map(step => step.tone)

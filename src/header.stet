@@ -45,7 +45,13 @@ pub spec fn Header.begins(self, bytes: [u8]) -> Bool {
     and bytes.load_le32(0) == (if @songs.is_empty() { plain_magic } else { songs_magic })
     and bytes.load_le32(4) == @rate
     and bytes.load_le32(8) == @sample_count
-    and (@songs.is_empty() or (bytes[12] == @songs.size and has_songs(bytes, @songs)))
+    and (@songs.is_empty() or lists(bytes, @songs))
+}
+
+spec fn lists(bytes: [u8], songs: [Song]) -> Bool {
+  bytes.size >= size_with(songs)
+    and bytes[min_header_size] == songs.size
+    and has_songs(bytes, songs)
 }
 
 spec fn has_songs(bytes: [u8], songs: [Song]) -> Bool {
@@ -115,10 +121,35 @@ pub fn parse_header(bytes: [u8]) -> Header fails Damaged {
 }
 
 fn parse_songs(bytes: [u8], sample_count: SampleCount) -> List<Song> fails Damaged {
+  claim never panics
+  claim if succeeds {
+    songs_fit(result, sample_count) and result.size > 0 and lists(bytes, result)
+  }
+
+  claim every listed: List<Song> {
+    if songs_fit(listed, sample_count) and listed.size > 0 and lists(bytes, listed) {
+      succeeds and result == listed
+    }
+  }
+
   count = bytes.get(min_header_size) else fail :short_header
   if count == 0 { fail :bad_songs }
   var songs = List<Song>(), at = min_header_size + 1
-  for _ in 0..count {
+  for done in 0..count {
+    invariant songs.size == done and at == size_with(songs) and at <= bytes.size
+    invariant songs_fit(songs, sample_count) and has_songs(bytes, songs)
+    invariant every listed: List<Song> {
+      if lists(bytes, listed) { songs == listed[..done] }
+    }
+
+    prove every listed: List<Song> {
+      if songs_fit(listed, sample_count) and lists(bytes, listed) {
+        has_song_at(bytes, at, listed[done])
+          and listed[done].end <= sample_count
+          and songs.all(song => song.end <= listed[done].start)
+      }
+    }
+
     if bytes.size - at < name_offset { fail :short_header }
     (start, end) = (bytes.load_le32(at), bytes.load_le32(at + 4))
     name_bytes =

@@ -52,6 +52,7 @@ pub fn next_song(
 ) -> Song fails Misfit {
   proved require songs_fit(earlier, sample_count)
 
+  claim if succeeds { songs_fit(earlier + [result], sample_count) }
   claim if succeeds {
     result.start == start and result.end == end and result.name == name
   }

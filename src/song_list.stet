@@ -1,6 +1,8 @@
 // Reads a list of songs, which has a line such as "12:30 15:02.5 The bride arrives" for each.
+part proofs/song_list
+
 import ./header { Header }
-import ./song { Misfit, Song, next_song }
+import ./song { Misfit, Song, next_song, songs_fit }
 import ./tone { SampleCount, SampleRate, max_samples }
 
 const blanks = ascii_set(" \t")
@@ -36,6 +38,8 @@ pub fn parse(list: [u8], rate: SampleRate, sample_count: SampleCount) -> Header 
   var songs = List<Song>()
   text = (list.strip_prefix("\u{feff}") else list).replace("\r\n", "\n")
   for index, untrimmed in text.split('\n') {
+    invariant songs_fit(songs, sample_count)
+
     line = untrimmed.trim_chars(blanks)
     if line.is_empty() { continue }
     next = parse_song(line, songs, rate, sample_count) catch e {
@@ -55,6 +59,10 @@ pub fn parse(list: [u8], rate: SampleRate, sample_count: SampleCount) -> Header 
 }
 
 fn parse_song(line: [u8], earlier: [Song], rate: SampleRate, sample_count: SampleCount) -> Song {
+  proved require songs_fit(earlier, sample_count)
+
+  claim if succeeds { songs_fit(earlier + [result], sample_count) }
+
   text = line.utf8() else fail Malformed.not_utf8
   (start, after_start) = split_field(text)
   (end, name) = split_field(after_start)
@@ -118,6 +126,13 @@ fn rounded_share(places: [Digit], rate: SampleRate) -> Size {
   claim (2 * result - 1) * one <= 2 * rate * numerator_of(places) < (2 * result + 1) * one
 
   var halves = 0
-  for digit in reverse places { halves = (2 * rate * digit + halves) / 10 }
+  for at, digit in reverse places {
+    invariant 0 <= halves < 2 * rate and is_floor(halves, 2 * rate, places[at..])
+
+    proof one_more_place(halves, 2 * rate, places[at..])
+    halves = (2 * rate * digit + halves) / 10
+  }
+
+  proof halving_rounds(halves, 2 * rate * numerator_of(places), one)
   (halves + 1) / 2
 }

@@ -25,7 +25,9 @@ pub type Stream { pub readonly header: Header, pub readonly tones: List<Tone> }
 pub fn Stream.new(take header: Header) -> Stream { Stream { header, tones: [] } }
 
 pub fn Stream.push(edit self, tone: Tone) {
-  require @header.has_room_for(tone)
+  require tone.fits(@header.sample_count)
+
+  proved require @header.songs.is_empty() or @header.songs.any(song => song.has(tone))
 
   @tones.push(tone)
 }

@@ -156,6 +156,7 @@ pub type Tiled {
   pub readonly samples: ProofOnly<List<i16>>,
 }
   claim hold(@tiles, Residual { recording: @samples, tones: [] })
+  claim @tiles[0].index == 0
   claim @energy == Residual { recording: @samples, tones: [] }.error()
 
 pub fn Tiled.sample_count(self) -> SampleCount {
@@ -170,10 +171,16 @@ pub fn Tiled.samples_between(self, from: Size, to: Size) -> List<i16> {
   claim result == @samples[from..to]
 
   var samples = List<i16>()
-  each_piece(from, to, page_size, (number, at, _, count) => {
-    page = @tiles[number / pages_per_tile].pages[number % pages_per_tile]
-    samples.extend(page.untouched()[at..at + count])
-  })
+  while samples.size < to - from {
+    invariant samples.size <= to - from and samples == @samples[from..from + samples.size]
+
+    at = from + samples.size
+    (tile, number) = (@tiles[at / tile_size], at % tile_size / page_size)
+    page = tile.pages[number]
+    prove tile.index == at / tile_size and tile.page_start(number) == at - at % page_size
+    prove page.holds(Residual { recording: @samples, tones: [] }, tile.page_start(number))
+    samples.extend(page.untouched()[at % page_size..].first_items(to - at))
+  }
 
   samples
 }

@@ -36,6 +36,7 @@ pub type Approximation {
   pub readonly error: Int,  // The sum of the squares of what's missing.
   sums: List<i32>,
 }
+  claim @stream.header.songs.is_empty()
   claim @target.size == @stream.header.sample_count and @sums.size == @target.size
   claim every at in 0..@sums.size { @sums[at] == exact_sum(@stream.tones, at) }
   claim @error == error_of(@target, @stream.tones)

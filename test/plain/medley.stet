@@ -6,7 +6,7 @@ import ./encoder
 
 pub fn tones_of(recording: Recording, songs: [Song], max_tones: Size) -> List<Tone> {
   alone = songs.map(song => {
-    samples = recording.samples[song.start..song.end]
+    samples = copy recording.samples[song.start..song.end]
     encoder.encode(Recording { rate: recording.rate, samples }, max_tones).stream.tones
   })
 
