@@ -1,5 +1,6 @@
 // Turns a stream's tones into 16-bit samples.
 import parallel
+import ./song { Song }
 import ./stream { Stream }
 import ./tone { SampleCount, Tone, max_amplitude }
 
@@ -25,6 +26,37 @@ pub spec fn exact_sum(tones: [Tone], at: Int) -> Int {
 
 // What a listener should get: the exact sum, or full scale of the same sign if that's too loud.
 pub spec fn heard(tones: [Tone], at: Int) -> Int { max(-32_768, min(exact_sum(tones, at), 32_767)) }
+
+// A song that's taken out plays exactly as it does in the whole.
+pub proof fn song_plays_alike(stream: Stream, song: Song, at: Int) {
+  require stream.header.songs.has(song), song.start <= at < song.end
+
+  claim heard(stream.take_out(song).tones, at - song.start) == heard(stream.tones, at)
+
+  sum_of_part(song, stream.tones, at)
+}
+
+// Everything between songs plays as silence.
+pub proof fn talk_is_silent(stream: Stream, at: Int) {
+  require stream.header.songs.size > 0
+  require every song in stream.header.songs { at < song.start or song.end <= at }
+
+  claim heard(stream.tones, at) == 0
+}
+
+pub proof fn sum_of_part(song: Song, tones: [Tone], at: Int) {
+  require song.start <= at < song.end
+  require every tone in tones { song.has(tone) or not tone.overlaps(song.start, song.end) }
+
+  claim exact_sum(song.part_of(tones), at - song.start) == exact_sum(tones, at)
+
+  if tones.size > 0 {
+    (earlier, tone) = (tones[..tones.size - 1], tones[tones.size - 1])
+    sum_of_part(song, earlier, at)
+    prove song.part_of(tones) == song.part_of(earlier) + song.part_of([tone])
+    prove exact_sum(song.part_of([tone]), at - song.start) == share_of(tone, at)
+  }
+}
 
 // What's played for a sum of tones.
 pub inline fn limited(sum: Int) -> i16 { i16(sum.clamp(-32_768, 32_767)) }

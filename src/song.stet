@@ -19,7 +19,13 @@ pub fn Song.length(self) -> SampleCount { @end - @start }
 pub fn Song.has(self, tone: Tone) -> Bool { @start <= tone.start and tone.end() <= @end }
 
 // Its own tones among these, in their order, moved to start from 0.
+pub spec fn Song.part_of(self, tones: [Tone]) -> [Tone] {
+  tones.filter(tone => @has(tone)).map(tone => Tone { ..tone, start: max(tone.start - @start, 0) })
+}
+
 pub fn Song.own_tones(self, tones: [Tone]) -> List<Tone> {
+  claim result == @part_of(tones)
+
   tones.filter(tone => @has(tone)).map(tone => tone.moved(-@start))
 }
 

@@ -38,7 +38,7 @@ pub fn Stream.truncate(edit self, count: Size) { @tones.truncate(count) }
 // A stream of just one song.
 pub fn Stream.take_out(self, song: Song) -> Stream {
   claim result.header == Header { rate: @header.rate, sample_count: song.end - song.start }
-  claim result.tones == song.own_tones(@tones)
+  claim result.tones == song.part_of(@tones)
 
   header = Header { rate: @header.rate, sample_count: song.length() }
   Stream { header, tones: song.own_tones(@tones) }
