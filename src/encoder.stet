@@ -1,15 +1,16 @@
 // Turns a recording into a stream, by matching pursuit.
-part medley, proofs/encoder
+part medley, proofs/encoder, proofs/medley
 
 import ./header { Header }
+import ./player
 import ./pursuit { Step, after, all_gain, one_more }
 import ./residual { Residual }
 import ./rounds
 import ./search
-import ./song { Song }
+import ./song { Song, songs_fit }
 import ./stream { Stream }
 import ./tile { Tile, Tiled, hold }
-import ./tone { SampleRate }
+import ./tone { SampleRate, Tone, max_samples }
 import ./wav { Recording }
 
 // On the demo, this is over twice as fast as an exact search, and the error is within 0.1 dB.

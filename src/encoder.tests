@@ -2,10 +2,9 @@ import math { tau }
 import random
 import /test/plain/encoder as plain
 import /test/plain/medley as plain_medley
-import ./player
 import ./sounds { any_residual, energy_of }
 import ./stream
-import ./tone { SampleCount, Tone }
+import ./tone { SampleCount }
 
 // Encodes as the plain encoder does, and then plays each prefix of the saved bytes. Returns the
 // squared error of each, having checked that it has the full length and improves on the one before.

@@ -6,58 +6,116 @@ part of encoder
 pub fn encode_songs(take recording: Tiled, header: Header, max_tones: Size) -> Encoded {
   require header.sample_count == recording.sample_count(), header.songs.size > 0
 
-  // Each tone lowers the squared error of what's played.
-  claim result.left_of(recording.samples).always_improves()
+  spec left = result.left_of(old recording.samples)
+
+  // Each tone lowers the squared error of what's played, and the report is exact.
+  claim left.always_improves()
+  claim result.energy == header.songs.sum(song => unplayed(song, recording.samples).error())
+  claim result.energy - result.error == left.first(0).error() - left.error()
   claim result.stream.header == header and result.stream.tones.size <= max_tones
 
   start: ProofOnly<Residual> = proof_only(Residual { recording: recording.samples, tones: [] })
   excerpts = cut_into(recording, header.songs)
   energy = excerpts.sum(excerpt => excerpt.energy)
-  Encoded.new(header, energy, share_steps(header.songs, excerpts, max_tones), start)
+  medley = take_turns(Medley.new(header.songs, excerpts, start), max_tones)
+  Encoded.new(header, energy, medley.steps, start)
+}
+
+// A song's samples, with no tones yet.
+spec fn unplayed(song: Song, recording: [i16]) -> Residual {
+  Residual { recording: recording.slice(song.start, song.end) else [], tones: [] }
 }
 
 // It takes the recording, so that it's freed before the searches begin.
 fn cut_into(take recording: Tiled, songs: [Song]) -> List<Tiled> {
+  claim result.size == songs.size and every k in 0..songs.size {
+    result[k].samples == unplayed(songs[k], recording.samples).recording
+  }
+
   songs.map(song => tile.tiles_of(recording.samples_between(song.start, song.end)))
 }
 
 // The count only says where to stop, so encoding to a size gives the same stream as cutting to it.
-fn share_steps(songs: [Song], take excerpts: List<Tiled>, count: Size) -> List<Step> {
-  var medley = Medley.new(songs, excerpts)
+fn take_turns(take first: Medley, count: Size) -> Medley {
+  proved require first.steps.is_empty()
+
+  claim result.start == first.start and result.songs() == first.songs()
+  claim result.steps.size <= count
+
+  var medley = first
   while medley.steps.size < count {
     if not medley.take_turn() { break }
   }
 
-  take medley.steps
+  medley
 }
 
 // The stream's steps so far, in their places in the whole recording, and the songs' searches.
-type Medley { shares: List<Share>, steps: List<Step> }
+type Medley { shares: List<Share>, steps: List<Step>, start: ProofOnly<Residual> }
+  claim are_songs_of(@shares, @start) and all_gain(@start, @steps)
+  claim are_given(@shares, after(@start, @steps).tones)
 
-fn Medley.new(songs: [Song], take excerpts: List<Tiled>) -> Medley {
+spec fn Medley.songs(self) -> [Song] { @shares.map(share => share.song) }
+
+fn Medley.new(songs: [Song], take excerpts: List<Tiled>, start: ProofOnly<Residual>) -> Medley {
+  proved require start.tones.is_empty() and start.recording.size <= max_samples
+  proved require songs_fit(songs, start.recording.size)
+  proved require excerpts.size == songs.size and every k in 0..songs.size {
+    excerpts[k].samples == unplayed(songs[k], start.recording).recording
+  }
+
+  claim result.start == start and result.songs() == songs and result.steps.is_empty()
+
   var shares = List<Share>()
   for index, excerpt in take excerpts {
+    invariant shares.size == index and every k in 0..index {
+      shares[k].song == songs[k]
+        and shares[k].taken == 0
+        and shares[k].progress.start == unplayed(songs[k], start.recording)
+    }
+
     shares.push(Share { song: songs[index], progress: Progress.new(excerpt) })
   }
 
-  Medley { shares, steps: [] }
+  Medley { shares, steps: [], start }
 }
 
 // Takes a step from the song whose turn it is, or else searches for one. Returns false if no song
 // has any more.
 fn Medley.take_turn(edit self) -> Bool {
+  claim @start == old @start and @songs() == (old self).songs()
+  claim (old @steps).is_prefix_of(@steps) and @steps.size <= (old @steps).size + 1
+
   index = whose_turn(@shares) else return false
   if @shares[index].has_step() {
-    @steps.push(@shares[index].take_step())
+    step = @shares[index].take_step()
+    proof {
+      step_in_place(old @shares, @start, @steps, index, step)
+      one_more_given(old @shares, @shares, after(@start, @steps).tones, index, step, @start)
+      one_more(@start, @steps, step)
+    }
+
+    @steps.push(step)
   } else {
-    @shares.parallel_each((_, edit share) => share.search_ahead())
+    search_ahead(edit @shares)
+    prove every k in 0..@shares.size { @shares[k].tones() == (old @shares)[k].tones() }
   }
 
   true
 }
 
+// A short song can't keep the cores busy by itself. So when one song needs a step, they all search,
+// until they're a little ahead of the stream.
+fn search_ahead(edit shares: [Share]) {
+  claim every k in 0..shares.size { has_searched_on(shares[k], (old shares)[k]) }
+
+  shares.parallel_each((_, edit share) => share.search_until(share.taken + share.taken / 32 + 1))
+}
+
 // The song with the fewest tones so far per sample, and the earliest on a tie.
 fn whose_turn(shares: [Share]) -> Size? {
+  claim if result is some(index) { index < shares.size }
+
   var best: Size? = none
   for index, share in shares {
     if share.is_finished and not share.has_step() { continue }
@@ -75,6 +133,7 @@ type Share {
   is_finished: Bool = false,  // Whether the search has nothing left.
   taken: Size = 0,            // How many of its steps the stream has.
 }
+  claim @taken <= @progress.steps.size
 
 fn Share.has_step(self) -> Bool { @taken < @progress.steps.size }
 
@@ -83,15 +142,20 @@ fn Share.is_behind(self, other: Share) -> Bool {
 }
 
 fn Share.take_step(edit self) -> Step {
+  require @has_step()
+
+  claim (old self).is_next(result) and identical(self, Share { ..old self, taken: old @taken + 1 })
+
   step = @progress.steps[@taken]
+  if not step.tone.fits(@song.length()) { panic("a search only finds tones that fit") }
   @taken += 1
   Step { ..step, tone: step.tone.moved(@song.start) }
 }
 
-// A short song can't keep the cores busy by itself. So when one song needs a step, they all search,
-// until they're a little ahead of the stream.
-fn Share.search_ahead(edit self) {
-  while not @is_finished and @progress.steps.size <= @taken + @taken / 32 {
+fn Share.search_until(edit self, count: Int) {
+  claim has_searched_on(self, old self)
+
+  while not @is_finished and @progress.steps.size < count {
     @is_finished = not @progress.take_round(usual_caution)
   }
 }

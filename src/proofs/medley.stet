@@ -1,0 +1,140 @@
+// Why a song's steps gain as much in the whole recording as they do in the song alone.
+part of encoder
+
+// The tones that the stream has of this song, counting from the song's start.
+spec fn Share.tones(self) -> [Tone] { @progress.steps.first_items(@taken).map(step => step.tone) }
+
+// Whether these are the searches of separate songs of the recording.
+spec fn are_songs_of(shares: [Share], start: Residual) -> Bool {
+  start.tones.is_empty() and every k in 0..shares.size {
+    shares[k].song.end <= start.recording.size
+      and shares[k].progress.start == unplayed(shares[k].song, start.recording)
+      and every earlier in 0..k { shares[earlier].song.end <= shares[k].song.start }
+  }
+}
+
+// Whether these tones are just those that the songs have given.
+spec fn are_given(shares: [Share], tones: [Tone]) -> Bool {
+  (every tone in tones {
+    any k in 0..shares.size { shares[k].song.has(tone) }
+  }) and every k in 0..shares.size { shares[k].song.part_of(tones) == shares[k].tones() }
+}
+
+// Whether only their searches differ, which may have gone further.
+spec fn has_searched_on(share: Share, before: Share) -> Bool {
+  share.song == before.song
+    and share.taken == before.taken
+    and share.progress.start == before.progress.start
+    and before.progress.steps.is_prefix_of(share.progress.steps)
+}
+
+proof fn gain_in_place(song: Song, whole: Residual, own: Residual, tone: Tone, placed: Tone) {
+  require song.end <= whole.recording.size, own.recording == whole.recording[song.start..song.end]
+  require own.tones == song.part_of(whole.tones)
+  require every other in whole.tones { song.has(other) or not other.overlaps(song.start, song.end) }
+  require song.has(placed), song.part_of([placed]) == [tone]
+
+  claim whole.gain_of(placed) == own.gain_of(tone)
+
+  prove own.plus(tone).tones == song.part_of(whole.plus(placed).tones)
+  prove every at in song.start..song.end {
+    whole.sum(at) == own.sum(at - song.start)
+      and whole.plus(placed).sum(at) == own.plus(tone).sum(at - song.start)
+  } by {
+    player.sum_of_part(song, whole.tones, at)
+    player.sum_of_part(song, whole.plus(placed).tones, at)
+  }
+
+  prove every at in 0..whole.recording.size {
+    if at < song.start or song.end <= at { whole.plus(placed).sum(at) == whole.sum(at) }
+  }
+
+  same_fall(song, whole, whole.plus(placed), own, own.plus(tone), whole.recording.size)
+}
+
+// The error falls as far from `a` to `b` in the whole as from `own_a` to `own_b` in the song.
+proof fn same_fall(
+  song: Song,
+  a: Residual,
+  b: Residual,
+  own_a: Residual,
+  own_b: Residual,
+  end: Int,
+) {
+  require a.recording == b.recording, own_a.recording == own_b.recording
+  require song.end <= a.recording.size, own_a.recording == a.recording[song.start..song.end]
+  require end <= a.recording.size
+  require every at in song.start..song.end {
+    a.sum(at) == own_a.sum(at - song.start) and b.sum(at) == own_b.sum(at - song.start)
+  }
+
+  require every at in 0..a.recording.size {
+    if at < song.start or song.end <= at { b.sum(at) == a.sum(at) }
+  }
+
+  spec own_end = min(end, song.end) - song.start
+
+  claim a.error_before(end) - b.error_before(end)
+    == own_a.error_before(own_end) - own_b.error_before(own_end)
+
+  if end > 0 {
+    same_fall(song, a, b, own_a, own_b, end - 1)
+    prove a.recorded(end - 1) == b.recorded(end - 1)
+    if song.start < end <= song.end {
+      prove a.recorded(end - 1) == own_a.recorded(own_end - 1) == own_b.recorded(own_end - 1)
+      prove a.sum(end - 1) == own_a.sum(own_end - 1) and b.sum(end - 1) == own_b.sum(own_end - 1)
+    }
+  }
+}
+
+// `step` is the next one of the song at `index`, moved to its place.
+proof fn step_in_place(shares: [Share], start: Residual, steps: [Step], index: Int, step: Step) {
+  require 0 <= index < shares.size, shares[index].taken < shares[index].progress.steps.size
+  require are_songs_of(shares, start), are_given(shares, after(start, steps).tones)
+  require all_gain(start, steps), shares[index].is_next(step)
+
+  claim all_gain(start, steps + [step])
+
+  share = shares[index]
+  own = after(share.progress.start, share.progress.steps[..share.taken])
+  next = share.progress.steps[share.taken]
+  prove next.gain > 0 and next.gain == own.gain_of(next.tone)
+  prove own.tones == share.tones()
+  gain_in_place(share.song, after(start, steps), own, next.tone, step.tone)
+  one_more(start, steps, step)
+}
+
+// Whether this is its next step, moved to its place.
+spec fn Share.is_next(self, step: Step) -> Bool {
+  @progress.steps.get(@taken) is some(next)
+    and step.gain == next.gain
+    and @song.has(step.tone)
+    and @song.part_of([step.tone]) == [next.tone]
+}
+
+proof fn one_more_given(
+  before: [Share],
+  shares: [Share],
+  tones: [Tone],
+  index: Int,
+  step: Step,
+  start: Residual,
+) {
+  require 0 <= index < before.size, shares.size == before.size
+  require are_songs_of(before, start), are_given(before, tones), before[index].is_next(step)
+  require every k in 0..shares.size {
+    shares[k].song == before[k].song
+      and shares[k].progress.steps == before[k].progress.steps
+      and shares[k].taken == before[k].taken + (if k == index { 1 } else { 0 })
+  }
+
+  claim are_given(shares, tones + [step.tone])
+
+  prove every k in 0..shares.size {
+    shares[k].song.part_of(tones + [step.tone]) == shares[k].tones()
+  } by {
+    prove shares[k].song.part_of(tones + [step.tone])
+      == shares[k].song.part_of(tones) + shares[k].song.part_of([step.tone])
+    prove shares[k].song.has(step.tone) == (k == index)
+  }
+}
