@@ -14,11 +14,43 @@ pub fn encode_songs(take recording: Tiled, header: Header, max_tones: Size) -> E
   claim result.energy - result.error == left.first(0).error() - left.error()
   claim result.stream.header == header and result.stream.tones.size <= max_tones
 
+  // A song's tones are exactly those that encoding it alone gives, for that many.
+  claim every song in header.songs {
+    own = song.part_of(result.stream.tones)
+    encodes_to(unplayed(song, recording.samples).recording, own.size, own)
+  }
+
   start: ProofOnly<Residual> = proof_only(Residual { recording: recording.samples, tones: [] })
   excerpts = cut_into(recording, header.songs)
   energy = excerpts.sum(excerpt => excerpt.energy)
+  prove energy == header.songs.sum(song => unplayed(song, start.recording).error()) by {
+    prove every k, song in header.songs {
+      excerpts[k].energy == unplayed(song, start.recording).error()
+    }
+  }
+
   medley = take_turns(Medley.new(header.songs, excerpts, start), max_tones)
+  prove every k in 0..header.songs.size {
+    own = header.songs[k].part_of(after(start, medley.steps).tones)
+    encodes_to(unplayed(header.songs[k], start.recording).recording, own.size, own)
+  } by {
+    share_is_alone(medley.shares[k], medley.shares[k].taken)
+  }
+
   Encoded.new(header, energy, medley.steps, start)
+}
+
+// Whether `encode` gives just these tones for these samples, when it's asked for `count`.
+spec fn encodes_to(samples: [i16], count: Int, tones: [Tone]) -> Bool {
+  opaque
+
+  every alone: Recording {
+    every limit: Size {
+      if alone.samples == samples and limit == count and encode(alone, limit) returns encoded {
+        encoded.stream.tones == tones
+      }
+    }
+  }
 }
 
 // A song's samples, with no tones yet.
@@ -30,6 +62,7 @@ spec fn unplayed(song: Song, recording: [i16]) -> Residual {
 fn cut_into(take recording: Tiled, songs: [Song]) -> List<Tiled> {
   claim result.size == songs.size and every k in 0..songs.size {
     result[k].samples == unplayed(songs[k], recording.samples).recording
+      and is_plainly_tiled(result[k])
   }
 
   songs.map(song => tile.tiles_of(recording.samples_between(song.start, song.end)))
@@ -62,6 +95,7 @@ fn Medley.new(songs: [Song], take excerpts: List<Tiled>, start: ProofOnly<Residu
   proved require songs_fit(songs, start.recording.size)
   proved require excerpts.size == songs.size and every k in 0..songs.size {
     excerpts[k].samples == unplayed(songs[k], start.recording).recording
+      and is_plainly_tiled(excerpts[k])
   }
 
   claim result.start == start and result.songs() == songs and result.steps.is_empty()
@@ -74,7 +108,7 @@ fn Medley.new(songs: [Song], take excerpts: List<Tiled>, start: ProofOnly<Residu
         and shares[k].progress.start == unplayed(songs[k], start.recording)
     }
 
-    shares.push(Share { song: songs[index], progress: Progress.new(excerpt) })
+    shares.push(Share.new(songs[index], excerpt))
   }
 
   Medley { shares, steps: [], start }
@@ -118,7 +152,7 @@ fn whose_turn(shares: [Share]) -> Size? {
 
   var best: Size? = none
   for index, share in shares {
-    if share.is_finished and not share.has_step() { continue }
+    if share.has_dropped_out() { continue }
     if best is some(other) and not share.is_behind(shares[other]) { continue }
     best = index
   }
@@ -132,10 +166,26 @@ type Share {
   progress: Progress,
   is_finished: Bool = false,  // Whether the search has nothing left.
   taken: Size = 0,            // How many of its steps the stream has.
+  excerpt: ProofOnly<Tiled>,
+  rounds: ProofOnly<Rounds> = proof_only(Rounds { count: 0 }),
 }
   claim @taken <= @progress.steps.size
+  claim is_plainly_tiled(@excerpt) and @progress.start.recording == @excerpt.samples
+  claim has_reached(@excerpt, @rounds.count, @progress, @is_finished)
+
+fn Share.new(song: Song, take tiled: Tiled) -> Share {
+  proved require is_plainly_tiled(tiled)
+
+  claim result.song == song and result.taken == 0
+  claim result.progress.start == Residual { recording: tiled.samples, tones: [] }
+
+  excerpt: ProofOnly<Tiled> = proof_only(tiled)
+  Share { song, progress: Progress.new(tiled), excerpt }
+}
 
 fn Share.has_step(self) -> Bool { @taken < @progress.steps.size }
+
+fn Share.has_dropped_out(self) -> Bool { @is_finished and not @has_step() }
 
 fn Share.is_behind(self, other: Share) -> Bool {
   @taken * other.song.length() < other.taken * @song.length()
@@ -156,6 +206,12 @@ fn Share.search_until(edit self, count: Int) {
   claim has_searched_on(self, old self)
 
   while not @is_finished and @progress.steps.size < count {
-    @is_finished = not @progress.take_round(usual_caution)
+    invariant has_reached(@excerpt, @rounds.count, @progress, @is_finished)
+
+    if @progress.take_round(usual_caution) {
+      @rounds = proof_only(Rounds { count: @rounds.count + 1 })
+    } else {
+      @is_finished = true
+    }
   }
 }
