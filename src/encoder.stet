@@ -1,5 +1,5 @@
 // Turns a recording into a stream, by matching pursuit.
-part medley, proofs/alone, proofs/encoder, proofs/medley
+part medley, proofs/alone, proofs/encoder, proofs/medley, proofs/turns
 
 import ./header { Header }
 import ./player

@@ -20,6 +20,20 @@ pub fn encode_songs(take recording: Tiled, header: Header, max_tones: Size) -> E
     encodes_to(unplayed(song, recording.samples).recording, own.size, own)
   }
 
+  // No song has a tone that another was due first, unless that one has no more.
+  claim every song in header.songs {
+    every other in header.songs {
+      (own, others) = (song.part_of(result.stream.tones), other.part_of(result.stream.tones))
+      own.is_empty()
+        or goes_first(song, own.size - 1, other, others.size)
+        or has_no_more(other, recording.samples, result.stream.tones)
+    }
+  }
+
+  // It only stops short when no song has any more.
+  claim result.stream.tones.size == max_tones
+    or every song in header.songs { has_no_more(song, recording.samples, result.stream.tones) }
+
   start: ProofOnly<Residual> = proof_only(Residual { recording: recording.samples, tones: [] })
   excerpts = cut_into(recording, header.songs)
   energy = excerpts.sum(excerpt => excerpt.energy)
@@ -37,7 +51,27 @@ pub fn encode_songs(take recording: Tiled, header: Header, max_tones: Size) -> E
     share_is_alone(medley.shares[k], medley.shares[k].taken)
   }
 
+  prove every k in 0..header.songs.size {
+    if medley.shares[k].has_dropped_out() {
+      has_no_more(header.songs[k], start.recording, after(start, medley.steps).tones)
+    }
+  } by {
+    share_is_alone(medley.shares[k], medley.shares[k].taken + 1)
+  }
+
   Encoded.new(header, energy, medley.steps, start)
+}
+
+// Whether a song with `count` tones has fewer per sample than another, or as many and is no later.
+spec fn goes_first(song: Song, count: Int, other: Song, other_count: Int) -> Bool {
+  (own, others) = (count * (other.end - other.start), other_count * (song.end - song.start))
+  own < others or (own == others and song.start <= other.start)
+}
+
+// Whether a song has all the tones that encoding it alone can give.
+spec fn has_no_more(song: Song, recording: [i16], tones: [Tone]) -> Bool {
+  own = song.part_of(tones)
+  encodes_to(unplayed(song, recording).recording, own.size + 1, own)
 }
 
 // Whether `encode` gives just these tones for these samples, when it's asked for `count`.
@@ -74,6 +108,7 @@ fn take_turns(take first: Medley, count: Size) -> Medley {
 
   claim result.start == first.start and result.songs() == first.songs()
   claim result.steps.size <= count
+  claim result.steps.size == count or result.shares.all(share => share.has_dropped_out())
 
   var medley = first
   while medley.steps.size < count {
@@ -86,7 +121,7 @@ fn take_turns(take first: Medley, count: Size) -> Medley {
 // The stream's steps so far, in their places in the whole recording, and the songs' searches.
 type Medley { shares: List<Share>, steps: List<Step>, start: ProofOnly<Residual> }
   claim are_songs_of(@shares, @start) and all_gain(@start, @steps)
-  claim are_given(@shares, after(@start, @steps).tones)
+  claim are_given(@shares, after(@start, @steps).tones) and are_fair(@shares)
 
 spec fn Medley.songs(self) -> [Song] { @shares.map(share => share.song) }
 
@@ -119,6 +154,7 @@ fn Medley.new(songs: [Song], take excerpts: List<Tiled>, start: ProofOnly<Residu
 fn Medley.take_turn(edit self) -> Bool {
   claim @start == old @start and @songs() == (old self).songs()
   claim (old @steps).is_prefix_of(@steps) and @steps.size <= (old @steps).size + 1
+  claim result or (@steps == old @steps and @shares.all(share => share.has_dropped_out()))
 
   index = whose_turn(@shares) else return false
   if @shares[index].has_step() {
@@ -127,6 +163,7 @@ fn Medley.take_turn(edit self) -> Bool {
       step_in_place(old @shares, @start, @steps, index, step)
       one_more_given(old @shares, @shares, after(@start, @steps).tones, index, step, @start)
       one_more(@start, @steps, step)
+      stays_fair(old @shares, @shares, index)
     }
 
     @steps.push(step)
@@ -148,12 +185,37 @@ fn search_ahead(edit shares: [Share]) {
 
 // The song with the fewest tones so far per sample, and the earliest on a tie.
 fn whose_turn(shares: [Share]) -> Size? {
+  proved require every k in 0..shares.size {
+    every earlier in 0..k { shares[earlier].song.start < shares[k].song.start }
+  }
+
   claim if result is some(index) { index < shares.size }
+  claim every k in 0..shares.size {
+    shares[k].has_dropped_out() or (result is some(index) and is_before(shares, index, k))
+  }
 
   var best: Size? = none
   for index, share in shares {
+    invariant if best is some(other) { other < index }
+    invariant every k in 0..index {
+      shares[k].has_dropped_out() or (best is some(other) and is_before(shares, other, k))
+    }
+
     if share.has_dropped_out() { continue }
     if best is some(other) and not share.is_behind(shares[other]) { continue }
+    prove every k in 0..index { shares[k].has_dropped_out() or is_before(shares, index, k) } by {
+      if best is some(other) {
+        first_of_three(
+          share.song,
+          share.taken,
+          shares[other].song,
+          shares[other].taken,
+          shares[k].song,
+          shares[k].taken,
+        )
+      }
+    }
+
     best = index
   }
 

@@ -26,6 +26,7 @@ spec fn has_searched_on(share: Share, before: Share) -> Bool {
     and share.taken == before.taken
     and share.progress.start == before.progress.start
     and before.progress.steps.is_prefix_of(share.progress.steps)
+    and (share.has_dropped_out() or not before.has_dropped_out())
 }
 
 proof fn gain_in_place(song: Song, whole: Residual, own: Residual, tone: Tone, placed: Tone) {
