@@ -62,6 +62,26 @@ pub fn encode_songs(take recording: Tiled, header: Header, max_tones: Size) -> E
   Encoded.new(header, energy, medley.steps, start)
 }
 
+// The limit only says where to stop, so encoding to a size gives the same stream as cutting to it.
+pub proof fn shorter_medley_is_a_cut(recording: Tiled, header: Header, fewer: Size, more: Size) {
+  require header.sample_count == recording.sample_count(), header.songs.size > 0, fewer <= more
+
+  claim if encode_songs(recording, header, fewer) returns short
+      and encode_songs(recording, header, more) returns long {
+    short.stream.header == long.stream.header
+      and short.stream.tones == long.stream.tones.first_items(fewer)
+  }
+
+  if encode_songs(recording, header, fewer) returns _ {
+    start = Residual { recording: recording.samples, tones: [] }
+    medleys_agree(
+      Medley.new(header.songs, cut_into(recording, header.songs), proof_only(start)),
+      fewer,
+      more,
+    )
+  }
+}
+
 // Whether a song with `count` tones has fewer per sample than another, or as many and is no later.
 spec fn goes_first(song: Song, count: Int, other: Song, other_count: Int) -> Bool {
   (own, others) = (count * (other.end - other.start), other_count * (song.end - song.start))
@@ -102,7 +122,7 @@ fn cut_into(take recording: Tiled, songs: [Song]) -> List<Tiled> {
   songs.map(song => tile.tiles_of(recording.samples_between(song.start, song.end)))
 }
 
-// The count only says where to stop, so encoding to a size gives the same stream as cutting to it.
+// Takes turns until it has `count` steps, or there are no more.
 fn take_turns(take first: Medley, count: Size) -> Medley {
   proved require first.steps.is_empty()
 
