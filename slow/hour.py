@@ -1,7 +1,7 @@
 #!/usr/bin/env python3
-"""Encodes and decodes an hour of drumming with the program that $PROGRAM names.
+"""Encodes and decodes an hour of drumming with the program that $PROGRAM names, whole and as 255 songs.
 
-It takes about a minute, 1.4 GB of memory and 650 MB of temporary files.
+It takes about two minutes, 1.5 GB of memory and 650 MB of temporary files.
 """
 import os
 import pathlib
@@ -23,4 +23,10 @@ with tempfile.TemporaryDirectory() as folder:
     subprocess.run([PROGRAM, "encode", "hour.wav", "-o", "hour.drum"], check=True)
     subprocess.run([PROGRAM, "decode", "hour.drum", "-o", "played.wav"], check=True)
     assert os.path.getsize("hour.drum") == 12 + 11 * 360_000
+    assert os.path.getsize("played.wav") == os.path.getsize("hour.wav")
+
+    pathlib.Path("songs.txt").write_text("".join(f"{14 * k} {14 * k + 14} Song\n" for k in range(255)))
+    subprocess.run([PROGRAM, "encode", "hour.wav", "--songs", "songs.txt", "-o", "songs.drum"], check=True)
+    subprocess.run([PROGRAM, "decode", "songs.drum", "-o", "played.wav"], check=True)
+    assert os.path.getsize("songs.drum") == 13 + 255 * 13 + 11 * 255 * 1400
     assert os.path.getsize("played.wav") == os.path.getsize("hour.wav")
