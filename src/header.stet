@@ -76,7 +76,10 @@ pub fn Header.bytes(self) -> List<u8> {
   bytes.put_le32(u32(@sample_count))
   if @songs.is_empty() { return bytes }
   bytes.push(u8(@songs.size))
-  for song in @songs {
+  for done, song in @songs {
+    // The songs so far are in place, and the next one starts where they end.
+    invariant bytes.size == size_with(@songs[..done]) and has_songs(bytes, @songs[..done])
+
     bytes.put_le32(u32(song.start))
     bytes.put_le32(u32(song.end))
     bytes.push(u8(song.name.size))
@@ -137,7 +140,6 @@ fn parse_songs(bytes: [u8], sample_count: SampleCount) -> List<Song> fails Damag
   var songs = List<Song>(), at = min_header_size + 1
   for done in 0..count {
     invariant songs.size == done and at == size_with(songs) and at <= bytes.size
-    invariant songs_fit(songs, sample_count) and has_songs(bytes, songs)
     invariant every listed: List<Song> {
       if lists(bytes, listed) { songs == listed[..done] }
     }

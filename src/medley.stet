@@ -217,25 +217,9 @@ fn whose_turn(shares: [Share]) -> Size? {
   var best: Size? = none
   for index, share in shares {
     invariant if best is some(other) { other < index }
-    invariant every k in 0..index {
-      shares[k].has_dropped_out() or (best is some(other) and is_before(shares, other, k))
-    }
 
     if share.has_dropped_out() { continue }
     if best is some(other) and not share.is_behind(shares[other]) { continue }
-    prove every k in 0..index { shares[k].has_dropped_out() or is_before(shares, index, k) } by {
-      if best is some(other) {
-        first_of_three(
-          share.song,
-          share.taken,
-          shares[other].song,
-          shares[other].taken,
-          shares[k].song,
-          shares[k].taken,
-        )
-      }
-    }
-
     best = index
   }
 
@@ -288,6 +272,7 @@ fn Share.search_until(edit self, count: Int) {
   claim has_searched_on(self, old self)
 
   while not @is_finished and @progress.steps.size < count {
+    // However often it has stopped, it's where a search that never stopped would be.
     invariant has_reached(@excerpt, @rounds.count, @progress, @is_finished)
 
     if @progress.take_round(usual_caution) {

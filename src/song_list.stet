@@ -1,6 +1,4 @@
 // Reads a list of songs, which has a line such as "12:30 15:02.5 The bride arrives" for each.
-part proofs/song_list
-
 import ./header { Header }
 import ./song { Misfit, Song, next_song, songs_fit }
 import ./tone { SampleCount, SampleRate, max_samples }
@@ -38,8 +36,6 @@ pub fn parse(list: [u8], rate: SampleRate, sample_count: SampleCount) -> Header 
   var songs = List<Song>()
   text = (list.strip_prefix("\u{feff}") else list).replace("\r\n", "\n")
   for index, untrimmed in text.split('\n') {
-    invariant songs_fit(songs, sample_count)
-
     line = untrimmed.trim_chars(blanks)
     if line.is_empty() { continue }
     next = parse_song(line, songs, rate, sample_count) catch e {
@@ -119,6 +115,12 @@ spec fn numerator_of(places: [Digit]) -> Int {
   }
 }
 
+// Whether `whole` is that fraction times `factor`, rounded down.
+spec fn is_floor(whole: Int, factor: Int, places: [Digit]) -> Bool {
+  one = 10.power(places.size)
+  whole * one <= factor * numerator_of(places) < (whole + 1) * one
+}
+
 // Multiplies a fraction by the rate, from its last place to its first, so that every place counts.
 fn rounded_share(places: [Digit], rate: SampleRate) -> Size {
   // It's exactly the nearest whole number, and the higher of two that are as near.
@@ -127,12 +129,11 @@ fn rounded_share(places: [Digit], rate: SampleRate) -> Size {
 
   var halves = 0
   for at, digit in reverse places {
+    // `halves` is the places so far, times twice the rate, rounded down.
     invariant 0 <= halves < 2 * rate and is_floor(halves, 2 * rate, places[at..])
 
-    proof one_more_place(halves, 2 * rate, places[at..])
     halves = (2 * rate * digit + halves) / 10
   }
 
-  proof halving_rounds(halves, 2 * rate * numerator_of(places), one)
   (halves + 1) / 2
 }

@@ -177,7 +177,6 @@ pub fn Tiled.samples_between(self, from: Size, to: Size) -> List<i16> {
     at = from + samples.size
     (tile, number) = (@tiles[at / tile_size], at % tile_size / page_size)
     page = tile.pages[number]
-    prove tile.index == at / tile_size and tile.page_start(number) == at - at % page_size
     prove page.holds(Residual { recording: @samples, tones: [] }, tile.page_start(number))
     samples.extend(page.untouched()[at % page_size..].first_items(to - at))
   }

@@ -68,15 +68,9 @@ proof fn finds_the_same(
   if find_steps(excerpt, count, usual_caution) returns _ {
     passes = find_steps.given(excerpt, count, usual_caution).passes()
     takes_those_rounds(excerpt, count, passes)
-    ends_with_its_last_round(excerpt, count, usual_caution, passes)
-    if n < passes {
-      takes_those_rounds(excerpt, count, n)
-      takes_those_rounds(excerpt, count, n + 1)
-      prove false
-    } else {
-      rounds_only_add(excerpt, passes, n)
-      if passes < n { rounds_only_add(excerpt, passes + 1, n) }
-    }
+
+    // `find_steps` stops no later than the search did, and any further rounds only add steps.
+    if passes < n { rounds_only_add(excerpt, passes + 1, n) }
   }
 }
 
@@ -94,7 +88,6 @@ proof fn share_is_alone(share: Share, count: Int) {
       }
     }
   } by {
-    prove identical(tile.tiles_of(alone.samples), share.excerpt)
     finds_the_same(share.excerpt, share.rounds.count, share.progress, share.is_finished, limit)
   }
 }

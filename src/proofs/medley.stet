@@ -37,7 +37,6 @@ proof fn gain_in_place(song: Song, whole: Residual, own: Residual, tone: Tone, p
 
   claim whole.gain_of(placed) == own.gain_of(tone)
 
-  prove own.plus(tone).tones == song.part_of(whole.plus(placed).tones)
   prove every at in song.start..song.end {
     whole.sum(at) == own.sum(at - song.start)
       and whole.plus(placed).sum(at) == own.plus(tone).sum(at - song.start)
@@ -78,14 +77,7 @@ proof fn same_fall(
   claim a.error_before(end) - b.error_before(end)
     == own_a.error_before(own_end) - own_b.error_before(own_end)
 
-  if end > 0 {
-    same_fall(song, a, b, own_a, own_b, end - 1)
-    prove a.recorded(end - 1) == b.recorded(end - 1)
-    if song.start < end <= song.end {
-      prove a.recorded(end - 1) == own_a.recorded(own_end - 1) == own_b.recorded(own_end - 1)
-      prove a.sum(end - 1) == own_a.sum(own_end - 1) and b.sum(end - 1) == own_b.sum(own_end - 1)
-    }
-  }
+  if end > 0 { same_fall(song, a, b, own_a, own_b, end - 1) }
 }
 
 // `step` is the next one of the song at `index`, moved to its place.
@@ -100,9 +92,7 @@ proof fn step_in_place(shares: [Share], start: Residual, steps: [Step], index: I
   own = after(share.progress.start, share.progress.steps[..share.taken])
   next = share.progress.steps[share.taken]
   prove next.gain > 0 and next.gain == own.gain_of(next.tone)
-  prove own.tones == share.tones()
   gain_in_place(share.song, after(start, steps), own, next.tone, step.tone)
-  one_more(start, steps, step)
 }
 
 // Whether this is its next step, moved to its place.

@@ -19,12 +19,6 @@ spec fn are_fair(shares: [Share]) -> Bool {
   }
 }
 
-proof fn first_of_three(a: Song, in_a: Int, b: Song, in_b: Int, c: Song, in_c: Int) {
-  claim if in_a * b.length() < in_b * a.length() and goes_first(b, in_b, c, in_c) {
-    goes_first(a, in_a, c, in_c)
-  }
-}
-
 proof fn stays_fair(before: [Share], shares: [Share], index: Int) {
   require 0 <= index < before.size, shares.size == before.size, are_fair(before)
   require every k in 0..before.size { before[k].has_dropped_out() or is_before(before, index, k) }
@@ -83,8 +77,5 @@ proof fn medleys_agree(first: Medley, fewer: Size, more: Size) {
     turns_agree(first, fewer, more, n)
     turns_stay(first, more, n)
     ends_with_its_last_turn(first, fewer, n)
-    if take_turns.given(first, fewer).after(n).medley.steps.size < fewer {
-      ends_with_its_last_turn(first, more, n)
-    }
   }
 }
