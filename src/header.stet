@@ -36,6 +36,13 @@ pub fn Header.coded_samples(self) -> Int {
 
 // Whether a tone lies inside the recording. With songs, that means wholly inside one of them.
 pub fn Header.has_room_for(self, tone: Tone) -> Bool {
+  claim result
+    == if @songs.is_empty() {
+      tone.end() <= @sample_count
+    } else {
+      any song in @songs { song.start <= tone.start and tone.end() <= song.end }
+    }
+
   tone.fits(@sample_count) and (@songs.is_empty() or @songs.any(song => song.has(tone)))
 }
 
