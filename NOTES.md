@@ -1,9 +1,11 @@
 # Notes
 
 ## Open questions about the spec
-- **Does the warning about channels that cancel measure only the songs?** Taken as no: the ticket says
-  that of the report alone. So loud talk can hide a lead that was wired backwards for one song.
-- **Are `.5` and `5.` times?** Taken as no: a fraction has digits on both sides of its point.
+- **What if a file that `split` would replace is the stream that it's splitting?** The ticket replaces
+  any file of that name, but rule 6 outranks it. Taken as a file that can't be saved: `split` stops
+  there and exits with 1, and the songs before it stay saved.
+- **What if a song's file name is taken by a symbolic link?** Also taken as a file that can't be saved.
+  Following the link could change another file, or put two songs in one.
 
 ## Rules that must always hold
 1. A longer piece of a stream is always closer to the recording: each tone, as it's rounded and
@@ -25,6 +27,8 @@
     exactly as it does in the whole.
 11. At every size, songs share the tones by length, however soft they are, until one has no more.
     Each next tone comes from the song with the fewest so far per sample, the earliest on a tie.
+12. Each file that `split` saves has exactly the bytes that `cut --song N` gives at the same size.
+13. Whatever the songs are called, no two share a file, and each file is directly in the folder.
 
 ## Other rules
 - Channels are averaged into one 16-bit channel, so that every byte goes to the drum. Sound that's in
@@ -34,6 +38,8 @@
   energies are those of the file's own samples, before they're rounded to 16 bits or held at full
   scale. They're added up in floating point, so a long or 32-bit recording that's within a rounding
   error of a tenth may go either way. Silence and a single channel never get this warning.
+- That warning measures the whole recording even when only its songs are encoded. So loud talk can
+  hide a lead that was wired backwards for one song.
 - A tone must fit whole in the recording. A stroke that the recording cuts off is described by
   several shorter tones.
 - The error that has to fall is that of what's played: between the 16-bit recording and the 16-bit
@@ -78,6 +84,7 @@
 - A time in a list of songs is seconds, M:SS or H:MM:SS. Its first number and its fraction can have
   any number of digits, so `90:00` is an hour and a half. It's rounded exactly to the nearest sample,
   halves up, and songs are judged after that rounding. A song stops just before its end sample.
+- A time's fraction has digits on both sides of its point, so `.5` and `5.` aren't times.
 - There are 1 to 255 songs, in order, inside the recording, none empty or overlapping. A name has 1 to
   255 bytes of UTF-8 and no control characters, which are U+0000 to U+001F and U+007F to U+009F. So a
   tab inside a name is refused. Two songs can have the same name.
@@ -85,6 +92,15 @@
   for both the list and the recording exits with 2.
 - `--song` takes digits alone. A song that the stream doesn't have exits with 1, however large its
   number is. One whose tones haven't arrived yet is taken out as silence of its length.
+- `split` calls a file by the song's number, a space, its name and `.drum`. The number has two digits,
+  or three if the stream has 100 songs or more. Each of `/ \ : * ? " < > |` becomes `_`, and the name is
+  shortened to the whole code points in its first 100 bytes. Nothing else in it changes.
+- `split` saves the songs in order, even those with no tones yet, and prints each file's name once it's
+  saved. It replaces a file of that name and leaves all others alone. A partial or damaged stream gets
+  its warning once.
+- `split` exits with 1 and saves nothing if the stream has no songs or the folder doesn't exist. It
+  stops with 1 at the first file that it can't save, or name that it can't print. Leaving out `-o`, or
+  giving `-o -`, exits with 2.
 - An output file is written whole or not at all, and replaces any file of that name. It's refused if
   it's the input, whether that's named or comes by `<`. The command can't see which file is behind a
   pipe or `<>`, and doesn't check where the shell sends standard output.
