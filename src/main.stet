@@ -3,7 +3,9 @@ import cli
 import error
 import io
 import settings
+import system
 import ./encoder
+import ./file_name { file_name }
 import ./header { Header, min_header_size }
 import ./listing
 import ./player
@@ -15,11 +17,16 @@ import ./wav
 
 // Nothing is saved over the input, whether that's named or is redirected to standard input.
 claim before io.save_or_print(to, _) {
+  if to is some(output) { differs_from_inputs(output) }
+}
+
+claim before io.save(output, _, _) { differs_from_inputs(output) }
+
+spec fn differs_from_inputs(output: Path) -> Bool {
   every io.reader_or_stdin(from) returned _ {
-    match (from, to) {
-      (some(input), some(output)) => io.is_same_file(input, output) returned false
-      (none, some(output)) => differs_from_stdin(output)
-      (_, none) => true
+    match from {
+      some(input) => io.is_same_file(input, output) returned false
+      none => differs_from_stdin(output)
     }
   }
 }
@@ -34,7 +41,12 @@ spec fn differs_from_stdin(output: Path) -> Bool {
   }
 }
 
-claim never uses files except [files.read, io.save_or_print]
+// That only tells which file standard input is while none of it has been read.
+claim before Stdin.stat_file() {
+  every io.reader_or_stdin(from) returned _ { from is not none }
+}
+
+claim never uses files except [files.read, io.save, io.save_or_print]
 
 const default_tones_per_second = 100
 
@@ -43,6 +55,7 @@ const default_tones_per_second = 100
 type Command =
   | encode(wav: cli.FileOrDash, Encode)     // turn a WAV file into a stream of tones
   | cut(stream: cli.FileOrDash, Cut)        // keep the tones that fit in a smaller size
+  | split(stream: cli.FileOrDash, Split)    // save each song in a file of its own
   | decode(stream: cli.FileOrDash, Decode)  // turn a stream, or the start of one, into a WAV file
   | list(stream: cli.FileOrDash)            // print a stream's tones
 
@@ -57,6 +70,11 @@ data Cut {
   size: StreamSize?,    // the most bytes to keep, such as 5000 or 20K (required without --song)
   song: SongNumber?,    // take out just this song, counting from 1
 } where size is not none or song is not none, "--size is needed"
+
+data Split {
+  out: cli.File,      // the folder to save them in, which has to exist
+  size: StreamSize?,  // the most bytes to keep of each song, such as 5000 or 20K
+}
 
 data Decode {
   out: cli.FileOrDash,  // the WAV file to write
@@ -73,6 +91,7 @@ Cut is cli.Cli {
   out as "-o --out FILE", size as "-s --size BYTES", song as "--song N"
 }
 
+Split is cli.Cli { out as "-o --out FOLDER", size as "-s --size BYTES" }
 Decode is cli.Cli { out as "-o --out FILE", song as "--song N" }
 
 // It's kept as text, because a number that's too large for an Int is still just a missing song.
@@ -118,16 +137,27 @@ fn StreamSize.tones_after(self, header: Header) -> Size {
 
 fn read_all(from: Path?) -> List<u8> { io.reader_or_stdin(from).read_all() }
 
-fn refuse_overwriting(from: Path?, to: Path?) {
-  if to is some(output) and is_input(output, from) {
+// Where an input comes from.
+type Origin = named(Path) | redirected(system.Stat) | piped
+
+// Ask this before reading, since standard input always looks like a pipe once it's been read.
+fn origin_of(from: Path?) -> Origin {
+  if from is some(path) { return :named(path) }
+  if Stdin.stat_file() is :ok(file) { :redirected(file) } else { :piped }
+}
+
+fn refuse_overwriting(origin: Origin, to: Path?) {
+  if to is some(output) and is_input(output, origin) {
     fail error.other("the output would replace the input")
   }
 }
 
-fn is_input(path: Path, from: Path?) -> Bool {
-  if from is some(input) { return io.is_same_file(input, path) }
-  :ok(redirected) = Stdin.stat_file() else return false
-  io.stat(path) is some(file) and file.is_same_file(redirected)
+fn is_input(path: Path, origin: Origin) -> Bool {
+  match origin {
+    :named(input) => io.is_same_file(input, path)
+    :redirected(input) => io.stat(path) is some(file) and file.is_same_file(input)
+    :piped => false
+  }
 }
 
 // A stream that's damaged after its header, or stops partway through a tone, still plays.
@@ -195,12 +225,12 @@ fn read_recording(from: Path?) -> (Tiled, SampleRate) {
 // The list is read first, since a recording can take a while.
 fn read_list(list: cli.FileOrDash?, to: Path?) -> List<u8>? {
   from = (try list).path()
-  refuse_overwriting(from, to)
+  refuse_overwriting(origin_of(from), to)
   read_all(from)
 }
 
 fn encode(from: Path?, to: Path?, size: StreamSize?, songs: cli.FileOrDash?) {
-  refuse_overwriting(from, to)
+  refuse_overwriting(origin_of(from), to)
   list_bytes = read_list(songs, to)
   (recording, rate) = read_recording(from) catch wav.Problem(problem) {
     fail error.other("can't read the recording: {problem}")
@@ -230,19 +260,43 @@ fn encode(from: Path?, to: Path?, size: StreamSize?, songs: cli.FileOrDash?) {
   io.print_error(listing.summarize(encoded))
 }
 
+fn bytes_within(take kept: Stream, size: StreamSize?) -> List<u8> {
+  if size is some(limit) { kept.truncate(limit.tones_after(kept.header)) }
+  kept.bytes()
+}
+
 fn cut(from: Path?, to: Path?, size: StreamSize?, song: SongNumber?) {
   claim never panics
 
-  refuse_overwriting(from, to)
-  var kept = read_part(from, song)
-  if size is some(limit) { kept.truncate(limit.tones_after(kept.header)) }
-  io.save_or_print(to, add => add(kept.bytes()))
+  refuse_overwriting(origin_of(from), to)
+  bytes = bytes_within(read_part(from, song), size)
+  io.save_or_print(to, add => add(bytes))
+}
+
+fn split(from: Path?, folder: Path, size: StreamSize?) {
+  claim never panics
+
+  found = io.stat(folder) else fail io.error(folder, :missing)
+  if found.kind is not :folder { fail io.error(folder, :not_folder) }
+  origin = origin_of(from)
+  whole = read_stream(from)
+  songs = whole.header.songs
+  if songs.is_empty() { fail error.other("the stream has no songs") }
+  for index, song in songs {
+    name = file_name(songs, index)
+
+    // Without decoding, a Path would take some private-use characters as escapes for other bytes.
+    to: Path = "{folder}/{system.decode_file_name(name.bytes)}"
+    refuse_overwriting(origin, to)
+    io.save(to, bytes_within(whole.take_out(song), size))
+    io.write_stdout("{name}\n")
+  }
 }
 
 fn decode(from: Path?, to: Path?, song: SongNumber?) {
   claim never panics
 
-  refuse_overwriting(from, to)
+  refuse_overwriting(origin_of(from), to)
   coded = read_part(from, song)
   io.save_or_print(to, add => {
     add(wav.header(coded.header.rate, coded.header.sample_count))
@@ -260,6 +314,7 @@ fn run(command: Command) {
   match command {
     :encode(input, options) => encode(input.path(), options.out.path(), options.size, options.songs)
     :cut(input, options) => cut(input.path(), options.out.path(), options.size, options.song)
+    :split(input, options) => split(input.path(), options.out.path(), options.size)
     :decode(input, options) => decode(input.path(), options.out.path(), options.song)
     :list(input) => list(input.path())
   }

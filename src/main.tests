@@ -1,8 +1,10 @@
 // These tests run the real main on a simulated machine.
 import codec
 import server/scenarios {
-  CommandResult, check_all_or_nothing, read_file_bytes, run_command, write_file,
+  CommandResult, check_all_or_nothing, main_host, read_file, read_file_bytes, run_command,
+  write_file,
 }
+import ./song { Song }
 import ./tone { Tone }
 
 // Two tones in a quarter of a second.
@@ -394,19 +396,22 @@ test "list shows each song, with the tones that it has so far" with scenarios {
   })
 }
 
-test "cut takes out one song, and a size then limits the new stream" with scenarios {
-  blessing = concat([
+// Its second song, taken out.
+fn blessing() -> List<u8> {
+  concat([
     from_hex("474453310010000040000000"),
     from_hex("000000000800017800207f"),
     from_hex("200000000600016800207f"),
     from_hex("080000000400015800207f"),
   ])
+}
 
+test "cut takes out one song, and a size then limits the new stream" with scenarios {
   with_tool(() => {
     write_file("day.drum", day_stream())
     for (options, kept) in [("2", 45), ("02", 45), ("2 --size 44", 34), ("2 --size 12", 12)] {
       expect run_command("cut day.drum --song {options} -o out") == CommandResult {}
-      expect saved("out") == blessing[..kept]
+      expect saved("out") == blessing()[..kept]
     }
   })
 }
@@ -465,6 +470,170 @@ test "a missing song exits with 1, and what isn't a song's number with 2" with s
 
     expect run_command("cut day.drum -o out") == wrong_usage("--size is needed")
     expect read_file_bytes("out") is none
+  })
+}
+
+// The same tones, with these songs.
+fn stream_with(songs: [(Int, Int, Str)]) -> List<u8> {
+  listed = songs.map(((start, end, name)) => Song { start, end, name })
+  Header { rate: 4096, sample_count: 120, songs: listed }.bytes() + day_stream()[46..]
+}
+
+fn wedding() -> List<u8> {
+  stream_with([(0, 48, "Welcome"), (48, 112, "The bride arrives")])
+}
+
+const welcome = "01 Welcome.drum"
+const bride = "02 The bride arrives.drum"
+
+// The folder songs/ has one file of its own.
+fn with_folder(scene: fn()) {
+  with_tool(() => {
+    write_file("day.drum", wedding())
+    write_file("songs/other", "left alone")
+    scene()
+    expect read_file("songs/other") == "left alone"
+  })
+}
+
+// The files that have come into songs/, at any depth.
+fn new_files() -> List<Text> {
+  paths = main_host().edit_disk(disk => disk.files.keys())
+  paths
+    .filter_map(path => Text(try path.strip_prefix("songs/")))
+    .filter(name => name != "other")
+    .sorted()
+}
+
+test "split saves each song, and replaces a file of its name" with scenarios {
+  with_folder(() => {
+    write_file("songs/{bride}", "an older file")
+    for (option, kept) in [("", 45), ("--size 44", 34), ("-s 12", 12), ("--size 1K", 45)] {
+      expect run_command("split day.drum -o songs {option}")
+        == CommandResult { stdout: "{welcome}\n{bride}\n" }
+      expect saved("songs/{bride}") == blessing()[..kept]
+      expect new_files() == [welcome, bride]
+    }
+  })
+}
+
+test "split gives awkward names a file each" with scenarios {
+  long = "drum ".repeat(19) + "fina"
+  header = Header {
+    rate: 4096,
+    sample_count: 120,
+    songs: [
+      Song { start: 0, end: 48, name: "../Ìyàwó dé" },
+      Song { start: 48, end: 64, name: `Who: "Ade"?` },
+      Song { start: 64, end: 80, name: `Who: "Ade"?` },
+      Song { start: 80, end: 96, name: `a\b*<c>|d` },
+      Song { start: 96, end: 112, name: "{long}é!" },
+    ],
+  }
+
+  tones = concat([
+    from_hex("000000000600017800207f"),
+    from_hex("300000000400017800207f"),
+    from_hex("100000000600016800207f"),
+    from_hex("080000000400015800207f"),
+    from_hex("600000000400016000207f"),
+  ])
+
+  names: List<Text> = [
+    "01 .._Ìyàwó dé.drum",
+    "02 Who_ _Ade__.drum",
+    "03 Who_ _Ade__.drum",
+    "04 a_b__c__d.drum",
+    "05 {long}.drum",
+  ]
+
+  with_tool(() => {
+    expect run_command("split - --size 44 -o .", input: header.bytes() + tones)
+      == CommandResult { stdout: names.join("\n") + "\n" }
+    expect saved(names[0])
+      == concat([from_hex("474453310010000030000000"), tones[..11], tones[22..33]])
+    expect names.map(name => saved(name).size) == [34, 23, 12, 12, 23]
+  })
+}
+
+test "split warns once of a partial download, and saves songs with no tones" with scenarios {
+  with_folder(() => {
+    expect run_command("split - -o songs", input: wedding()[..71])
+      == CommandResult { stdout: "{welcome}\n{bride}\n", stderr: partway }
+    expect saved("songs/{bride}") == from_hex("474453310010000040000000")
+  })
+}
+
+test "split saves just what cut gives, whatever the names, the size and the damage" (
+  songs: [Song; 3],
+  lost: u8,
+  added: List<u8>,
+  size: u8?,
+) with scenarios {
+  whole = stream_with([(0, 48, songs[0].name), (48, 112, songs[1].name), (115, 120, songs[2].name)])
+  input = whole[..whole.size - lost % 56] + added
+  option = if size is some(bytes) { "--size {12 + bytes % 40}" } else { "" }
+  with_folder(() => {
+    outcome = run_command("split - -o songs {option}", input: input)
+    names = outcome.stdout.lines().map(line => system.decode_file_name(line.bytes))
+    expect outcome.exit_code == 0 and names.size == 3 and new_files() == names
+    for index, name in names {
+      expect run_command("cut - --song {index + 1} -o out {option}", input: input)
+        == CommandResult { stderr: outcome.stderr }
+      expect saved("songs/{name}") == saved("out") and not name.has('/')
+    }
+  })
+}
+
+test "split saves nothing without songs or a folder" with scenarios {
+  with_folder(() => {
+    expect run_command("split in.drum -o songs") == failure("the stream has no songs")
+    expect run_command("split - -o songs", input: wedding()[..54])
+      == failure("can't read the stream: it ends inside its header")
+    expect run_command("split day.drum -o songs/missing")
+      == failure("\"songs/missing\": no such file or folder")
+    expect run_command("split day.drum -o songs/other")
+      == failure("\"songs/other\": it isn't a folder")
+    expect run_command("split day.drum") == wrong_usage("--out is needed")
+    expect run_command("split day.drum -o -") == wrong_usage(
+      "--out: - isn't accepted in place of a file. For a file with that name, write ./-"
+    )
+    expect run_command("split day.drum -o songs -s 11")
+      == wrong_usage("--size must be a size of at least 12 bytes, such as 5000 or 20K")
+    expect new_files().is_empty()
+  })
+}
+
+test "split stops at a file that it can't save, such as its own input" with scenarios {
+  three = stream_with([(0, 48, "A"), (48, 112, "B"), (112, 120, "C")])
+  (input, message) = each(
+    ("02 B.drum", "the output would replace the input"),
+    ("02 B.drum/inside", "\"songs/02 B.drum\": it's a folder"),
+  )
+
+  with_folder(() => {
+    write_file("songs/{input}", three)
+    expect run_command("split './songs/{input}' -o songs")
+      == CommandResult { ..failure(message), stdout: "01 A.drum\n" }
+    expect new_files() == ["01 A.drum", input] and saved("songs/{input}") == three
+  })
+}
+
+test "whatever fails, split leaves whole files, and prints only those it saved" with scenarios {
+  with_folder(() => {
+    write_file("songs/{bride}", "an older file")
+    expect run_command("cut day.drum --song 1 -o first") == CommandResult {}
+    failing = each(0..20)
+    main_host().edit_disk(disk => { disk.failing_changes = [failing] })
+    outcome = run_command("split day.drum -o songs")
+    (first, second) = (read_file_bytes("songs/{welcome}"), saved("songs/{bride}"))
+    expect first is none or first == saved("first")
+    expect second == "an older file".bytes or second == blessing()
+    match outcome.stdout.lines().size {
+      0 => expect outcome.exit_code == 1 and second != blessing()
+      1 => expect outcome.exit_code == 1 and first is not none
+      else => expect outcome.exit_code == 0 and first is not none and second == blessing()
+    }
   })
 }
 

@@ -20,3 +20,19 @@ for command in encode "cut -s 23" decode; do
   "$PROGRAM" $command - -o kept <"$input"
   "$PROGRAM" $command "$input" -o - | cmp - kept
 done
+
+# split only learns its files' names from the stream, after it has read it.
+mkdir songs
+printf '0 0.2 A\n0.2 0.4 B\n' | "$PROGRAM" encode encode.in --songs - -o day.drum
+cp day.drum "songs/02 B.drum"
+ln -sf "songs/02 B.drum" link
+for input in - link /dev/stdin; do
+  status=0
+  "$PROGRAM" split "$input" -o songs <link >names 2>message || status=$?
+  cmp day.drum "songs/02 B.drum"
+  test "$status $(cat names message)" = "1 01 A.drum
+drumcode: the output would replace the input"
+done
+
+"$PROGRAM" split - -o songs <day.drum
+"$PROGRAM" cut day.drum --song 2 -o - | cmp - "songs/02 B.drum"
