@@ -12,7 +12,7 @@ import ./player
 import ./song_list
 import ./stream { Stream, tones_within }
 import ./tile { Tiled, Tiler }
-import ./tone { SampleRate }
+import ./tone { SampleRate, Tone }
 import ./wav
 
 // Nothing is saved over the input, whether that's named or is redirected to standard input.
@@ -260,9 +260,23 @@ fn encode(from: Path?, to: Path?, size: StreamSize?, songs: cli.FileOrDash?) {
   io.print_error(listing.summarize(encoded))
 }
 
+// What `cut` and `split` both save of a stream.
 fn bytes_within(take kept: Stream, size: StreamSize?) -> List<u8> {
+  claim if succeeds { is_cut(result, (old kept).header, (old kept).tones, size) }
+
   if size is some(limit) { kept.truncate(limit.tones_after(kept.header)) }
   kept.bytes()
+}
+
+// Whether the bytes are just this header and as many of these tones as fit in the size.
+spec fn is_cut(bytes: [u8], header: Header, tones: [Tone], size: StreamSize?) -> Bool {
+  count = if size is some(limit) {
+    ((limit.bytes - header.size()) / 11).clamp(0, tones.size)
+  } else {
+    tones.size
+  }
+
+  bytes.size == header.size() + 11 * count and stream.holds(bytes, header, tones[..count])
 }
 
 fn cut(from: Path?, to: Path?, size: StreamSize?, song: SongNumber?) {
@@ -273,8 +287,34 @@ fn cut(from: Path?, to: Path?, size: StreamSize?, song: SongNumber?) {
   io.save_or_print(to, add => add(bytes))
 }
 
+// Without decoding, a Path would take some private-use characters as escapes for other bytes.
+fn path_in(folder: Path, name: Str) -> Path { "{folder}/{system.decode_file_name(name.bytes)}" }
+
 fn split(from: Path?, folder: Path, size: StreamSize?) {
   claim never panics
+
+  // Each save is of the next song, taken out and cut to the size, under its name in the folder.
+  claim before io.save(to, bytes, _) {
+    any read_stream(source) returned whole {
+      (songs, index) = (whole.header.songs, io.save.calls.size)
+      source == from
+        and index < songs.size
+        and to == path_in(folder, file_name(songs, index))
+        and is_cut(
+          bytes,
+          Header { rate: whole.header.rate, sample_count: songs[index].length() },
+          songs[index].part_of(whole.tones),
+          size,
+        )
+    }
+  }
+
+  // It only succeeds once it has saved every song.
+  claim if succeeds {
+    any read_stream(_) returned whole {
+      io.save.calls.size == whole.header.songs.size > 0 and io.save never failed
+    }
+  }
 
   found = io.stat(folder) else fail io.error(folder, :missing)
   if found.kind is not :folder { fail io.error(folder, :not_folder) }
@@ -284,9 +324,7 @@ fn split(from: Path?, folder: Path, size: StreamSize?) {
   if songs.is_empty() { fail error.other("the stream has no songs") }
   for index, song in songs {
     name = file_name(songs, index)
-
-    // Without decoding, a Path would take some private-use characters as escapes for other bytes.
-    to: Path = "{folder}/{system.decode_file_name(name.bytes)}"
+    to = path_in(folder, name)
     refuse_overwriting(origin, to)
     io.save(to, bytes_within(whole.take_out(song), size))
     io.write_stdout("{name}\n")

@@ -55,7 +55,7 @@ pub fn tones_within(header: Header, size: Size) -> Size {
 pub fn Stream.size(self) -> Int { @header.size() + @tones.size * tone_size }
 
 // Whether the bytes start with this header and these tones.
-spec fn holds(bytes: [u8], header: Header, tones: [Tone]) -> Bool {
+pub spec fn holds(bytes: [u8], header: Header, tones: [Tone]) -> Bool {
   bytes.size >= header.size() + tones.size * tone_size
     and header.begins(bytes)
     and every index in 0..tones.size { tone_at(bytes, header.size(), index) == tones[index] }
