@@ -59,3 +59,45 @@ made 30 seconds into nearly seven hours.
   places, and odd names.
 - **The rest:** the longest stream that a header allows, the commands piped into each other, other
   spellings of the input's path as the output, and README.md's table of sizes.
+
+## 2027-01-09, a second review, of commit b398d74
+No new bug was found. The code hasn't changed since the review above, and **its bug is still there**.
+
+### For the owner to decide
+None of these breaks a rule in NOTES.md, but each could hurt a user. drums.wav is README.md's.
+1. **Should `decode` replace the original recording, unasked?** `decode drums.drum -o drums.wav` is the
+   obvious thing to type. It swaps the only full copy for the lossy one, with no message and exit 0.
+   For a 16-bit mono file, even the size stays the same, so the loss is easy to miss.
+2. **Should there be a click where two songs touch?** Every tone fades out inside its song, so a stroke
+   that rings across the join drops out and jumps back. With the songs `0 9 One` and `9 30 Two`, the
+   decoded sound jumps by 7,103 in one sample at 9 s, which is over a fifth of full scale. The recording
+   moves by 21 there, and by 10 when it's encoded without songs. At ten times the size, it's still 2,635.
+3. **Should silence count toward the default size?** A recorder that loses power may leave zeros in the
+   space that it had set aside. drums.wav with a stated size of 0 and 300 MB of zeros after it took
+   113 seconds, nearly all on one core, and gave 3.8 MB. Alone, it takes under a second and gives 33 KB.
+4. **Should RF64 files be read?** That's the form of WAV file that's used past 4 GB, which is about two
+   hours of 24-bit stereo at 96 kHz. One is refused with "it isn't a WAV file", however short it is.
+5. **Should sound in a second `data` chunk get a warning?** It's skipped as a tag. An empty `data` chunk
+   followed by a full one gives "0 tones in 12 bytes, with no error". I made that file by hand, and know
+   of no recorder that does.
+6. **Should minutes that are written with a point get a warning?** `3.45 7.20 The bride arrives` is under
+   four seconds of a ten-minute recording, and the rest plays as silence. `encode` doesn't say how much
+   it kept.
+7. **Should there be a way to say "to the end"?** `list` rounds the length, so it says 30.000 s for
+   drums.wav less its last ten samples. A song that ends at `30.000` is then refused, and the message
+   doesn't give the true length.
+
+### What was tried, and found right
+- **The same bytes everywhere:** 879 generated recordings of up to 3.4 million samples, with loops, ties,
+  dropouts and clipping, against the plain encoder, on one to four cores. And 44 short ones in the
+  release, ordinary and development builds, and under valgrind, which has no AVX-512.
+- **Known answers:** 2,500 sounds decoded from one to five random tones, and encoded again. None crashed,
+  and the median error was 61 dB down. The worst were clicks in the last few samples, as NOTES.md warns.
+- **Time:** 1,376 ten-second mixes of drums, hum, buzz, wind, offsets and faint hiss, of which the slowest
+  took four seconds on one core. Rates from 8 to 384 kHz. Ten minutes as 1 to 255 songs of very uneven
+  lengths, which took as long as README.md says.
+- **WAV files:** 1,500 generated ones, with 8-bit and extensible formats and up to eight channels, against
+  a model in Python of the mix and the warnings. Broadcast chunks, and one WAV file inside another.
+- **Files in use:** an input that grows, shrinks or is replaced while it's read, and a save that's
+  interrupted, killed or over a size limit. Closed, full and non-blocking standard streams, a terminal,
+  named pipes, hard links, `/dev/fd`, a 255-byte name, and odd spellings of sizes and options.
