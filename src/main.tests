@@ -770,6 +770,21 @@ test "an input is never replaced" with scenarios {
   })
 }
 
+fn three_tones() -> List<u8> { good_start() + from_hex("100000000400015800207f") }
+
+fn kept_as_wav(path: Str) -> CommandResult {
+  failure("\"{path}\": it's a WAV file, and is only replaced with --replace")
+}
+
+test "decode keeps the original recording" with scenarios {
+  with_tool(() => {
+    write_file("drums.drum", three_tones())
+    write_file("drums.wav", short_take(48))
+    outcome = run_command("decode drums.drum -o drums.wav")
+    expect saved("drums.wav") == short_take(48) and outcome == kept_as_wav("drums.wav")
+  })
+}
+
 test "whatever fails, the output is whole or absent" with scenarios {
   with_tool(() => check_all_or_nothing("decode in.drum -o out"))
 }
