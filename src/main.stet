@@ -46,6 +46,41 @@ claim before Stdin.stat_file() {
   every io.reader_or_stdin(from) returned _ { from is not none }
 }
 
+// Without --replace, nothing is saved over a WAV file.
+claim before io.save_or_print(to, _) {
+  if to is some(output) { is_told_to_replace() or loses_nothing(output) }
+}
+
+claim before io.save(output, _, _) { is_told_to_replace() or loses_nothing(output) }
+
+spec fn is_told_to_replace() -> Bool {
+  any cli.read<Command>(_, _, _, _, _) returned command {
+    match command {
+      :encode(_, options) => options.may_replace
+      :cut(_, options) => options.may_replace
+      :split(_, options) => options.may_replace
+      :decode(_, options) => options.may_replace
+      :list(_) => false
+    }
+  }
+}
+
+spec fn loses_nothing(output: Path) -> Bool { holds_nothing(output) or is_not_wav(output) }
+
+spec fn holds_nothing(output: Path) -> Bool {
+  any io.stat(path) returned found {
+    path == output and not (found is some(file) and file.kind is :file and file.size > 0)
+  }
+}
+
+spec fn is_not_wav(output: Path) -> Bool {
+  any io.File.read_exact(file, at, size) returned start {
+    file.name == output.display()
+      and (at, size) == (0, 4)
+      and not (start is some(mark) and (mark == "RIFF".bytes or mark == "RF64".bytes))
+  }
+}
+
 claim never uses files except [files.read, io.save, io.save_or_print]
 
 const default_tones_per_second = 100
@@ -63,36 +98,48 @@ data Encode {
   out: cli.FileOrDash,  // the stream to write
   size: StreamSize?,  // the most bytes to write, such as 5000 or 20K. By default, 1,100 per second
   songs: cli.FileOrDash?,  // encode only these songs, one to a line, as in: 12:30 15:02.5 A name
+  may_replace: Bool,  // allow replacing a WAV file
 }
 
 data Cut {
   out: cli.FileOrDash,  // the stream to write
   size: StreamSize?,    // the most bytes to keep, such as 5000 or 20K (required without --song)
   song: SongNumber?,    // take out just this song, counting from 1
+  may_replace: Bool,    // allow replacing a WAV file
 } where size is not none or song is not none, "--size is needed"
 
 data Split {
   out: cli.File,      // the folder to save them in, which has to exist
   size: StreamSize?,  // the most bytes to keep of each song, such as 5000 or 20K
+  may_replace: Bool,  // allow replacing a WAV file
 }
 
 data Decode {
   out: cli.FileOrDash,  // the WAV file to write
   song: SongNumber?,    // play just this song, counting from 1
+  may_replace: Bool,    // allow replacing a WAV file
 }
 
 Command is cli.Cli
 
 Encode is cli.Cli {
-  out as "-o --out FILE", size as "-s --size BYTES", songs as "--songs FILE"
+  out as "-o --out FILE",
+  size as "-s --size BYTES",
+  songs as "--songs FILE",
+  may_replace as "--replace"
 }
 
 Cut is cli.Cli {
-  out as "-o --out FILE", size as "-s --size BYTES", song as "--song N"
+  out as "-o --out FILE", size as "-s --size BYTES", song as "--song N", may_replace as "--replace"
 }
 
-Split is cli.Cli { out as "-o --out FOLDER", size as "-s --size BYTES" }
-Decode is cli.Cli { out as "-o --out FILE", song as "--song N" }
+Split is cli.Cli {
+  out as "-o --out FOLDER", size as "-s --size BYTES", may_replace as "--replace"
+}
+
+Decode is cli.Cli {
+  out as "-o --out FILE", song as "--song N", may_replace as "--replace"
+}
 
 // It's kept as text, because a number that's too large for an Int is still just a missing song.
 type SongNumber { digits: Text }

@@ -782,6 +782,36 @@ test "decode keeps the original recording" with scenarios {
     write_file("drums.wav", short_take(48))
     outcome = run_command("decode drums.drum -o drums.wav")
     expect saved("drums.wav") == short_take(48) and outcome == kept_as_wav("drums.wav")
+    expect run_command("decode drums.drum -o drums.wav --replace") == CommandResult {}
+    expect wav.parse(saved("drums.wav")).samples.size == 96
+  })
+}
+
+test "a file is kept just when it begins like a WAV file" (rest: List<u8>) with scenarios {
+  path = "songs/{welcome}"
+  command = each(
+    "encode take.wav -s 12 -o '{path}'",
+    "cut day.drum -s 1K -o '{path}'",
+    "decode day.drum -o '{path}'",
+    "split day.drum -o songs",
+  )
+
+  with_folder(() => {
+    write_file("take.wav", short_take(48))
+    success = run_command(command)
+    expected = saved(path)
+    for start in ["RIFF", "RF64", "RIF", "riff", " RIFF", "GDS1", ""] {
+      older = concat([start, rest])
+      write_file(path, older)
+      if older.starts_with("RIFF") or older.starts_with("RF64") {
+        expect run_command(command) == kept_as_wav(path) and saved(path) == older
+        expect run_command("{command} --replace") == success
+      } else {
+        expect run_command(command) == success
+      }
+
+      expect success.exit_code == 0 and saved(path) == expected
+    }
   })
 }
 
