@@ -29,6 +29,7 @@
     Each next tone comes from the song with the fewest so far per sample, the earliest on a tie.
 12. Each file that `split` saves has exactly the bytes that `cut --song N` gives at the same size.
 13. Whatever the songs are called, no two share a file, and each file is directly in the folder.
+14. Without `--replace`, no command replaces a WAV file, which is any that begins with `RIFF` or `RF64`.
 
 ## Other rules
 - Channels are averaged into one 16-bit channel, so that every byte goes to the drum. Sound that's in
@@ -96,14 +97,17 @@
   or three if the stream has 100 songs or more. Each of `/ \ : * ? " < > |` becomes `_`, and the name is
   shortened to the whole code points in its first 100 bytes. Nothing else in it changes.
 - `split` saves the songs in order, even those with no tones yet, and prints each file's name once it's
-  saved. It replaces a file of that name and leaves all others alone. A partial or damaged stream gets
-  its warning once.
+  saved. It replaces a file of that name, unless that's protected, and leaves all others alone. A partial
+  or damaged stream gets its warning once.
 - `split` exits with 1 and saves nothing if the stream has no songs or the folder doesn't exist. It
   stops with 1 at the first file that it can't save, or name that it can't print. Leaving out `-o`, or
   giving `-o -`, exits with 2.
-- An output file is written whole or not at all, and replaces any file of that name. It's refused if
-  it's the input, whether that's named or comes by `<`. The command can't see which file is behind a
-  pipe or `<>`, and doesn't check where the shell sends standard output.
+- An output file is written whole or not at all, and replaces a file of that name unless that's
+  protected. It's refused if it's the input, whether that's named or comes by `<`. The command can't see
+  which file is behind a pipe or `<>`, and doesn't check where the shell sends standard output.
+- A protected file is left alone, and the command names it and exits with 1. `encode`, `cut` and `decode`
+  look before they read any input, and again before they save. `split` looks before each save. A file
+  that can't be read may be a WAV file, so it's only replaced with `--replace`.
 - A command that's killed while it saves leaves a hidden file beside the output, until the next save
   to that name.
 - The exit code is 1 if a file can't be read, understood or written, and 2 for a wrong command line.

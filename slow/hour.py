@@ -27,6 +27,6 @@ with tempfile.TemporaryDirectory() as folder:
 
     pathlib.Path("songs.txt").write_text("".join(f"{14 * k} {14 * k + 14} Song\n" for k in range(255)))
     subprocess.run([PROGRAM, "encode", "hour.wav", "--songs", "songs.txt", "-o", "songs.drum"], check=True)
-    subprocess.run([PROGRAM, "decode", "songs.drum", "-o", "played.wav"], check=True)
+    subprocess.run([PROGRAM, "decode", "songs.drum", "-o", "played.wav", "--replace"], check=True)
     assert os.path.getsize("songs.drum") == 13 + 255 * 13 + 11 * 255 * 1400
     assert os.path.getsize("played.wav") == os.path.getsize("hour.wav")

@@ -193,9 +193,22 @@ fn origin_of(from: Path?) -> Origin {
   if Stdin.stat_file() is :ok(file) { :redirected(file) } else { :piped }
 }
 
-fn refuse_overwriting(origin: Origin, to: Path?) {
-  if to is some(output) and is_input(output, origin) {
+// Says which files a command may not save over.
+type Protection { input: Origin, list: Origin? = none, may_replace: Bool }
+
+// Commands check before they start work, and again just before they save, since a file may have
+// come in the meantime.
+fn Protection.check(self, to: Path?) {
+  output = to else return
+  if is_input(output, @input) or (@list is some(list) and is_input(output, list)) {
     fail error.other("the output would replace the input")
+  }
+
+  if @may_replace { return }
+  found = io.stat(output) else return
+  if found.kind is not :file or found.size <= 0 { return }
+  if io.open(output).read_exact(0, 4) is some(mark) and wav.is_mark(mark) {
+    fail error.other("{output}: it's a WAV file, and is only replaced with --replace")
   }
 }
 
@@ -269,16 +282,17 @@ fn read_recording(from: Path?) -> (Tiled, SampleRate) {
   (tiler.finish(), ending.rate)
 }
 
-// The list is read first, since a recording can take a while.
-fn read_list(list: cli.FileOrDash?, to: Path?) -> List<u8>? {
-  from = (try list).path()
-  refuse_overwriting(origin_of(from), to)
-  read_all(from)
-}
+fn encode(from: Path?, to: Path?, size: StreamSize?, songs: cli.FileOrDash?, may_replace: Bool) {
+  protection = Protection {
+    input: origin_of(from),
+    list: songs.map(file => origin_of(file.path())),
+    may_replace,
+  }
 
-fn encode(from: Path?, to: Path?, size: StreamSize?, songs: cli.FileOrDash?) {
-  refuse_overwriting(origin_of(from), to)
-  list_bytes = read_list(songs, to)
+  protection.check(to)
+
+  // The list is read first, since a recording can take a while.
+  list_bytes = songs.map(file => read_all(file.path()))
   (recording, rate) = read_recording(from) catch wav.Problem(problem) {
     fail error.other("can't read the recording: {problem}")
   }
@@ -303,6 +317,7 @@ fn encode(from: Path?, to: Path?, size: StreamSize?, songs: cli.FileOrDash?) {
     encoder.encode_songs(recording, header, max_tones)
   }
 
+  protection.check(to)
   io.save_or_print(to, add => add(encoded.stream.bytes()))
   io.print_error(listing.summarize(encoded))
 }
@@ -326,18 +341,20 @@ spec fn is_cut(bytes: [u8], header: Header, tones: [Tone], size: StreamSize?) ->
   bytes.size == header.size() + 11 * count and stream.holds(bytes, header, tones[..count])
 }
 
-fn cut(from: Path?, to: Path?, size: StreamSize?, song: SongNumber?) {
+fn cut(from: Path?, to: Path?, size: StreamSize?, song: SongNumber?, may_replace: Bool) {
   claim never panics
 
-  refuse_overwriting(origin_of(from), to)
+  protection = Protection { input: origin_of(from), may_replace }
+  protection.check(to)
   bytes = bytes_within(read_part(from, song), size)
+  protection.check(to)
   io.save_or_print(to, add => add(bytes))
 }
 
 // Without decoding, a Path would take some private-use characters as escapes for other bytes.
 fn path_in(folder: Path, name: Str) -> Path { "{folder}/{system.decode_file_name(name.bytes)}" }
 
-fn split(from: Path?, folder: Path, size: StreamSize?) {
+fn split(from: Path?, folder: Path, size: StreamSize?, may_replace: Bool) {
   claim never panics
 
   // Each save is of the next song, taken out and cut to the size, under its name in the folder.
@@ -365,24 +382,26 @@ fn split(from: Path?, folder: Path, size: StreamSize?) {
 
   found = io.stat(folder) else fail io.error(folder, :missing)
   if found.kind is not :folder { fail io.error(folder, :not_folder) }
-  origin = origin_of(from)
+  protection = Protection { input: origin_of(from), may_replace }
   whole = read_stream(from)
   songs = whole.header.songs
   if songs.is_empty() { fail error.other("the stream has no songs") }
   for index, song in songs {
     name = file_name(songs, index)
     to = path_in(folder, name)
-    refuse_overwriting(origin, to)
+    protection.check(to)
     io.save(to, bytes_within(whole.take_out(song), size))
     io.write_stdout("{name}\n")
   }
 }
 
-fn decode(from: Path?, to: Path?, song: SongNumber?) {
+fn decode(from: Path?, to: Path?, song: SongNumber?, may_replace: Bool) {
   claim never panics
 
-  refuse_overwriting(origin_of(from), to)
+  protection = Protection { input: origin_of(from), may_replace }
+  protection.check(to)
   coded = read_part(from, song)
+  protection.check(to)
   io.save_or_print(to, add => {
     add(wav.header(coded.header.rate, coded.header.sample_count))
     player.play(coded, block => add(wav.sample_bytes(block)))
@@ -397,10 +416,14 @@ fn list(from: Path?) {
 
 fn run(command: Command) {
   match command {
-    :encode(input, options) => encode(input.path(), options.out.path(), options.size, options.songs)
-    :cut(input, options) => cut(input.path(), options.out.path(), options.size, options.song)
-    :split(input, options) => split(input.path(), options.out.path(), options.size)
-    :decode(input, options) => decode(input.path(), options.out.path(), options.song)
+    :encode(input, options) =>
+      encode(input.path(), options.out.path(), options.size, options.songs, options.may_replace)
+    :cut(input, options) =>
+      cut(input.path(), options.out.path(), options.size, options.song, options.may_replace)
+    :split(input, options) =>
+      split(input.path(), options.out.path(), options.size, options.may_replace)
+    :decode(input, options) =>
+      decode(input.path(), options.out.path(), options.song, options.may_replace)
     :list(input) => list(input.path())
   }
 }

@@ -2,7 +2,7 @@
 import codec
 import server/scenarios {
   CommandResult, check_all_or_nothing, main_host, read_file, read_file_bytes, run_command,
-  write_file,
+  start_command, write_file,
 }
 import ./song { Song }
 import ./tone { Tone }
@@ -228,7 +228,7 @@ const partway = "drumcode: the stream ends partway through a tone, which is left
 test "a stream that stops anywhere after its header plays in full" with scenarios {
   with_tool(() => {
     for size in 12..=34 {
-      expect run_command("decode - -o out", input: short_stream()[..size])
+      expect run_command("decode - -o out --replace", input: short_stream()[..size])
         == CommandResult { stderr: if size is 12 | 23 | 34 { "" } else { partway } }
 
       recording = wav.parse(saved("out"))
@@ -313,7 +313,7 @@ test "a damaged stream gives what the bytes before its first bad tone give" (
   }
 
   with_tool(() => {
-    for command in ["decode -", "cut - -s 1K", "cut - -s 23"] {
+    for command in ["decode - --replace", "cut - -s 1K --replace", "cut - -s 23 --replace"] {
       expect run_command("{command} -o expected", input: good) == CommandResult {}
       expect run_command("{command} -o out", input: damaged) == CommandResult { stderr: warning }
       expect saved("out") == saved("expected")
@@ -369,7 +369,7 @@ test "a tone that lies across two songs is outside the recording" with scenarios
 test "a stream with songs plays in full from the end of its header on" with scenarios {
   with_tool(() => {
     for size in 0..=101 {
-      outcome = run_command("decode - -o out", input: day_stream()[..size])
+      outcome = run_command("decode - -o out --replace", input: day_stream()[..size])
       if size < 46 {
         expect outcome == failure("can't read the stream: it ends inside its header")
         continue
@@ -377,7 +377,7 @@ test "a stream with songs plays in full from the end of its header on" with scen
 
       expect outcome == CommandResult { stderr: if (size - 46) % 11 == 0 { "" } else { partway } }
       without_songs = concat(["GDS1", day_stream()[4..12], day_stream()[46..size]])
-      expect run_command("decode - -o expected", input: without_songs) == outcome
+      expect run_command("decode - -o expected --replace", input: without_songs) == outcome
       expect saved("out") == saved("expected") and saved("out").size == 44 + 2 * 120
     }
   })
@@ -438,13 +438,13 @@ test "a song plays as it does in the whole, wherever the download stopped" with 
   with_tool(() => {
     for size in [46, 56, 57, 68, 80, 101] {
       write_file("got.drum", day_stream()[..size])
-      outcome = run_command("decode got.drum -o whole.wav")
+      outcome = run_command("decode got.drum -o whole.wav --replace")
       for (number, start, end) in [(1, 0, 48), (2, 48, 112)] {
-        expect run_command("decode got.drum --song {number} -o song.wav") == outcome
+        expect run_command("decode got.drum --song {number} -o song.wav --replace") == outcome
         expect wav.parse(saved("song.wav")).samples
           == wav.parse(saved("whole.wav")).samples[start..end]
         expect run_command("cut got.drum --song {number} -o song.drum") == outcome
-        expect run_command("decode song.drum -o again.wav") == CommandResult {}
+        expect run_command("decode song.drum -o again.wav --replace") == CommandResult {}
         expect saved("again.wav") == saved("song.wav")
       }
     }
@@ -812,6 +812,38 @@ test "a file is kept just when it begins like a WAV file" (rest: List<u8>) with 
 
       expect success.exit_code == 0 and saved(path) == expected
     }
+  })
+}
+
+test "a WAV file is kept before any input is read, and also if it comes later" with scenarios {
+  (command, input) = each(
+    ("encode - -s 12", short_take(48)),
+    ("cut - -s 1K", three_tones()),
+    ("decode -", three_tones()),
+  )
+
+  with_tool(() => {
+    slow = start_command("{command} -o out")
+    expect slow.wait_for_exit(1s) is none
+    expect run_command("decode in.drum -o out") == CommandResult {}
+    other = saved("out")
+
+    waiting = start_command("{command} -o out")
+    expect waiting.wait_for_exit(1s) == 1
+
+    slow.type_bytes(input)
+    slow.close_input()
+    expect slow.wait_for_exit(1s) == 1 and slow.stderr() == kept_as_wav("out").stderr
+    expect saved("out") == other
+  })
+}
+
+test "split stops at a WAV file, with the earlier songs saved" with scenarios {
+  with_folder(() => {
+    write_file("songs/{bride}", short_take(48))
+    expect run_command("split day.drum -o songs")
+      == CommandResult { ..kept_as_wav("songs/{bride}"), stdout: "{welcome}\n" }
+    expect new_files() == [welcome, bride] and saved("songs/{bride}") == short_take(48)
   })
 }
 

@@ -34,6 +34,10 @@ const extensible_tag = 0xfffe
 // A program that writes to a pipe can't go back to fill in the size, and leaves this.
 const unknown_size = 0xffff_ffff
 
+// Whether a file that begins with these four bytes is a WAV file, even of the form that's too large
+// to be read here.
+pub fn is_mark(bytes: [u8]) -> Bool { bytes == "RIFF".bytes or bytes == "RF64".bytes }
+
 pub fn parse(bytes: [u8]) -> Recording fails Problem {
   var reader = Reader.new()
   samples = reader.add(bytes)

@@ -17,7 +17,7 @@ for command in encode "cut -s 23" decode; do
   done
 
   # Another file is replaced, even if it has the same bytes.
-  "$PROGRAM" $command - -o kept <"$input"
+  "$PROGRAM" $command - -o kept --replace <"$input"
   "$PROGRAM" $command "$input" -o - | cmp - kept
 done
 

@@ -70,7 +70,7 @@ assert pathlib.Path("one_core.drum").read_bytes() == stream
 
 def play_first(tones):
     pathlib.Path("piece.drum").write_bytes(stream[: 12 + 11 * tones])
-    run("decode piece.drum -o piece.wav")
+    run("decode piece.drum -o piece.wav --replace")
     return samples_in("piece.wav")
 
 
