@@ -847,6 +847,18 @@ test "split stops at a WAV file, with the earlier songs saved" with scenarios {
   })
 }
 
+fn kept_as_input(path: Str) -> CommandResult {
+  failure("\"{path}\": it may be the input, and is only replaced with --replace")
+}
+
+test "a stream that's piped in isn't replaced" with scenarios {
+  with_tool(() => {
+    write_file("a.drum", three_tones())
+    outcome = run_command("cut - --size 23 -o a.drum", input: three_tones())
+    expect saved("a.drum") == three_tones() and outcome == kept_as_input("a.drum")
+  })
+}
+
 test "whatever fails, the output is whole or absent" with scenarios {
   with_tool(() => check_all_or_nothing("decode in.drum -o out"))
 }

@@ -36,3 +36,21 @@ done
 
 "$PROGRAM" split - -o songs <day.drum
 "$PROGRAM" cut day.drum --song 2 -o - | cmp - "songs/02 B.drum"
+
+# In each of these, the command can't see which file it's reading.
+is_kept() {
+  cp "$1" kept
+  status=0
+  sh -c "$2 -o $1" 2>message || status=$?
+  cmp "$1" kept
+  test "$status $(cat message)" = "1 drumcode: \"$1\": it may be the input, and is only replaced with --replace"
+}
+
+printf 'start end name\n0 0.2 Welcome\n' >list.txt
+is_kept list.txt 'exec <list.txt; read -r heading; "$PROGRAM" encode encode.in --songs -'
+is_kept cut.in 'cat cut.in | "$PROGRAM" cut - -s 23'
+is_kept cut.in '"$PROGRAM" cut - -s 23 <>cut.in'
+
+# A pipe hides it just as well when it has a name.
+is_kept cut.in 'cat cut.in | "$PROGRAM" cut /dev/stdin -s 23'
+is_kept list.txt 'tail -n 1 list.txt | "$PROGRAM" encode encode.in --songs /dev/fd/3 3<&0'
