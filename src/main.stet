@@ -46,7 +46,8 @@ claim before Stdin.stat_file() {
   every io.reader_or_stdin(from) returned _ { from is not none }
 }
 
-// Without --replace, nothing is saved over a WAV file.
+// Without --replace, nothing is saved over a WAV file, or over any file that may be behind an
+// input.
 claim before io.save_or_print(to, _) {
   if to is some(output) { is_told_to_replace() or loses_nothing(output) }
 }
@@ -65,7 +66,17 @@ spec fn is_told_to_replace() -> Bool {
   }
 }
 
-spec fn loses_nothing(output: Path) -> Bool { holds_nothing(output) or is_not_wav(output) }
+spec fn loses_nothing(output: Path) -> Bool {
+  holds_nothing(output) or (is_not_wav(output) and knows_every_input())
+}
+
+spec fn knows_every_input() -> Bool {
+  every io.reader_or_stdin(from) returned _ {
+    from is some(input) and any io.stat(path) returned found {
+      path == input and not (found is some(file) and file.kind is :pipe)
+    }
+  }
+}
 
 spec fn holds_nothing(output: Path) -> Bool {
   any io.stat(path) returned found {

@@ -859,6 +859,33 @@ test "a stream that's piped in isn't replaced" with scenarios {
   })
 }
 
+test "with - for any input, a file is kept just when it isn't empty" (older: List<u8>)
+    with scenarios {
+  path = "songs/{welcome}"
+  (command, input) = each(
+    ("encode - -s 12 -o '{path}'", day_recording()),
+    ("encode - --songs songs.txt -s 71 -o '{path}'", day_recording()),
+    ("encode day.wav --songs - -s 71 -o '{path}'", concat([day_songs])),
+    ("cut - -s 1K -o '{path}'", wedding()),
+    ("decode - -o '{path}'", wedding()),
+    ("split - -o songs", stream_with([(0, 112, "Welcome")])),
+  )
+
+  with_day(() => {
+    write_file(path, "")
+    success = run_command(command, input: input)
+    expected = saved(path)
+    expect success.exit_code == 0 and not expected.is_empty()
+
+    for contents in [input, concat(["-", older])] {
+      write_file(path, contents)
+      refusal = if contents.starts_with("RIFF") { kept_as_wav(path) } else { kept_as_input(path) }
+      expect run_command(command, input: input) == refusal and saved(path) == contents
+      expect run_command("{command} --replace", input: input) == success and saved(path) == expected
+    }
+  })
+}
+
 test "whatever fails, the output is whole or absent" with scenarios {
   with_tool(() => check_all_or_nothing("decode in.drum -o out"))
 }
