@@ -1,11 +1,9 @@
 # Notes
 
 ## Open questions about the spec
-- **What if a file that `split` would replace is the stream that it's splitting?** The ticket replaces
-  any file of that name, but rule 6 outranks it. Taken as a file that can't be saved: `split` stops
-  there and exits with 1, and the songs before it stay saved.
-- **What if a song's file name is taken by a symbolic link?** Also taken as a file that can't be saved.
-  Following the link could change another file, or put two songs in one.
+- **Does the rule for `-` cover a pipe that has a name?** The ticket only gives it for `-`, but
+  `cat a.drum | drumcode cut /dev/stdin -s 1K -o a.drum` would break rule 6, and so would `<(cat a.drum)`.
+  So an input that's any kind of pipe is taken like `-`, and needs `--replace` to replace a file.
 
 ## Rules that must always hold
 1. A longer piece of a stream is always closer to the recording: each tone, as it's rounded and
@@ -16,8 +14,9 @@
 4. A sum that's too loud stays at full scale. It never wraps around to the other sign.
 5. The most useful tones come first, as far as the search can tell, and cutting a stream gives the
    same bytes as encoding to that size. With songs, that order holds within each song.
-6. A damaged file never crashes the command, and a command never writes over its own input, which
-   includes a list of songs.
+6. A damaged file never crashes the command. Without `--replace`, a command never writes over its own
+   input, which includes a list of songs. With it, an input that's named or comes by a plain `<` is
+   still kept.
 7. A WAV file that's accepted with no warning about its size has exactly the sound that it states,
    unless it states 0xFFFFFFFF.
 8. No tone outside the recording is ever played, listed or saved, and no good tone before the first
@@ -102,9 +101,10 @@
 - `split` exits with 1 and saves nothing if the stream has no songs or the folder doesn't exist. It
   stops with 1 at the first file that it can't save, or name that it can't print. Leaving out `-o`, or
   giving `-o -`, exits with 2.
+- `split` can't save over the stream that it's splitting, or at a symbolic link, even with `--replace`.
 - An output file is written whole or not at all, and replaces a file of that name unless that's
-  protected. It's refused if it's the input, whether that's named or comes by `<`. The command can't see
-  which file is behind a pipe or `<>`, and doesn't check where the shell sends standard output.
+  protected. With `-o -`, the command doesn't check where the shell sends standard output. With
+  `-o /dev/stdout`, it takes that as a link to the file.
 - A protected file is left alone, and the command names it and exits with 1. `encode`, `cut` and `decode`
   look before they read any input, and again before they save. `split` looks before each save. A file
   that can't be read may be a WAV file, so it's only replaced with `--replace`.

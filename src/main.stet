@@ -109,26 +109,26 @@ data Encode {
   out: cli.FileOrDash,  // the stream to write
   size: StreamSize?,  // the most bytes to write, such as 5000 or 20K. By default, 1,100 per second
   songs: cli.FileOrDash?,  // encode only these songs, one to a line, as in: 12:30 15:02.5 A name
-  may_replace: Bool,  // allow replacing a WAV file
+  may_replace: Bool,  // allow replacing a WAV file, or any file if an input is - or a pipe
 }
 
 data Cut {
   out: cli.FileOrDash,  // the stream to write
   size: StreamSize?,    // the most bytes to keep, such as 5000 or 20K (required without --song)
   song: SongNumber?,    // take out just this song, counting from 1
-  may_replace: Bool,    // allow replacing a WAV file
+  may_replace: Bool,    // allow replacing a WAV file, or any file if an input is - or a pipe
 } where size is not none or song is not none, "--size is needed"
 
 data Split {
   out: cli.File,      // the folder to save them in, which has to exist
   size: StreamSize?,  // the most bytes to keep of each song, such as 5000 or 20K
-  may_replace: Bool,  // allow replacing a WAV file
+  may_replace: Bool,  // allow replacing a WAV file, or any file if an input is - or a pipe
 }
 
 data Decode {
   out: cli.FileOrDash,  // the WAV file to write
   song: SongNumber?,    // play just this song, counting from 1
-  may_replace: Bool,    // allow replacing a WAV file
+  may_replace: Bool,    // allow replacing a WAV file, or any file if an input is - or a pipe
 }
 
 Command is cli.Cli
@@ -212,7 +212,9 @@ type Protection { input: Origin, list: Origin? = none, may_replace: Bool }
 fn Protection.check(self, to: Path?) {
   output = to else return
   if is_input(output, @input) or (@list is some(list) and is_input(output, list)) {
-    fail error.other("the output would replace the input")
+    fail error.other(
+      "{output}: the output would replace the input, which even --replace doesn't allow"
+    )
   }
 
   if @may_replace { return }
@@ -221,6 +223,16 @@ fn Protection.check(self, to: Path?) {
   if io.open(output).read_exact(0, 4) is some(mark) and wav.is_mark(mark) {
     fail error.other("{output}: it's a WAV file, and is only replaced with --replace")
   }
+
+  if may_be_any_file(@input) or (@list is some(list) and may_be_any_file(list)) {
+    fail error.other("{output}: it may be the input, and is only replaced with --replace")
+  }
+}
+
+// Standard input always counts, so that the rule doesn't depend on how the shell set it up.
+fn may_be_any_file(origin: Origin) -> Bool {
+  :named(path) = origin else return true
+  io.stat(path) is some(file) and file.kind is :pipe
 }
 
 fn is_input(path: Path, origin: Origin) -> Bool {

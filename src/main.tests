@@ -36,6 +36,10 @@ fn failure(message: Str) -> CommandResult {
   CommandResult { exit_code: 1, stderr: "drumcode: {message}\n" }
 }
 
+fn own_input(path: Str) -> CommandResult {
+  failure("\"{path}\": the output would replace the input, which even --replace doesn't allow")
+}
+
 fn wrong_usage(message: Str) -> CommandResult {
   CommandResult { exit_code: 2, stderr: "drumcode: {message} (see --help)\n" }
 }
@@ -88,7 +92,7 @@ test "an unfinished recording gives the stream of a correct one" with scenarios 
     ] {
       write_file("take.wav", file)
       for source in ["take.wav", "-"] {
-        expect run_command("encode {source} -s 45 -o out", input: file)
+        expect run_command("encode {source} -s 45 -o out --replace", input: file)
           == CommandResult { stderr: "{unfinished}{report}" }
         expect saved("out") == saved("expected")
       }
@@ -177,7 +181,7 @@ test "a lead that's wired backwards gets a warning, after any about the size" wi
       (concat([file, "more"]), left_out),
       (concat([file[..40], u32(0).le_bytes(), file[44..]]), unfinished),
     ] {
-      expect run_command("encode - -o out", input: input)
+      expect run_command("encode - -o out --replace", input: input)
         == CommandResult { stderr: "{warning}{cancels}0 tones in 12 bytes, with no error\n" }
       expect saved("out") == from_hex("47445331001000000c000000")
     }
@@ -578,7 +582,7 @@ test "split saves just what cut gives, whatever the names, the size and the dama
     names = outcome.stdout.lines().map(line => system.decode_file_name(line.bytes))
     expect outcome.exit_code == 0 and names.size == 3 and new_files() == names
     for index, name in names {
-      expect run_command("cut - --song {index + 1} -o out {option}", input: input)
+      expect run_command("cut - --song {index + 1} -o out --replace {option}", input: input)
         == CommandResult { stderr: outcome.stderr }
       expect saved("songs/{name}") == saved("out") and not name.has('/')
     }
@@ -606,15 +610,15 @@ test "split saves nothing without songs or a folder" with scenarios {
 
 test "split stops at a file that it can't save, such as its own input" with scenarios {
   three = stream_with([(0, 48, "A"), (48, 112, "B"), (112, 120, "C")])
-  (input, message) = each(
-    ("02 B.drum", "the output would replace the input"),
-    ("02 B.drum/inside", "\"songs/02 B.drum\": it's a folder"),
+  (input, refusal) = each(
+    ("02 B.drum", own_input("songs/02 B.drum")),
+    ("02 B.drum/inside", failure("\"songs/02 B.drum\": it's a folder")),
   )
 
   with_folder(() => {
     write_file("songs/{input}", three)
-    expect run_command("split './songs/{input}' -o songs")
-      == CommandResult { ..failure(message), stdout: "01 A.drum\n" }
+    expect run_command("split './songs/{input}' -o songs {each("", "--replace")}")
+      == CommandResult { ..refusal, stdout: "01 A.drum\n" }
     expect new_files() == ["01 A.drum", input] and saved("songs/{input}") == three
   })
 }
@@ -737,10 +741,13 @@ test "a bad list is refused, and a list is never replaced" with scenarios {
       == failure("can't read the list of songs: it has no songs")
     expect run_command("encode - --songs - -o out")
       == wrong_usage("the recording and the songs can't both be -")
+    option = each("", "--replace")
     for output in ["./songs.txt", "day.wav"] {
-      expect run_command("encode day.wav --songs songs.txt -o {output}")
-        == failure("the output would replace the input")
+      expect run_command("encode day.wav --songs songs.txt -o {output} {option}")
+        == own_input(output)
     }
+
+    expect run_command("encode - --songs songs.txt -o songs.txt {option}") == own_input("songs.txt")
 
     expect saved("songs.txt") == day_songs.bytes and read_file_bytes("out") is none
   })
@@ -762,8 +769,8 @@ test "mistakes are reported, and nothing is written" with scenarios {
 test "an input is never replaced" with scenarios {
   with_tool(() => {
     for command in ["encode", "cut -s 12", "decode"] {
-      expect run_command("{command} in.drum -o ./in.drum")
-        == failure("the output would replace the input")
+      expect run_command("{command} in.drum -o ./in.drum {each("", "--replace")}")
+        == own_input("./in.drum")
     }
 
     expect saved("in.drum") == short_stream()
@@ -847,7 +854,7 @@ test "split stops at a WAV file, with the earlier songs saved" with scenarios {
   })
 }
 
-fn kept_as_input(path: Str) -> CommandResult {
+fn kept_as_possible_input(path: Str) -> CommandResult {
   failure("\"{path}\": it may be the input, and is only replaced with --replace")
 }
 
@@ -855,7 +862,7 @@ test "a stream that's piped in isn't replaced" with scenarios {
   with_tool(() => {
     write_file("a.drum", three_tones())
     outcome = run_command("cut - --size 23 -o a.drum", input: three_tones())
-    expect saved("a.drum") == three_tones() and outcome == kept_as_input("a.drum")
+    expect saved("a.drum") == three_tones() and outcome == kept_as_possible_input("a.drum")
   })
 }
 
@@ -879,7 +886,12 @@ test "with - for any input, a file is kept just when it isn't empty" (older: Lis
 
     for contents in [input, concat(["-", older])] {
       write_file(path, contents)
-      refusal = if contents.starts_with("RIFF") { kept_as_wav(path) } else { kept_as_input(path) }
+      refusal = if contents.starts_with("RIFF") {
+        kept_as_wav(path)
+      } else {
+        kept_as_possible_input(path)
+      }
+
       expect run_command(command, input: input) == refusal and saved(path) == contents
       expect run_command("{command} --replace", input: input) == success and saved(path) == expected
     }

@@ -1,6 +1,7 @@
 #!/bin/sh
 # Only the built program can have its standard input redirected from a file.
 set -e
+refusal="the output would replace the input, which even --replace doesn't allow"
 python3 "$(dirname "$0")/../demo/drums.py" encode.in 0.5
 "$PROGRAM" encode encode.in -o cut.in
 cp cut.in decode.in
@@ -10,10 +11,12 @@ for command in encode "cut -s 23" decode; do
   cp "$input" kept
   ln -sf "$input" link
   for output in "$input" link; do
-    status=0
-    "$PROGRAM" $command - -o "$output" <"$input" 2>message || status=$?
-    cmp "$input" kept
-    test "$status $(cat message)" = "1 drumcode: the output would replace the input"
+    for option in "" --replace; do
+      status=0
+      "$PROGRAM" $command - -o "$output" $option <"$input" 2>message || status=$?
+      cmp "$input" kept
+      test "$status $(cat message)" = "1 drumcode: \"$output\": $refusal"
+    done
   done
 
   # Another file is replaced, even if it has the same bytes.
@@ -28,13 +31,13 @@ cp day.drum "songs/02 B.drum"
 ln -sf "songs/02 B.drum" link
 for input in - link /dev/stdin; do
   status=0
-  "$PROGRAM" split "$input" -o songs <link >names 2>message || status=$?
+  "$PROGRAM" split "$input" -o songs --replace <link >names 2>message || status=$?
   cmp day.drum "songs/02 B.drum"
   test "$status $(cat names message)" = "1 01 A.drum
-drumcode: the output would replace the input"
+drumcode: \"songs/02 B.drum\": $refusal"
 done
 
-"$PROGRAM" split - -o songs <day.drum
+"$PROGRAM" split - -o songs --replace <day.drum
 "$PROGRAM" cut day.drum --song 2 -o - | cmp - "songs/02 B.drum"
 
 # In each of these, the command can't see which file it's reading.

@@ -70,5 +70,6 @@ check(longest, 67_333, 600, [1, 128, 255])
 pathlib.Path("songs.txt").write_text("0 1 Welcome\n")
 with open("songs.txt") as listed:
     refused = subprocess.run([PROGRAM, *"encode day.wav --songs - -o songs.txt".split()], stdin=listed, capture_output=True)
-assert (refused.returncode, refused.stderr) == (1, b"drumcode: the output would replace the input\n")
+assert refused.returncode == 1
+assert refused.stderr == b"drumcode: \"songs.txt\": the output would replace the input, which even --replace doesn't allow\n"
 assert pathlib.Path("songs.txt").read_text() == "0 1 Welcome\n"
