@@ -1,5 +1,6 @@
 #!/usr/bin/env python3
 """Splits an hour's stream with the most songs, and tries folders that hold more than plain files."""
+import itertools
 import os
 import pathlib
 import re
@@ -49,15 +50,18 @@ for options, count in [([], 1400), (["--size", "3K"], 271)]:
 write_stream("day.drum", ["A", "B", "C"], [0])
 outside = pathlib.Path("outside")
 outside.write_text("left alone")
-for number, target in enumerate(["01 A.drum", "../outside", "../missing", None]):
+targets = ["01 A.drum", "02 B.drum", "../outside", "../missing", "../day.drum", "/dev/null", None]
+for number, (target, options) in enumerate(itertools.product(targets, [[], ["--replace"]])):
     folder = pathlib.Path(f"odd{number}")
     folder.mkdir()
     if target:
         os.symlink(target, folder / "02 B.drum")
     else:
         os.mkfifo(folder / "02 B.drum")
-    stopped = run("split", "day.drum", "-o", folder)
+    stopped = run("split", "day.drum", "-o", folder, *options)
     assert (stopped.returncode, stopped.stdout) == (1, b"01 A.drum\n")
+    if target:
+        assert stopped.stderr.decode() == f'drumcode: "{folder}/02 B.drum": it\'s a symbolic link\n', stopped.stderr
     assert sorted(os.listdir(folder)) == ["01 A.drum", "02 B.drum"]
     assert (folder / "01 A.drum").read_bytes()[12:] == tone(0)
     assert outside.read_text() == "left alone" and not os.path.exists("missing")
