@@ -102,6 +102,7 @@
   stops with 1 at the first file that it can't save, or name that it can't print. Leaving out `-o`, or
   giving `-o -`, exits with 2.
 - `split` can't save over the stream that it's splitting, or at a symbolic link, even with `--replace`.
+  It names the file and says which it is.
 - An output file is written whole or not at all, and replaces a file of that name unless that's
   protected. With `-o -`, the command doesn't check where the shell sends standard output. With
   `-o /dev/stdout`, it takes that as a link to the file.

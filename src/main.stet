@@ -1,6 +1,7 @@
 // The command line. Only this module reads or writes files.
 import cli
 import error
+import file_details
 import io
 import settings
 import system
@@ -412,6 +413,7 @@ fn split(from: Path?, folder: Path, size: StreamSize?, may_replace: Bool) {
   for index, song in songs {
     name = file_name(songs, index)
     to = path_in(folder, name)
+    if file_details.metadata(to, follow: false)?.kind == :link { fail io.error(to, :link) }
     protection.check(to)
     io.save(to, bytes_within(whole.take_out(song), size))
     io.write_stdout("{name}\n")

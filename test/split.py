@@ -61,7 +61,7 @@ for number, (target, options) in enumerate(itertools.product(targets, [[], ["--r
     stopped = run("split", "day.drum", "-o", folder, *options)
     assert (stopped.returncode, stopped.stdout) == (1, b"01 A.drum\n")
     if target:
-        assert stopped.stderr.decode() == f'drumcode: "{folder}/02 B.drum": it\'s a symbolic link\n', stopped.stderr
+        assert stopped.stderr.decode() == f"drumcode: \"{folder}/02 B.drum\": it's a symbolic link, which isn't followed\n"
     assert sorted(os.listdir(folder)) == ["01 A.drum", "02 B.drum"]
     assert (folder / "01 A.drum").read_bytes()[12:] == tone(0)
     assert outside.read_text() == "left alone" and not os.path.exists("missing")
