@@ -204,6 +204,28 @@ test "encode warns just when mixing keeps under a tenth of the channels' energy"
   })
 }
 
+// The samples of each frame's channels come in turn.
+fn float_file(channels: u16, samples: [F32]) -> List<u8> {
+  var file = wav.header(4096, 2 * samples.size)
+  file.store_le16(20, 3)
+  file.store_le16(22, channels)
+  file.store_le32(28, 4 * 4096 * u32(channels))
+  file.store_le16(32, 4 * channels)
+  file.store_le16(34, 32)
+  for sample in samples { file.put_le32(sample.bits()) }
+  file
+}
+
+const clipped = "drumcode: the sound goes past full scale, and is clipped\n"
+
+test "a loud float recording gets a warning" with scenarios {
+  with_tool(() => {
+    write_file("loud.wav", float_file(1, [0.0, 0.5, 2.0, 8.0, 2.0, 0.5, 0.0, 0.125]))
+    expect run_command("encode loud.wav -o out --size 12").stderr.starts_with("{clipped}0 tones")
+    expect saved("out") == from_hex("474453310010000008000000")
+  })
+}
+
 test "list shows each tone" with scenarios {
   expected = """
     2 tones, 0.250 s at 8000 Hz
