@@ -226,6 +226,37 @@ test "a loud float recording gets a warning" with scenarios {
   })
 }
 
+test "encode warns just when a frame's average is past full scale, and holds it there" (
+  levels: List<(i8, i8, i8)>,
+) with scenarios {
+  (channels, full_scale) = (each(1, 2, 3), each(16, 64, 128))
+  frames = levels.map(((a, b, c)) => copy [Int(a), Int(b), Int(c)][..channels])
+  samples = frames.flat_map(frame => frame.map(level => F32(level) / F32(full_scale)))
+  most = channels * full_scale
+  held = frames.map(frame => F32(frame.sum().clamp(-most, most)) / F32(most))
+  warning = if frames.any(frame => frame.sum().abs() > most) { clipped } else { "" }
+
+  with_tool(() => {
+    report = run_command("encode - -s 34 -o expected", input: float_file(1, held)).stderr
+    expect not report.contains("drumcode")
+
+    outcome = run_command("encode - -s 34 -o out", input: float_file(u16(channels), samples))
+    expect outcome.exit_code == 0 and outcome.stderr.trim_prefix(cancels) == "{warning}{report}"
+    expect saved("out") == saved("expected")
+  })
+}
+
+test "the warning of clipping comes last, and counts what's between songs" with scenarios {
+  // Only the last frame is too loud, and the song is the eight before it.
+  file = concat([float_file(2, List.filled(16, F32(0)) + [90.0, -80.0]), "more"])
+  with_tool(() => {
+    write_file("songs.txt", "0 0.002 A")
+    expect run_command("encode - --songs songs.txt -o out", input: file) == CommandResult {
+      stderr: "{left_out}{cancels}{clipped}0 tones in 23 bytes, with no error\n",
+    }
+  })
+}
+
 test "list shows each tone" with scenarios {
   expected = """
     2 tones, 0.250 s at 8000 Hz
