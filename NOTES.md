@@ -40,6 +40,10 @@
   error of a tenth may go either way. Silence and a single channel never get this warning.
 - That warning measures the whole recording even when only its songs are encoded. So loud talk can
   hide a lead that was wired backwards for one song.
+- If the average of any frame's channels is above 1 or below -1, anywhere in the recording, `encode` warns
+  once that the sound is clipped, after its other warnings and before its report. Exactly 1, and integer
+  files, never get that. The channels are added up in floating point, so an average that's within a
+  rounding error of 1 may go either way.
 - A tone must fit whole in the recording. A stroke that the recording cuts off is described by
   several shorter tones.
 - The error that has to fall is that of what's played: between the 16-bit recording and the 16-bit

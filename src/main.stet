@@ -285,7 +285,9 @@ fn read_recording(from: Path?) -> (Tiled, SampleRate) {
       result.0.samples.size == reader.sample_count + ending.last_samples.size
         and result.1 == ending.rate
         and io.print_error.calls.size
-          == Int(ending.size_fault is not none) + Int(ending.channels_cancel)
+          == Int(ending.size_fault is not none)
+            + Int(ending.channels_cancel)
+            + Int(ending.is_clipped)
     }
   }
 
@@ -301,6 +303,10 @@ fn read_recording(from: Path?) -> (Tiled, SampleRate) {
   if ending.size_fault is some(fault) { io.print_error("drumcode: {fault.warning}") }
   if ending.channels_cancel {
     io.print_error("drumcode: the channels cancel each other, so most of the sound is lost")
+  }
+
+  if ending.is_clipped {
+    io.print_error("drumcode: the sound goes past full scale, and is clipped")
   }
 
   (tiler.finish(), ending.rate)

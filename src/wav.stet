@@ -51,6 +51,7 @@ pub type Reader {
   stage: Stage = :start,
   pub readonly sample_count: SampleCount = 0,  // Those that it has returned.
   is_finite: Bool = true,
+  is_clipped: Bool = false,
   tail: Tail = Tail {},
   meter: Meter = Meter.new(),
   given: ProofOnly<Count> = proof_only(Count { bytes: 0 }),  // All from where the sound begins.
@@ -76,6 +77,7 @@ pub data Ending {
   last_samples: List<i16>,
   size_fault: SizeFault?,
   channels_cancel: Bool,
+  is_clipped: Bool,  // The average of some frame's channels was past full scale.
 }
 
 pub table SizeFault | warning: Str {
@@ -130,7 +132,10 @@ fn Reader.read_frames(edit self) -> List<i16> fails Problem {
   size = count * format.frame_size()
   @sample_count = SampleCount.of(@sample_count + count) else fail :too_long
   var samples = List.filled(count, i16(0))
-  if not mix(@unread[..size], format, edit samples, edit @meter) { @is_finite = false }
+  if not mix(@unread[..size], format, edit samples, edit @meter, edit @is_clipped) {
+    @is_finite = false
+  }
+
   @unread.remove_range(0, size)
   samples
 }
@@ -184,7 +189,13 @@ pub fn Reader.finish(take self) -> Ending fails Problem {
   }
 
   if not @is_finite { fail :not_a_number }
-  Ending { rate: format.rate, last_samples, size_fault, channels_cancel: @meter.cancels() }
+  Ending {
+    rate: format.rate,
+    last_samples,
+    size_fault,
+    channels_cancel: @meter.cancels(),
+    is_clipped: @is_clipped,
+  }
 }
 
 // What follows the sound, which should be whole chunks, such as tags.
@@ -250,7 +261,13 @@ fn Format.frame_size(self) -> Int { @encoding.size * @channels }
 
 // Averages each frame's channels, and measures how far they cancel. Returns false if one isn't a
 // finite number.
-simd fn mix(sound: [u8], format: Format, edit samples: [i16], edit meter: Meter) -> Bool {
+simd fn mix(
+  sound: [u8],
+  format: Format,
+  edit samples: [i16],
+  edit meter: Meter,
+  edit is_clipped: Bool,
+) -> Bool {
   require sound.size == samples.size * format.frame_size() and samples.size <= max_samples
 
   match (format.encoding, format.channels) {
@@ -272,13 +289,19 @@ simd fn mix(sound: [u8], format: Format, edit samples: [i16], edit meter: Meter)
 
       meter.add_pairs(squares, squared_sums)
     }
-    else => return mix_any(sound, format, edit samples, edit meter)
+    else => return mix_any(sound, format, edit samples, edit meter, edit is_clipped)
   }
 
   true
 }
 
-fn mix_any(sound: [u8], format: Format, edit samples: [i16], edit meter: Meter) -> Bool {
+fn mix_any(
+  sound: [u8],
+  format: Format,
+  edit samples: [i16],
+  edit meter: Meter,
+  edit is_clipped: Bool,
+) -> Bool {
   require sound.size == samples.size * format.frame_size()
 
   var frame = List.filled(Int(format.channels), 0.0)
@@ -293,8 +316,11 @@ fn mix_any(sound: [u8], format: Format, edit samples: [i16], edit meter: Meter) 
     if not sum.is_finite() { return false }
     if frame.size > 1 { meter.add_frame(frame) }
 
+    average = sum / F64(format.channels)
+    if average.abs() > 32_768.0 { is_clipped = true }
+
     // Floats may go past full scale, and the largest 24-bit sample rounds up past it.
-    sample = i16((sum / F64(format.channels)).round().to_int_clamped(-32_768, 32_767))
+    sample = i16(average.round().to_int_clamped(-32_768, 32_767))
   }
 
   true

@@ -73,12 +73,13 @@ fn read_in_pieces(bytes: [u8], piece_size: Size) -> Text {
   var reader = Reader.new(), samples = List<i16>()
   for piece in bytes.chunks(piece_size) { samples.extend(reader.add(piece)) }
   ending = reader.finish()
-  warnings = words_for(ending.size_fault?.name, ending.channels_cancel)
+  warnings = words_for(ending.size_fault?.name, ending.channels_cancel, ending.is_clipped)
   "{ending.rate} {samples + ending.last_samples} {warnings}"
 }
 
-fn words_for(size_fault: Str?, channels_cancel: Bool) -> Text {
-  "{size_fault else ""}{if channels_cancel { " cancel" } else { "" }}"
+fn words_for(size_fault: Str?, channels_cancel: Bool, is_clipped: Bool) -> Text {
+  clipped = if is_clipped { " clipped" } else { "" }
+  "{size_fault else ""}{clipped}{if channels_cancel { " cancel" } else { "" }}"
 }
 
 test "a file that's read in pieces gives the plain reader's samples or its problem" (
@@ -100,7 +101,7 @@ test "a file that's read in pieces gives the plain reader's samples or its probl
     return
   }
 
-  warnings = words_for(expected.size_fault?.name, expected.channels_cancel)
+  warnings = words_for(expected.size_fault?.name, expected.channels_cancel, expected.is_clipped)
   expect found == "{expected.rate} {expected.samples} {warnings}"
 }
 
@@ -217,4 +218,24 @@ test "how loud the channels are has no part in whether they cancel" {
   step = 2.0.powi(power)
   expect cancels(encoding, 2, [1, -1], step) and cancels(encoding, 2, [1, 1, 4, -4], step)
   expect not cancels(encoding, 2, [1, 1], step) and not cancels(encoding, 2, [1, 1, 3, -3], step)
+}
+
+fn clips(encoding: Encoding, channels: u16, values: [F64]) -> Bool {
+  format = format_body(u16(encoding.tag), channels, u16(8 * encoding.size))
+  read_in_pieces(file(format, sound_of(encoding, values)), 5).contains("clipped")
+}
+
+test "a float is clipped from the first step past full scale" {
+  (encoding, step) = each((Encoding.float32, 2.0.powi(-23)), (Encoding.float64, 2.0.powi(-52)))
+  one = each(1.0, -1.0)
+  past = one * (1.0 + step)
+  expect not clips(encoding, 1, [one]) and not clips(encoding, 3, [one, one, one])
+  expect clips(encoding, 1, [past, 0.0]) and clips(encoding, 2, [0.0, 0.0, past, past])
+  expect not clips(encoding, 2, [3.0 * one, -one])  // Only the average counts.
+}
+
+test "the loudest integers aren't clipped" {
+  encoding = each(Encoding.unsigned8, Encoding.signed16, Encoding.signed24, Encoding.signed32)
+  loudest = each(-1.0, 1.0 - 2.0.powi(-31))
+  expect not clips(encoding, each(1, 2, 3), List.filled(6, loudest))
 }

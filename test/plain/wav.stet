@@ -7,6 +7,7 @@ pub data Recording {
   samples: List<i16>,
   size_fault: SizeFault?,
   channels_cancel: Bool,
+  is_clipped: Bool,
 } where samples.size <= max_samples
 
 pub type SizeFault = unfinished | goes_on
@@ -56,7 +57,7 @@ pub fn parse(bytes: [u8]) -> Recording fails Problem {
   if sound.size / frame_size > max_samples { fail :too_long }
 
   var samples = List.filled(sound.size / frame_size, i16(0))
-  var energy_of_channels = 0.0, energy_of_sums = 0.0
+  var energy_of_channels = 0.0, energy_of_sums = 0.0, is_clipped = false
   for index, edit sample in samples {
     var sum = 0.0
     for channel in 0..Int(format.channels) {
@@ -68,6 +69,7 @@ pub fn parse(bytes: [u8]) -> Recording fails Problem {
 
     if not sum.is_finite() { fail :not_a_number }
     energy_of_sums += sum * sum
+    if sum.abs() > 32_768.0 * F64(format.channels) { is_clipped = true }
 
     // Floats may go past full scale, and the largest 24-bit sample rounds up past it.
     sample = i16((sum / F64(format.channels)).round().to_int_clamped(-32_768, 32_767))
@@ -75,7 +77,7 @@ pub fn parse(bytes: [u8]) -> Recording fails Problem {
 
   // The average has energy_of_sums / channels², and a channel has energy_of_channels / channels.
   channels_cancel = 10.0 * energy_of_sums < F64(format.channels) * energy_of_channels
-  Recording { rate: format.rate, samples, size_fault, channels_cancel }
+  Recording { rate: format.rate, samples, size_fault, channels_cancel, is_clipped }
 }
 
 fn size_fault_of(stated: Int, rest: [u8], frame_size: Int) -> SizeFault? {
