@@ -346,6 +346,19 @@ test "decode gives silence if the first tone lies outside" with scenarios {
   })
 }
 
+fn not_arrived_at(offset: Int) -> Text {
+  "drumcode: the tone at byte {offset} hasn't arrived, and the stream is read only up to it\n"
+}
+
+test "cut leaves out the zeros that pad a download" with scenarios {
+  padded = good_start() + from_hex("100000000400015800") + List.filled(24, u8(0))
+  with_tool(() => {
+    write_file("got.drum", padded)
+    outcome = run_command("cut got.drum --size 1K -o out")
+    expect saved("out") == good_start() and outcome == CommandResult { stderr: not_arrived_at(34) }
+  })
+}
+
 // Goes by the format's description, and not by the reader.
 fn first_outside(bytes: [u8]) -> Int? {
   for at in 12..bytes.size - 10 by 11 {
