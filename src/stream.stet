@@ -153,3 +153,16 @@ pub fn survives_cut(stream: Stream, size: Size) -> Bool {
   piece = parse(stream.bytes()[..size])
   piece.header == stream.header and piece.tones == stream.tones[..tones_within(stream.header, size)]
 }
+
+// So does one that's padded with zeros from there on.
+pub fn survives_padding(stream: Stream, size: Size, zeros: Size) -> Bool {
+  require stream.header.size() <= size <= stream.size()
+
+  claim succeeds and result
+
+  var padded = stream.bytes()
+  padded.truncate(size)
+  padded.grow_by(zeros, 0)
+  piece = parse(padded)
+  piece.header == stream.header and piece.tones == stream.tones[..tones_within(stream.header, size)]
+}

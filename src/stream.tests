@@ -1,4 +1,5 @@
 import ./song { Song }
+import ./tone { max_samples }
 
 const strike = Tone {
   start: 1,
@@ -42,6 +43,18 @@ test "a stream that's cut anywhere has its header and its whole tones" (
   for size in header_size..=bytes.size {
     piece = parse(bytes[..size])
     expect piece.header == header and piece.tones == stream.tones[..(size - header_size) / 11]
+  }
+}
+
+test "a stream that's padded with zeros from anywhere has just the tones that arrived whole" (
+  drawn: List<Tone>,
+  zeros: u8,
+) {
+  stream = stream_of(Header { rate: 8000, sample_count: max_samples }, drawn)
+  bytes = stream.bytes()
+  for size in 12..=bytes.size {
+    padded = concat([bytes[..size], List.filled(zeros, u8(0))])
+    expect parse(padded).tones == stream.tones[..(size - 12) / 11]
   }
 }
 
