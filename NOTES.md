@@ -20,8 +20,10 @@
 7. A WAV file that's accepted with no warning about its size has exactly the sound that it states,
    unless it states 0xFFFFFFFF.
 8. No tone outside the recording is ever played, listed or saved, and no good tone before the first
-   such tone is lost to it.
-9. Reading unfinished files and damaged streams changes no bytes that were given without a warning.
+   that's outside or hasn't arrived is lost.
+9. Reading unfinished files and damaged streams changes no bytes that were given without a warning,
+   except from a tone whose last byte is zero. Every stream that `encode` has written reads back whole,
+   and every recording that it has accepted gives the same bytes.
 10. A song that's taken out is exactly what encoding it alone gives for that many tones, and plays
     exactly as it does in the whole.
 11. At every size, songs share the tones by length, however soft they are, until one has no more.
@@ -29,6 +31,8 @@
 12. Each file that `split` saves has exactly the bytes that `cut --song N` gives at the same size.
 13. Whatever the songs are called, no two share a file, and each file is directly in the folder.
 14. Without `--replace`, no command replaces a WAV file, which is any that begins with `RIFF` or `RF64`.
+15. A download that's padded with zeros from anywhere after its header gives exactly the tones that
+    arrived whole.
 
 ## Other rules
 - Channels are averaged into one 16-bit channel, so that every byte goes to the drum. Sound that's in
@@ -64,9 +68,10 @@
   sound in the last two or three samples is mostly lost. And where a tone overshoots a loud sample,
   that sample can stay at full scale, and the sound just around it may get no more tones.
 - Part of a tone at the end of a stream is left out, with a warning, and the command still succeeds.
-- A stream ends just before its first tone that lies outside the recording. The command succeeds, and
-  its one warning gives that tone's offset, even if `cut` wouldn't have kept it. A header that's cut
-  short or impossible is refused, as is one whose songs break the rules for a list.
+- A stream ends just before its first tone that lies outside the recording, or whose last byte is zero.
+  The command succeeds, and its one warning gives that tone's offset, even if `cut` wouldn't have kept it.
+  If that byte is zero, it says that the tone hasn't arrived, even if it also lies outside. A header
+  that's cut short or impossible is refused, as is one whose songs break the rules for a list.
 - This format gets no checksum, so other damage changes the sound without a message. One flipped bit
   in the header can turn three seconds into a WAV file of 2 GB.
 - A WAV file is unfinished if it states a size of 0 and anything but whole chunks follows, if it ends

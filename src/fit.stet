@@ -174,7 +174,7 @@ fn curve_steps(draft: Draft) -> F64 { draft.curve * F64(draft.length()).powi(3) 
 // Rounds from the curve down to the level, and lets each parameter make up for those before it.
 fn rounded(draft: Draft, edit band: Excerpt) -> Tone? {
   var near = unaliased(draft)
-  curve = nearest(curve_steps(near), -512, 511)
+  curve = nearest(curve_steps(near), -508, 511)
   near = near.bent(bends[near.attack][3].terms, F64(curve) - curve_steps(near))
   glide = nearest(glide_steps(near), -1024, 1023)
   near = near.bent(bends[near.attack][2].terms, (F64(glide) - glide_steps(near)) / 2.0)

@@ -256,8 +256,10 @@ fn read_stream(from: Path?) -> Stream {
   bytes = read_all(from)
   parsed = stream.parse(bytes) catch e { fail error.other("can't read the stream: {e}") }
   if parsed.tones.size < tones_within(parsed.header, bytes.size) {
+    has_arrived = stream.has_arrived(bytes, parsed.header.size(), parsed.tones.size)
+    fault = if has_arrived { "lies outside the recording" } else { "hasn't arrived" }
     io.print_error(
-      "drumcode: the tone at byte {parsed.size()} lies outside the recording, and the stream is read only up to it"
+      "drumcode: the tone at byte {parsed.size()} {fault}, and the stream is read only up to it"
     )
   } else if bytes.size > parsed.size() {
     io.print_error("drumcode: the stream ends partway through a tone, which is left out")

@@ -360,8 +360,9 @@ test "cut leaves out the zeros that pad a download" with scenarios {
 }
 
 // Goes by the format's description, and not by the reader.
-fn first_outside(bytes: [u8]) -> Int? {
+fn first_bad_tone(bytes: [u8]) -> Int? {
   for at in 12..bytes.size - 10 by 11 {
+    if bytes[at + 10] == 0 { return at }
     (start, span) = (Int(bytes.load_le64(at) & 0x7fff_ffff), Int((bytes.load_le64(at) >> 31) & 63))
     if start + ((4 + span % 4) << (span / 4)) > bytes.load_le32(8) { return at }
   }
@@ -375,10 +376,14 @@ test "a damaged stream gives what the bytes before its first bad tone give" (
 ) with scenarios {
   var damaged = concat([short_stream(), short_stream()[12..], added])
   for (position, bit) in flips.first_items(2) { damaged[12 + position % 44] ^= u8(1 << (bit % 8)) }
-  outside = first_outside(damaged)
-  good = damaged[..outside else damaged.size - (damaged.size - 12) % 11]
-  warning = match outside {
-    some(offset) => outside_at(offset)
+  bad = first_bad_tone(damaged)
+  good = damaged[..bad else damaged.size - (damaged.size - 12) % 11]
+  warning = match bad {
+    some(offset) => if damaged[offset + 10] == 0 {
+      not_arrived_at(offset)
+    } else {
+      outside_at(offset)
+    }
     none => if good.size < damaged.size { partway } else { "" }
   }
 
@@ -391,6 +396,23 @@ test "a damaged stream gives what the bytes before its first bad tone give" (
 
     expect run_command("list -", input: damaged)
       == CommandResult { ..run_command("list -", input: good), stderr: warning }
+  })
+}
+
+test "the first bad tone gets the warning, and one that hasn't arrived isn't called outside"
+    with scenarios {
+  (late, zeros) = (from_hex("410000000600017000207f"), List.filled(11, u8(0)))
+  with_tool(() => {
+    for (rest, warning) in [
+      (late + zeros, outside_at(34)),
+      (zeros + late, not_arrived_at(34)),
+      (concat([late[..10], zeros]), not_arrived_at(34)),
+      (concat([zeros[..10]]), partway),
+    ] {
+      expect run_command("cut - -s 1K -o out --replace", input: good_start() + rest)
+        == CommandResult { stderr: warning }
+      expect saved("out") == good_start()
+    }
   })
 }
 
@@ -631,6 +653,14 @@ test "split warns once of a partial download, and saves songs with no tones" wit
     expect run_command("split - -o songs", input: wedding()[..71])
       == CommandResult { stdout: "{welcome}\n{bride}\n", stderr: partway }
     expect saved("songs/{bride}") == from_hex("474453310010000040000000")
+  })
+}
+
+test "split warns once of a padded download" with scenarios {
+  with_folder(() => {
+    expect run_command("split - -o songs", input: concat([wedding()[..87], List.filled(23, u8(0))]))
+      == CommandResult { stdout: "{welcome}\n{bride}\n", stderr: not_arrived_at(77) }
+    expect saved("songs/{bride}") == blessing()[..23]
   })
 }
 

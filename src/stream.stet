@@ -7,6 +7,9 @@
 //   tone, 11 bytes     start (31), span (6), pitch (14), phase (6), level (7),
 //                      attack (3), glide + 1024 (11), curve + 512 (10)
 //
+// A curve is at least -508, so a tone's last byte is never zero. That tells it from the zeros that
+// some downloaders fill a file with, even if they only begin partway through it.
+//
 // There's no checksum, so a flipped bit can change a tone or the header.
 import ./header { Damaged, Header, parse_header }
 import ./song { Song }
@@ -58,7 +61,10 @@ pub fn Stream.size(self) -> Int { @header.size() + @tones.size * tone_size }
 pub spec fn holds(bytes: [u8], header: Header, tones: [Tone]) -> Bool {
   bytes.size >= header.size() + tones.size * tone_size
     and header.begins(bytes)
-    and every index in 0..tones.size { tone_at(bytes, header.size(), index) == tones[index] }
+    and every index in 0..tones.size {
+      has_arrived(bytes, header.size(), index)
+        and tone_at(bytes, header.size(), index) == tones[index]
+    }
 }
 
 pub fn Stream.bytes(self) -> List<u8> {
@@ -75,8 +81,8 @@ pub fn Stream.bytes(self) -> List<u8> {
   bytes
 }
 
-// Reads the header, and the whole tones before the first that lies outside the recording. The rest
-// is left unread.
+// Reads the header, and the whole tones before the first that hasn't arrived or lies outside the
+// recording. The rest is left unread.
 pub fn parse(bytes: [u8]) -> Stream fails Damaged {
   claim never panics
   claim if succeeds { holds(bytes, result.header, result.tones) }
@@ -84,6 +90,7 @@ pub fn parse(bytes: [u8]) -> Stream fails Damaged {
   // No good tone is lost.
   claim if succeeds {
     result.tones.size == tones_within(result.header, bytes.size)
+      or not has_arrived(bytes, result.header.size(), result.tones.size)
       or not result.header.has_room_for(tone_at(bytes, result.header.size(), result.tones.size))
   }
 
@@ -95,6 +102,7 @@ pub fn parse(bytes: [u8]) -> Stream fails Damaged {
   var stream = Stream.new(parse_header(bytes))
   header_size = stream.header.size()
   for index in 0..tones_within(stream.header, bytes.size) {
+    if not has_arrived(bytes, header_size, index) { break }
     tone = tone_at(bytes, header_size, index)
     if not stream.header.has_room_for(tone) { break }
     stream.push(tone)
@@ -103,14 +111,22 @@ pub fn parse(bytes: [u8]) -> Stream fails Damaged {
   stream
 }
 
+pub fn has_arrived(bytes: [u8], header_size: Size, index: Size) -> Bool {
+  require header_size + (index + 1) * tone_size <= bytes.size
+
+  bytes[header_size + (index + 1) * tone_size - 1] != 0
+}
+
 fn tone_at(bytes: [u8], header_size: Size, index: Size) -> Tone {
   require header_size + (index + 1) * tone_size <= bytes.size
+  require has_arrived(bytes, header_size, index)
 
   at = header_size + index * tone_size
   unpack(bytes.load_le64(at), bytes.load_le32(at + 7) >> 8)
 }
 
 fn pack(tone: Tone) -> [u8; tone_size] {
+  claim result[tone_size - 1] != 0 by bits
   claim unpack(result.load_le64(0), result.load_le32(7) >> 8) == tone by bits
 
   low = low_word(tone).le_bytes()

@@ -58,6 +58,12 @@ test "a stream that's padded with zeros from anywhere has just the tones that ar
   }
 }
 
+test "the lowest curve isn't taken for padding" {
+  bytes =
+    stream_of(Header { rate: 8000, sample_count: 7 }, [Tone { ..strike, curve: -508 }]).bytes()
+  expect bytes[22] == 1 and parse(bytes).tones[0].curve == -508
+}
+
 test "a damaged header is refused, with its reason" {
   bytes = two_strikes()
   for size in 0..12 { expect parse(bytes[..size]) fails :short_header }

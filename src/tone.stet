@@ -26,7 +26,7 @@ pub type Span = Int where 0 <= it < 64         // Four steps double the length.
 pub type Attack = Int where 0 <= it < 8        // From a sharp strike to a slow swell.
 pub type Pitch = Int where 0 <= it < 1 << 14   // The steps are finest for low sounds.
 pub type Glide = Int where -1024 <= it < 1024  // In half cycles.
-pub type Curve = Int where -512 <= it < 512    // In whole cycles.
+pub type Curve = Int where -508 <= it < 512    // In whole cycles. Any lower would read as padding.
 pub type Phase = Int where 0 <= it < 64        // In 64ths of a cycle.
 pub type Level = Int where 0 <= it < 128       // Eight steps double the amplitude.
 

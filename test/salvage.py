@@ -9,6 +9,7 @@ import sys
 DEMO = pathlib.Path(__file__).resolve().parent.parent / "demo" / "drums.py"
 UNFINISHED = "drumcode: the WAV file is unfinished, and is read to its end\n"
 OUTSIDE = "drumcode: the tone at byte 342 lies outside the recording, and the stream is read only up to it\n"
+NOT_ARRIVED = "drumcode: the tone at byte 342 hasn't arrived, and the stream is read only up to it\n"
 
 
 def run(command, piped):
@@ -32,3 +33,4 @@ for whole in (correct, like_a_tag):
 for command in ("decode - -o -", "cut - -s 100 -o -", "list -"):
     expected, _ = run(command, stream)
     assert run(command, stream + b"<html>502 Bad Gateway</html>" * 10_000) == (expected, OUTSIDE), command
+    assert run(command, stream + stream[12:22] + bytes(110_000)) == (expected, NOT_ARRIVED), command
