@@ -257,6 +257,19 @@ test "the warning of clipping comes last, and counts what's between songs" with 
   })
 }
 
+const stopped = "drumcode: the WAV file is unfinished, and reading it stopped at a bad sample\n"
+
+test "an unfinished float recording is kept up to a bad sample" with scenarios {
+  bad = F32.from_bits(0x7f80_c200)
+  var file = float_file(1, [0.0, 0.125, 0.5, 0.125, 0.0, 0.5, bad, 0.5, 0.125])
+  file.store_le32(40, 0)
+  with_tool(() => {
+    write_file("take.wav", file)
+    expect run_command("encode take.wav -o out --size 12").stderr.starts_with("{stopped}0 tones")
+    expect saved("out") == from_hex("474453310010000006000000")
+  })
+}
+
 test "list shows each tone" with scenarios {
   expected = """
     2 tones, 0.250 s at 8000 Hz
