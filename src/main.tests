@@ -270,6 +270,37 @@ test "an unfinished float recording is kept up to a bad sample" with scenarios {
   })
 }
 
+// The samples are multiples of a 64th, so they never spell a chunk's name.
+test "whatever follows a bad sample, an unfinished recording gives its earlier frames" (
+  levels: List<(i8, i8)>,
+  later: List<u8>,
+) with scenarios {
+  good = levels.flat_map(((left, right)) => copy [F32(left) / 64.0, F32(right) / 64.0][..])
+  bad = each([F32.from_bits(0xffff_ffff), F32.nan()], [9.0, -F32.infinity()])
+  var file = concat([float_file(2, good + bad), later])
+  size = file.size - 44
+
+  with_tool(() => {
+    correct = run_command("encode - -s 34 -o expected", input: float_file(2, good))
+    for (stated, is_unfinished) in [
+      (0, true),
+      (size + 1, true),
+      (0xffff_ffff, size % 8 != 0),
+      (size - size % 8, false),
+    ] {
+      file.store_le32(40, u32(stated))
+      outcome = run_command("encode - -s 34 -o {stated}.drum", input: file)
+      if is_unfinished {
+        expect outcome == CommandResult { stderr: "{stopped}{correct.stderr}" }
+        expect saved("{stated}.drum") == saved("expected")
+      } else {
+        expect outcome
+          == failure("can't read the recording: one of its samples isn't a finite number")
+      }
+    }
+  })
+}
+
 test "list shows each tone" with scenarios {
   expected = """
     2 tones, 0.250 s at 8000 Hz
