@@ -239,3 +239,18 @@ test "the loudest integers aren't clipped" {
   loudest = each(-1.0, 1.0 - 2.0.powi(-31))
   expect not clips(encoding, each(1, 2, 3), List.filled(6, loudest))
 }
+
+test "no finite sample is a bad one, however loud it is" {
+  most = F64.max_value()
+  (channels, frame, mixed) = each(
+    (1, copy [1e305][..], 32_767),
+    (2, copy [-most, -most][..], -32_768),
+    (5, copy [most, most, -most, -most, -most][..], -32_768),
+  )
+
+  sound = sound_of(:float64, frame + List.filled(channels, 0.5))
+  var bytes = file(format_body(3, u16(channels), 64), sound)
+  expect read_in_pieces(bytes, 5) == "8000 [{mixed}, 16384]  clipped"
+  bytes.store_le32(bytes.size - sound.size - 4, 0)
+  expect read_in_pieces(bytes, 5) == "8000 [{mixed}, 16384] unfinished clipped"
+}
