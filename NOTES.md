@@ -77,6 +77,8 @@
 - A WAV file is unfinished if it states a size of 0 and anything but whole chunks follows, if it ends
   before its stated size, or if it states 0xFFFFFFFF, as a pipe does, and ends partway through a frame.
   It's encoded as a correct file of all its whole frames would be, with one warning about its size.
+  If a frame has a sample that isn't finite, even one that's part of a tag, the file ends just before the
+  first such frame, and that warning says so. Only the earlier frames count for the other warnings.
   What follows a size of 0 is kept in memory for as long as it may be tags, which can be all of it.
 - A last tag that's one byte short counts as a whole chunk, even if its size is even.
 - A file that stops right after the header of its sound is unfinished, if it states any sound. It
@@ -86,8 +88,8 @@
   counts only the first part of the sound, such as a pipe's that states 0x7FFFF000 and goes on past
   2 GiB. That one is refused if its size isn't whole frames, as with 24 bits.
 - A WAV file is refused if it ends before its sound begins, or if it has all of a stated size that
-  isn't whole frames. So is one with a sample that isn't finite, even if it's unfinished and that
-  sample is part of a tag. Float samples past full scale are held there.
+  isn't whole frames. So is one with a sample that isn't finite, unless it's unfinished. Finite samples
+  past full scale are held there, however large they are.
 - A recording can have up to 2,147,483,629 samples, which is all that the decoded WAV file can hold.
   A longer one is refused as soon as that many have been read.
 - A time in a list of songs is seconds, M:SS or H:MM:SS. Its first number and its fraction can have

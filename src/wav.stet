@@ -50,20 +50,25 @@ pub type Reader {
   unread: List<u8> = [],  // Part of a header, a chunk or a frame, or what may be tags or sound.
   stage: Stage = :start,
   pub readonly sample_count: SampleCount = 0,  // Those that it has returned.
-  is_finite: Bool = true,
+  to_come: Size = 0,                           // The bytes that the stated size still lacks.
+  has_bad_sample: Bool = false,                // Frames are dropped from that one on.
   is_clipped: Bool = false,
   tail: Tail = Tail {},
   meter: Meter = Meter.new(),
-  given: ProofOnly<Count> = proof_only(Count { bytes: 0 }),  // All from where the sound begins.
+  given: ProofOnly<Count> = proof_only(Count { bytes: 0, dropped_frames: 0 }),
 }
+  claim @given.dropped_frames >= 0 and @has_bad_sample == (@given.dropped_frames > 0)
   claim if @stage is :sound(format, stated_size) {
-    @sample_count * format.frame_size() + @unread.size == bytes_kept(@given.bytes, stated_size)
-      and (stated_size > 0 or @tail.is_other or @sample_count == 0)
+    frames = @sample_count + @given.dropped_frames
+    frames * format.frame_size() + @unread.size == bytes_kept(@given.bytes, stated_size)
+      and @to_come == max(stated_size - @given.bytes, 0)
+      and (stated_size > 0 or @tail.is_other or frames == 0)
   } else {
-    @sample_count == 0 and @given.bytes == 0
+    @sample_count == 0 and @given.bytes == 0 and not @has_bad_sample
   }
 
-spec data Count { bytes: Int }
+// All from where the sound begins.
+spec data Count { bytes: Int, dropped_frames: Int }
 
 spec fn bytes_kept(given: Int, stated_size: Int) -> Int {
   if stated_size == 0 or stated_size == unknown_size { given } else { min(given, stated_size) }
@@ -82,6 +87,7 @@ pub data Ending {
 
 pub table SizeFault | warning: Str {
   unfinished        | "the WAV file is unfinished, and is read to its end"
+  bad_sample        | "the WAV file is unfinished, and reading it stopped at a bad sample"
   goes_on           | "the WAV file goes on after the sound that its header counts, and the rest is left out"
 }
 
@@ -105,21 +111,13 @@ pub fn Reader.add(edit self, bytes: [u8]) -> List<i16> fails Problem {
 }
 
 fn Reader.add_sound(edit self, bytes: [u8]) {
-  :sound(format, stated_size) = @stage else return
-  end = if stated_size == 0 or stated_size == unknown_size {
-    bytes.size
-  } else {
-    min(stated_size - @sound_size(format), bytes.size)
-  }
-
+  :sound(_, stated_size) = @stage else return
+  stated = min(@to_come, bytes.size)
+  end = if stated_size == 0 or stated_size == unknown_size { bytes.size } else { stated }
+  @to_come -= stated
   @unread.extend(bytes[..end])
   @tail.add(if stated_size == 0 { bytes } else { bytes[end..] })
-  @given = proof_only(Count { bytes: @given.bytes + bytes.size })
-}
-
-// In bytes, with those that aren't samples yet.
-fn Reader.sound_size(self, format: Format) -> Int {
-  @sample_count * format.frame_size() + @unread.size
+  @given = proof_only(Count { ..@given, bytes: @given.bytes + bytes.size })
 }
 
 fn Reader.read_frames(edit self) -> List<i16> fails Problem {
@@ -128,27 +126,49 @@ fn Reader.read_frames(edit self) -> List<i16> fails Problem {
   // Sound can begin like a chunk, so what follows a size of 0 waits for as long as it may be tags.
   if stated_size == 0 and not @tail.is_other { return [] }
 
-  count = @unread.size / format.frame_size()
-  size = count * format.frame_size()
-  @sample_count = SampleCount.of(@sample_count + count) else fail :too_long
-  var samples = List.filled(count, i16(0))
-  if not mix(@unread[..size], format, edit samples, edit @meter, edit @is_clipped) {
-    @is_finite = false
+  whole = @unread.size / format.frame_size()
+  sound = @unread[..whole * format.frame_size()]
+  count = if @has_bad_sample {
+    0
+  } else {
+    finite_size(sound, format.encoding) / format.frame_size()
   }
 
-  @unread.remove_range(0, size)
+  @sample_count = SampleCount.of(@sample_count + count) else fail :too_long
+  var samples = List.filled(count, i16(0))
+  if mix(sound[..count * format.frame_size()], format, edit samples, edit @meter) {
+    @is_clipped = true
+  }
+
+  if count < whole { @has_bad_sample = true }
+  @given = proof_only(Count { ..@given, dropped_frames: @given.dropped_frames + whole - count })
+  @unread.remove_range(0, sound.size)
   samples
+}
+
+// The bytes before the first sample that isn't a finite number, or all of them.
+fn finite_size(sound: [u8], encoding: Encoding) -> Size {
+  claim result <= sound.size
+
+  if encoding is not :float32 | :float64 { return sound.size }
+  for at in 0..=sound.size - encoding.size by encoding.size {
+    if not sample_at(sound, at, encoding).is_finite() { return at }
+  }
+
+  sound.size
 }
 
 pub fn Reader.finish(take self) -> Ending fails Problem {
   claim never panics
 
   // A file gives just the samples that it states, unless it's unfinished or doesn't know its size.
-  // Then it gives one for every whole frame.
+  // Then it gives one for every whole frame, or else says that it stopped at a bad sample.
   claim if succeeds {
     @stage is :sound(format, stated_size)
       and result.rate == format.rate
-      and if result.size_fault == :unfinished or stated_size == unknown_size {
+      and if result.size_fault == :bad_sample {
+        @sample_count + result.last_samples.size < @given.bytes / format.frame_size()
+      } else if result.size_fault == :unfinished or stated_size == unknown_size {
         @sample_count + result.last_samples.size == @given.bytes / format.frame_size()
       } else {
         (@sample_count + result.last_samples.size) * format.frame_size() == stated_size
@@ -157,7 +177,7 @@ pub fn Reader.finish(take self) -> Ending fails Problem {
 
   // A file is unfinished in just these three cases.
   claim if succeeds and @stage is :sound(format, stated_size) {
-    (result.size_fault == :unfinished) == match stated_size {
+    (result.size_fault is some(:unfinished | :bad_sample)) == match stated_size {
       0 => not @tail.is_only_chunks()
       wav.unknown_size => @given.bytes % format.frame_size() != 0
       else => @given.bytes < stated_size
@@ -170,6 +190,15 @@ pub fn Reader.finish(take self) -> Ending fails Problem {
     stated_size != unknown_size and stated_size % format.frame_size() != 0
   }
 
+  // Nor is an unfinished file refused for a bad sample.
+  claim if fails :not_a_number and @stage is :sound(format, stated_size) {
+    match stated_size {
+      0 => false
+      wav.unknown_size => @given.bytes % format.frame_size() == 0
+      else => @given.bytes >= stated_size
+    }
+  }
+
   if @stage is :start { fail :not_wav }
   :sound(format, stated_size) = @stage else fail :truncated
   @tail.is_other = not @tail.is_only_chunks()  // Part of a chunk will now never be whole.
@@ -177,18 +206,18 @@ pub fn Reader.finish(take self) -> Ending fails Problem {
   is_unfinished = match stated_size {
     0 => @tail.is_other
     wav.unknown_size => not @unread.is_empty()
-    else => @sound_size(format) < stated_size
+    else => @to_come > 0
   }
 
   var size_fault: SizeFault? = none
   if is_unfinished {
-    size_fault = :unfinished
+    size_fault = if @has_bad_sample { :bad_sample } else { :unfinished }
   } else {
     if stated_size > 0 and not @unread.is_empty() { fail :truncated }
+    if @has_bad_sample { fail :not_a_number }
     if @tail.is_other { size_fault = :goes_on }
   }
 
-  if not @is_finite { fail :not_a_number }
   Ending {
     rate: format.rate,
     last_samples,
@@ -242,6 +271,7 @@ fn Reader.read_header(edit self) -> List<u8> fails Problem {
     (name, size) = (@unread[at..at + 4], Int(@unread.load_le32(at + 4)))
     if name == "data".bytes {
       @stage = :sound(format else fail :bad_format, size)
+      @to_come = size
       @tail = Tail { to_skip: size % 2 }
       rest = @unread.split_off(at + 8)
       @unread.clear()
@@ -259,15 +289,9 @@ fn Reader.read_header(edit self) -> List<u8> fails Problem {
 
 fn Format.frame_size(self) -> Int { @encoding.size * @channels }
 
-// Averages each frame's channels, and measures how far they cancel. Returns false if one isn't a
-// finite number.
-simd fn mix(
-  sound: [u8],
-  format: Format,
-  edit samples: [i16],
-  edit meter: Meter,
-  edit is_clipped: Bool,
-) -> Bool {
+// Averages each frame's channels, which have to be finite, and measures how far they cancel.
+// Returns true if an average is past full scale.
+simd fn mix(sound: [u8], format: Format, edit samples: [i16], edit meter: Meter) -> Bool {
   require sound.size == samples.size * format.frame_size() and samples.size <= max_samples
 
   match (format.encoding, format.channels) {
@@ -289,22 +313,17 @@ simd fn mix(
 
       meter.add_pairs(squares, squared_sums)
     }
-    else => return mix_any(sound, format, edit samples, edit meter, edit is_clipped)
+    else => return mix_any(sound, format, edit samples, edit meter)
   }
 
-  true
+  false
 }
 
-fn mix_any(
-  sound: [u8],
-  format: Format,
-  edit samples: [i16],
-  edit meter: Meter,
-  edit is_clipped: Bool,
-) -> Bool {
+fn mix_any(sound: [u8], format: Format, edit samples: [i16], edit meter: Meter) -> Bool {
   require sound.size == samples.size * format.frame_size()
 
-  var frame = List.filled(Int(format.channels), 0.0)
+  channels = F64(format.channels)
+  var frame = List.filled(Int(format.channels), 0.0), is_clipped = false
   for index, edit sample in samples {
     var sum = 0.0
     for channel, edit value in frame {
@@ -313,17 +332,17 @@ fn mix_any(
       sum += value
     }
 
-    if not sum.is_finite() { return false }
     if frame.size > 1 { meter.add_frame(frame) }
 
-    average = sum / F64(format.channels)
-    if average.abs() > 32_768.0 { is_clipped = true }
+    // The largest floats can only be added up once they've been divided.
+    average = if sum.is_finite() { sum / channels } else { frame.sum(value => value / channels) }
+    if average.abs() > 1.0 { is_clipped = true }
 
     // Floats may go past full scale, and the largest 24-bit sample rounds up past it.
-    sample = i16(average.round().to_int_clamped(-32_768, 32_767))
+    sample = i16((average * 32_768.0).round().to_int_clamped(-32_768, 32_767))
   }
 
-  true
+  is_clipped
 }
 
 fn parse_format(body: [u8]) -> Format fails Problem {
@@ -339,15 +358,15 @@ fn parse_format(body: [u8]) -> Format fails Problem {
   Format { rate, channels, encoding }
 }
 
-// One channel's sample, on the scale of 16 bits.
+// One channel's sample, as a fraction of full scale.
 inline fn sample_at(sound: [u8], at: Int, encoding: Encoding) -> F64 {
   match encoding {
-    :unsigned8 => F64(Int(sound[at]) - 128) * 256.0
-    :signed16 => F64(i16.wrap(sound.load_le16(at)))
-    :signed24 => F64(i16.wrap(sound.load_le16(at + 1))) + F64(sound[at]) / 256.0
-    :signed32 => F64(i32.wrap(sound.load_le32(at))) / 65_536.0
-    :float32 => F64(F32.from_bits(sound.load_le32(at))) * 32_768.0
-    :float64 => F64.from_bits(sound.load_le64(at)) * 32_768.0
+    :unsigned8 => F64(Int(sound[at]) - 128) / 128.0
+    :signed16 => F64(i16.wrap(sound.load_le16(at))) / 32_768.0
+    :signed24 => (F64(i16.wrap(sound.load_le16(at + 1))) + F64(sound[at]) / 256.0) / 32_768.0
+    :signed32 => F64(i32.wrap(sound.load_le32(at))) / 2_147_483_648.0
+    :float32 => F64(F32.from_bits(sound.load_le32(at)))
+    :float64 => F64.from_bits(sound.load_le64(at))
   }
 }
 

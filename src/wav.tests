@@ -87,7 +87,8 @@ test "a file that's read in pieces gives the plain reader's samples or its probl
   piece_size: u8,
   damage: (u8, u8)?,
 ) {
-  (tag, channels, bits) = each((1, 1, 16), (1, 2, 16), (1, 3, 8), (3, 1, 32))
+  (tag, channels, bits) =
+    each((1, 1, 16), (1, 2, 16), (1, 3, 8), (3, 1, 32), (3, 2, 32), (3, 1, 64))
   var bytes =
     file(format_body(u16(tag), u16(channels), u16(bits)), concat([sound, sound, sound, sound]))
   stated_size = each(4 * sound.size, unknown_size, 0, 4 * sound.size + 3, 0x7fff_f000)
@@ -153,11 +154,25 @@ test "what follows a size of 0 is sound, all of it, unless it's whole chunks" {
   }
 }
 
-test "a sample that isn't finite refuses an unfinished file, but a tag isn't a sample" {
+test "a sample that isn't finite ends an unfinished file, but a tag isn't a sample" {
   empty = file(format_body(3, 1, 32), [])
   tag = chunk("LIST", F32.nan().bits().le_bytes())
   expect parse(empty + tag).samples == []
-  expect parse(concat([empty, tag, "more"])) fails :not_a_number
+  expect read_in_pieces(concat([empty, tag, "more"]), 5) == "8000 [32767, 0] bad_sample clipped"
+}
+
+test "no frame counts after a bad sample, in whichever piece it comes" {
+  sound = sound_of(:float32, [0.5, 0.5, 0.25, F64.nan(), 9.0, -5.0, 0.5, 0.5])
+  var bytes = file(format_body(3, 2, 32), sound)
+  bytes.store_le32(bytes.size - sound.size - 4, each(0, 33))
+  expect read_in_pieces(bytes, each(1..=sound.size)) == "8000 [16384] bad_sample"
+}
+
+test "frames after a bad sample don't make a recording too long" {
+  format = Format { rate: 8000, channels: 1, encoding: :float32 }
+  var reader = Reader { stage: :sound(format, unknown_size), sample_count: max_samples - 1 }
+  expect reader.add(sound_of(:float32, [0.5, F64.nan(), 0.5])) == [16_384]
+  expect reader.add(List.filled(9, u8(0))) == [] and reader.finish().size_fault == :bad_sample
 }
 
 // Each value is a fraction of full scale.
@@ -245,7 +260,7 @@ test "no finite sample is a bad one, however loud it is" {
   (channels, frame, mixed) = each(
     (1, copy [1e305][..], 32_767),
     (2, copy [-most, -most][..], -32_768),
-    (5, copy [most, most, -most, -most, -most][..], -32_768),
+    (7, [most, most] + List.filled(5, -most), -32_768),
   )
 
   sound = sound_of(:float64, frame + List.filled(channels, 0.5))

@@ -8,6 +8,7 @@ import sys
 
 DEMO = pathlib.Path(__file__).resolve().parent.parent / "demo" / "drums.py"
 UNFINISHED = "drumcode: the WAV file is unfinished, and is read to its end\n"
+STOPPED = "drumcode: the WAV file is unfinished, and reading it stopped at a bad sample\n"
 OUTSIDE = "drumcode: the tone at byte 342 lies outside the recording, and the stream is read only up to it\n"
 NOT_ARRIVED = "drumcode: the tone at byte 342 hasn't arrived, and the stream is read only up to it\n"
 
@@ -29,6 +30,13 @@ for whole in (correct, like_a_tag):
     for stated in (0, 0x7FFFF000, 0xFFFFFFFF):
         unfinished = whole[:40] + struct.pack("<I", stated) + whole[44:] + b"\1"
         assert run("encode - -s 342 -o -", unfinished) == (stream, UNFINISHED + report), stated
+
+# The same sound as floats, and then a card that's been erased.
+samples = struct.unpack(f"<{len(like_a_tag) // 2 - 22}h", like_a_tag[44:])
+floats = struct.pack(f"<{len(samples)}f", *(sample / 32768 for sample in samples))
+for stated in (0, 0x7FFFF000, 0xFFFFFFFF):
+    header = correct[:20] + struct.pack("<HHIIHH4sI", 3, 1, 44100, 4 * 44100, 4, 32, b"data", stated)
+    assert run("encode - -s 342 -o -", header + floats + b"\xff" * 1_000_001) == (stream, STOPPED + report), stated
 
 for command in ("decode - -o -", "cut - -s 100 -o -", "list -"):
     expected, _ = run(command, stream)

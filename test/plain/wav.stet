@@ -10,7 +10,7 @@ pub data Recording {
   is_clipped: Bool,
 } where samples.size <= max_samples
 
-pub type SizeFault = unfinished | goes_on
+pub type SizeFault = unfinished | bad_sample | goes_on
 
 pub table Problem | message: LogLine {
   not_wav         | "it isn't a WAV file"
@@ -46,7 +46,7 @@ pub fn parse(bytes: [u8]) -> Recording fails Problem {
   if bytes.size < 12 or bytes[..4] != "RIFF".bytes or bytes[8..12] != "WAVE".bytes { fail :not_wav }
   (format, stated, rest) = find_sound(bytes[12..]) catch cursor.Error(_) { fail Problem.truncated }
   frame_size = format.encoding.size * format.channels
-  size_fault = size_fault_of(stated, rest, frame_size)
+  var size_fault = size_fault_of(stated, rest, frame_size)
   sound = if size_fault == :unfinished or stated == unknown_size {
     rest[..rest.size - rest.size % frame_size]
   } else {
@@ -54,9 +54,17 @@ pub fn parse(bytes: [u8]) -> Recording fails Problem {
   }
 
   if sound.size % frame_size != 0 { fail :truncated }
-  if sound.size / frame_size > max_samples { fail :too_long }
+  var count = sound.size / frame_size
+  for at in 0..sound.size by format.encoding.size {
+    if sample_at(sound, at, format.encoding).is_finite() { continue }
+    if size_fault != :unfinished { fail :not_a_number }
+    (count, size_fault) = (at / frame_size, SizeFault.bad_sample)
+    break
+  }
 
-  var samples = List.filled(sound.size / frame_size, i16(0))
+  if count > max_samples { fail :too_long }
+
+  var samples = List.filled(count, i16(0))
   var energy_of_channels = 0.0, energy_of_sums = 0.0, is_clipped = false
   for index, edit sample in samples {
     var sum = 0.0
@@ -67,12 +75,11 @@ pub fn parse(bytes: [u8]) -> Recording fails Problem {
       energy_of_channels += value * value
     }
 
-    if not sum.is_finite() { fail :not_a_number }
     energy_of_sums += sum * sum
-    if sum.abs() > 32_768.0 * F64(format.channels) { is_clipped = true }
+    if sum.abs() > F64(format.channels) { is_clipped = true }
 
     // Floats may go past full scale, and the largest 24-bit sample rounds up past it.
-    sample = i16((sum / F64(format.channels)).round().to_int_clamped(-32_768, 32_767))
+    sample = i16((32_768.0 * sum / F64(format.channels)).round().to_int_clamped(-32_768, 32_767))
   }
 
   // The average has energy_of_sums / channels², and a channel has energy_of_channels / channels.
@@ -130,14 +137,14 @@ fn parse_format(body: [u8]) -> Format fails Problem {
   Format { rate, channels, encoding }
 }
 
-// One channel's sample, on the scale of 16 bits.
+// One channel's sample, as a fraction of full scale.
 inline fn sample_at(sound: [u8], at: Int, encoding: Encoding) -> F64 {
   match encoding {
-    :unsigned8 => F64(Int(sound[at]) - 128) * 256.0
-    :signed16 => F64(i16.wrap(sound.load_le16(at)))
-    :signed24 => F64(i16.wrap(sound.load_le16(at + 1))) + F64(sound[at]) / 256.0
-    :signed32 => F64(i32.wrap(sound.load_le32(at))) / 65_536.0
-    :float32 => F64(F32.from_bits(sound.load_le32(at))) * 32_768.0
-    :float64 => F64.from_bits(sound.load_le64(at)) * 32_768.0
+    :unsigned8 => F64(Int(sound[at]) - 128) / 128.0
+    :signed16 => F64(i16.wrap(sound.load_le16(at))) / 32_768.0
+    :signed24 => (F64(i16.wrap(sound.load_le16(at + 1))) + F64(sound[at]) / 256.0) / 32_768.0
+    :signed32 => F64(i32.wrap(sound.load_le32(at))) / 2_147_483_648.0
+    :float32 => F64(F32.from_bits(sound.load_le32(at)))
+    :float64 => F64.from_bits(sound.load_le64(at))
   }
 }
