@@ -55,46 +55,62 @@ fn origin_of(from: Path?) -> Origin {
   if Stdin.stat_file() is :ok(file) { :redirected(file) } else { :piped }
 }
 
+claim before Stdin.stat_file() {
+  every io.reader_or_stdin(from) returned _ { from is not none }
+}
+
 // Says which files a command may not save over.
-type Protection { input: Origin, list: Origin? = none, may_replace: Bool }
+type Protection { inputs: List<Origin>, may_replace: Bool }
+
+table Refusal    | reason: LogLine {
+  input          | "the output would replace the input, which even --replace doesn't allow"
+  wav_file       | "it's a WAV file, and is only replaced with --replace"
+  possible_input | "it may be the input, and is only replaced with --replace"
+}
 
 // Commands check before they start work, and again just before they save, since a file may have
 // come in the meantime.
 fn Protection.check(self, to: Path?) {
   output = to else return
-  if is_input(output, @input) or (@list is some(list) and is_input(output, list)) {
-    fail error.other(
-      "{output}: the output would replace the input, which even --replace doesn't allow"
-    )
-  }
-
-  if @may_replace { return }
-  found = io.stat(output) else return
-  if found.kind is not :file or found.size <= 0 { return }
-  if io.open(output).read_exact(0, 4) is some(mark) and wav.is_mark(mark) {
-    fail error.other("{output}: it's a WAV file, and is only replaced with --replace")
-  }
-
-  if may_be_any_file(@input) or (@list is some(list) and may_be_any_file(list)) {
-    fail error.other("{output}: it may be the input, and is only replaced with --replace")
-  }
+  if @refusal(output) is some(refusal) { fail error.other("{output}: {refusal.reason}") }
 }
 
-// Standard input always counts, so that the rule doesn't depend on how the shell set it up.
-fn may_be_any_file(origin: Origin) -> Bool {
-  :named(path) = origin else return true
-  io.stat(path) is some(file) and file.kind is :pipe
+fn Protection.refusal(self, output: Path) -> Refusal? {
+  if @is_input(output) { return :input }
+  if @may_replace or not has_contents(output) { return none }
+  if is_wav_file(output) { return :wav_file }
+  if @has_hidden_input() { :possible_input } else { none }
 }
 
-fn is_input(path: Path, origin: Origin) -> Bool {
-  match origin {
-    :named(input) => io.is_same_file(input, path)
-    :redirected(input) => io.stat(path) is some(file) and file.is_same_file(input)
+fn Protection.is_input(self, output: Path) -> Bool {
+  @inputs.any(origin => match origin {
+    :named(input) => io.is_same_file(input, output)
+    :redirected(input) => io.stat(output) is some(file) and file.is_same_file(input)
     :piped => false
-  }
+  })
 }
 
-// Nothing is saved over the input, whether that's named or is redirected to standard input.
+// Whether an input could be coming from any file. Standard input always counts, so that the rule
+// doesn't depend on how the shell set it up.
+fn Protection.has_hidden_input(self) -> Bool {
+  @inputs.any(origin => match origin {
+    :named(input) => io.stat(input) is some(file) and file.kind is :pipe
+    :redirected(_) | :piped => true
+  })
+}
+
+// Whether it's an ordinary file that isn't empty.
+fn has_contents(path: Path) -> Bool {
+  io.stat(path) is some(file) and file.kind is :file and file.size > 0
+}
+
+fn is_wav_file(path: Path) -> Bool {
+  io.open(path).read_exact(0, 4) is some(mark) and wav.is_mark(mark)
+}
+
+// Nothing is saved over an input that's named. The same goes for the file behind standard input,
+// but only if the system says which that is. It doesn't for a pipe, for `<>`, or for a `<` whose
+// start something else has read, so those are left to the next rule.
 claim before io.save_or_print(to, _) {
   if to is some(output) { differs_from_inputs(output) }
 }
@@ -118,11 +134,6 @@ spec fn differs_from_stdin(output: Path) -> Bool {
       }
     }
   }
-}
-
-// That only tells which file standard input is while none of it has been read.
-claim before Stdin.stat_file() {
-  every io.reader_or_stdin(from) returned _ { from is not none }
 }
 
 // Without --replace, nothing is saved over a WAV file, or over any file that may be behind an
@@ -171,4 +182,5 @@ spec fn is_not_wav(output: Path) -> Bool {
   }
 }
 
+// There's no other way to change a file.
 claim never uses files except [files.read, io.save, io.save_or_print]

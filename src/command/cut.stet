@@ -4,7 +4,7 @@ part of main
 fn cut(from: Path?, to: Path?, size: StreamSize?, song: SongNumber?, may_replace: Bool) {
   claim never panics
 
-  protection = Protection { input: origin_of(from), may_replace }
+  protection = Protection { inputs: [origin_of(from)], may_replace }
   protection.check(to)
   bytes = bytes_within(read_part(from, song), size)
   protection.check(to)

@@ -4,7 +4,7 @@ part of main
 fn decode(from: Path?, to: Path?, song: SongNumber?, may_replace: Bool) {
   claim never panics
 
-  protection = Protection { input: origin_of(from), may_replace }
+  protection = Protection { inputs: [origin_of(from)], may_replace }
   protection.check(to)
   coded = read_part(from, song)
   protection.check(to)

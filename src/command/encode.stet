@@ -4,12 +4,9 @@ part of main
 const default_tones_per_second = 100
 
 fn encode(from: Path?, to: Path?, size: StreamSize?, songs: cli.FileOrDash?, may_replace: Bool) {
-  protection = Protection {
-    input: origin_of(from),
-    list: songs.map(file => origin_of(file.path())),
-    may_replace,
-  }
-
+  var inputs: List<Origin> = [origin_of(from)]
+  if songs is some(file) { inputs.push(origin_of(file.path())) }
+  protection = Protection { inputs, may_replace }
   protection.check(to)
 
   // The list is read first, since a recording can take a while.

@@ -29,7 +29,7 @@ fn split(from: Path?, folder: Path, size: StreamSize?, may_replace: Bool) {
 
   found = io.stat(folder) else fail io.error(folder, :missing)
   if found.kind is not :folder { fail io.error(folder, :not_folder) }
-  protection = Protection { input: origin_of(from), may_replace }
+  protection = Protection { inputs: [origin_of(from)], may_replace }
   whole = read_stream(from)
   songs = whole.header.songs
   if songs.is_empty() { fail error.other("the stream has no songs") }
