@@ -8,7 +8,7 @@ import error
 import file_details
 import io
 import system
-import ./command_line { Command, SongNumber, StreamSize }
+import ./command_line { Command, Cut, Decode, Encode, SongNumber, Split, StreamSize }
 import ./encoder
 import ./file_name { file_name }
 import ./header { Header }
@@ -32,19 +32,30 @@ fn main() -> u8 {
 
 fn run(command: Command) {
   match command {
-    :encode(input, options) =>
-      encode(input.path(), options.out.path(), options.size, options.songs, options.may_replace)
-    :cut(input, options) =>
-      cut(input.path(), options.out.path(), options.size, options.song, options.may_replace)
-    :split(input, options) =>
-      split(input.path(), options.out.path(), options.size, options.may_replace)
-    :decode(input, options) =>
-      decode(input.path(), options.out.path(), options.song, options.may_replace)
+    :encode(input, options) => encode(input.path(), options)
+    :cut(input, options) => cut(input.path(), options)
+    :split(input, options) => split(input.path(), options)
+    :decode(input, options) => decode(input.path(), options)
     :list(input) => list(input.path())
   }
 }
 
 fn read_all(from: Path?) -> List<u8> { io.reader_or_stdin(from).read_all() }
+
+// Where a command's one result goes, which is standard output if there's no path.
+type Output { path: Path?, protection: Protection }
+
+// A command starts with this, so that a protected file is refused before any work is done.
+fn Output.new(take path: Path?, take protection: Protection) -> Output {
+  if path is some(file) { protection.check(file) }
+  Output { path, protection }
+}
+
+// Checks again, since a file may have come in the meantime.
+fn Output.save(self, fill: fn(fn([u8]) fails io.Error) fails io.Error) {
+  if @path is some(file) { @protection.check(file) }
+  io.save_or_print(@path, add => fill(add))
+}
 
 // Where an input comes from.
 type Origin = named(Path) | redirected(system.Stat) | piped
@@ -68,10 +79,11 @@ table Refusal    | reason: LogLine {
   possible_input | "it may be the input, and is only replaced with --replace"
 }
 
-// Commands check before they start work, and again just before they save, since a file may have
-// come in the meantime.
-fn Protection.check(self, to: Path?) {
-  output = to else return
+fn Protection.new(inputs: [Path?], may_replace: Bool) -> Protection {
+  Protection { inputs: inputs.map(from => origin_of(from)), may_replace }
+}
+
+fn Protection.check(self, output: Path) {
   if @refusal(output) is some(refusal) { fail error.other("{output}: {refusal.reason}") }
 }
 

@@ -1,14 +1,12 @@
 // `cut` keeps the tones that fit in a smaller size, or takes out one song.
 part of main
 
-fn cut(from: Path?, to: Path?, size: StreamSize?, song: SongNumber?, may_replace: Bool) {
+fn cut(from: Path?, options: Cut) {
   claim never panics
 
-  protection = Protection { inputs: [origin_of(from)], may_replace }
-  protection.check(to)
-  bytes = bytes_within(read_part(from, song), size)
-  protection.check(to)
-  io.save_or_print(to, add => add(bytes))
+  output = Output(options.out.path(), Protection([from], options.may_replace))
+  bytes = bytes_within(read_part(from, options.song), options.size)
+  output.save(add => add(bytes))
 }
 
 // What `cut` and `split` both save of a stream.

@@ -1,14 +1,12 @@
 // `decode` turns a stream, or the start of one, into a WAV file.
 part of main
 
-fn decode(from: Path?, to: Path?, song: SongNumber?, may_replace: Bool) {
+fn decode(from: Path?, options: Decode) {
   claim never panics
 
-  protection = Protection { inputs: [origin_of(from)], may_replace }
-  protection.check(to)
-  coded = read_part(from, song)
-  protection.check(to)
-  io.save_or_print(to, add => {
+  output = Output(options.out.path(), Protection([from], options.may_replace))
+  coded = read_part(from, options.song)
+  output.save(add => {
     add(wav.header(coded.header.rate, coded.header.sample_count))
     player.play(coded, block => add(wav.sample_bytes(block)))
   })

@@ -3,14 +3,13 @@ part of main
 
 const default_tones_per_second = 100
 
-fn encode(from: Path?, to: Path?, size: StreamSize?, songs: cli.FileOrDash?, may_replace: Bool) {
-  var inputs: List<Origin> = [origin_of(from)]
-  if songs is some(file) { inputs.push(origin_of(file.path())) }
-  protection = Protection { inputs, may_replace }
-  protection.check(to)
+fn encode(from: Path?, options: Encode) {
+  var inputs: List<Path?> = [from]
+  if options.songs is some(file) { inputs.push(file.path()) }
+  output = Output(options.out.path(), Protection(inputs, options.may_replace))
 
   // The list is read first, since a recording can take a while.
-  list_bytes = songs.map(file => read_all(file.path()))
+  list_bytes = options.songs.map(file => read_all(file.path()))
   (recording, rate) = read_recording(from) catch wav.Problem(problem) {
     fail error.other("can't read the recording: {problem}")
   }
@@ -23,7 +22,7 @@ fn encode(from: Path?, to: Path?, size: StreamSize?, songs: cli.FileOrDash?, may
     Header { rate, sample_count: recording.sample_count() }
   }
 
-  max_tones = if size is some(limit) {
+  max_tones = if options.size is some(limit) {
     limit.tones_after(header)
   } else {
     (header.coded_samples() * default_tones_per_second).ceil_div(rate)
@@ -35,7 +34,6 @@ fn encode(from: Path?, to: Path?, size: StreamSize?, songs: cli.FileOrDash?, may
     encoder.encode_songs(recording, header, max_tones)
   }
 
-  protection.check(to)
-  io.save_or_print(to, add => add(encoded.stream.bytes()))
+  output.save(add => add(encoded.stream.bytes()))
   io.print_error(listing.summarize(encoded))
 }

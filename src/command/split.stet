@@ -1,7 +1,7 @@
 // `split` saves each song in a file of its own.
 part of main
 
-fn split(from: Path?, folder: Path, size: StreamSize?, may_replace: Bool) {
+fn split(from: Path?, options: Split) {
   claim never panics
 
   // Each save is of the next song, taken out and cut to the size, under its name in the folder.
@@ -10,12 +10,12 @@ fn split(from: Path?, folder: Path, size: StreamSize?, may_replace: Bool) {
       (songs, index) = (whole.header.songs, io.save.calls.size)
       source == from
         and index < songs.size
-        and to == path_in(folder, file_name(songs, index))
+        and to == path_in(options.out.path(), file_name(songs, index))
         and is_cut(
           bytes,
           Header { rate: whole.header.rate, sample_count: songs[index].length() },
           songs[index].part_of(whole.tones),
-          size,
+          options.size,
         )
     }
   }
@@ -27,9 +27,10 @@ fn split(from: Path?, folder: Path, size: StreamSize?, may_replace: Bool) {
     }
   }
 
+  folder = options.out.path()
   found = io.stat(folder) else fail io.error(folder, :missing)
   if found.kind is not :folder { fail io.error(folder, :not_folder) }
-  protection = Protection { inputs: [origin_of(from)], may_replace }
+  protection = Protection([from], options.may_replace)
   whole = read_stream(from)
   songs = whole.header.songs
   if songs.is_empty() { fail error.other("the stream has no songs") }
@@ -38,7 +39,7 @@ fn split(from: Path?, folder: Path, size: StreamSize?, may_replace: Bool) {
     to = path_in(folder, name)
     if file_details.metadata(to, follow: false)?.kind == :link { fail io.error(to, :link) }
     protection.check(to)
-    io.save(to, bytes_within(whole.take_out(song), size))
+    io.save(to, bytes_within(whole.take_out(song), options.size))
     io.write_stdout("{name}\n")
   }
 }
