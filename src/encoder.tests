@@ -15,7 +15,7 @@ fn errors_by_prefix(samples: [i16], max_tones: Size) -> List<Int> {
   var errors = List<Int>()
   for size in 12..=bytes.size by 11 {
     var played = List<i16>(), error = 0
-    player.play(stream.parse(bytes[..size]), block => played.extend(block))
+    player.play(stream.parse(bytes[..size]).stream, block => played.extend(block))
     expect played.size == samples.size
     for at, sample in samples { error += (Int(sample) - played[at]).pow(2) }
     if errors.last() is some(previous) { expect error < previous }
@@ -175,7 +175,7 @@ fn checked_medley(samples: [i16], songs: [Song], max_tones: Size) -> Stream {
   bytes = encoded.stream.bytes()
   var errors = List<Int>()
   for size in encoded.stream.header.size()..=bytes.size by 11 {
-    piece = stream.parse(bytes[..size])
+    piece = stream.parse(bytes[..size]).stream
     played = played_in_full(piece)
     expect played.size == samples.size
     var error = 0

@@ -15,7 +15,7 @@ import ./header { Header }
 import ./listing
 import ./player
 import ./song_list
-import ./stream { Stream, tones_within }
+import ./stream { Stream }
 import ./tile { Tiled, Tiler }
 import ./tone { SampleRate, Tone }
 import ./wav

@@ -105,7 +105,7 @@ test "an empty recording's tags aren't sound, and half a header isn't a recordin
   with_tool(() => {
     expect run_command("encode - -s 12 -o out", input: tagged)
       == CommandResult { stderr: "0 tones in 12 bytes, with no error\n" }
-    expect stream.parse(saved("out")).header == Header { rate: 4096, sample_count: 0 }
+    expect stream.parse(saved("out")).stream.header == Header { rate: 4096, sample_count: 0 }
     expect run_command("encode - -s 12 -o -", input: short_take(48)[..30])
       == failure("can't read the recording: it ends before its sound does")
   })
@@ -167,7 +167,7 @@ test "encode warns just when a file has more sound than it states" (
     }
 
     expect outcome.stderr.starts_with("{warning}0 tones")
-    expect stream.parse(saved("out")).header.sample_count == kept
+    expect stream.parse(saved("out")).stream.header.sample_count == kept
   })
 }
 

@@ -81,37 +81,49 @@ pub fn Stream.bytes(self) -> List<u8> {
   bytes
 }
 
+// What could be read of some bytes, and why any others were left out.
+pub data Parsed { stream: Stream, stop: Stop? }
+
+// What's wrong with the next tone.
+pub type Stop = cut_off | not_arrived | outside
+
 // Reads the header, and the whole tones before the first that hasn't arrived or lies outside the
 // recording. The rest is left unread.
-pub fn parse(bytes: [u8]) -> Stream fails Damaged {
+pub fn parse(bytes: [u8]) -> Parsed fails Damaged {
   claim never panics
-  claim if succeeds { holds(bytes, result.header, result.tones) }
+  claim if succeeds { holds(bytes, result.stream.header, result.stream.tones) }
 
-  // No good tone is lost.
+  // No good tone is lost, since it only stops early for the reason that it gives.
   claim if succeeds {
-    result.tones.size == tones_within(result.header, bytes.size)
-      or not has_arrived(bytes, result.header.size(), result.tones.size)
-      or not result.header.has_room_for(tone_at(bytes, result.header.size(), result.tones.size))
+    (header, count) = (result.stream.header, result.stream.tones.size)
+    if count == tones_within(header, bytes.size) {
+      result.stop == if result.stream.size() < bytes.size { :cut_off } else { none }
+    } else if has_arrived(bytes, header.size(), count) {
+      result.stop == :outside and not header.has_room_for(tone_at(bytes, header.size(), count))
+    } else {
+      result.stop == :not_arrived
+    }
   }
 
   // Nothing after the header can lose the whole stream.
   claim every header: Header {
-    if header.begins(bytes) { succeeds and result.header == header }
+    if header.begins(bytes) { succeeds and result.stream.header == header }
   }
 
   var stream = Stream.new(parse_header(bytes))
   header_size = stream.header.size()
   for index in 0..tones_within(stream.header, bytes.size) {
-    if not has_arrived(bytes, header_size, index) { break }
+    if not has_arrived(bytes, header_size, index) { return Parsed { stream, stop: :not_arrived } }
     tone = tone_at(bytes, header_size, index)
-    if not stream.header.has_room_for(tone) { break }
+    if not stream.header.has_room_for(tone) { return Parsed { stream, stop: :outside } }
     stream.push(tone)
   }
 
-  stream
+  stop: Stop? = if stream.size() < bytes.size { :cut_off } else { none }
+  Parsed { stream, stop }
 }
 
-pub fn has_arrived(bytes: [u8], header_size: Size, index: Size) -> Bool {
+fn has_arrived(bytes: [u8], header_size: Size, index: Size) -> Bool {
   require header_size + (index + 1) * tone_size <= bytes.size
 
   bytes[header_size + (index + 1) * tone_size - 1] != 0
@@ -166,7 +178,7 @@ pub fn survives_cut(stream: Stream, size: Size) -> Bool {
 
   claim succeeds and result
 
-  piece = parse(stream.bytes()[..size])
+  piece = parse(stream.bytes()[..size]).stream
   piece.header == stream.header and piece.tones == stream.tones[..tones_within(stream.header, size)]
 }
 
@@ -179,6 +191,6 @@ pub fn survives_padding(stream: Stream, size: Size, zeros: Size) -> Bool {
   var padded = stream.bytes()
   padded.truncate(size)
   padded.grow_by(zeros, 0)
-  piece = parse(padded)
+  piece = parse(padded).stream
   piece.header == stream.header and piece.tones == stream.tones[..tones_within(stream.header, size)]
 }

@@ -41,7 +41,7 @@ test "a stream that's cut anywhere has its header and its whole tones" (
   bytes = stream.bytes()
   header_size = bytes.size - 11 * stream.tones.size
   for size in header_size..=bytes.size {
-    piece = parse(bytes[..size])
+    piece = parse(bytes[..size]).stream
     expect piece.header == header and piece.tones == stream.tones[..(size - header_size) / 11]
   }
 }
@@ -54,14 +54,14 @@ test "a stream that's padded with zeros from anywhere has just the tones that ar
   bytes = stream.bytes()
   for size in 12..=bytes.size {
     padded = concat([bytes[..size], List.filled(zeros, u8(0))])
-    expect parse(padded).tones == stream.tones[..(size - 12) / 11]
+    expect parse(padded).stream.tones == stream.tones[..(size - 12) / 11]
   }
 }
 
 test "the lowest curve isn't taken for padding" {
   bytes =
     stream_of(Header { rate: 8000, sample_count: 7 }, [Tone { ..strike, curve: -508 }]).bytes()
-  expect bytes[22] == 1 and parse(bytes).tones[0].curve == -508
+  expect bytes[22] == 1 and parse(bytes).stream.tones[0].curve == -508
 }
 
 test "a damaged header is refused, with its reason" {
@@ -79,7 +79,7 @@ test "a damaged header is refused, with its reason" {
 test "a stream ends just before a tone that's one sample late" {
   var late = two_strikes() + two_strikes()[12..]
   late[23] = 2
-  expect parse(late).tones == [strike]
+  expect parse(late).stream.tones == [strike] and parse(late).stop == :outside
 }
 
 test "with songs, a stream ends just before a tone that isn't wholly inside one" {
@@ -94,5 +94,5 @@ test "with songs, a stream ends just before a tone that isn't wholly inside one"
   last = Tone { ..strike, start: 30 }
   bytes = concat([Header { rate: 8000, sample_count: 48, songs }.bytes(), pack(tone), pack(last)])
   expected: List<Tone> = if tone.start is 2..=4 | 10 | 30 | 31 { [tone, last] } else { [] }
-  expect parse(bytes).tones == expected
+  expect parse(bytes).stream.tones == expected
 }

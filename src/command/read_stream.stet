@@ -12,17 +12,21 @@ fn read_stream(from: Path?) -> Stream {
 
   bytes = read_all(from)
   parsed = stream.parse(bytes) catch e { fail error.other("can't read the stream: {e}") }
-  if parsed.tones.size < tones_within(parsed.header, bytes.size) {
-    has_arrived = stream.has_arrived(bytes, parsed.header.size(), parsed.tones.size)
-    fault = if has_arrived { "lies outside the recording" } else { "hasn't arrived" }
-    io.print_error(
-      "drumcode: the tone at byte {parsed.size()} {fault}, and the stream is read only up to it"
-    )
-  } else if bytes.size > parsed.size() {
-    io.print_error("drumcode: the stream ends partway through a tone, which is left out")
+  if parsed.stop is some(stop) {
+    io.print_error("drumcode: {stop_warning(stop, parsed.stream.size())}")
   }
 
-  parsed
+  take parsed.stream
+}
+
+fn stop_warning(stop: stream.Stop, offset: Int) -> Text {
+  fault = match stop {
+    :cut_off => return "the stream ends partway through a tone, which is left out"
+    :not_arrived => "hasn't arrived"
+    :outside => "lies outside the recording"
+  }
+
+  "the tone at byte {offset} {fault}, and the stream is read only up to it"
 }
 
 // The whole stream, or the one song that was asked for.
