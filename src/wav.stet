@@ -1,5 +1,6 @@
 // Reads a WAV file as one channel of 16-bit samples, and writes such files.
-import ./cancellation { Meter }
+import ./meter { Meter }
+import ./mixing { Encoding, Format, finite_frames, mix }
 import ./tone { SampleCount, SampleRate, max_samples }
 
 pub data Recording { rate: SampleRate, samples: List<i16> } where samples.size <= max_samples
@@ -16,17 +17,6 @@ pub table Problem | message: LogLine {
 Problem is Shown {
   fn text(self) -> LogLine { @message }
 }
-
-table Encoding | tag: Int | size: Int {
-  unsigned8    | 1        | 1
-  signed16     | 1        | 2
-  signed24     | 1        | 3
-  signed32     | 1        | 4
-  float32      | 3        | 4
-  float64      | 3        | 8
-}
-
-type Format { rate: SampleRate, channels: u16 where it > 0, encoding: Encoding }
 
 // This tag says that the real one comes later in the chunk.
 const extensible_tag = 0xfffe
@@ -52,7 +42,6 @@ pub type Reader {
   pub readonly sample_count: SampleCount = 0,  // Those that it has returned.
   to_come: Size = 0,                           // The bytes that the stated size still lacks.
   has_bad_sample: Bool = false,                // Frames are dropped from that one on.
-  is_clipped: Bool = false,
   tail: Tail = Tail {},
   meter: Meter = Meter.new(),
   given: ProofOnly<Count> = proof_only(Count { bytes: 0, dropped_frames: 0 }),
@@ -128,34 +117,14 @@ fn Reader.read_frames(edit self) -> List<i16> fails Problem {
 
   whole = @unread.size / format.frame_size()
   sound = @unread[..whole * format.frame_size()]
-  count = if @has_bad_sample {
-    0
-  } else {
-    finite_size(sound, format.encoding) / format.frame_size()
-  }
-
+  count = if @has_bad_sample { 0 } else { finite_frames(sound, format) }
   @sample_count = SampleCount.of(@sample_count + count) else fail :too_long
   var samples = List.filled(count, i16(0))
-  if mix(sound[..count * format.frame_size()], format, edit samples, edit @meter) {
-    @is_clipped = true
-  }
-
+  mix(sound[..count * format.frame_size()], format, edit samples, edit @meter)
   if count < whole { @has_bad_sample = true }
   @given = proof_only(Count { ..@given, dropped_frames: @given.dropped_frames + whole - count })
   @unread.remove_range(0, sound.size)
   samples
-}
-
-// The bytes before the first sample that isn't a finite number, or all of them.
-fn finite_size(sound: [u8], encoding: Encoding) -> Size {
-  claim result <= sound.size
-
-  if encoding is not :float32 | :float64 { return sound.size }
-  for at in 0..=sound.size - encoding.size by encoding.size {
-    if not sample_at(sound, at, encoding).is_finite() { return at }
-  }
-
-  sound.size
 }
 
 pub fn Reader.finish(take self) -> Ending fails Problem {
@@ -222,8 +191,8 @@ pub fn Reader.finish(take self) -> Ending fails Problem {
     rate: format.rate,
     last_samples,
     size_fault,
-    channels_cancel: @meter.cancels(),
-    is_clipped: @is_clipped,
+    channels_cancel: @meter.channels_cancel(),
+    is_clipped: @meter.is_clipped,
   }
 }
 
@@ -287,64 +256,6 @@ fn Reader.read_header(edit self) -> List<u8> fails Problem {
   []
 }
 
-fn Format.frame_size(self) -> Int { @encoding.size * @channels }
-
-// Averages each frame's channels, which have to be finite, and measures how far they cancel.
-// Returns true if an average is past full scale.
-simd fn mix(sound: [u8], format: Format, edit samples: [i16], edit meter: Meter) -> Bool {
-  require sound.size == samples.size * format.frame_size() and samples.size <= max_samples
-
-  match (format.encoding, format.channels) {
-    (:signed16, 1) => {
-      frames = sound[..2 * samples.size]
-      for index in 0..samples.size { samples[index] = i16.wrap(frames.load_le16(2 * index)) }
-    }
-    (:signed16, 2) => {
-      frames = sound[..4 * samples.size]
-      var squares = 0, squared_sums = 0
-      for index in 0..samples.size {
-        frame = i32.wrap(frames.load_le32(4 * index))
-        (left, right) = ((frame <<% 16) >> 16, frame >> 16)
-        sum = left + right
-        samples[index] = i16((sum + 1 + (sum >> 31)) >> 1)  // A half is rounded away from zero.
-        squares += Int(left * left) + Int(right * right)
-        squared_sums += Int(sum) * Int(sum)
-      }
-
-      meter.add_pairs(squares, squared_sums)
-    }
-    else => return mix_any(sound, format, edit samples, edit meter)
-  }
-
-  false
-}
-
-fn mix_any(sound: [u8], format: Format, edit samples: [i16], edit meter: Meter) -> Bool {
-  require sound.size == samples.size * format.frame_size()
-
-  channels = F64(format.channels)
-  var frame = List.filled(Int(format.channels), 0.0), is_clipped = false
-  for index, edit sample in samples {
-    var sum = 0.0
-    for channel, edit value in frame {
-      at = index * format.frame_size() + channel * format.encoding.size
-      value = sample_at(sound, at, format.encoding)
-      sum += value
-    }
-
-    if frame.size > 1 { meter.add_frame(frame) }
-
-    // The largest floats can only be added up once they've been divided.
-    average = if sum.is_finite() { sum / channels } else { frame.sum(value => value / channels) }
-    if average.abs() > 1.0 { is_clipped = true }
-
-    // Floats may go past full scale, and the largest 24-bit sample rounds up past it.
-    sample = i16((average * 32_768.0).round().to_int_clamped(-32_768, 32_767))
-  }
-
-  is_clipped
-}
-
 fn parse_format(body: [u8]) -> Format fails Problem {
   if body.size < 16 { fail :bad_format }
   var tag = body.load_le16(0)
@@ -356,18 +267,6 @@ fn parse_format(body: [u8]) -> Format fails Problem {
     else fail :unsupported
   if channels == 0 or body.load_le16(12) != encoding.size * channels { fail :bad_format }
   Format { rate, channels, encoding }
-}
-
-// One channel's sample, as a fraction of full scale.
-inline fn sample_at(sound: [u8], at: Int, encoding: Encoding) -> F64 {
-  match encoding {
-    :unsigned8 => F64(Int(sound[at]) - 128) / 128.0
-    :signed16 => F64(i16.wrap(sound.load_le16(at))) / 32_768.0
-    :signed24 => (F64(i16.wrap(sound.load_le16(at + 1))) + F64(sound[at]) / 256.0) / 32_768.0
-    :signed32 => F64(i32.wrap(sound.load_le32(at))) / 2_147_483_648.0
-    :float32 => F64(F32.from_bits(sound.load_le32(at)))
-    :float64 => F64.from_bits(sound.load_le64(at))
-  }
 }
 
 // The start of a file, which `sample_bytes` of all its samples then follow.

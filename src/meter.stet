@@ -1,17 +1,18 @@
-// Tells whether a recording's channels cancel each other: whether their average has less than a
-// tenth of the energy that a channel has on average. It's given the samples before they're rounded
-// or held at full scale, since either would make channels that agree seem to lose energy.
+// Measures what's lost when a recording's channels are mixed. It's given the samples before they're
+// rounded or held at full scale, since either would make channels that agree seem to lose energy.
 
 pub type Meter {
-  excess: F64 = 0.0,       // Over all the frames so far, with their samples times the gain.
+  excess: F64 = 0.0,  // Over all the frames so far, with their samples times the gain.
   gain: F64 = first_gain,  // A power of two, small enough that no float's square overflows.
+  pub readonly is_clipped: Bool = false,  // The average of some frame was past full scale.
 }
 
 const first_gain = 2.0.powi(1000)
 
 pub fn Meter.new() -> Meter { Meter {} }
 
-pub fn Meter.cancels(self) -> Bool { @excess > 0.0 }
+// Whether the average has less than a tenth of the energy that a channel has on average.
+pub fn Meter.channels_cancel(self) -> Bool { @excess > 0.0 }
 
 pub inline fn Meter.add_frame(edit self, frame: [F64]) {
   for sample in frame { @make_room_for(sample) }
@@ -24,6 +25,11 @@ pub inline fn Meter.add_frame(edit self, frame: [F64]) {
   }
 
   @excess += excess_of(frame.size, squares, sum * sum)
+}
+
+// The average of a frame's channels, as a fraction of full scale.
+pub inline fn Meter.add_average(edit self, average: F64) {
+  if average.abs() > 1.0 { @is_clipped = true }
 }
 
 // Adds many frames of two 16-bit samples, by the totals of left² + right² and of (left + right)².
