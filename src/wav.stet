@@ -74,10 +74,30 @@ pub data Ending {
   is_clipped: Bool,  // The average of some frame's channels was past full scale.
 }
 
-pub table SizeFault | warning: Str {
-  unfinished        | "the WAV file is unfinished, and is read to its end"
-  bad_sample        | "the WAV file is unfinished, and reading it stopped at a bad sample"
-  goes_on           | "the WAV file goes on after the sound that its header counts, and the rest is left out"
+pub type SizeFault = unfinished(read_to: End) | goes_on
+
+// Where the reading of an unfinished file ended.
+pub type End = file_end | bad_sample
+
+// In the order that they're printed.
+pub fn Ending.warnings(self) -> List<Str> {
+  var warnings = List<Str>()
+  if @size_fault is some(fault) { warnings.push(size_warning(fault)) }
+  if @channels_cancel {
+    warnings.push("the channels cancel each other, so most of the sound is lost")
+  }
+
+  if @is_clipped {
+    warnings.push("the sound goes past full scale, and is clipped")
+  }
+
+  warnings
+}
+
+table size_warning(fault: SizeFault) -> Str {
+  :unfinished(:file_end)   => "the WAV file is unfinished, and is read to its end"
+  :unfinished(:bad_sample) => "the WAV file is unfinished, and reading it stopped at a bad sample"
+  :goes_on                 => "the WAV file goes on after the sound that its header counts, and the rest is left out"
 }
 
 pub fn Reader.new() -> Reader { Reader {} }
@@ -135,9 +155,9 @@ pub fn Reader.finish(take self) -> Ending fails Problem {
   claim if succeeds {
     @stage is :sound(format, stated_size)
       and result.rate == format.rate
-      and if result.size_fault == :bad_sample {
+      and if result.size_fault == :unfinished(:bad_sample) {
         @sample_count + result.last_samples.size < @given.bytes / format.frame_size()
-      } else if result.size_fault == :unfinished or stated_size == unknown_size {
+      } else if result.size_fault == :unfinished(:file_end) or stated_size == unknown_size {
         @sample_count + result.last_samples.size == @given.bytes / format.frame_size()
       } else {
         (@sample_count + result.last_samples.size) * format.frame_size() == stated_size
@@ -146,7 +166,7 @@ pub fn Reader.finish(take self) -> Ending fails Problem {
 
   // A file is unfinished in just these three cases.
   claim if succeeds and @stage is :sound(format, stated_size) {
-    (result.size_fault is some(:unfinished | :bad_sample)) == match stated_size {
+    (result.size_fault is some(:unfinished(_))) == match stated_size {
       0 => not @tail.is_only_chunks()
       wav.unknown_size => @given.bytes % format.frame_size() != 0
       else => @given.bytes < stated_size
@@ -180,7 +200,7 @@ pub fn Reader.finish(take self) -> Ending fails Problem {
 
   var size_fault: SizeFault? = none
   if is_unfinished {
-    size_fault = if @has_bad_sample { :bad_sample } else { :unfinished }
+    size_fault = :unfinished(if @has_bad_sample { :bad_sample } else { :file_end })
   } else {
     if stated_size > 0 and not @unread.is_empty() { fail :truncated }
     if @has_bad_sample { fail :not_a_number }

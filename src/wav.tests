@@ -73,8 +73,19 @@ fn read_in_pieces(bytes: [u8], piece_size: Size) -> Text {
   var reader = Reader.new(), samples = List<i16>()
   for piece in bytes.chunks(piece_size) { samples.extend(reader.add(piece)) }
   ending = reader.finish()
-  warnings = words_for(ending.size_fault?.name, ending.channels_cancel, ending.is_clipped)
+  warnings = words_for(
+    ending.size_fault.map(fault => word_for(fault)),
+    ending.channels_cancel,
+    ending.is_clipped,
+  )
   "{ending.rate} {samples + ending.last_samples} {warnings}"
+}
+
+// These are the names that the plain reader has for them.
+table word_for(fault: SizeFault) -> Str {
+  :unfinished(:file_end)   => "unfinished"
+  :unfinished(:bad_sample) => "bad_sample"
+  :goes_on                 => "goes_on"
 }
 
 fn words_for(size_fault: Str?, channels_cancel: Bool, is_clipped: Bool) -> Text {
@@ -172,7 +183,8 @@ test "frames after a bad sample don't make a recording too long" {
   format = Format { rate: 8000, channels: 1, encoding: :float32 }
   var reader = Reader { stage: :sound(format, unknown_size), sample_count: max_samples - 1 }
   expect reader.add(sound_of(:float32, [0.5, F64.nan(), 0.5])) == [16_384]
-  expect reader.add(List.filled(9, u8(0))) == [] and reader.finish().size_fault == :bad_sample
+  expect reader.add(List.filled(9, u8(0))) == []
+    and reader.finish().size_fault == :unfinished(:bad_sample)
 }
 
 // Each value is a fraction of full scale.

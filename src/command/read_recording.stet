@@ -23,14 +23,6 @@ fn read_recording(from: Path?) -> (Tiled, SampleRate) {
 
   ending = reader.finish()
   tiler.add(ending.last_samples)
-  if ending.size_fault is some(fault) { io.print_error("drumcode: {fault.warning}") }
-  if ending.channels_cancel {
-    io.print_error("drumcode: the channels cancel each other, so most of the sound is lost")
-  }
-
-  if ending.is_clipped {
-    io.print_error("drumcode: the sound goes past full scale, and is clipped")
-  }
-
+  for warning in ending.warnings() { io.print_error("drumcode: {warning}") }
   (tiler.finish(), ending.rate)
 }
