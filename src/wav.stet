@@ -1,4 +1,5 @@
 // Reads a WAV file as one channel of 16-bit samples, and writes such files.
+import ./extent { Count, Extent }
 import ./meter { Meter }
 import ./mixing { Encoding, Format, finite_frames, mix }
 import ./tone { SampleCount, SampleRate, max_samples }
@@ -21,9 +22,6 @@ Problem is Shown {
 // This tag says that the real one comes later in the chunk.
 const extensible_tag = 0xfffe
 
-// A program that writes to a pipe can't go back to fill in the size, and leaves this.
-const unknown_size = 0xffff_ffff
-
 // Whether a file that begins with these four bytes is a WAV file, even of the form that's too large
 // to be read here.
 pub fn is_mark(bytes: [u8]) -> Bool { bytes == "RIFF".bytes or bytes == "RF64".bytes }
@@ -40,30 +38,21 @@ pub type Reader {
   unread: List<u8> = [],  // Part of a header, a chunk or a frame, or what may be tags or sound.
   stage: Stage = :start,
   pub readonly sample_count: SampleCount = 0,  // Those that it has returned.
-  to_come: Size = 0,                           // The bytes that the stated size still lacks.
-  has_bad_sample: Bool = false,                // Frames are dropped from that one on.
-  tail: Tail = Tail {},
+  extent: Extent = Extent.new(0),
+  has_bad_sample: Bool = false,  // Frames are dropped from that one on.
   meter: Meter = Meter.new(),
-  given: ProofOnly<Count> = proof_only(Count { bytes: 0, dropped_frames: 0 }),
+  dropped: ProofOnly<Count> = proof_only(Count { count: 0 }),
 }
-  claim @given.dropped_frames >= 0 and @has_bad_sample == (@given.dropped_frames > 0)
-  claim if @stage is :sound(format, stated_size) {
-    frames = @sample_count + @given.dropped_frames
-    frames * format.frame_size() + @unread.size == bytes_kept(@given.bytes, stated_size)
-      and @to_come == max(stated_size - @given.bytes, 0)
-      and (stated_size > 0 or @tail.is_other or frames == 0)
+  claim @dropped.count >= 0 and @has_bad_sample == (@dropped.count > 0)
+  claim if @stage is :sound(format) {
+    frames = @sample_count + @dropped.count
+    frames * format.frame_size() + @unread.size == @extent.kept()
+      and (frames == 0 or not @extent.may_be_tags())
   } else {
-    @sample_count == 0 and @given.bytes == 0 and not @has_bad_sample
+    @sample_count == 0 and not @has_bad_sample
   }
 
-// All from where the sound begins.
-spec data Count { bytes: Int, dropped_frames: Int }
-
-spec fn bytes_kept(given: Int, stated_size: Int) -> Int {
-  if stated_size == 0 or stated_size == unknown_size { given } else { min(given, stated_size) }
-}
-
-type Stage = start | chunks(Format?) | sound(Format, stated_size: Size)
+type Stage = start | chunks(Format?) | sound(Format)
 
 // What's only known at the end of a file.
 pub data Ending {
@@ -106,35 +95,27 @@ pub fn Reader.new() -> Reader { Reader {} }
 pub fn Reader.add(edit self, bytes: [u8]) -> List<i16> fails Problem {
   claim never panics
   claim if succeeds { @sample_count == old @sample_count + result.size }
-  claim if old @stage is :sound(_, _) { @given.bytes == old @given.bytes + bytes.size }
+  claim if old @stage is :sound(_) { @extent.given.count == old @extent.given.count + bytes.size }
 
-  if @stage is :sound(_, _) {
+  if @stage is :sound(_) {
     @add_sound(bytes)
   } else {
     @unread.extend(bytes)
     rest = @read_header()
+    if @stage is not :sound(_) { return [] }
     @add_sound(rest)
   }
 
-  @read_frames()
+  if @extent.may_be_tags() { [] } else { @read_frames() }
 }
 
 fn Reader.add_sound(edit self, bytes: [u8]) {
-  :sound(_, stated_size) = @stage else return
-  stated = min(@to_come, bytes.size)
-  end = if stated_size == 0 or stated_size == unknown_size { bytes.size } else { stated }
-  @to_come -= stated
-  @unread.extend(bytes[..end])
-  @tail.add(if stated_size == 0 { bytes } else { bytes[end..] })
-  @given = proof_only(Count { ..@given, bytes: @given.bytes + bytes.size })
+  count = @extent.add(bytes)
+  @unread.extend(bytes[..count])
 }
 
 fn Reader.read_frames(edit self) -> List<i16> fails Problem {
-  :sound(format, stated_size) = @stage else return []
-
-  // Sound can begin like a chunk, so what follows a size of 0 waits for as long as it may be tags.
-  if stated_size == 0 and not @tail.is_other { return [] }
-
+  :sound(format) = @stage else return []
   whole = @unread.size / format.frame_size()
   sound = @unread[..whole * format.frame_size()]
   count = if @has_bad_sample { 0 } else { finite_frames(sound, format) }
@@ -142,7 +123,7 @@ fn Reader.read_frames(edit self) -> List<i16> fails Problem {
   var samples = List.filled(count, i16(0))
   mix(sound[..count * format.frame_size()], format, edit samples, edit @meter)
   if count < whole { @has_bad_sample = true }
-  @given = proof_only(Count { ..@given, dropped_frames: @given.dropped_frames + whole - count })
+  @dropped = proof_only(Count { count: @dropped.count + whole - count })
   @unread.remove_range(0, sound.size)
   samples
 }
@@ -153,58 +134,44 @@ pub fn Reader.finish(take self) -> Ending fails Problem {
   // A file gives just the samples that it states, unless it's unfinished or doesn't know its size.
   // Then it gives one for every whole frame, or else says that it stopped at a bad sample.
   claim if succeeds {
-    @stage is :sound(format, stated_size)
-      and result.rate == format.rate
-      and if result.size_fault == :unfinished(:bad_sample) {
-        @sample_count + result.last_samples.size < @given.bytes / format.frame_size()
-      } else if result.size_fault == :unfinished(:file_end) or stated_size == unknown_size {
-        @sample_count + result.last_samples.size == @given.bytes / format.frame_size()
-      } else {
-        (@sample_count + result.last_samples.size) * format.frame_size() == stated_size
+    @stage is :sound(format) and result.rate == format.rate and {
+      count = @sample_count + result.last_samples.size
+      whole_frames = @extent.given.count / format.frame_size()
+      match (result.size_fault, @extent.stated) {
+        (some(:unfinished(:bad_sample)), _) => count < whole_frames
+        (some(:unfinished(:file_end)), _) | (_, :unknown) => count == whole_frames
+        (_, :zero) => count == 0
+        (_, :exactly(size)) => count * format.frame_size() == size
       }
+    }
   }
 
-  // A file is unfinished in just these three cases.
-  claim if succeeds and @stage is :sound(format, stated_size) {
-    (result.size_fault is some(:unfinished(_))) == match stated_size {
-      0 => not @tail.is_only_chunks()
-      wav.unknown_size => @given.bytes % format.frame_size() != 0
-      else => @given.bytes < stated_size
-    }
+  // An unfinished file gets a warning, and no other is called unfinished.
+  claim if succeeds and @stage is :sound(format) {
+    (result.size_fault is some(:unfinished(_))) == is_unfinished(@extent, format)
   }
 
   // Once its sound has begun, no file is refused for where it ends, unless it says itself that its
   // sound ends inside a frame.
-  claim if fails :truncated and @stage is :sound(format, stated_size) {
-    stated_size != unknown_size and stated_size % format.frame_size() != 0
+  claim if fails :truncated and @stage is :sound(format) {
+    @extent.stated is :exactly(size) and size % format.frame_size() != 0
   }
 
-  // Nor is an unfinished file refused for a bad sample.
-  claim if fails :not_a_number and @stage is :sound(format, stated_size) {
-    match stated_size {
-      0 => false
-      wav.unknown_size => @given.bytes % format.frame_size() == 0
-      else => @given.bytes >= stated_size
-    }
+  // Nor is an unfinished file refused for a bad sample, or one that states no sound.
+  claim if fails :not_a_number and @stage is :sound(format) {
+    @extent.stated is not :zero and not is_unfinished(@extent, format)
   }
 
   if @stage is :start { fail :not_wav }
-  :sound(format, stated_size) = @stage else fail :truncated
-  @tail.is_other = not @tail.is_only_chunks()  // Part of a chunk will now never be whole.
-  last_samples = @read_frames()
-  is_unfinished = match stated_size {
-    0 => @tail.is_other
-    wav.unknown_size => not @unread.is_empty()
-    else => @to_come > 0
-  }
-
-  var size_fault: SizeFault? = none
-  if is_unfinished {
-    size_fault = :unfinished(if @has_bad_sample { :bad_sample } else { :file_end })
-  } else {
-    if stated_size > 0 and not @unread.is_empty() { fail :truncated }
-    if @has_bad_sample { fail :not_a_number }
-    if @tail.is_other { size_fault = :goes_on }
+  :sound(format) = @stage else fail :truncated
+  verdict = @extent.verdict(has_part_of_frame: @unread.size % format.frame_size() != 0)
+  last_samples: List<i16> = if verdict is :only_tags { [] } else { @read_frames() }
+  size_fault: SizeFault? = match verdict {
+    :unfinished => :unfinished(if @has_bad_sample { :bad_sample } else { :file_end })
+    :splits_frame => fail :truncated
+    _ if @has_bad_sample => fail :not_a_number
+    :goes_on => :goes_on
+    :correct | :only_tags => none
   }
 
   Ending {
@@ -216,36 +183,13 @@ pub fn Reader.finish(take self) -> Ending fails Problem {
   }
 }
 
-// What follows the sound, which should be whole chunks, such as tags.
-type Tail {
-  to_skip: Size = 0,      // The rest of a chunk, and the byte that pads an odd one.
-  header: List<u8> = [],  // The start of the next.
-  is_other: Bool = false,
-}
-
-fn Tail.add(edit self, bytes: [u8]) {
-  for byte in bytes {
-    if @is_other { return }
-    if @to_skip > 0 {
-      @to_skip -= 1
-      continue
-    }
-
-    @header.push(byte)
-    if @header.size == 8 {
-      @is_other = not is_chunk_name(@header[..4])
-      @to_skip = Int(@header.load_le32(4)).round_up(2)
-      @header.clear()
-    }
+// A file is unfinished in just these three cases.
+spec fn is_unfinished(extent: Extent, format: Format) -> Bool {
+  match extent.stated {
+    :exactly(size) => extent.given.count < size
+    :zero => not extent.tail.is_only_chunks()
+    :unknown => extent.given.count % format.frame_size() != 0
   }
-}
-
-// Some programs don't pad the last one.
-fn Tail.is_only_chunks(self) -> Bool { not @is_other and @header.is_empty() and @to_skip <= 1 }
-
-// "RIFF" would be the start of a second file.
-fn is_chunk_name(name: [u8]) -> Bool {
-  name.all(byte => byte is ' '..='~') and name != "RIFF".bytes
 }
 
 // Goes as far toward the sound as the bytes so far allow, and returns any that are past its start.
@@ -257,17 +201,16 @@ fn Reader.read_header(edit self) -> List<u8> fails Problem {
   }
 
   while @stage is :chunks(format) and at + 8 <= @unread.size {
-    (name, size) = (@unread[at..at + 4], Int(@unread.load_le32(at + 4)))
+    (name, size) = (@unread[at..at + 4], @unread.load_le32(at + 4))
     if name == "data".bytes {
-      @stage = :sound(format else fail :bad_format, size)
-      @to_come = size
-      @tail = Tail { to_skip: size % 2 }
+      @stage = :sound(format else fail :bad_format)
+      @extent = Extent.new(size)
       rest = @unread.split_off(at + 8)
       @unread.clear()
       return rest
     }
 
-    body = @unread.slice(at + 8, at + 8 + size.round_up(2)) else break
+    body = @unread.slice(at + 8, at + 8 + Int(size).round_up(2)) else break
     if name == "fmt ".bytes { @stage = :chunks(parse_format(body)) }
     at += 8 + body.size
   }
