@@ -10,17 +10,17 @@ pub type Extent {
   pub readonly stated: StatedSize,
   to_come: Size = 0,  // The bytes that an exact size still lacks.
   pub readonly tail: Tail = Tail {},
-  pub readonly given: ProofOnly<Count> = proof_only(Count { count: 0 }),  // All the bytes so far.
+  pub readonly given: ProofOnly<Given> = proof_only(Given { bytes: 0 }),
 }
-  claim @given.count >= 0
-  claim if @stated is :exactly(size) { @to_come == max(size - @given.count, 0) }
+  claim @given.bytes >= 0
+  claim if @stated is :exactly(size) { @to_come == max(size - @given.bytes, 0) }
 
-// Being a spec type, it has no limit, as a pipe has none.
-pub spec data Count { count: Int }
+// All the bytes so far. In a spec type, a count can't overflow.
+pub spec data Given { bytes: Int }
 
 // How many of the bytes so far may be sound.
 pub spec fn Extent.kept(self) -> Int {
-  if @stated is :exactly(size) { min(@given.count, size) } else { @given.count }
+  if @stated is :exactly(size) { min(@given.bytes, size) } else { @given.bytes }
 }
 
 pub fn Extent.new(size: u32) -> Extent {
@@ -37,7 +37,7 @@ pub fn Extent.new(size: u32) -> Extent {
 
 // Returns how many of these bytes may be sound. Those come first.
 pub fn Extent.add(edit self, bytes: [u8]) -> Size {
-  @given = proof_only(Count { count: @given.count + bytes.size })
+  @given = proof_only(Given { bytes: @given.bytes + bytes.size })
   match @stated {
     :exactly(_) => {
       count = min(@to_come, bytes.size)

@@ -1,7 +1,6 @@
 // Reads a WAV file as one channel of 16-bit samples, and writes such files.
-import ./extent { Count, Extent }
-import ./meter { Meter }
-import ./mixing { Encoding, Format, finite_frames, mix }
+import ./extent { Extent }
+import ./mixer { Encoding, Format, Mixer }
 import ./tone { SampleCount, SampleRate, max_samples }
 
 pub data Recording { rate: SampleRate, samples: List<i16> } where samples.size <= max_samples
@@ -35,24 +34,15 @@ pub fn parse(bytes: [u8]) -> Recording fails Problem {
 
 // Reads a file a piece at a time, so that it's seldom in memory as a whole.
 pub type Reader {
-  unread: List<u8> = [],  // Part of a header, a chunk or a frame, or what may be tags or sound.
+  unread: List<u8> = [],  // Part of the header, or of a chunk that comes before the sound.
   stage: Stage = :start,
-  pub readonly sample_count: SampleCount = 0,  // Those that it has returned.
-  extent: Extent = Extent.new(0),
-  has_bad_sample: Bool = false,  // Frames are dropped from that one on.
-  meter: Meter = Meter.new(),
-  dropped: ProofOnly<Count> = proof_only(Count { count: 0 }),
 }
-  claim @dropped.count >= 0 and @has_bad_sample == (@dropped.count > 0)
-  claim if @stage is :sound(format) {
-    frames = @sample_count + @dropped.count
-    frames * format.frame_size() + @unread.size == @extent.kept()
-      and (frames == 0 or not @extent.may_be_tags())
-  } else {
-    @sample_count == 0 and not @has_bad_sample
+  // The mixer has all that may be sound, and has used none of it while it may be tags.
+  claim if @stage is :sound(extent, mixer) {
+    mixer.given() == extent.kept() and (mixer.frames_done() == 0 or not extent.may_be_tags())
   }
 
-type Stage = start | chunks(Format?) | sound(Format)
+type Stage = start | chunks(Format?) | sound(Extent, Mixer)
 
 // What's only known at the end of a file.
 pub data Ending {
@@ -91,104 +81,104 @@ table size_warning(fault: SizeFault) -> Str {
 
 pub fn Reader.new() -> Reader { Reader {} }
 
+// The samples that it has returned.
+pub fn Reader.sample_count(self) -> SampleCount {
+  if @stage is :sound(_, mixer) { mixer.sample_count } else { 0 }
+}
+
 // Returns the samples that these bytes complete. They only count if `finish` succeeds.
 pub fn Reader.add(edit self, bytes: [u8]) -> List<i16> fails Problem {
   claim never panics
-  claim if succeeds { @sample_count == old @sample_count + result.size }
-  claim if old @stage is :sound(_) { @extent.given.count == old @extent.given.count + bytes.size }
-
-  if @stage is :sound(_) {
-    @add_sound(bytes)
-  } else {
-    @unread.extend(bytes)
-    rest = @read_header()
-    if @stage is not :sound(_) { return [] }
-    @add_sound(rest)
+  claim if succeeds { @sample_count() == (old self).sample_count() + result.size }
+  claim if old @stage is :sound(before, _) {
+    @stage is :sound(extent, _) and extent.given.bytes == before.given.bytes + bytes.size
   }
 
-  if @extent.may_be_tags() { [] } else { @read_frames() }
+  if @stage is :sound(_, _) { return @add_sound(bytes) }
+  @unread.extend(bytes)
+  rest = @read_header()
+  @add_sound(rest)
 }
 
-fn Reader.add_sound(edit self, bytes: [u8]) {
-  count = @extent.add(bytes)
-  @unread.extend(bytes[..count])
-}
+fn Reader.add_sound(edit self, bytes: [u8]) -> List<i16> fails Problem {
+  if edit @stage is :sound(extent, mixer) {
+    count = extent.add(bytes)
+    mixer.add(bytes[..count])
+    if not extent.may_be_tags() { return mixer.take_samples() else fail :too_long }
+  }
 
-fn Reader.read_frames(edit self) -> List<i16> fails Problem {
-  :sound(format) = @stage else return []
-  whole = @unread.size / format.frame_size()
-  sound = @unread[..whole * format.frame_size()]
-  count = if @has_bad_sample { 0 } else { finite_frames(sound, format) }
-  @sample_count = SampleCount.of(@sample_count + count) else fail :too_long
-  var samples = List.filled(count, i16(0))
-  mix(sound[..count * format.frame_size()], format, edit samples, edit @meter)
-  if count < whole { @has_bad_sample = true }
-  @dropped = proof_only(Count { count: @dropped.count + whole - count })
-  @unread.remove_range(0, sound.size)
-  samples
+  []
 }
 
 pub fn Reader.finish(take self) -> Ending fails Problem {
   claim never panics
+  claim if succeeds { @sample_count() + result.last_samples.size <= max_samples }
 
   // A file gives just the samples that it states, unless it's unfinished or doesn't know its size.
   // Then it gives one for every whole frame, or else says that it stopped at a bad sample.
   claim if succeeds {
-    @stage is :sound(format) and result.rate == format.rate and {
-      count = @sample_count + result.last_samples.size
-      whole_frames = @extent.given.count / format.frame_size()
-      match (result.size_fault, @extent.stated) {
+    @stage is :sound(extent, mixer) and result.rate == mixer.format.rate and {
+      (count, frame_size) = (@sample_count() + result.last_samples.size, mixer.format.frame_size())
+      whole_frames = extent.given.bytes / frame_size
+      match (result.size_fault, extent.stated) {
         (some(:unfinished(:bad_sample)), _) => count < whole_frames
         (some(:unfinished(:file_end)), _) | (_, :unknown) => count == whole_frames
         (_, :zero) => count == 0
-        (_, :exactly(size)) => count * format.frame_size() == size
+        (_, :exactly(size)) => count * frame_size == size
       }
     }
   }
 
   // An unfinished file gets a warning, and no other is called unfinished.
-  claim if succeeds and @stage is :sound(format) {
-    (result.size_fault is some(:unfinished(_))) == is_unfinished(@extent, format)
+  claim if succeeds and @stage is :sound(extent, mixer) {
+    (result.size_fault is some(:unfinished(_))) == is_unfinished(extent, mixer.format)
   }
 
   // Once its sound has begun, no file is refused for where it ends, unless it says itself that its
   // sound ends inside a frame.
-  claim if fails :truncated and @stage is :sound(format) {
-    @extent.stated is :exactly(size) and size % format.frame_size() != 0
+  claim if fails :truncated and @stage is :sound(extent, mixer) {
+    extent.stated is :exactly(size) and size % mixer.format.frame_size() != 0
   }
 
   // Nor is an unfinished file refused for a bad sample, or one that states no sound.
-  claim if fails :not_a_number and @stage is :sound(format) {
-    @extent.stated is not :zero and not is_unfinished(@extent, format)
+  claim if fails :not_a_number and @stage is :sound(extent, mixer) {
+    extent.stated is not :zero and not is_unfinished(extent, mixer.format)
   }
 
-  if @stage is :start { fail :not_wav }
-  :sound(format) = @stage else fail :truncated
-  verdict = @extent.verdict(has_part_of_frame: @unread.size % format.frame_size() != 0)
-  last_samples: List<i16> = if verdict is :only_tags { [] } else { @read_frames() }
+  match take @stage {
+    :start => fail :not_wav
+    :chunks(_) => fail :truncated
+    :sound(extent, mixer) => finish_sound(extent, mixer)
+  }
+}
+
+fn finish_sound(extent: Extent, take mixer: Mixer) -> Ending fails Problem {
+  verdict = extent.verdict(mixer.has_part_of_frame())
+  var last_samples = List<i16>()
+  if verdict is not :only_tags { last_samples = mixer.take_samples() else fail :too_long }
   size_fault: SizeFault? = match verdict {
-    :unfinished => :unfinished(if @has_bad_sample { :bad_sample } else { :file_end })
+    :unfinished => :unfinished(if mixer.has_bad_sample { :bad_sample } else { :file_end })
     :splits_frame => fail :truncated
-    _ if @has_bad_sample => fail :not_a_number
+    _ if mixer.has_bad_sample => fail :not_a_number
     :goes_on => :goes_on
     :correct | :only_tags => none
   }
 
   Ending {
-    rate: format.rate,
+    rate: mixer.format.rate,
     last_samples,
     size_fault,
-    channels_cancel: @meter.channels_cancel(),
-    is_clipped: @meter.is_clipped,
+    channels_cancel: mixer.meter.channels_cancel(),
+    is_clipped: mixer.meter.is_clipped,
   }
 }
 
 // A file is unfinished in just these three cases.
 spec fn is_unfinished(extent: Extent, format: Format) -> Bool {
   match extent.stated {
-    :exactly(size) => extent.given.count < size
+    :exactly(size) => extent.given.bytes < size
     :zero => not extent.tail.is_only_chunks()
-    :unknown => extent.given.count % format.frame_size() != 0
+    :unknown => extent.given.bytes % format.frame_size() != 0
   }
 }
 
@@ -203,8 +193,7 @@ fn Reader.read_header(edit self) -> List<u8> fails Problem {
   while @stage is :chunks(format) and at + 8 <= @unread.size {
     (name, size) = (@unread[at..at + 4], @unread.load_le32(at + 4))
     if name == "data".bytes {
-      @stage = :sound(format else fail :bad_format)
-      @extent = Extent.new(size)
+      @stage = :sound(Extent.new(size), Mixer.new(format else fail :bad_format))
       rest = @unread.split_off(at + 8)
       @unread.clear()
       return rest

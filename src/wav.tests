@@ -1,4 +1,5 @@
 import /test/plain/wav as plain
+import ./mixer { with_room_for_one }
 
 // A program that writes to a pipe states this.
 const unknown_size = 0xffff_ffff
@@ -122,11 +123,7 @@ test "a file that's read in pieces gives the plain reader's samples or its probl
 
 test "a pipe is refused as soon as it has more samples than a WAV file can hold" {
   format = Format { rate: 8000, channels: 1, encoding: :unsigned8 }
-  var reader = Reader {
-    stage: :sound(format),
-    extent: Extent.new(unknown_size),
-    sample_count: max_samples - 1,
-  }
+  var reader = Reader { stage: :sound(Extent.new(unknown_size), with_room_for_one(format)) }
 
   expect reader.add([128]) == [0] and reader.finish().rate == 8000
   expect reader.add([128]) fails :too_long
@@ -189,11 +186,7 @@ test "no frame counts after a bad sample, in whichever piece it comes" {
 
 test "frames after a bad sample don't make a recording too long" {
   format = Format { rate: 8000, channels: 1, encoding: :float32 }
-  var reader = Reader {
-    stage: :sound(format),
-    extent: Extent.new(unknown_size),
-    sample_count: max_samples - 1,
-  }
+  var reader = Reader { stage: :sound(Extent.new(unknown_size), with_room_for_one(format)) }
 
   expect reader.add(sound_of(:float32, [0.5, F64.nan(), 0.5])) == [16_384]
   expect reader.add(List.filled(9, u8(0))) == []

@@ -5,7 +5,7 @@ fn read_recording(from: Path?) -> (Tiled, SampleRate) {
   claim never panics
   claim if succeeds {
     any wav.Reader.finish(reader) returned ending {
-      result.0.samples.size == reader.sample_count + ending.last_samples.size
+      result.0.samples.size == reader.sample_count() + ending.last_samples.size
         and result.1 == ending.rate
         and io.print_error.calls.size
           == Int(ending.size_fault is not none)
@@ -16,7 +16,7 @@ fn read_recording(from: Path?) -> (Tiled, SampleRate) {
 
   var input = io.reader_or_stdin(from), reader = wav.Reader.new(), tiler = Tiler.new()
   while input.next() is some(bytes) {
-    invariant tiler.samples.size == reader.sample_count
+    invariant tiler.samples.size == reader.sample_count()
 
     tiler.add(reader.add(bytes))
   }

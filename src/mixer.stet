@@ -1,6 +1,6 @@
 // Turns the frames of a WAV file, in any of its encodings, into one channel of 16-bit samples.
 import ./meter { Meter }
-import ./tone { SampleRate, max_samples }
+import ./tone { SampleCount, SampleRate, max_samples }
 
 pub table Encoding | tag: Int | size: Int {
   unsigned8        | 1        | 1
@@ -16,8 +16,55 @@ pub data Format { rate: SampleRate, channels: u16 where it > 0, encoding: Encodi
 // A frame has one sample for each channel.
 pub fn Format.frame_size(self) -> Int { @encoding.size * @channels }
 
+// Takes a sound's bytes a piece at a time, and gives its samples up to the first bad one.
+pub type Mixer {
+  pub readonly format: Format,
+  unmixed: List<u8> = [],
+  pub readonly sample_count: SampleCount = 0,  // Those that it has returned.
+  pub readonly has_bad_sample: Bool = false,
+  pub readonly meter: Meter = Meter.new(),
+  dropped: ProofOnly<Dropped> = proof_only(Dropped { frames: 0 }),
+}
+  claim @dropped.frames >= 0 and @has_bad_sample == (@dropped.frames > 0)
+
+spec data Dropped { frames: Int }
+
+// The frames that it has mixed or dropped.
+pub spec fn Mixer.frames_done(self) -> Int { @sample_count + @dropped.frames }
+
+// All the bytes that it's been given.
+pub spec fn Mixer.given(self) -> Int { @frames_done() * @format.frame_size() + @unmixed.size }
+
+pub fn Mixer.new(format: Format) -> Mixer { Mixer { format } }
+
+pub fn Mixer.add(edit self, sound: [u8]) { @unmixed.extend(sound) }
+
+pub fn Mixer.has_part_of_frame(self) -> Bool { @unmixed.size % @format.frame_size() != 0 }
+
+// Mixes the whole frames that are waiting. Returns none if the recording would be too long.
+pub fn Mixer.take_samples(edit self) -> List<i16>? {
+  @drop_bad_frames()
+  count = @unmixed.size / @format.frame_size()
+  @sample_count = try SampleCount.of(@sample_count + count)
+  size = count * @format.frame_size()
+  var samples = List.filled(count, i16(0))
+  mix(@unmixed[..size], @format, edit samples, edit @meter)
+  @unmixed.remove_range(0, size)
+  samples
+}
+
+// No frame counts from the first that has a bad sample on.
+fn Mixer.drop_bad_frames(edit self) {
+  whole = @unmixed.size / @format.frame_size()
+  good = if @has_bad_sample { 0 } else { finite_frames(@unmixed, @format) }
+  if good == whole { return }
+  @unmixed.remove_range(good * @format.frame_size(), whole * @format.frame_size())
+  @has_bad_sample = true
+  @dropped = proof_only(Dropped { frames: @dropped.frames + whole - good })
+}
+
 // The number of whole frames before the first sample that isn't a finite number, if there is one.
-pub fn finite_frames(sound: [u8], format: Format) -> Size {
+fn finite_frames(sound: [u8], format: Format) -> Size {
   claim result <= sound.size / format.frame_size()
 
   encoding = format.encoding
@@ -31,7 +78,7 @@ pub fn finite_frames(sound: [u8], format: Format) -> Size {
 }
 
 // Averages each frame's channels, which have to be finite, and measures what that loses.
-pub simd fn mix(sound: [u8], format: Format, edit samples: [i16], edit meter: Meter) {
+simd fn mix(sound: [u8], format: Format, edit samples: [i16], edit meter: Meter) {
   require sound.size == samples.size * format.frame_size() and samples.size <= max_samples
 
   match (format.encoding, format.channels) {
