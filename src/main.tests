@@ -6,6 +6,7 @@ import server/scenarios {
 }
 import ./song { Song }
 import ./tone { Tone }
+import ./wav_files { chunk, float_file, short_take, stereo_file, unknown_size, wav_header_size }
 
 // Two tones in a quarter of a second.
 fn short_stream() -> List<u8> {
@@ -69,17 +70,9 @@ const left_out = "drumcode: the WAV file goes on after the sound that its header
 
 const unfinished = "drumcode: the WAV file is unfinished, and is read to its end\n"
 
-// 24 samples, under a header that states this many bytes.
-fn short_take(stated_size: u32) -> List<u8> {
-  samples = List.filled_by(24, n => i16(4096 * min(n % 6, 6 - n % 6)))
-  var file = wav.header(4096, 24) + wav.sample_bytes(samples)
-  file.store_le32(40, stated_size)
-  file
-}
-
 test "an unfinished recording gives the stream of a correct one" with scenarios {
   with_tool(() => {
-    write_file("correct.wav", short_take(48))
+    write_file("correct.wav", short_take())
     report = run_command("encode correct.wav -s 45 -o expected").stderr
     expect saved("expected").size == 45
 
@@ -88,7 +81,7 @@ test "an unfinished recording gives the stream of a correct one" with scenarios 
       short_take(50),           // The copy stopped.
       short_take(0x7fff_f000),  // A converter wrote it to a pipe.
       concat([short_take(0x7f7f_7f7f), [1]]),
-      concat([short_take(0xffff_ffff), [1]]),
+      concat([short_take(unknown_size), [1]]),
     ] {
       write_file("take.wav", file)
       for source in ["take.wav", "-"] {
@@ -101,23 +94,14 @@ test "an unfinished recording gives the stream of a correct one" with scenarios 
 }
 
 test "an empty recording's tags aren't sound, and half a header isn't a recording" with scenarios {
-  tagged = concat([wav.header(4096, 0), "LIST", u32(4).le_bytes(), "INFO"])
+  tagged = concat([wav.header(4096, 0), chunk("LIST", "INFO")])
   with_tool(() => {
     expect run_command("encode - -s 12 -o out", input: tagged)
       == CommandResult { stderr: "0 tones in 12 bytes, with no error\n" }
     expect stream.parse(saved("out")).stream.header == Header { rate: 4096, sample_count: 0 }
-    expect run_command("encode - -s 12 -o -", input: short_take(48)[..30])
+    expect run_command("encode - -s 12 -o -", input: short_take()[..30])
       == failure("can't read the recording: it ends before its sound does")
   })
-}
-
-fn stereo_file(frames: [(i16, i16)]) -> List<u8> {
-  var file = wav.header(4096, 2 * frames.size)
-  file.store_le16(22, 2)
-  file.store_le32(28, 4 * 4096)
-  file.store_le16(32, 4)
-  for (left, right) in frames { file.extend(wav.sample_bytes([left, right])) }
-  file
 }
 
 // The samples are multiples of 256, so they never spell a chunk's name.
@@ -128,10 +112,9 @@ test "wherever a recording stops, all of its whole frames are encoded" (
 ) with scenarios {
   frames = levels.map(level => (i16(level) * 256, i16(level) * 256))
   size = 4 * levels.size - Int(lost) % (4 * levels.size + 1)
-  stated = each(0, 4 * levels.size, size + never_recorded + 1, 0xffff_ffff)
-  var file = copy stereo_file(frames)[..44 + size]
-  file.store_le32(40, u32(stated))
-  is_finished = stated == size or (stated == 0xffff_ffff and size % 4 == 0)
+  stated = each(0, 4 * levels.size, size + never_recorded + 1, unknown_size)
+  file = copy stereo_file(frames, stated)[..wav_header_size + size]
+  is_finished = stated == size or (stated == unknown_size and size % 4 == 0)
 
   with_tool(() => {
     report =
@@ -151,9 +134,7 @@ test "encode warns just when a file has more sound than it states" (
   samples = levels.map(level => i16(level) * 256)
   counted = each(samples.size, max(samples.size - missed, 0), 0)
   var file = wav.header(8000, counted) + wav.sample_bytes(samples)
-  for tag in tags {
-    file.extend(concat(["LIST", u32(tag.size).le_bytes(), tag, List.filled(tag.size % 2, u8(0))]))
-  }
+  for tag in tags { file.extend(chunk("LIST", tag)) }
 
   with_tool(() => {
     outcome = run_command("encode - -s 12 -o out", input: file)
@@ -161,7 +142,7 @@ test "encode warns just when a file has more sound than it states" (
     (warning, kept) = if counted == samples.size {
       ("", counted)
     } else if counted == 0 {
-      (unfinished, (file.size - 44) / 2)  // Its tags are taken as sound too.
+      (unfinished, (file.size - wav_header_size) / 2)  // Its tags are taken as sound too.
     } else {
       (left_out, counted)
     }
@@ -174,12 +155,12 @@ test "encode warns just when a file has more sound than it states" (
 const cancels = "drumcode: the channels cancel each other, so most of the sound is lost\n"
 
 test "a lead that's wired backwards gets a warning, after any about the size" with scenarios {
-  file = stereo_file(List.filled(12, (i16(24_382), i16(-24_382))))
+  frames = List.filled(12, (i16(24_382), i16(-24_382)))
   with_tool(() => {
     for (input, warning) in [
-      (file, ""),
-      (concat([file, "more"]), left_out),
-      (concat([file[..40], u32(0).le_bytes(), file[44..]]), unfinished),
+      (stereo_file(frames), ""),
+      (concat([stereo_file(frames), "more"]), left_out),
+      (stereo_file(frames, stated_size: 0), unfinished),
     ] {
       expect run_command("encode - -o out --replace", input: input)
         == CommandResult { stderr: "{warning}{cancels}0 tones in 12 bytes, with no error\n" }
@@ -202,18 +183,6 @@ test "encode warns just when mixing keeps under a tenth of the channels' energy"
     expect outcome.exit_code == 0
     expect outcome.stderr.starts_with("{if 10.0 * mixed < apart { cancels } else { "" }}0 tones")
   })
-}
-
-// The samples of each frame's channels come in turn.
-fn float_file(channels: u16, samples: [F32]) -> List<u8> {
-  var file = wav.header(4096, 2 * samples.size)
-  file.store_le16(20, 3)
-  file.store_le16(22, channels)
-  file.store_le32(28, 4 * 4096 * u32(channels))
-  file.store_le16(32, 4 * channels)
-  file.store_le16(34, 32)
-  for sample in samples { file.put_le32(sample.bits()) }
-  file
 }
 
 const clipped = "drumcode: the sound goes past full scale, and is clipped\n"
@@ -261,8 +230,7 @@ const stopped = "drumcode: the WAV file is unfinished, and reading it stopped at
 
 test "an unfinished float recording is kept up to a bad sample" with scenarios {
   bad = F32.from_bits(0x7f80_c200)
-  var file = float_file(1, [0.0, 0.125, 0.5, 0.125, 0.0, 0.5, bad, 0.5, 0.125])
-  file.store_le32(40, 0)
+  file = float_file(1, [0.0, 0.125, 0.5, 0.125, 0.0, 0.5, bad, 0.5, 0.125], stated_size: 0)
   with_tool(() => {
     write_file("take.wav", file)
     expect run_command("encode take.wav -o out --size 12").stderr.starts_with("{stopped}0 tones")
@@ -277,18 +245,17 @@ test "whatever follows a bad sample, an unfinished recording gives its earlier f
 ) with scenarios {
   good = levels.flat_map(((left, right)) => copy [F32(left) / 64.0, F32(right) / 64.0][..])
   bad = each([F32.from_bits(0xffff_ffff), F32.nan()], [9.0, -F32.infinity()])
-  var file = concat([float_file(2, good + bad), later])
-  size = file.size - 44
+  size = 4 * (good.size + bad.size) + later.size
 
   with_tool(() => {
     correct = run_command("encode - -s 34 -o expected", input: float_file(2, good))
     for (stated, is_unfinished) in [
       (0, true),
       (size + 1, true),
-      (0xffff_ffff, size % 8 != 0),
+      (unknown_size, size % 8 != 0),
       (size - size % 8, false),
     ] {
-      file.store_le32(40, u32(stated))
+      file = concat([float_file(2, good + bad, stated), later])
       outcome = run_command("encode - -s 34 -o {stated}.drum", input: file)
       if is_unfinished {
         expect outcome == CommandResult { stderr: "{stopped}{correct.stderr}" }
@@ -514,7 +481,7 @@ test "a stream with songs plays in full from the end of its header on" with scen
       expect outcome == CommandResult { stderr: if (size - 46) % 11 == 0 { "" } else { partway } }
       without_songs = concat(["GDS1", day_stream()[4..12], day_stream()[46..size]])
       expect run_command("decode - -o expected --replace", input: without_songs) == outcome
-      expect saved("out") == saved("expected") and saved("out").size == 44 + 2 * 120
+      expect saved("out") == saved("expected") and saved("out").size == wav_header_size + 2 * 120
     }
   })
 }
@@ -926,9 +893,9 @@ fn kept_as_wav(path: Str) -> CommandResult {
 test "decode keeps the original recording" with scenarios {
   with_tool(() => {
     write_file("drums.drum", three_tones())
-    write_file("drums.wav", short_take(48))
+    write_file("drums.wav", short_take())
     outcome = run_command("decode drums.drum -o drums.wav")
-    expect saved("drums.wav") == short_take(48) and outcome == kept_as_wav("drums.wav")
+    expect saved("drums.wav") == short_take() and outcome == kept_as_wav("drums.wav")
     expect run_command("decode drums.drum -o drums.wav --replace") == CommandResult {}
     expect wav.parse(saved("drums.wav")).samples.size == 96
   })
@@ -944,7 +911,7 @@ test "a file is kept just when it begins like a WAV file" (rest: List<u8>) with 
   )
 
   with_folder(() => {
-    write_file("take.wav", short_take(48))
+    write_file("take.wav", short_take())
     success = run_command(command)
     expected = saved(path)
     for start in ["RIFF", "RF64", "RIF", "riff", " RIFF", "GDS1", ""] {
@@ -964,7 +931,7 @@ test "a file is kept just when it begins like a WAV file" (rest: List<u8>) with 
 
 test "a WAV file is kept before any input is read, and also if it comes later" with scenarios {
   (command, input) = each(
-    ("encode - -s 12", short_take(48)),
+    ("encode - -s 12", short_take()),
     ("cut - -s 1K", three_tones()),
     ("decode -", three_tones()),
   )
@@ -987,10 +954,10 @@ test "a WAV file is kept before any input is read, and also if it comes later" w
 
 test "split stops at a WAV file, with the earlier songs saved" with scenarios {
   with_folder(() => {
-    write_file("songs/{bride}", short_take(48))
+    write_file("songs/{bride}", short_take())
     expect run_command("split day.drum -o songs")
       == CommandResult { ..kept_as_wav("songs/{bride}"), stdout: "{welcome}\n" }
-    expect new_files() == [welcome, bride] and saved("songs/{bride}") == short_take(48)
+    expect new_files() == [welcome, bride] and saved("songs/{bride}") == short_take()
   })
 }
 

@@ -1,26 +1,15 @@
 import /test/plain/wav as plain
 import ./mixer { with_room_for_one }
+import ./wav_files { chunk, format_body, format_of, sound_of, unknown_size }
 
-// A program that writes to a pipe states this.
-const unknown_size = 0xffff_ffff
-
-fn chunk(name: Str, body: [u8]) -> List<u8> {
-  concat([name, u32(body.size).le_bytes(), body, List.filled(body.size % 2, u8(0))])
-}
-
-fn format_body(tag: u16, channels: u16, bits: u16) -> List<u8> {
-  var body = List<u8>()
-  body.put_le16(tag)
-  body.put_le16(channels)
-  body.put_le32(8000)
-  body.put_le32(8000 * u32(channels * bits / 8))
-  body.put_le16(channels * bits / 8)
-  body.put_le16(bits)
-  body
-}
-
-fn file(format: [u8], sound: [u8]) -> List<u8> {
-  concat(["RIFF....WAVE", chunk("LIST", "odd"), chunk("fmt ", format), chunk("data", sound)])
+// The reader has to ignore its wrong overall size, and skip a chunk that's padded.
+fn file(format: [u8], sound: [u8], stated_size: Int? = none) -> List<u8> {
+  concat([
+    "RIFF....WAVE",
+    chunk("LIST", "odd"),
+    chunk("fmt ", format),
+    chunk("data", sound, stated_size),
+  ])
 }
 
 fn samples_in(tag: u16, channels: u16, bits: u16, sound: [u8]) -> List<i16> {
@@ -49,13 +38,11 @@ test "channels are averaged" {
 
 test "an extensible format, and a size that a pipe left unknown" {
   format = concat([format_body(0xfffe, 1, 16), [22, 0, 16, 0, 4, 0, 0, 0, 1, 0]])
-  var bytes = file(format, [7, 0])
-  bytes.store_le32(bytes.size - 6, 0xffff_ffff)
-  expect parse(bytes).samples == [7]
+  expect parse(file(format, [7, 0], unknown_size)).samples == [7]
 }
 
 test "what can't be read is refused, with its reason" {
-  whole = file(format_body(1, 1, 16), [1, 2, 3, 4])
+  whole = file(format_of(:signed16, 1), [1, 2, 3, 4])
   for size in 12..whole.size - 4 { expect parse(whole[..size]) fails :truncated }
   expect parse("GDS1") fails :not_wav
   expect parse(concat(["RIFF....WAVE", chunk("data", [])])) fails :bad_format
@@ -66,7 +53,7 @@ test "what can't be read is refused, with its reason" {
 }
 
 test "a damaged file is read or refused" (changes: List<(u8, u8)>) {
-  var bytes = file(format_body(1, 2, 16), List.filled(48, u8(0xff)))
+  var bytes = file(format_of(:signed16, 2), List.filled(48, u8(0xff)))
   for (position, byte) in changes { bytes[Int(position) % bytes.size] = byte }
   recording = parse(bytes) catch _ { return }
   expect recording.samples.size <= bytes.size
@@ -104,10 +91,9 @@ test "a file that's read in pieces gives the plain reader's samples or its probl
 ) {
   (tag, channels, bits) =
     each((1, 1, 16), (1, 2, 16), (1, 3, 8), (3, 1, 32), (3, 2, 32), (3, 1, 64))
-  var bytes =
-    file(format_body(u16(tag), u16(channels), u16(bits)), concat([sound, sound, sound, sound]))
+  format = format_body(u16(tag), u16(channels), u16(bits))
   stated_size = each(4 * sound.size, unknown_size, 0, 4 * sound.size + 3, 0x7fff_f000)
-  bytes.store_le32(bytes.size - 4 * sound.size - 4, u32(stated_size))
+  var bytes = file(format, concat([sound, sound, sound, sound]), stated_size)
   bytes.extend(each("", "end", "LIST\u{2}\0\0\0ok"))
   if damage is some((position, byte)) { bytes[Int(position) % bytes.size] = byte }
 
@@ -130,7 +116,7 @@ test "a pipe is refused as soon as it has more samples than a WAV file can hold"
 }
 
 test "only whole chunks may follow the sound unremarked" {
-  whole = file(format_body(1, 1, 8), each("even", "odd"))
+  whole = file(format_of(:unsigned8, 1), each("even", "odd"))
   tags = concat([chunk("id3 ", "even"), chunk("LIST", "odd")])
   piece_size = each(1, 5, 1000)
   for (bytes, has_left_out) in [
@@ -151,7 +137,7 @@ test "only whole chunks may follow the sound unremarked" {
 }
 
 test "what follows a size of 0 is sound, all of it, unless it's whole chunks" {
-  empty = file(format_body(1, 1, 8), [])
+  empty = file(format_of(:unsigned8, 1), [])
   tags = concat([chunk("id3 ", "even"), chunk("LIST", "odd")])
   piece_size = each(1, 5, 1000)
   for rest in [tags, copy tags[..tags.size - 1], copy tags[..11]] {
@@ -171,7 +157,7 @@ test "what follows a size of 0 is sound, all of it, unless it's whole chunks" {
 }
 
 test "a sample that isn't finite ends an unfinished file, but a tag isn't a sample" {
-  empty = file(format_body(3, 1, 32), [])
+  empty = file(format_of(:float32, 1), [])
   tag = chunk("LIST", F32.nan().bits().le_bytes())
   expect parse(empty + tag).samples == []
   expect read_in_pieces(concat([empty, tag, "more"]), 5) == "8000 [32767, 0] bad_sample clipped"
@@ -179,8 +165,7 @@ test "a sample that isn't finite ends an unfinished file, but a tag isn't a samp
 
 test "no frame counts after a bad sample, in whichever piece it comes" {
   sound = sound_of(:float32, [0.5, 0.5, 0.25, F64.nan(), 9.0, -5.0, 0.5, 0.5])
-  var bytes = file(format_body(3, 2, 32), sound)
-  bytes.store_le32(bytes.size - sound.size - 4, each(0, 33))
+  bytes = file(format_of(:float32, 2), sound, stated_size: each(0, 33))
   expect read_in_pieces(bytes, each(1..=sound.size)) == "8000 [16384] bad_sample"
 }
 
@@ -193,22 +178,9 @@ test "frames after a bad sample don't make a recording too long" {
     and reader.finish().size_fault == :unfinished(:bad_sample)
 }
 
-// Each value is a fraction of full scale.
-fn sound_of(encoding: Encoding, values: [F64]) -> List<u8> {
-  values.flat_map(value => match encoding {
-    :unsigned8 => concat([[u8((128.0 + 128.0 * value).to_int_clamped(0, 255))]])
-    :signed16 | :signed24 | :signed32 => {
-      word = u32.wrap((value * 2.0.powi(31)).to_int() else panic("it's past full scale"))
-      concat([word.le_bytes()[4 - encoding.size..]])
-    }
-    :float32 => concat([F32(value).bits().le_bytes()])
-    :float64 => concat([value.bits().le_bytes()])
-  })
-}
-
 // Has the same answer whether the file is read whole or a few bytes at a time.
 fn cancels(encoding: Encoding, channels: u16, steps: [Int], step: F64 = 1.0 / 128.0) -> Bool {
-  format = format_body(u16(encoding.tag), channels, u16(8 * encoding.size))
+  format = format_of(encoding, channels)
   bytes = file(format, sound_of(encoding, steps.map(count => F64(count) * step)))
   found = read_in_pieces(bytes, bytes.size)
   expect read_in_pieces(bytes, 5) == found
@@ -254,7 +226,7 @@ test "how loud the channels are has no part in whether they cancel" {
 }
 
 fn clips(encoding: Encoding, channels: u16, values: [F64]) -> Bool {
-  format = format_body(u16(encoding.tag), channels, u16(8 * encoding.size))
+  format = format_of(encoding, channels)
   read_in_pieces(file(format, sound_of(encoding, values)), 5).contains("clipped")
 }
 
@@ -282,8 +254,8 @@ test "no finite sample is a bad one, however loud it is" {
   )
 
   sound = sound_of(:float64, frame + List.filled(channels, 0.5))
-  var bytes = file(format_body(3, u16(channels), 64), sound)
-  expect read_in_pieces(bytes, 5) == "8000 [{mixed}, 16384]  clipped"
-  bytes.store_le32(bytes.size - sound.size - 4, 0)
-  expect read_in_pieces(bytes, 5) == "8000 [{mixed}, 16384] unfinished clipped"
+  format = format_of(:float64, u16(channels))
+  expect read_in_pieces(file(format, sound), 5) == "8000 [{mixed}, 16384]  clipped"
+  expect read_in_pieces(file(format, sound, stated_size: 0), 5)
+    == "8000 [{mixed}, 16384] unfinished clipped"
 }
