@@ -1,31 +1,16 @@
 // These tests run the real main on a simulated machine.
-import codec
 import server/scenarios {
   CommandResult, check_all_or_nothing, main_host, read_file, read_file_bytes, run_command,
   start_command, write_file,
 }
 import ./song { Song }
+import ./stream { packed }
+import ./stream_files {
+  blessing, day_stream, from_hex, good_start, header_bytes, late_tone, short_stream, stream_with,
+  third_tone, three_tones, tone_bytes, wedding,
+}
 import ./tone { Tone }
 import ./wav_files { chunk, float_file, short_take, stereo_file, unknown_size, wav_header_size }
-
-// Two tones in a quarter of a second.
-fn short_stream() -> List<u8> {
-  var coded = Stream.new(Header { rate: 8000, sample_count: 2000 })
-  rising = Tone {
-    start: 400,
-    span: 32,
-    attack: 1,
-    pitch: 4096,
-    glide: 16,
-    curve: 0,
-    phase: 0,
-    level: 112,
-  }
-
-  coded.push(rising)
-  coded.push(Tone { ..rising, start: 0, glide: 0, curve: -8, level: 104 })
-  coded.bytes()
-}
 
 fn with_tool(scene: fn()) {
   scenarios.run(main, autostart: false, files: [("in.drum", short_stream())], scene)
@@ -164,7 +149,7 @@ test "a lead that's wired backwards gets a warning, after any about the size" wi
     ] {
       expect run_command("encode - -o out --replace", input: input)
         == CommandResult { stderr: "{warning}{cancels}0 tones in 12 bytes, with no error\n" }
-      expect saved("out") == from_hex("47445331001000000c000000")
+      expect saved("out") == header_bytes(12)
     }
   })
 }
@@ -191,7 +176,7 @@ test "a loud float recording gets a warning" with scenarios {
   with_tool(() => {
     write_file("loud.wav", float_file(1, [0.0, 0.5, 2.0, 8.0, 2.0, 0.5, 0.0, 0.125]))
     expect run_command("encode loud.wav -o out --size 12").stderr.starts_with("{clipped}0 tones")
-    expect saved("out") == from_hex("474453310010000008000000")
+    expect saved("out") == header_bytes(8)
   })
 }
 
@@ -234,7 +219,7 @@ test "an unfinished float recording is kept up to a bad sample" with scenarios {
   with_tool(() => {
     write_file("take.wav", file)
     expect run_command("encode take.wav -o out --size 12").stderr.starts_with("{stopped}0 tones")
-    expect saved("out") == from_hex("474453310010000006000000")
+    expect saved("out") == header_bytes(6)
   })
 }
 
@@ -310,19 +295,8 @@ fn outside_at(offset: Int) -> Text {
   "drumcode: the tone at byte {offset} lies outside the recording, and the stream is read only up to it\n"
 }
 
-fn from_hex(digits: Str) -> List<u8> { codec.from_hex(digits) else panic("it isn't hex") }
-
-// The second tone ends with the recording's last sample.
-fn good_start() -> List<u8> {
-  concat([
-    from_hex("474453310010000060000000"),
-    from_hex("000000000800017800207f"),
-    from_hex("400000000600016800207f"),
-  ])
-}
-
 test "cut keeps the tones before one that ends a sample too late" with scenarios {
-  damaged = good_start() + from_hex("410000000600017000207f") + from_hex("100000000400015800207f")
+  damaged = good_start() + late_tone() + third_tone()
   with_tool(() => {
     write_file("got.drum", damaged)
     for (size, kept) in [("1K", 34), ("23", 23)] {
@@ -349,7 +323,7 @@ test "list shows the tones before an error page" with scenarios {
 }
 
 test "decode gives silence if the first tone lies outside" with scenarios {
-  damaged = from_hex("474453310010000008000000050000000000017800207f000000000000017800207f")
+  damaged = concat([header_bytes(8), tone_bytes(5, 9, level: 60), tone_bytes(0, 4, level: 60)])
   with_tool(() => {
     expect run_command("decode - -o out", input: damaged)
       == CommandResult { stderr: outside_at(12) }
@@ -362,7 +336,7 @@ fn not_arrived_at(offset: Int) -> Text {
 }
 
 test "cut leaves out the zeros that pad a download" with scenarios {
-  padded = good_start() + from_hex("100000000400015800") + List.filled(24, u8(0))
+  padded = concat([good_start(), third_tone()[..9], List.filled(24, u8(0))])
   with_tool(() => {
     write_file("got.drum", padded)
     outcome = run_command("cut got.drum --size 1K -o out")
@@ -412,7 +386,7 @@ test "a damaged stream gives what the bytes before its first bad tone give" (
 
 test "the first bad tone gets the warning, and one that hasn't arrived isn't called outside"
     with scenarios {
-  (late, zeros) = (from_hex("410000000600017000207f"), List.filled(11, u8(0)))
+  (late, zeros) = (late_tone(), List.filled(11, u8(0)))
   with_tool(() => {
     for (rest, warning) in [
       (late + zeros, outside_at(34)),
@@ -425,20 +399,6 @@ test "the first bad tone gets the warning, and one that hasn't arrived isn't cal
       expect saved("out") == good_start()
     }
   })
-}
-
-// Two songs that touch, from sample 0 to 48 and from there to 112, in a header of 46 bytes.
-fn day_stream() -> List<u8> {
-  concat([
-    from_hex("47445332001000007800000002"),
-    from_hex("00000000300000000757656c636f6d65"),
-    from_hex("300000007000000008426c657373696e67"),
-    from_hex("000000000600017800207f"),
-    from_hex("300000000800017800207f"),
-    from_hex("500000000600016800207f"),
-    from_hex("100000000600016000207f"),
-    from_hex("380000000400015800207f"),
-  ])
 }
 
 fn too_small(needed: Int) -> CommandResult {
@@ -461,7 +421,7 @@ test "cut keeps a header's songs, and counts them in the size" with scenarios {
 }
 
 test "a tone that lies across two songs is outside the recording" with scenarios {
-  damaged = concat([day_stream()[..68], from_hex("200000000600017800207f"), day_stream()[68..]])
+  damaged = concat([day_stream()[..68], tone_bytes(32, 64, level: 60), day_stream()[68..]])
   with_tool(() => {
     expect run_command("cut - --size 1K -o out", input: damaged)
       == CommandResult { stderr: outside_at(68) }
@@ -499,16 +459,6 @@ test "list shows each song, with the tones that it has so far" with scenarios {
   })
 }
 
-// Its second song, taken out.
-fn blessing() -> List<u8> {
-  concat([
-    from_hex("474453310010000040000000"),
-    from_hex("000000000800017800207f"),
-    from_hex("200000000600016800207f"),
-    from_hex("080000000400015800207f"),
-  ])
-}
-
 test "cut takes out one song, and a size then limits the new stream" with scenarios {
   with_tool(() => {
     write_file("day.drum", day_stream())
@@ -520,13 +470,12 @@ test "cut takes out one song, and a size then limits the new stream" with scenar
 }
 
 test "decode plays one song of a partial download" with scenarios {
+  click = Tone { start: 42, span: 4, attack: 0, pitch: 0, glide: 5, curve: -4, phase: 0, level: 44 }
   partial = concat([
-    from_hex("47445332001000003c00000002"),
-    from_hex("00000000200000000757656c636f6d65"),
-    from_hex("280000003400000008426c657373696e67"),
-    from_hex("000000000600017800207f"),
-    from_hex("2a0000000200005828207f"),
-    from_hex("2c000000020001"),
+    header_bytes(60, [(0, 32, "Welcome"), (40, 52, "Blessing")]),
+    tone_bytes(0, 32, level: 60),
+    packed(click),
+    tone_bytes(44, 52, level: 60)[..7],
   ])
 
   with_tool(() => {
@@ -576,16 +525,6 @@ test "a missing song exits with 1, and what isn't a song's number with 2" with s
   })
 }
 
-// The same tones, with these songs.
-fn stream_with(songs: [(Int, Int, Str)]) -> List<u8> {
-  listed = songs.map(((start, end, name)) => Song { start, end, name })
-  Header { rate: 4096, sample_count: 120, songs: listed }.bytes() + day_stream()[46..]
-}
-
-fn wedding() -> List<u8> {
-  stream_with([(0, 48, "Welcome"), (48, 112, "The bride arrives")])
-}
-
 const welcome = "01 Welcome.drum"
 const bride = "02 The bride arrives.drum"
 
@@ -622,24 +561,20 @@ test "split saves each song, and replaces a file of its name" with scenarios {
 
 test "split gives awkward names a file each" with scenarios {
   long = "drum ".repeat(19) + "fina"
-  header = Header {
-    rate: 4096,
-    sample_count: 120,
-    songs: [
-      Song { start: 0, end: 48, name: "../Ìyàwó dé" },
-      Song { start: 48, end: 64, name: `Who: "Ade"?` },
-      Song { start: 64, end: 80, name: `Who: "Ade"?` },
-      Song { start: 80, end: 96, name: `a\b*<c>|d` },
-      Song { start: 96, end: 112, name: "{long}é!" },
-    ],
-  }
+  header = header_bytes(120, [
+    (0, 48, "../Ìyàwó dé"),
+    (48, 64, `Who: "Ade"?`),
+    (64, 80, `Who: "Ade"?`),
+    (80, 96, `a\b*<c>|d`),
+    (96, 112, "{long}é!"),
+  ])
 
   tones = concat([
-    from_hex("000000000600017800207f"),
-    from_hex("300000000400017800207f"),
-    from_hex("100000000600016800207f"),
-    from_hex("080000000400015800207f"),
-    from_hex("600000000400016000207f"),
+    tone_bytes(0, 32, level: 60),
+    tone_bytes(48, 64, level: 60),
+    tone_bytes(16, 48, level: 52),
+    tone_bytes(8, 24, level: 44),
+    tone_bytes(96, 112, level: 48),
   ])
 
   names: List<Text> = [
@@ -651,10 +586,9 @@ test "split gives awkward names a file each" with scenarios {
   ]
 
   with_tool(() => {
-    expect run_command("split - --size 44 -o .", input: header.bytes() + tones)
+    expect run_command("split - --size 44 -o .", input: header + tones)
       == CommandResult { stdout: names.join("\n") + "\n" }
-    expect saved(names[0])
-      == concat([from_hex("474453310010000030000000"), tones[..11], tones[22..33]])
+    expect saved(names[0]) == concat([header_bytes(48), tones[..11], tones[22..33]])
     expect names.map(name => saved(name).size) == [34, 23, 12, 12, 23]
   })
 }
@@ -663,7 +597,7 @@ test "split warns once of a partial download, and saves songs with no tones" wit
   with_folder(() => {
     expect run_command("split - -o songs", input: wedding()[..71])
       == CommandResult { stdout: "{welcome}\n{bride}\n", stderr: partway }
-    expect saved("songs/{bride}") == from_hex("474453310010000040000000")
+    expect saved("songs/{bride}") == header_bytes(64)
   })
 }
 
@@ -883,8 +817,6 @@ test "an input is never replaced" with scenarios {
     expect saved("in.drum") == short_stream()
   })
 }
-
-fn three_tones() -> List<u8> { good_start() + from_hex("100000000400015800207f") }
 
 fn kept_as_wav(path: Str) -> CommandResult {
   failure("\"{path}\": it's a WAV file, and is only replaced with --replace")

@@ -12,6 +12,9 @@ const strike = Tone {
   level: 8,
 }
 
+// Any tone's bytes, even if no stream has room for it.
+pub fn packed(tone: Tone) -> List<u8> { concat([pack(tone)]) }
+
 fn stream_of(header: Header, tones: [Tone]) -> Stream {
   var stream = Stream.new(header)
   for tone in tones {
