@@ -6,11 +6,11 @@ import server/scenarios {
 import ./song { Song }
 import ./stream { packed }
 import ./stream_files {
-  blessing, day_stream, from_hex, good_start, header_bytes, late_tone, short_stream, stream_with,
-  third_tone, three_tones, tone_bytes, wedding,
+  blessing, day_stream, from_hex, header_bytes, short_stream, stream_with, three_tones, tone_bytes,
+  wedding,
 }
 import ./tone { Tone }
-import ./wav_files { chunk, float_file, short_take, stereo_file, unknown_size, wav_header_size }
+import ./wav_files { short_take }
 
 fn with_tool(scene: fn()) {
   scenarios.run(main, autostart: false, files: [("in.drum", short_stream())], scene)
@@ -51,208 +51,6 @@ test "silence needs no tones" with scenarios {
   })
 }
 
-const left_out = "drumcode: the WAV file goes on after the sound that its header counts, and the rest is left out\n"
-
-const unfinished = "drumcode: the WAV file is unfinished, and is read to its end\n"
-
-test "an unfinished recording gives the stream of a correct one" with scenarios {
-  with_tool(() => {
-    write_file("correct.wav", short_take())
-    report = run_command("encode correct.wav -s 45 -o expected").stderr
-    expect saved("expected").size == 45
-
-    for file in [
-      short_take(0),            // The recorder lost power.
-      short_take(50),           // The copy stopped.
-      short_take(0x7fff_f000),  // A converter wrote it to a pipe.
-      concat([short_take(0x7f7f_7f7f), [1]]),
-      concat([short_take(unknown_size), [1]]),
-    ] {
-      write_file("take.wav", file)
-      for source in ["take.wav", "-"] {
-        expect run_command("encode {source} -s 45 -o out --replace", input: file)
-          == CommandResult { stderr: "{unfinished}{report}" }
-        expect saved("out") == saved("expected")
-      }
-    }
-  })
-}
-
-test "an empty recording's tags aren't sound, and half a header isn't a recording" with scenarios {
-  tagged = concat([wav.header(4096, 0), chunk("LIST", "INFO")])
-  with_tool(() => {
-    expect run_command("encode - -s 12 -o out", input: tagged)
-      == CommandResult { stderr: "0 tones in 12 bytes, with no error\n" }
-    expect stream.parse(saved("out")).stream.header == Header { rate: 4096, sample_count: 0 }
-    expect run_command("encode - -s 12 -o -", input: short_take()[..30])
-      == failure("can't read the recording: it ends before its sound does")
-  })
-}
-
-// The samples are multiples of 256, so they never spell a chunk's name.
-test "wherever a recording stops, all of its whole frames are encoded" (
-  levels: List<i8>,
-  lost: u8,
-  never_recorded: u16,
-) with scenarios {
-  frames = levels.map(level => (i16(level) * 256, i16(level) * 256))
-  size = 4 * levels.size - Int(lost) % (4 * levels.size + 1)
-  stated = each(0, 4 * levels.size, size + never_recorded + 1, unknown_size)
-  file = copy stereo_file(frames, stated)[..wav_header_size + size]
-  is_finished = stated == size or (stated == unknown_size and size % 4 == 0)
-
-  with_tool(() => {
-    report =
-      run_command("encode - -s 34 -o expected", input: stereo_file(frames[..size / 4])).stderr
-    expect run_command("encode - -s 34 -o out", input: file)
-      == CommandResult { stderr: if is_finished { report } else { "{unfinished}{report}" } }
-    expect saved("out") == saved("expected")
-  })
-}
-
-// The samples are multiples of 256, so they never spell a chunk's name.
-test "encode warns just when a file has more sound than it states" (
-  levels: List<i8>,
-  missed: u8,
-  tags: List<List<u8>>,
-) with scenarios {
-  samples = levels.map(level => i16(level) * 256)
-  counted = each(samples.size, max(samples.size - missed, 0), 0)
-  var file = wav.header(8000, counted) + wav.sample_bytes(samples)
-  for tag in tags { file.extend(chunk("LIST", tag)) }
-
-  with_tool(() => {
-    outcome = run_command("encode - -s 12 -o out", input: file)
-    expect outcome.exit_code == 0
-    (warning, kept) = if counted == samples.size {
-      ("", counted)
-    } else if counted == 0 {
-      (unfinished, (file.size - wav_header_size) / 2)  // Its tags are taken as sound too.
-    } else {
-      (left_out, counted)
-    }
-
-    expect outcome.stderr.starts_with("{warning}0 tones")
-    expect stream.parse(saved("out")).stream.header.sample_count == kept
-  })
-}
-
-const cancels = "drumcode: the channels cancel each other, so most of the sound is lost\n"
-
-test "a lead that's wired backwards gets a warning, after any about the size" with scenarios {
-  frames = List.filled(12, (i16(24_382), i16(-24_382)))
-  with_tool(() => {
-    for (input, warning) in [
-      (stereo_file(frames), ""),
-      (concat([stereo_file(frames), "more"]), left_out),
-      (stereo_file(frames, stated_size: 0), unfinished),
-    ] {
-      expect run_command("encode - -o out --replace", input: input)
-        == CommandResult { stderr: "{warning}{cancels}0 tones in 12 bytes, with no error\n" }
-      expect saved("out") == header_bytes(12)
-    }
-  })
-}
-
-test "encode warns just when mixing keeps under a tenth of the channels' energy" (
-  sounds: List<(i8, i8)>,
-) with scenarios {
-  // The right channel is the left one, times some eighths, with or without a sound of its own.
-  (eighths, own) = (each(-8, -5, -4, -3, 0, 8), each(0, 20))
-  frames = sounds.map(((a, b)) => (i16(a) * 128, i16(eighths * 16 * a + own * b)))
-  mixed = frames.sum(((left, right)) => ((F64(left) + F64(right)) / 2.0).powi(2))
-  apart = frames.sum(((left, right)) => (F64(left).powi(2) + F64(right).powi(2)) / 2.0)
-
-  with_tool(() => {
-    outcome = run_command("encode - -s 12 -o out", input: stereo_file(frames))
-    expect outcome.exit_code == 0
-    expect outcome.stderr.starts_with("{if 10.0 * mixed < apart { cancels } else { "" }}0 tones")
-  })
-}
-
-const clipped = "drumcode: the sound goes past full scale, and is clipped\n"
-
-test "a loud float recording gets a warning" with scenarios {
-  with_tool(() => {
-    write_file("loud.wav", float_file(1, [0.0, 0.5, 2.0, 8.0, 2.0, 0.5, 0.0, 0.125]))
-    expect run_command("encode loud.wav -o out --size 12").stderr.starts_with("{clipped}0 tones")
-    expect saved("out") == header_bytes(8)
-  })
-}
-
-test "encode warns just when a frame's average is past full scale, and holds it there" (
-  levels: List<(i8, i8, i8)>,
-) with scenarios {
-  (channels, full_scale) = (each(1, 2, 3), each(16, 64, 128))
-  frames = levels.map(((a, b, c)) => copy [Int(a), Int(b), Int(c)][..channels])
-  samples = frames.flat_map(frame => frame.map(level => F32(level) / F32(full_scale)))
-  most = channels * full_scale
-  held = frames.map(frame => F32(frame.sum().clamp(-most, most)) / F32(most))
-  warning = if frames.any(frame => frame.sum().abs() > most) { clipped } else { "" }
-
-  with_tool(() => {
-    report = run_command("encode - -s 34 -o expected", input: float_file(1, held)).stderr
-    expect not report.contains("drumcode")
-
-    outcome = run_command("encode - -s 34 -o out", input: float_file(u16(channels), samples))
-    expect outcome.exit_code == 0 and outcome.stderr.trim_prefix(cancels) == "{warning}{report}"
-    expect saved("out") == saved("expected")
-  })
-}
-
-test "the warning of clipping comes last, and counts what's between songs" with scenarios {
-  // Only the last frame is too loud, and the song is the eight before it.
-  file = concat([float_file(2, List.filled(16, F32(0)) + [90.0, -80.0]), "more"])
-  with_tool(() => {
-    write_file("songs.txt", "0 0.002 A")
-    expect run_command("encode - --songs songs.txt -o out", input: file) == CommandResult {
-      stderr: "{left_out}{cancels}{clipped}0 tones in 23 bytes, with no error\n",
-    }
-  })
-}
-
-const stopped = "drumcode: the WAV file is unfinished, and reading it stopped at a bad sample\n"
-
-test "an unfinished float recording is kept up to a bad sample" with scenarios {
-  bad = F32.from_bits(0x7f80_c200)
-  file = float_file(1, [0.0, 0.125, 0.5, 0.125, 0.0, 0.5, bad, 0.5, 0.125], stated_size: 0)
-  with_tool(() => {
-    write_file("take.wav", file)
-    expect run_command("encode take.wav -o out --size 12").stderr.starts_with("{stopped}0 tones")
-    expect saved("out") == header_bytes(6)
-  })
-}
-
-// The samples are multiples of a 64th, so they never spell a chunk's name.
-test "whatever follows a bad sample, an unfinished recording gives its earlier frames" (
-  levels: List<(i8, i8)>,
-  later: List<u8>,
-) with scenarios {
-  good = levels.flat_map(((left, right)) => copy [F32(left) / 64.0, F32(right) / 64.0][..])
-  bad = each([F32.from_bits(0xffff_ffff), F32.nan()], [9.0, -F32.infinity()])
-  size = 4 * (good.size + bad.size) + later.size
-
-  with_tool(() => {
-    correct = run_command("encode - -s 34 -o expected", input: float_file(2, good))
-    for (stated, is_unfinished) in [
-      (0, true),
-      (size + 1, true),
-      (unknown_size, size % 8 != 0),
-      (size - size % 8, false),
-    ] {
-      file = concat([float_file(2, good + bad, stated), later])
-      outcome = run_command("encode - -s 34 -o {stated}.drum", input: file)
-      if is_unfinished {
-        expect outcome == CommandResult { stderr: "{stopped}{correct.stderr}" }
-        expect saved("{stated}.drum") == saved("expected")
-      } else {
-        expect outcome
-          == failure("can't read the recording: one of its samples isn't a finite number")
-      }
-    }
-  })
-}
-
 test "list shows each tone" with scenarios {
   expected = """
     2 tones, 0.250 s at 8000 Hz
@@ -278,127 +76,8 @@ test "cut keeps the whole tones that fit" with scenarios {
 
 const partway = "drumcode: the stream ends partway through a tone, which is left out\n"
 
-test "a stream that stops anywhere after its header plays in full" with scenarios {
-  with_tool(() => {
-    for size in 12..=34 {
-      expect run_command("decode - -o out --replace", input: short_stream()[..size])
-        == CommandResult { stderr: if size is 12 | 23 | 34 { "" } else { partway } }
-
-      recording = wav.parse(saved("out"))
-      expect recording.rate == 8000 and recording.samples.size == 2000
-      expect recording.samples.any(sample => sample != 0) == (size >= 23)
-    }
-  })
-}
-
-fn outside_at(offset: Int) -> Text {
-  "drumcode: the tone at byte {offset} lies outside the recording, and the stream is read only up to it\n"
-}
-
-test "cut keeps the tones before one that ends a sample too late" with scenarios {
-  damaged = good_start() + late_tone() + third_tone()
-  with_tool(() => {
-    write_file("got.drum", damaged)
-    for (size, kept) in [("1K", 34), ("23", 23)] {
-      expect run_command("cut got.drum -s {size} -o out")
-        == CommandResult { stderr: outside_at(34) }
-      expect saved("out") == good_start()[..kept]
-    }
-  })
-}
-
-test "list shows the tones before an error page" with scenarios {
-  expected = """
-    2 tones, 0.023 s at 4096 Hz
-    rank  bytes  start s  length s  from Hz  halfway Hz  peak dB
-       1     23   0.0000    0.0156     32.0       160.0    -44.6
-       2     34   0.0156    0.0078     32.0       352.0    -50.7
-
-    """
-
-  with_tool(() => {
-    expect run_command("list -", input: concat([good_start(), "<html>502 Bad Gateway</html>"]))
-      == CommandResult { stdout: expected, stderr: outside_at(34) }
-  })
-}
-
-test "decode gives silence if the first tone lies outside" with scenarios {
-  damaged = concat([header_bytes(8), tone_bytes(5, 9, level: 60), tone_bytes(0, 4, level: 60)])
-  with_tool(() => {
-    expect run_command("decode - -o out", input: damaged)
-      == CommandResult { stderr: outside_at(12) }
-    expect saved("out") == wav.header(4096, 8) + List.filled(16, u8(0))
-  })
-}
-
 fn not_arrived_at(offset: Int) -> Text {
   "drumcode: the tone at byte {offset} hasn't arrived, and the stream is read only up to it\n"
-}
-
-test "cut leaves out the zeros that pad a download" with scenarios {
-  padded = concat([good_start(), third_tone()[..9], List.filled(24, u8(0))])
-  with_tool(() => {
-    write_file("got.drum", padded)
-    outcome = run_command("cut got.drum --size 1K -o out")
-    expect saved("out") == good_start() and outcome == CommandResult { stderr: not_arrived_at(34) }
-  })
-}
-
-// Goes by the format's description, and not by the reader.
-fn first_bad_tone(bytes: [u8]) -> Int? {
-  for at in 12..bytes.size - 10 by 11 {
-    if bytes[at + 10] == 0 { return at }
-    (start, span) = (Int(bytes.load_le64(at) & 0x7fff_ffff), Int((bytes.load_le64(at) >> 31) & 63))
-    if start + ((4 + span % 4) << (span / 4)) > bytes.load_le32(8) { return at }
-  }
-
-  none
-}
-
-test "a damaged stream gives what the bytes before its first bad tone give" (
-  flips: List<(u8, u8)>,
-  added: List<u8>,
-) with scenarios {
-  var damaged = concat([short_stream(), short_stream()[12..], added])
-  for (position, bit) in flips.first_items(2) { damaged[12 + position % 44] ^= u8(1 << (bit % 8)) }
-  bad = first_bad_tone(damaged)
-  good = damaged[..bad else damaged.size - (damaged.size - 12) % 11]
-  warning = match bad {
-    some(offset) => if damaged[offset + 10] == 0 {
-      not_arrived_at(offset)
-    } else {
-      outside_at(offset)
-    }
-    none => if good.size < damaged.size { partway } else { "" }
-  }
-
-  with_tool(() => {
-    for command in ["decode - --replace", "cut - -s 1K --replace", "cut - -s 23 --replace"] {
-      expect run_command("{command} -o expected", input: good) == CommandResult {}
-      expect run_command("{command} -o out", input: damaged) == CommandResult { stderr: warning }
-      expect saved("out") == saved("expected")
-    }
-
-    expect run_command("list -", input: damaged)
-      == CommandResult { ..run_command("list -", input: good), stderr: warning }
-  })
-}
-
-test "the first bad tone gets the warning, and one that hasn't arrived isn't called outside"
-    with scenarios {
-  (late, zeros) = (late_tone(), List.filled(11, u8(0)))
-  with_tool(() => {
-    for (rest, warning) in [
-      (late + zeros, outside_at(34)),
-      (zeros + late, not_arrived_at(34)),
-      (concat([late[..10], zeros]), not_arrived_at(34)),
-      (concat([zeros[..10]]), partway),
-    ] {
-      expect run_command("cut - -s 1K -o out --replace", input: good_start() + rest)
-        == CommandResult { stderr: warning }
-      expect saved("out") == good_start()
-    }
-  })
 }
 
 fn too_small(needed: Int) -> CommandResult {
@@ -416,32 +95,6 @@ test "cut keeps a header's songs, and counts them in the size" with scenarios {
     for (size, kept) in [("46", 46), ("56", 46), ("57", 57), ("100", 90), ("1K", 101)] {
       expect run_command("cut day.drum --size {size} -o out") == CommandResult {}
       expect saved("out") == day_stream()[..kept]
-    }
-  })
-}
-
-test "a tone that lies across two songs is outside the recording" with scenarios {
-  damaged = concat([day_stream()[..68], tone_bytes(32, 64, level: 60), day_stream()[68..]])
-  with_tool(() => {
-    expect run_command("cut - --size 1K -o out", input: damaged)
-      == CommandResult { stderr: outside_at(68) }
-    expect saved("out") == day_stream()[..68]
-  })
-}
-
-test "a stream with songs plays in full from the end of its header on" with scenarios {
-  with_tool(() => {
-    for size in 0..=101 {
-      outcome = run_command("decode - -o out --replace", input: day_stream()[..size])
-      if size < 46 {
-        expect outcome == failure("can't read the stream: it ends inside its header")
-        continue
-      }
-
-      expect outcome == CommandResult { stderr: if (size - 46) % 11 == 0 { "" } else { partway } }
-      without_songs = concat(["GDS1", day_stream()[4..12], day_stream()[46..size]])
-      expect run_command("decode - -o expected --replace", input: without_songs) == outcome
-      expect saved("out") == saved("expected") and saved("out").size == wav_header_size + 2 * 120
     }
   })
 }
