@@ -1,5 +1,6 @@
 // Builds WAV files for the tests of the reader and of the command.
 import ./mixer { Encoding }
+import ./stream_files { from_hex }
 import ./wav
 
 // A program that writes to a pipe states this.
@@ -61,4 +62,18 @@ pub fn stereo_file(frames: [(i16, i16)], stated_size: Int? = none) -> List<u8> {
 pub fn float_file(channels: u16, samples: [F32], stated_size: Int? = none) -> List<u8> {
   sound = samples.flat_map(sample => concat([sample.bits().le_bytes()]))
   wav_file(format_of(:float32, channels, rate: 4096), sound, stated_size)
+}
+
+// A loud song of 64 samples, then 16 of talk, 32 of a soft song and 16 of silence.
+pub fn day_recording() -> List<u8> {
+  wav.header(4096, 128) + concat([
+    from_hex("50467f3e3f2d7e187f07190070044c127f237f317f3673307f21401075033b00"),
+    from_hex("68074e1557237f2a7f287f1d7f0e4b032b0076067f12051e7f227f1e6c134b07"),
+    from_hex("6c0020027f0a7f157f1b3e1a7f117f067c007f0170097f1239177f14350c7f03"),
+    from_hex("000079034c0b7f117f12630d660557007f017f07270e07107f0b08055d004401"),
+    from_hex("00000070".repeat(8)),
+    from_hex("78005d002a000500050025004900550041001d00030004001b0034003c002d00"),
+    from_hex("140002000300130025002a0020000e00010002000e001a001e00160009000100"),
+    from_hex("00".repeat(32)),
+  ])
 }
