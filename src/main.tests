@@ -39,6 +39,11 @@ fn with_folder(scene: fn()) {
 
 fn saved(path: Str) -> List<u8> { read_file_bytes(path) else panic("it wasn't written") }
 
+// What a command gives for `-o -`. The tests only print streams whose bytes are all ASCII.
+fn printed(stream_bytes: [u8], stderr: Str = "") -> CommandResult {
+  CommandResult { stdout: stream_bytes.utf8() else panic("it isn't text"), stderr }
+}
+
 fn failure(message: Str) -> CommandResult {
   CommandResult { exit_code: 1, stderr: "drumcode: {message}\n" }
 }
@@ -164,6 +169,15 @@ test "a stream that's piped in isn't replaced" with scenarios {
     write_file("a.drum", three_tones())
     outcome = run_command("cut - --size 23 -o a.drum", input: three_tones())
     expect saved("a.drum") == three_tones() and outcome == kept_as_possible_input("a.drum")
+  })
+}
+
+test "with --replace, a stream that's piped in is saved over an older file" with scenarios {
+  with_tool(() => {
+    write_file("a.drum", "an older file")
+    expect run_command("cut - --size 33 -o a.drum --replace", input: three_tones())
+      == CommandResult {}
+    expect run_command("cut a.drum --size 1K -o -") == printed(three_tones()[..23])
   })
 }
 

@@ -1,5 +1,5 @@
 import server/scenarios { CommandResult, read_file_bytes, run_command, write_file }
-import ../stream_files { blessing, day_stream, short_stream }
+import ../stream_files { blessing, day_stream, short_stream, tone_bytes }
 
 test "cut keeps the whole tones that fit" with scenarios {
   with_tool(() => {
@@ -35,6 +35,15 @@ test "cut takes out one song, and a size then limits the new stream" with scenar
   })
 }
 
+test "cut takes a song out of a padded download" with scenarios {
+  unfinished_tone = tone_bytes(112, 144, level: 44)[..10]
+  padded = concat([day_stream()[..79], unfinished_tone, List.filled(12, u8(0))])
+  with_tool(() => {
+    expect run_command("cut - --song 2 -o -", input: padded)
+      == printed(blessing()[..34], stderr: not_arrived_at(79))
+  })
+}
+
 test "a missing song exits with 1, and what isn't a song's number with 2" with scenarios {
   with_tool(() => {
     write_file("day.drum", day_stream())
@@ -52,6 +61,8 @@ test "a missing song exits with 1, and what isn't a song's number with 2" with s
       }
     }
 
+    expect run_command("decode day.drum --song 3 -o -")
+      == failure("there's no song 3: the stream has 2")
     expect run_command("cut day.drum -o out") == wrong_usage("--size is needed")
     expect read_file_bytes("out") is none
   })

@@ -96,8 +96,11 @@ test "a bad list is refused, and a list is never replaced" with scenarios {
     )
     expect run_command("encode day.wav --songs - -o out", input: "")
       == failure("can't read the list of songs: it has no songs")
-    expect run_command("encode - --songs - -o out")
-      == wrong_usage("the recording and the songs can't both be -")
+    for output in ["out", "-"] {
+      expect run_command("encode - --songs - -o {output}", input: "0 1 Welcome\n")
+        == wrong_usage("the recording and the songs can't both be -")
+    }
+
     option = each("", "--replace")
     for output in ["./songs.txt", "day.wav"] {
       expect run_command("encode day.wav --songs songs.txt -o {output} {option}")

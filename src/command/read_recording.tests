@@ -9,6 +9,8 @@ const left_out = "drumcode: the WAV file goes on after the sound that its header
 const cancels = "drumcode: the channels cancel each other, so most of the sound is lost\n"
 const clipped = "drumcode: the sound goes past full scale, and is clipped\n"
 
+const bad_sample = F32.from_bits(0x7f80_c200)
+
 test "an unfinished recording gives the stream of a correct one" with scenarios {
   with_tool(() => {
     write_file("correct.wav", short_take())
@@ -91,9 +93,25 @@ test "encode warns just when a file has more sound than it states" (
   })
 }
 
+test "a header that counts only the first ten samples gives just those" with scenarios {
+  with_tool(() => {
+    write_file("take.wav", short_take(stated_size: 20))
+    report = "0 tones in 12 bytes, with the error 0.0 dB below the sound\n"
+    expect run_command("encode take.wav --size 12 -o -")
+      == printed(header_bytes(10), stderr: "{left_out}{report}")
+  })
+}
+
+test "a finished float recording is refused for a bad sample" with scenarios {
+  with_tool(() => {
+    write_file("take.wav", float_file(1, [0.0, 0.125, 0.5, bad_sample, 0.5]))
+    expect run_command("encode take.wav --size 12 -o -")
+      == failure("can't read the recording: one of its samples isn't a finite number")
+  })
+}
+
 test "an unfinished float recording is kept up to a bad sample" with scenarios {
-  bad = F32.from_bits(0x7f80_c200)
-  file = float_file(1, [0.0, 0.125, 0.5, 0.125, 0.0, 0.5, bad, 0.5, 0.125], stated_size: 0)
+  file = float_file(1, [0.0, 0.125, 0.5, 0.125, 0.0, 0.5, bad_sample, 0.5, 0.125], stated_size: 0)
   with_tool(() => {
     write_file("take.wav", file)
     expect run_command("encode take.wav -o out --size 12").stderr.starts_with("{stopped}0 tones")

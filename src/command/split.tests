@@ -130,11 +130,12 @@ test "split stops at a file that it can't save, such as its own input" with scen
 }
 
 test "split stops at a WAV file, with the earlier songs saved" with scenarios {
+  original = each(short_take(), concat(["RF64 a long original"]))
   with_folder(() => {
-    write_file("songs/{bride}", short_take())
+    write_file("songs/{bride}", original)
     expect run_command("split day.drum -o songs")
       == CommandResult { ..kept_as_wav("songs/{bride}"), stdout: "{welcome}\n" }
-    expect new_files() == [welcome, bride] and saved("songs/{bride}") == short_take()
+    expect new_files() == [welcome, bride] and saved("songs/{bride}") == original
   })
 }
 
