@@ -6,24 +6,62 @@ import ./sounds { any_residual, energy_of }
 import ./stream
 import ./tone { SampleCount }
 
-// Encodes as the plain encoder does, and then plays each prefix of the saved bytes. Returns the
-// squared error of each, having checked that it has the full length and improves on the one before.
-fn errors_by_prefix(samples: [i16], max_tones: Size) -> List<Int> {
-  encoded = encode(Recording { rate: 8000, samples }, max_tones)
-  expect encoded.stream == plain.encode(Recording { rate: 8000, samples }, max_tones).stream
-  bytes = encoded.stream.bytes()
+fn played_in_full(coded: Stream) -> List<i16> {
+  var played = List<i16>()
+  player.play(coded, block => played.extend(block))
+  played
+}
+
+// Plays each prefix of the saved bytes, and returns its squared error, which leaves out any talk
+// between songs. Checks that each has the full length and improves on the one before, that each
+// song plays alike when it's taken out, and that the report is exact.
+fn errors_by_prefix(encoded: Encoded, samples: [i16]) -> List<Int> {
+  (bytes, songs) = (encoded.stream.bytes(), encoded.stream.header.songs)
   var errors = List<Int>()
-  for size in 12..=bytes.size by 11 {
-    var played = List<i16>(), error = 0
-    player.play(stream.parse(bytes[..size]).stream, block => played.extend(block))
+  for size in encoded.stream.header.size()..=bytes.size by 11 {
+    piece = stream.parse(bytes[..size]).stream
+    played = played_in_full(piece)
     expect played.size == samples.size
-    for at, sample in samples { error += (Int(sample) - played[at]).pow(2) }
+    for song in songs {
+      expect played_in_full(piece.take_out(song)) == played[song.start..song.end]
+    }
+
+    var error = 0
+    for at, sample in samples {
+      is_talk = not songs.is_empty() and not songs.any(song => song.start <= at < song.end)
+      if not is_talk { error += (Int(sample) - played[at]).pow(2) }
+    }
+
     if errors.last() is some(previous) { expect error < previous }
     errors.push(error)
   }
 
-  expect errors.last() == encoded.error
+  expect errors[0] == encoded.energy and errors.last() == encoded.error
   errors
+}
+
+// Checks that it encodes as the plain encoder does, and returns the error of each prefix.
+fn checked_errors(samples: [i16], max_tones: Size) -> List<Int> {
+  encoded = encode(Recording { rate: 8000, samples }, max_tones)
+  expect encoded.stream == plain.encode(Recording { rate: 8000, samples }, max_tones).stream
+  errors_by_prefix(encoded, samples)
+}
+
+fn song_between(start: SampleCount, end: SampleCount) -> Song { Song { start, end, name: "song" } }
+
+fn encoded_by_song(samples: [i16], songs: [Song], max_tones: Size) -> Encoded {
+  header = Header { rate: 8000, sample_count: samples.size, songs }
+  encode_songs(tile.tiles_of(samples), header, max_tones)
+}
+
+// Checks that it encodes the songs as the plain encoder does, and checks each prefix.
+fn checked_medley(samples: [i16], songs: [Song], max_tones: Size) -> Stream {
+  encoded = encoded_by_song(samples, songs, max_tones)
+  expect encoded.stream.header.songs == songs
+  expect encoded.stream.tones
+    == plain_medley.tones_of(Recording { rate: 8000, samples }, songs, max_tones)
+  _ = errors_by_prefix(encoded, samples)
+  encoded.stream
 }
 
 // A stroke whose pitch swings up and levels off, which no tone matches exactly.
@@ -39,7 +77,7 @@ fn recorded(count: Size, sound: fn(Int) -> F64) -> List<i16> {
 }
 
 test "one tone captures a bending stroke" {
-  errors = errors_by_prefix(recorded(2000, n => stroke(n - 300, 20_000.0)), 4)
+  errors = checked_errors(recorded(2000, n => stroke(n - 300, 20_000.0)), 4)
   expect errors[1] < errors[0] / 100 and errors[4] < errors[0] / 1000
 }
 
@@ -63,7 +101,7 @@ test "a limit that falls inside a round keeps that round's first tones" {
     break
   }
 
-  expect errors_by_prefix(samples, 2) == errors_by_prefix(samples, 4)[..3]
+  expect checked_errors(samples, 2) == checked_errors(samples, 4)[..3]
 }
 
 test "the usual search is nearly as good as an exact one" {
@@ -96,17 +134,17 @@ test "awkward sounds improve with each tone" {
     :noise => rng.normal() * 9000.0
   })
 
-  errors = errors_by_prefix(samples, 16)
+  errors = checked_errors(samples, 16)
   expect 10.0 * (F64(errors[0]) / F64(errors[errors.size - 1])).log10() > kind.gain_in_db
 }
 
 test "any short recording improves with each tone" (samples: List<i16>) {
-  _ = errors_by_prefix(samples.first_items(24), 3)
+  _ = checked_errors(samples.first_items(24), 3)
 }
 
 test "with no limit, it stops when it finds no tone that helps" {
   samples = recorded(40, n => stroke(n, 50.0))
-  errors = errors_by_prefix(samples, 1 << 40)
+  errors = checked_errors(samples, 1 << 40)
 
   // Every tone fades out inside the recording, so none can do much for its last two samples.
   tones = encode(Recording { rate: 8000, samples }, 1 << 40).stream.tones
@@ -146,50 +184,11 @@ test "it finds tones in a recording of any one tone" (drawn: Tone) {
 test "a sample that a tone has overshot can stay at full scale" {
   click = Tone { start: 1, span: 3, attack: 2, pitch: 0, glide: 0, curve: 0, phase: 1, level: 122 }
   samples = player.samples_between([click], 0, 58)
-  errors = errors_by_prefix(samples, 100)
+  errors = checked_errors(samples, 100)
   expect errors.size == 4 and errors[3] < errors[0] / 30_000
 
   tones = encode(Recording { rate: 8000, samples }, 100).stream.tones
   expect samples[1] == 32_558 and player.samples_between(tones, 1, 2) == [32_767]
-}
-
-fn song_between(start: SampleCount, end: SampleCount) -> Song { Song { start, end, name: "song" } }
-
-fn encoded_by_song(samples: [i16], songs: [Song], max_tones: Size) -> Encoded {
-  header = Header { rate: 8000, sample_count: samples.size, songs }
-  encode_songs(tile.tiles_of(samples), header, max_tones)
-}
-
-fn played_in_full(coded: Stream) -> List<i16> {
-  var played = List<i16>()
-  player.play(coded, block => played.extend(block))
-  played
-}
-
-// Encodes as the plain encoder does, and checks each prefix of the saved bytes, and each song.
-fn checked_medley(samples: [i16], songs: [Song], max_tones: Size) -> Stream {
-  encoded = encoded_by_song(samples, songs, max_tones)
-  expect encoded.stream.tones
-    == plain_medley.tones_of(Recording { rate: 8000, samples }, songs, max_tones)
-
-  bytes = encoded.stream.bytes()
-  var errors = List<Int>()
-  for size in encoded.stream.header.size()..=bytes.size by 11 {
-    piece = stream.parse(bytes[..size]).stream
-    played = played_in_full(piece)
-    expect played.size == samples.size
-    var error = 0
-    for song in songs {
-      expect played_in_full(piece.take_out(song)) == played[song.start..song.end]
-      for at in song.start..song.end { error += (Int(samples[at]) - played[at]).pow(2) }
-    }
-
-    if errors.last() is some(previous) { expect error < previous }
-    errors.push(error)
-  }
-
-  expect errors[0] == encoded.energy and errors.last() == encoded.error
-  encoded.stream
 }
 
 test "songs share the tones by length, however soft they are" {
