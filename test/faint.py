@@ -1,27 +1,20 @@
 #!/usr/bin/env python3
 """Checks that near silence takes seconds to encode, though few of the tones tried there can help."""
-import array
 import math
 import os
-import pathlib
 import random
-import subprocess
-import wave
+
+from helpers import build, run, write_wav
 
 RATE = 48000
-MAIN = pathlib.Path(__file__).resolve().parent.parent / "src" / "main.stet"
 
 # $PROGRAM may be a development build, which is some 35 times slower.
-OPTIMIZED = os.path.abspath("optimized")
-subprocess.run(["stet", "build", MAIN, "-o", OPTIMIZED], check=True)
+OPTIMIZED = build("optimized")
 
 
 def encode(samples, seconds_allowed):
-    with wave.open("faint.wav", "wb") as file:
-        file.setparams((1, 2, RATE, 0, "NONE", ""))
-        file.writeframes(array.array("h", samples).tobytes())
-    command = [OPTIMIZED, "encode", "faint.wav", "-o", "faint.drum"]
-    subprocess.run(command, check=True, timeout=seconds_allowed, stderr=subprocess.DEVNULL)
+    write_wav("faint.wav", samples, RATE)
+    run("encode faint.wav -o faint.drum", program=OPTIMIZED, timeout=seconds_allowed)
 
 
 # A muted input that's been cut down to 16 bits flickers between 0 and -1.

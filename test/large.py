@@ -1,27 +1,21 @@
 #!/usr/bin/env python3
 """Runs the built program on a hard recording, and on the longest possible stream."""
-import array
 import math
 import os
 import pathlib
 import struct
 import subprocess
-import wave
 
-PROGRAM = os.environ["PROGRAM"]
+from helpers import PROGRAM, RATE, header_bytes, run, tone_bytes, write_wav
 
 # A steady whistle once took minutes.
-whistle = (round(9000 * math.sin(math.tau * 15000 * n / 44100)) for n in range(441_000))
-with wave.open("whistle.wav", "wb") as file:
-    file.setparams((1, 2, 44100, 0, "NONE", ""))
-    file.writeframes(array.array("h", whistle).tobytes())
-subprocess.run([PROGRAM, "encode", "whistle.wav", "-o", "whistle.drum"], check=True, timeout=100)
+write_wav("whistle.wav", (round(9000 * math.sin(math.tau * 15000 * n / RATE)) for n in range(10 * RATE)))
+run("encode whistle.wav -o whistle.drum", timeout=100)
 assert os.path.getsize("whistle.drum") == 12 + 11 * 1000
 
 # The longest recording, with one loud tone on its last four samples, fills a WAV file of 4 GiB.
 count = 2_147_483_629
-tone = (count - 4) | 127 << 57 | 1024 << 67 | 512 << 78
-pathlib.Path("longest.drum").write_bytes(struct.pack("<4sII", b"GDS1", 44100, count) + tone.to_bytes(11, "little"))
+pathlib.Path("longest.drum").write_bytes(header_bytes(count) + tone_bytes(count - 4, level=127))
 with subprocess.Popen([PROGRAM, "decode", "longest.drum", "-o", "-"], stdout=subprocess.PIPE) as decoder:
     size, tail = 0, b""
     while piece := decoder.stdout.read(1 << 20):

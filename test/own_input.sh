@@ -24,6 +24,14 @@ for command in encode "cut -s 23" decode; do
   "$PROGRAM" $command "$input" -o - | cmp - kept
 done
 
+# A list of songs is an input too.
+printf '0 0.2 Welcome\n' >songs.txt
+cp songs.txt kept
+status=0
+"$PROGRAM" encode encode.in --songs - -o songs.txt <songs.txt 2>message || status=$?
+cmp songs.txt kept
+test "$status $(cat message)" = "1 drumcode: \"songs.txt\": $refusal"
+
 # split only learns its files' names from the stream, after it has read it.
 mkdir songs
 printf '0 0.2 A\n0.2 0.4 B\n' | "$PROGRAM" encode encode.in --songs - -o day.drum

@@ -1,25 +1,10 @@
 #!/usr/bin/env python3
 """Runs the built program on the demo, and checks it with Python's WAV reader and a second decoder."""
-import array
 import math
-import os
 import pathlib
 import struct
-import subprocess
-import sys
-import wave
 
-DEMO = pathlib.Path(__file__).resolve().parent.parent / "demo" / "drums.py"
-
-
-def run(command, **environment):
-    subprocess.run([os.environ["PROGRAM"], *command.split()], check=True, env=os.environ | environment)
-
-
-def samples_in(path):
-    with wave.open(path) as file:
-        assert file.getparams()[:3] == (1, 2, 44100)
-        return array.array("h", file.readframes(file.getnframes()))
+from helpers import run, samples_in, write_demo
 
 
 def squared_error(wanted, played):
@@ -37,6 +22,7 @@ def envelope(u, attack):
 
 
 def decode_by_formula(stream):
+    """This shares nothing with the program or with helpers.py, so that one slip can't change both."""
     magic, _, count = struct.unpack("<4sII", stream[:12])
     assert magic == b"GDS1"
     sound = [0.0] * count
@@ -57,14 +43,14 @@ def decode_by_formula(stream):
     return sound
 
 
-subprocess.run([sys.executable, DEMO, "drums.wav", "3"], check=True)
+write_demo("drums.wav", 3)
 original = samples_in("drums.wav")
 run("encode drums.wav -o whole.drum")
 stream = pathlib.Path("whole.drum").read_bytes()
 assert len(stream) == 12 + 300 * 11
 
 # The stream doesn't depend on the number of cores.
-run("encode drums.wav -o one_core.drum", STET_CORES="1")
+run("encode drums.wav -o one_core.drum", cores=1)
 assert pathlib.Path("one_core.drum").read_bytes() == stream
 
 

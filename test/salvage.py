@@ -1,24 +1,16 @@
 #!/usr/bin/env python3
 """Runs the built program on unfinished recordings that take many reads, and on a damaged download."""
-import os
 import pathlib
 import struct
-import subprocess
-import sys
 
-DEMO = pathlib.Path(__file__).resolve().parent.parent / "demo" / "drums.py"
+from helpers import run, write_demo
+
 UNFINISHED = "drumcode: the WAV file is unfinished, and is read to its end\n"
 STOPPED = "drumcode: the WAV file is unfinished, and reading it stopped at a bad sample\n"
 OUTSIDE = "drumcode: the tone at byte 342 lies outside the recording, and the stream is read only up to it\n"
 NOT_ARRIVED = "drumcode: the tone at byte 342 hasn't arrived, and the stream is read only up to it\n"
 
-
-def run(command, piped):
-    done = subprocess.run([os.environ["PROGRAM"], *command.split()], input=piped, capture_output=True, check=True)
-    return done.stdout, done.stderr.decode()
-
-
-subprocess.run([sys.executable, DEMO, "drums.wav", "5"], check=True)
+write_demo("drums.wav", 5)
 correct = pathlib.Path("drums.wav").read_bytes()
 
 # This one's sound begins like a chunk of 2 GB, so only its end shows that it isn't a tag.

@@ -1,34 +1,23 @@
 #!/usr/bin/env python3
 """Checks that a stream doesn't depend on the cores, the vector instructions or the size asked for."""
-import os
 import pathlib
-import subprocess
-import sys
 
-ROOT = pathlib.Path(__file__).resolve().parent.parent
-PROGRAM = os.environ["PROGRAM"]
-
-
-def output_of(program, command, **environment):
-    words = [program, *command.split(), "-o", "-"]
-    return subprocess.run(words, check=True, stdout=subprocess.PIPE, env=os.environ | environment).stdout
-
+from helpers import build, output_of, write_demo
 
 # Half a minute is long enough for its rounds to be cut into runs, which then go side by side.
-subprocess.run([sys.executable, ROOT / "demo" / "drums.py", "long.wav", "30"], check=True)
-whole = output_of(PROGRAM, "encode long.wav -s 4412")
+write_demo("long.wav", 30)
+whole = output_of("encode long.wav -s 4412")
 assert len(whole) == 12 + 11 * 400
-for cores in "13":
-    assert output_of(PROGRAM, "encode long.wav -s 4412", STET_CORES=cores) == whole, cores
+for cores in (1, 3):
+    assert output_of("encode long.wav -s 4412", cores=cores) == whole, cores
 
 pathlib.Path("whole.drum").write_bytes(whole)
 for size in (12, 33, 1000):
-    smaller = output_of(PROGRAM, f"encode long.wav -s {size}")
-    assert smaller == output_of(PROGRAM, f"cut whole.drum -s {size}") == whole[: size - (size - 12) % 11], size
+    smaller = output_of(f"encode long.wav -s {size}")
+    assert smaller == output_of(f"cut whole.drum -s {size}") == whole[: size - (size - 12) % 11], size
 
 # A development build has no vector instructions.
-scalar = os.path.abspath("scalar")
-subprocess.run(["stet", "build", ROOT / "src" / "main.stet", "--dev", "-o", scalar], check=True)
-subprocess.run([sys.executable, ROOT / "demo" / "drums.py", "short.wav", "3"], check=True)
+scalar = build("scalar", "--dev")
+write_demo("short.wav", 3)
 for command in ("encode short.wav", "decode whole.drum"):
-    assert output_of(scalar, command) == output_of(PROGRAM, command), command
+    assert output_of(command, program=scalar) == output_of(command), command

@@ -4,28 +4,22 @@ import itertools
 import os
 import pathlib
 import re
-import struct
-import subprocess
 
-PROGRAM = os.environ["PROGRAM"]
-RATE = 44100
+from helpers import RATE, header_bytes, output_of, run, tone_bytes
+
 LENGTH = 14 * RATE
-
-
-def run(*words):
-    return subprocess.run([PROGRAM, *words], capture_output=True, timeout=100)
+TIMEOUT = 100
 
 
 def tone(start):
-    return (start | 32 << 31 | 100 << 57 | 1024 << 67 | 512 << 78).to_bytes(11, "little")
+    return tone_bytes(start, span=32, level=100)
 
 
 def write_stream(path, names, starts):
     """Each song has a tone at each of these distances from its start."""
-    header = struct.pack("<4sIIB", b"GDS2", RATE, LENGTH * len(names), len(names))
-    songs = (struct.pack("<IIB", LENGTH * k, LENGTH * (k + 1), len(name.encode())) + name.encode() for k, name in enumerate(names))
+    songs = [(LENGTH * k, LENGTH * (k + 1), name) for k, name in enumerate(names)]
     tones = (tone(LENGTH * k + start + k) for start in starts for k in range(len(names)))
-    pathlib.Path(path).write_bytes(header + b"".join(songs) + b"".join(tones))
+    pathlib.Path(path).write_bytes(header_bytes(LENGTH * len(names), songs) + b"".join(tones))
 
 
 # Stet's paths use the last of these for bytes that aren't UTF-8.
@@ -36,32 +30,32 @@ starts = range(0, 1400 * 400, 400)
 write_stream("hour.drum", names, starts)
 os.mkdir("songs")
 os.symlink("songs", "linked")
-for options, count in [([], 1400), (["--size", "3K"], 271)]:
-    done = run("split", "hour.drum", "-o", "linked", *options)
-    assert (done.returncode, done.stderr) == (0, b"")
-    assert done.stdout.decode().splitlines() == files == sorted(os.listdir("songs"))
+for options, count in [("", 1400), ("--size 3K", 271)]:
+    printed, messages = run(f"split hour.drum -o linked {options}", timeout=TIMEOUT)
+    assert messages == ""
+    assert printed.decode().splitlines() == files == sorted(os.listdir("songs"))
     for k, file in enumerate(files):
-        expected = struct.pack("<4sII", b"GDS1", RATE, LENGTH) + b"".join(tone(start + k) for start in starts[:count])
+        expected = header_bytes(LENGTH) + b"".join(tone(start + k) for start in starts[:count])
         assert pathlib.Path("songs", file).read_bytes() == expected
         if k in (0, 99, 254):
-            assert run("cut", "hour.drum", "--song", str(k + 1), "-o", "-", *options).stdout == expected
+            assert output_of(f"cut hour.drum --song {k + 1} {options}", timeout=TIMEOUT) == expected
 
 # A link isn't followed, to another song or out of the folder, and a pipe isn't waited for.
 write_stream("day.drum", ["A", "B", "C"], [0])
 outside = pathlib.Path("outside")
 outside.write_text("left alone")
 targets = ["01 A.drum", "02 B.drum", "../outside", "../missing", "../day.drum", "/dev/null", None]
-for number, (target, options) in enumerate(itertools.product(targets, [[], ["--replace"]])):
+for number, (target, options) in enumerate(itertools.product(targets, ["", "--replace"])):
     folder = pathlib.Path(f"odd{number}")
     folder.mkdir()
     if target:
         os.symlink(target, folder / "02 B.drum")
     else:
         os.mkfifo(folder / "02 B.drum")
-    stopped = run("split", "day.drum", "-o", folder, *options)
-    assert (stopped.returncode, stopped.stdout) == (1, b"01 A.drum\n")
+    printed, messages = run(f"split day.drum -o {folder} {options}", exit_code=1, timeout=TIMEOUT)
+    assert printed == b"01 A.drum\n"
     if target:
-        assert stopped.stderr.decode() == f"drumcode: \"{folder}/02 B.drum\": it's a symbolic link, which isn't followed\n"
+        assert messages == f"drumcode: \"{folder}/02 B.drum\": it's a symbolic link, which isn't followed\n"
     assert sorted(os.listdir(folder)) == ["01 A.drum", "02 B.drum"]
     assert (folder / "01 A.drum").read_bytes()[12:] == tone(0)
     assert outside.read_text() == "left alone" and not os.path.exists("missing")
@@ -70,6 +64,6 @@ for number, (target, options) in enumerate(itertools.product(targets, [[], ["--r
 os.mkdir("shared")
 for file in ["01 A.drum", "02 B.drum"]:
     os.link(outside, f"shared/{file}")
-assert run("split", "day.drum", "-o", "shared").returncode == 0
+run("split day.drum -o shared", timeout=TIMEOUT)
 assert [file.read_bytes()[12:] for file in sorted(pathlib.Path("shared").iterdir())] == [tone(0), tone(1), tone(2)]
 assert outside.read_text() == "left alone"
