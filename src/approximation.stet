@@ -3,7 +3,7 @@
 part proofs/approximation
 
 import ./page { Page, page_size }
-import ./player { add_tone, exact_sum, share_of, sums_between }
+import ./player { add_tone, exact_sum, sample_of, sums_between }
 import ./residual { Residual, squared_miss }
 import ./tile {
   Tile, hold, is_near, near, pages_per_tile, same_lists, sum_of_near, surround, tile_size,
@@ -23,7 +23,7 @@ pub fn Wave.new() -> Wave { Wave {} }
 pub const strip_size = 256
 
 fn Wave.play(edit self, tone: Tone) {
-  claim @covers(tone) and every n, sample in @samples { sample == share_of(tone, @from + n) }
+  claim @covers(tone) and every n, sample in @samples { sample == sample_of(tone, @from + n) }
 
   @from = tone.start - tone.start % strip_size
   @samples.clear()

@@ -31,7 +31,7 @@ const taps = List.filled_by(tap_count, k => {
 
 // A tile's pages are its first band. It has this many samples of a deeper one, which also start at
 // this index of its `bands`.
-fn share_of(depth: Depth) -> Size { tile_size >> depth }
+fn samples_per_tile(depth: Depth) -> Size { tile_size >> depth }
 
 // Copies a run of a band's samples, which may hang over either end of the recording.
 pub simd fn read(tiles: [Tile], depth: Depth, from: Int, edit out: [F32]) {
@@ -52,7 +52,7 @@ pub simd fn read(tiles: [Tile], depth: Depth, from: Int, edit out: [F32]) {
       (start + heard.size) << depth,
       tile_size,
       (index, at, done, count) => {
-        band = tiles[index - first].bands[share_of(depth) + (at >> depth)..]
+        band = tiles[index - first].bands[samples_per_tile(depth) + (at >> depth)..]
         heard[done >> depth..(done + count) >> depth].copy_from(band[..count >> depth])
       },
     )
@@ -61,12 +61,12 @@ pub simd fn read(tiles: [Tile], depth: Depth, from: Int, edit out: [F32]) {
 
 // Starts to fetch what `read` would need, as far as it's in this tile.
 pub fn prefetch(tile: Tile, depth: Depth, from: Int, count: Size) {
-  start = from - tile.index * share_of(depth)
-  (first, end) = (max(start, 0), min(start + count, share_of(depth)))
+  start = from - tile.index * samples_per_tile(depth)
+  (first, end) = (max(start, 0), min(start + count, samples_per_tile(depth)))
   if depth == 0 {
     for at in first..end by 32 { tile.pages[at / page_size].prefetch(at % page_size) }
   } else {
-    for at in first..end by 16 { tile.bands.prefetch(share_of(depth) + at) }
+    for at in first..end by 16 { tile.bands.prefetch(samples_per_tile(depth) + at) }
   }
 }
 
@@ -83,8 +83,8 @@ pub fn Excerpt.new(tiles: [Tile], depth: Depth) -> Excerpt { Excerpt { tiles, de
 pub fn Excerpt.window(edit self, from: Size, count: Size) -> edit [F32] fails tile.OutOfReach {
   if from < @from or from + count > @from + @samples.size {
     check_reach(@tiles, from << @depth, (from + count) << @depth)
-    low = @tiles[0].index * share_of(@depth)
-    high = low + @tiles.size * share_of(@depth)
+    low = @tiles[0].index * samples_per_tile(@depth)
+    high = low + @tiles.size * samples_per_tile(@depth)
     @from = max(from - count / 4, low)
     @samples.clear()
     @samples.grow_to(min(from + count + count / 2, high) - @from, 0.0)
@@ -115,16 +115,16 @@ fn bands_of_tile(tiles: [Tile], index: Size) -> List<F32> {
   var filter = Filter {}, strip = [F32(0); strip_size]
   for depth in 1..=max_depth {
     extra = (extra - margin) / 2
-    share = share_of(depth)
-    for at in 0..share + 2 * extra by strip_size {
+    count = samples_per_tile(depth)
+    for at in 0..count + 2 * extra by strip_size {
       filter.halve(sound[2 * at..], edit strip)
       sound[at..at + strip_size].copy_from(strip)
     }
 
-    from = index * share - extra
+    from = index * count - extra
     sound[..max(-from, 0)].fill(0.0)
     sound[(band_size(tiles, depth) - from).clamp(0, sound.size)..].fill(0.0)
-    bands[share..2 * share].copy_from(sound[extra..extra + share])
+    bands[count..2 * count].copy_from(sound[extra..extra + count])
   }
 
   bands
@@ -251,7 +251,7 @@ simd fn refresh_band(edit tiles: [Tile], depth: Depth, from: Size, to: Size) -> 
   var sound = [F32(0); 2 * (strip_size + margin)], fresh = [F32(0); strip_size]
   for at in from - from % strip_size..to by strip_size {
     index = (at << depth) / tile_size - first
-    place = share_of(depth) + (at & (share_of(depth) - 1))
+    place = samples_per_tile(depth) + (at & (samples_per_tile(depth) - 1))
     for block in 0..width {
       tiles[index].bands.prefetch(place + strip_size + block * width)
     }

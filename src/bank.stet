@@ -45,7 +45,7 @@ const slack: F32 = 1.0001
 
 // A frame is multiplied by the atoms and transformed, and a bin's gain is its squared magnitude
 // times its weight.
-pub fn Bank.new(atoms: [fft.Point], weights: [fft.Row]) -> Bank {
+pub fn Bank.new(atoms: [fft.Point], weights: [fft.Lanes]) -> Bank {
   require atoms.size is 128 | 256 | 512, weights.size == atoms.size
 
   size = atoms.size
@@ -71,7 +71,7 @@ fn twists_of(run: Size) -> List<Twist> {
   twists
 }
 
-fn Half.new(atoms: [fft.Point], weights: [fft.Row], first_glide: Size) -> Half {
+fn Half.new(atoms: [fft.Point], weights: [fft.Lanes], first_glide: Size) -> Half {
   part = last_run(atoms.size) / 4
   Half {
     atoms: atoms.chunks(4).map(points => Quad {
@@ -85,7 +85,7 @@ fn Half.new(atoms: [fft.Point], weights: [fft.Row], first_glide: Size) -> Half {
   }
 }
 
-fn ceilings_of(weights: [fft.Row], first_glide: Size, runs: Size) -> List<Row> {
+fn ceilings_of(weights: [fft.Lanes], first_glide: Size, runs: Size) -> List<Row> {
   part = weights.size / runs / 4
   weights.chunks(4 * part).map(run => row(k => {
     var most = F32(0)

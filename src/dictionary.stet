@@ -8,8 +8,8 @@ import cpu/simd512
 import ./bands { Depth, Energies, block_size, passband }
 import ./bank { Bank }
 import ./draft { Draft }
-import ./fft { Point, Row, lanes }
-import ./rows { fold_pairs, load, pick, plus, row, store, width }
+import ./fft { Lanes, Point, lanes }
+import ./rows { Row, fold_pairs, load, pick, plus, row, store, width }
 import ./tile { Tile }
 import ./tone { Attack, envelope, rise_rates }
 
@@ -84,7 +84,7 @@ fn glide_cycles(lane: Int, size: Size) -> F64 { 6.0 * F64(lane * size) / F64(max
 // A tone's gain is about twice its squared magnitude. But one near zero or half the sample rate
 // overlaps its own mirror image, which would count twice. The overlap is the transform of the
 // atom's square, at double the frequency.
-fn weights_of(atoms: [Point], is_deep: Bool) -> List<Row> {
+fn weights_of(atoms: [Point], is_deep: Bool) -> List<Lanes> {
   size = atoms.size
   var squares = copy atoms
   for edit square in squares {
@@ -96,12 +96,12 @@ fn weights_of(atoms: [Point], is_deep: Bool) -> List<Row> {
 
   fft.transform(edit squares)
   var weights = List.filled(size, [F32(0); lanes])
-  for position, edit row in weights {
+  for position, edit weight in weights {
     bin = fft.bin_at(position, size)
     if is_deep and F64(min(bin, size - bin)) > passband * F64(size) { continue }
     overlap = squares[fft.bin_at(2 * bin % size, size)]
     for lane in 0..lanes {
-      row[lane] = 2.0 / (1.0 + overlap.re[lane].hypot(overlap.im[lane]))
+      weight[lane] = 2.0 / (1.0 + overlap.re[lane].hypot(overlap.im[lane]))
     }
   }
 
@@ -120,28 +120,28 @@ pub fn Scale.frame_count(self, sample_count: Size) -> Size {
 pub fn Scale.frame_start(self, frame: Size) -> Int { (frame - 1) * @hop() }
 
 // Room for one frame and its transform.
-pub type Spectrum { sound: List<F32>, pub transform: bank.Spectrum }
+pub type Workspace { sound: List<F32>, pub spectrum: bank.Spectrum }
 
-pub fn Spectrum.new() -> Spectrum {
-  Spectrum { sound: List.filled(max_frame_size, F32(0)), transform: bank.Spectrum.new() }
+pub fn Workspace.new() -> Workspace {
+  Workspace { sound: List.filled(max_frame_size, F32(0)), spectrum: bank.Spectrum.new() }
 }
 
 // The root of the gain of the frame's best tone. As a root, it changes by no more than the sound.
-pub fn Scale.score(self, tiles: [Tile], frame: Size, edit spectrum: Spectrum) -> F32 {
-  bands.read(tiles, @depth, @frame_start(frame), edit spectrum.sound[..@size])
-  @score_sound(spectrum.sound, edit spectrum.transform)
+pub fn Scale.score(self, tiles: [Tile], frame: Size, edit workspace: Workspace) -> F32 {
+  bands.read(tiles, @depth, @frame_start(frame), edit workspace.sound[..@size])
+  @score_sound(workspace.sound, edit workspace.spectrum)
 }
 
-pub fn Scale.score_sound(self, sound: [F32], edit transform: bank.Spectrum) -> F32 {
-  (banks[@bank].best_gain(sound, edit transform) * F32(1 << @depth)).sqrt()
+pub fn Scale.score_sound(self, sound: [F32], edit spectrum: bank.Spectrum) -> F32 {
+  (banks[@bank].best_gain(sound, edit spectrum) * F32(1 << @depth)).sqrt()
 }
 
 // The most that a frame could score, which is if a tone matched the sign of every sample.
-pub simd fn Scale.limit(self, tiles: [Tile], frame: Size, edit spectrum: Spectrum) -> F32 {
-  bands.read(tiles, @depth, @frame_start(frame), edit spectrum.sound[..@size])
+pub simd fn Scale.limit(self, tiles: [Tile], frame: Size, edit workspace: Workspace) -> F32 {
+  bands.read(tiles, @depth, @frame_start(frame), edit workspace.sound[..@size])
   var sums = [F32(0); width]
   for at in 0..@size by width {
-    (sound, heights) = (load(spectrum.sound, at), load(@heights, at))
+    (sound, heights) = (load(workspace.sound, at), load(@heights, at))
     sums = row(k => sound[k].abs().mul_add(heights[k], sums[k]))
   }
 
@@ -149,9 +149,9 @@ pub simd fn Scale.limit(self, tiles: [Tile], frame: Size, edit spectrum: Spectru
 }
 
 // The tone that earns a frame its score.
-pub fn Scale.best_match(self, tiles: [Tile], frame: Size, edit spectrum: Spectrum) -> Draft {
-  bands.read(tiles, @depth, @frame_start(frame), edit spectrum.sound[..@size])
-  peak = banks[@bank].best_peak(spectrum.sound, edit spectrum.transform)
+pub fn Scale.best_match(self, tiles: [Tile], frame: Size, edit workspace: Workspace) -> Draft {
+  bands.read(tiles, @depth, @frame_start(frame), edit workspace.sound[..@size])
+  peak = banks[@bank].best_peak(workspace.sound, edit workspace.spectrum)
   bin = fft.bin_at(peak.position, @size)
   way = if bin <= @size / 2 { 1.0 } else { -1.0 }
   cycles = way * glide_cycles(peak.glide, @size)
@@ -200,7 +200,7 @@ pub simd fn Scale.limits(
 }
 
 // Adds up each hop's blocks, in order.
-inline fn hop_sums(blocks: [F32], blocks_per_hop: Size) -> rows.Row {
+inline fn hop_sums(blocks: [F32], blocks_per_hop: Size) -> Row {
   if blocks_per_hop == 1 { return load(blocks, 0) }
   (a, b) = (load(blocks, 0), load(blocks, width))
   if blocks_per_hop == 2 { return fold_pairs(a, b, 1) }
@@ -212,7 +212,7 @@ inline fn hop_sums(blocks: [F32], blocks_per_hop: Size) -> rows.Row {
   )
 }
 
-inline fn fourths(a: rows.Row, b: rows.Row, c: rows.Row, d: rows.Row, first: Size) -> rows.Row {
+inline fn fourths(a: Row, b: Row, c: Row, d: Row, first: Size) -> Row {
   (early, late) = (pick(a, b, k => k % 8 * 4 + first), pick(c, d, k => k % 8 * 4 + first))
   pick(early, late, k => k + k / 8 * width)
 }

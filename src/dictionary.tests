@@ -19,29 +19,29 @@ test "a tone of the dictionary is found exactly, and scored by its energy" {
   expect tone.length() == length
   sound = sound_of(tone, 0.4, 2 * length)
   residual = bands_of(sound)
-  var spectrum = Spectrum.new()
-  expect scale.best_match(residual, 3, edit spectrum) == tone
+  var workspace = Workspace.new()
+  expect scale.best_match(residual, 3, edit workspace) == tone
 
-  score = scale.score(residual, 3, edit spectrum)
+  score = scale.score(residual, 3, edit workspace)
   expect (F64(score * score) / energy_of(sound)).is_near(1.0, 0.02)
   for frame in [2, 4] {
-    expect scale.score(residual, frame, edit spectrum) < 0.9 * score
+    expect scale.score(residual, frame, edit workspace) < 0.9 * score
   }
 }
 
 test "a thump with no pitch isn't scored above its energy" {
   sound = sound_of(Draft { start: 0, span: 20, attack, frequency: 0.0 }, 0.0, 128)
-  var spectrum = Spectrum.new()
-  score = Scale.new(128).score(bands_of(sound), 1, edit spectrum)
+  var workspace = Workspace.new()
+  score = Scale.new(128).score(bands_of(sound), 1, edit workspace)
   expect (F64(score * score) / energy_of(sound)).is_near(1.0, 0.02)
 }
 
 test "every scale's first and last frames can be scored, however short the recording" {
   residual = bands_of([1.0])
-  var spectrum = Spectrum.new()
+  var workspace = Workspace.new()
   for scale in scales {
     expect scale.frame_count(1) == 2
-    for frame in 0..2 { expect scale.score(residual, frame, edit spectrum) <= 1.0 }
+    for frame in 0..2 { expect scale.score(residual, frame, edit workspace) <= 1.0 }
   }
 }
 
@@ -61,11 +61,11 @@ test "a frame's score and its tone are exactly the plain dictionary's" (seed: u1
   residual = bands_of(sound)
   var plain_residual = plain_bands.Bands.silent(sound.size)
   _ = plain_residual.write(0, sound)
-  var spectrum = Spectrum.new(), plain_spectrum = plain.Spectrum.new()
+  var workspace = Workspace.new(), plain_spectrum = plain.Spectrum.new()
   for index, model in plain_scales[..5] {
-    expect scales[index].score(residual, 1, edit spectrum)
+    expect scales[index].score(residual, 1, edit workspace)
       == model.score(plain_residual, 1, edit plain_spectrum)
-    expect scales[index].best_match(residual, 1, edit spectrum).frequency
+    expect scales[index].best_match(residual, 1, edit workspace).frequency
       == model.best_match(plain_residual, 1, edit plain_spectrum).frequency
   }
 }

@@ -5,8 +5,10 @@ import math { tau }
 pub const lanes = 8
 pub const max_size = 1024
 
-pub type Row = [F32; lanes]
-pub data Point { re: Row = [0.0; lanes], im: Row = [0.0; lanes] }
+// One number for each of the eight transforms.
+pub type Lanes = [F32; lanes]
+
+pub data Point { re: Lanes = [0.0; lanes], im: Lanes = [0.0; lanes] }
 
 pub data Turn { re: F32, im: F32 }
 

@@ -48,15 +48,15 @@ pub fn encode_songs(take recording: Tiled, header: Header, max_tones: Size) -> E
     own = header.songs[k].part_of(after(start, medley.steps).tones)
     encodes_to(unplayed(header.songs[k], start.recording).recording, own.size, own)
   } by {
-    share_is_alone(medley.shares[k], medley.shares[k].taken)
+    search_is_alone(medley.searches[k], medley.searches[k].taken)
   }
 
   prove every k in 0..header.songs.size {
-    if medley.shares[k].has_dropped_out() {
+    if medley.searches[k].has_dropped_out() {
       has_no_more(header.songs[k], start.recording, after(start, medley.steps).tones)
     }
   } by {
-    share_is_alone(medley.shares[k], medley.shares[k].taken + 1)
+    search_is_alone(medley.searches[k], medley.searches[k].taken + 1)
   }
 
   Encoded.new(header, energy, medley.steps, start)
@@ -128,7 +128,7 @@ fn take_turns(take first: Medley, count: Size) -> Medley {
 
   claim result.start == first.start and result.songs() == first.songs()
   claim result.steps.size <= count
-  claim result.steps.size == count or result.shares.all(share => share.has_dropped_out())
+  claim result.steps.size == count or result.searches.all(search => search.has_dropped_out())
 
   var medley = first
   while medley.steps.size < count {
@@ -139,11 +139,11 @@ fn take_turns(take first: Medley, count: Size) -> Medley {
 }
 
 // The stream's steps so far, in their places in the whole recording, and the songs' searches.
-type Medley { shares: List<Share>, steps: List<Step>, start: ProofOnly<Residual> }
-  claim are_songs_of(@shares, @start) and all_gain(@start, @steps)
-  claim are_given(@shares, after(@start, @steps).tones) and are_fair(@shares)
+type Medley { searches: List<SongSearch>, steps: List<Step>, start: ProofOnly<Residual> }
+  claim are_songs_of(@searches, @start) and all_gain(@start, @steps)
+  claim are_given(@searches, after(@start, @steps).tones) and are_fair(@searches)
 
-spec fn Medley.songs(self) -> [Song] { @shares.map(share => share.song) }
+spec fn Medley.songs(self) -> [Song] { @searches.map(search => search.song) }
 
 fn Medley.new(songs: [Song], take excerpts: List<Tiled>, start: ProofOnly<Residual>) -> Medley {
   proved require start.tones.is_empty() and start.recording.size <= max_samples
@@ -155,18 +155,18 @@ fn Medley.new(songs: [Song], take excerpts: List<Tiled>, start: ProofOnly<Residu
 
   claim result.start == start and result.songs() == songs and result.steps.is_empty()
 
-  var shares = List<Share>()
+  var searches = List<SongSearch>()
   for index, excerpt in take excerpts {
-    invariant shares.size == index and every k in 0..index {
-      shares[k].song == songs[k]
-        and shares[k].taken == 0
-        and shares[k].progress.start == unplayed(songs[k], start.recording)
+    invariant searches.size == index and every k in 0..index {
+      searches[k].song == songs[k]
+        and searches[k].taken == 0
+        and searches[k].progress.start == unplayed(songs[k], start.recording)
     }
 
-    shares.push(Share.new(songs[index], excerpt))
+    searches.push(SongSearch.new(songs[index], excerpt))
   }
 
-  Medley { shares, steps: [], start }
+  Medley { searches, steps: [], start }
 }
 
 // Takes a step from the song whose turn it is, or else searches for one. Returns false if no song
@@ -174,22 +174,22 @@ fn Medley.new(songs: [Song], take excerpts: List<Tiled>, start: ProofOnly<Residu
 fn Medley.take_turn(edit self) -> Bool {
   claim @start == old @start and @songs() == (old self).songs()
   claim (old @steps).is_prefix_of(@steps) and @steps.size <= (old @steps).size + 1
-  claim result or (@steps == old @steps and @shares.all(share => share.has_dropped_out()))
+  claim result or (@steps == old @steps and @searches.all(search => search.has_dropped_out()))
 
-  index = whose_turn(@shares) else return false
-  if @shares[index].has_step() {
-    step = @shares[index].take_step()
+  index = whose_turn(@searches) else return false
+  if @searches[index].has_step() {
+    step = @searches[index].take_step()
     proof {
-      step_in_place(old @shares, @start, @steps, index, step)
-      one_more_given(old @shares, @shares, after(@start, @steps).tones, index, step, @start)
+      step_in_place(old @searches, @start, @steps, index, step)
+      one_more_given(old @searches, @searches, after(@start, @steps).tones, index, step, @start)
       one_more(@start, @steps, step)
-      stays_fair(old @shares, @shares, index)
+      stays_fair(old @searches, @searches, index)
     }
 
     @steps.push(step)
   } else {
-    search_ahead(edit @shares)
-    prove every k in 0..@shares.size { @shares[k].tones() == (old @shares)[k].tones() }
+    search_ahead(edit @searches)
+    prove every k in 0..@searches.size { @searches[k].tones() == (old @searches)[k].tones() }
   }
 
   true
@@ -197,29 +197,31 @@ fn Medley.take_turn(edit self) -> Bool {
 
 // A short song can't keep the cores busy by itself. So when one song needs a step, they all search,
 // until they're a little ahead of the stream.
-fn search_ahead(edit shares: [Share]) {
-  claim every k in 0..shares.size { has_searched_on(shares[k], (old shares)[k]) }
+fn search_ahead(edit searches: [SongSearch]) {
+  claim every k in 0..searches.size { has_searched_on(searches[k], (old searches)[k]) }
 
-  shares.parallel_each((_, edit share) => share.search_until(share.taken + share.taken / 32 + 1))
+  searches.parallel_each(
+    (_, edit search) => search.search_until(search.taken + search.taken / 32 + 1)
+  )
 }
 
 // The song with the fewest tones so far per sample, and the earliest on a tie.
-fn whose_turn(shares: [Share]) -> Size? {
-  proved require every k in 0..shares.size {
-    every earlier in 0..k { shares[earlier].song.start < shares[k].song.start }
+fn whose_turn(searches: [SongSearch]) -> Size? {
+  proved require every k in 0..searches.size {
+    every earlier in 0..k { searches[earlier].song.start < searches[k].song.start }
   }
 
-  claim if result is some(index) { index < shares.size }
-  claim every k in 0..shares.size {
-    shares[k].has_dropped_out() or (result is some(index) and is_before(shares, index, k))
+  claim if result is some(index) { index < searches.size }
+  claim every k in 0..searches.size {
+    searches[k].has_dropped_out() or (result is some(index) and is_before(searches, index, k))
   }
 
   var best: Size? = none
-  for index, share in shares {
+  for index, search in searches {
     invariant if best is some(other) { other < index }
 
-    if share.has_dropped_out() { continue }
-    if best is some(other) and not share.is_behind(shares[other]) { continue }
+    if search.has_dropped_out() { continue }
+    if best is some(other) and not search.is_behind(searches[other]) { continue }
     best = index
   }
 
@@ -227,7 +229,7 @@ fn whose_turn(shares: [Share]) -> Size? {
 }
 
 // A song's search, whose positions count from the song's start.
-type Share {
+type SongSearch {
   song: Song,
   progress: Progress,
   is_finished: Bool = false,  // Whether the search has nothing left.
@@ -239,28 +241,29 @@ type Share {
   claim is_plainly_tiled(@excerpt) and @progress.start.recording == @excerpt.samples
   claim has_reached(@excerpt, @rounds.count, @progress, @is_finished)
 
-fn Share.new(song: Song, take tiled: Tiled) -> Share {
+fn SongSearch.new(song: Song, take tiled: Tiled) -> SongSearch {
   proved require is_plainly_tiled(tiled)
 
   claim result.song == song and result.taken == 0
   claim result.progress.start == Residual { recording: tiled.samples, tones: [] }
 
   excerpt: ProofOnly<Tiled> = proof_only(tiled)
-  Share { song, progress: Progress.new(tiled), excerpt }
+  SongSearch { song, progress: Progress.new(tiled), excerpt }
 }
 
-fn Share.has_step(self) -> Bool { @taken < @progress.steps.size }
+fn SongSearch.has_step(self) -> Bool { @taken < @progress.steps.size }
 
-fn Share.has_dropped_out(self) -> Bool { @is_finished and not @has_step() }
+fn SongSearch.has_dropped_out(self) -> Bool { @is_finished and not @has_step() }
 
-fn Share.is_behind(self, other: Share) -> Bool {
+fn SongSearch.is_behind(self, other: SongSearch) -> Bool {
   @taken * other.song.length() < other.taken * @song.length()
 }
 
-fn Share.take_step(edit self) -> Step {
+fn SongSearch.take_step(edit self) -> Step {
   require @has_step()
 
-  claim (old self).is_next(result) and identical(self, Share { ..old self, taken: old @taken + 1 })
+  claim (old self).is_next(result)
+    and identical(self, SongSearch { ..old self, taken: old @taken + 1 })
 
   step = @progress.steps[@taken]
   if not step.tone.fits(@song.length()) { panic("a search only finds tones that fit") }
@@ -268,7 +271,7 @@ fn Share.take_step(edit self) -> Step {
   Step { ..step, tone: step.tone.moved(@song.start) }
 }
 
-fn Share.search_until(edit self, count: Int) {
+fn SongSearch.search_until(edit self, count: Int) {
   claim has_searched_on(self, old self)
 
   while not @is_finished and @progress.steps.size < count {

@@ -12,7 +12,7 @@ const batch_size = 1 << 21
 const group_size = (1 << 31) / max_amplitude
 
 // What one tone adds at a position in the recording.
-pub spec fn share_of(tone: Tone, at: Int) -> Int {
+pub spec fn sample_of(tone: Tone, at: Int) -> Int {
   claim -max_amplitude <= result <= max_amplitude
 
   if tone.start <= at < tone.end() { Int(tone.voice().sample(at - tone.start)) } else { 0 }
@@ -21,7 +21,7 @@ pub spec fn share_of(tone: Tone, at: Int) -> Int {
 pub spec fn exact_sum(tones: [Tone], at: Int) -> Int {
   claim -max_amplitude * tones.size <= result <= max_amplitude * tones.size
 
-  tones.sum(tone => share_of(tone, at))
+  tones.sum(tone => sample_of(tone, at))
 }
 
 // What a listener should get: the exact sum, or full scale of the same sign if that's too loud.
@@ -54,7 +54,7 @@ pub proof fn sum_of_part(song: Song, tones: [Tone], at: Int) {
     (earlier, tone) = (tones[..tones.size - 1], tones[tones.size - 1])
     sum_of_part(song, earlier, at)
     prove song.part_of(tones) == song.part_of(earlier) + song.part_of([tone])
-    prove exact_sum(song.part_of([tone]), at - song.start) == share_of(tone, at)
+    prove exact_sum(song.part_of([tone]), at - song.start) == sample_of(tone, at)
   }
 }
 
@@ -153,7 +153,7 @@ pub fn sums_between(tones: [Tone], from: Size, to: Size) -> List<i32> {
 // Adds the part of a tone that falls within `sums`, whose first item is at the position `from`.
 pub fn add_tone(edit sums: [i32], from: Int, tone: Tone) {
   claim every k in 0..sums.size {
-    sums[k] == i32.wrap((old sums)[k] + share_of(tone, from + k))
+    sums[k] == i32.wrap((old sums)[k] + sample_of(tone, from + k))
   }
 
   first = max(tone.start, from)

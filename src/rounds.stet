@@ -6,7 +6,7 @@
 part proofs/rounds
 
 import parallel
-import ./player { share_of }
+import ./player { sample_of }
 import ./pursuit { Goal, Run, Step, after, all_gain, one_more }
 import ./frames { Rank }
 import ./residual { Residual }

@@ -12,7 +12,7 @@
 import parallel
 import cpu/simd512
 import ./bands { Energies, block_size }
-import ./dictionary { Spectrum, hops_per_frame, max_frame_size, scales }
+import ./dictionary { Workspace, hops_per_frame, max_frame_size, scales }
 import ./draft { Draft }
 import ./frames {
   Frame, Frames, Rank, Revision, State, frame_at, frame_of, frames_per_tile, score_of,
@@ -33,7 +33,7 @@ pub fn prepare(edit tiles: [Tile]) {
 }
 
 fn first_scores(tiles: [Tile], tile: Size) -> Frames {
-  var frames = Frames.new(), spectrum = Spectrum.new()
+  var frames = Frames.new(), workspace = Workspace.new()
   loudness = loudness_around(tiles, tile * tile_size, (tile + 1) * tile_size)
   for index, scale in scales {
     first = Frame { scale: index, number: tile * frames_per_tile(index) }
@@ -43,7 +43,7 @@ fn first_scores(tiles: [Tile], tile: Size) -> Frames {
       if scale.depth == 0 {
         scores.copy_from(scale.limits(loudness, first.number, count, slack))
       } else {
-        for k, edit score in scores { score = scale.score(tiles, first.number + k, edit spectrum) }
+        for k, edit score in scores { score = scale.score(tiles, first.number + k, edit workspace) }
       }
     })
 
@@ -64,9 +64,9 @@ fn loudness_around(tiles: [Tile], from: Size, to: Size) -> Energies {
 // What would become of each of a tile's frames that ranks at or above the bar.
 pub fn preview(tiles: [Tile], tile: Size, bar: F32) -> List<Revision> {
   frames = tiles[tile].frames
-  var revisions = List<Revision>(), spectrum = Spectrum.new()
+  var revisions = List<Revision>(), workspace = Workspace.new()
   frames.scores.each_from(bar, (slot, _) => {
-    revisions.push(revise(tiles, frame_at(tile, slot), frames.states[slot], bar, edit spectrum))
+    revisions.push(revise(tiles, frame_at(tile, slot), frames.states[slot], bar, edit workspace))
     bar
   })
 
@@ -80,15 +80,15 @@ fn revise(
   frame: Frame,
   state: State,
   bar: F32,
-  edit spectrum: Spectrum,
+  edit workspace: Workspace,
 ) -> Revision {
   scale = scales[frame.scale]
   if state.is_asleep() {
-    limit = scale.limit(tiles, frame.number, edit spectrum) * slack
+    limit = scale.limit(tiles, frame.number, edit workspace) * slack
     if limit < bar { return Revision { frame, score: limit, state: :bounded } }
   }
 
-  score = scale.score(tiles, frame.number, edit spectrum)
+  score = scale.score(tiles, frame.number, edit workspace)
 
   // A sleeping frame that no tone has overlapped has no past to replay, so it wakes for nothing.
   from = scale.frame_start(frame.number)
@@ -134,7 +134,7 @@ pub type Search {
   pub readonly lowest: Rank = u64.max_value(),  // Of all that have been taken.
   journal: Journal = Journal {},
   is_changed: List<Bool>,  // For each tile, whether its best known score may be gone.
-  spectrum: Spectrum,
+  workspace: Workspace,
   caution: F32,
   bar: F32,
 }
@@ -154,7 +154,7 @@ pub fn Search.new(tiles: [Tile], caution: F32, bar: F32 = 1.0) -> Search {
     ranks: List.filled(2 * tiles.size, u64(0)),
     floor: u64.max_value(),
     floors: List.filled(tiles.size, u64.max_value()),
-    spectrum: Spectrum.new(),
+    workspace: Workspace.new(),
     is_changed: List.filled(tiles.size, false),
     caution,
     bar,
@@ -210,11 +210,11 @@ pub fn Search.best(edit self, edit tiles: [Tile]) -> Match? {
     check_reach(tiles, from, from + (scale.size << scale.depth))
     revision = match state {
       :fresh => {
-        draft = scale.best_match(tiles, frame.number, edit @spectrum)
+        draft = scale.best_match(tiles, frame.number, edit @workspace)
         return Match { frame, draft, depth: scale.depth, gain: F64(score).powi(2) }
       }
       :measured => @wake(tiles, frame)
-      :stale | :bounded => revise(tiles, frame, state, @bar, edit @spectrum)
+      :stale | :bounded => revise(tiles, frame, state, @bar, edit @workspace)
     }
 
     @set(edit tiles, revision)
@@ -234,13 +234,13 @@ simd fn Search.wake(edit self, tiles: [Tile], frame: Frame) -> Revision {
   recorded = sound
   sums.fill(0)
 
-  var score = scale.score_sound(sound, edit @spectrum.transform), state = State.fresh
+  var score = scale.score_sound(sound, edit @workspace.spectrum), state = State.fresh
   var floor = u64.max_value()
   for index, tone in tile.tones {
     floor = min(floor, tile.floors[index])
     if not tone.overlaps(from, from + scale.size) { continue }
     if state is :stale and frame.rank(score) > floor {
-      score = scale.score_sound(sound, edit @spectrum.transform)
+      score = scale.score_sound(sound, edit @workspace.spectrum)
     }
 
     add_tone(edit sums[..scale.size], from, tone)

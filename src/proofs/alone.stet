@@ -74,21 +74,21 @@ proof fn finds_the_same(
   }
 }
 
-proof fn share_is_alone(share: Share, count: Int) {
-  require count == share.taken or (count > share.taken and share.has_dropped_out())
+proof fn search_is_alone(search: SongSearch, count: Int) {
+  require count == search.taken or (count > search.taken and search.has_dropped_out())
 
-  claim encodes_to(share.progress.start.recording, count, share.tones())
+  claim encodes_to(search.progress.start.recording, count, search.tones())
 
   prove every alone: Recording {
     every limit: Size {
-      if alone.samples == share.progress.start.recording
+      if alone.samples == search.progress.start.recording
           and limit == count
           and encode(alone, limit) returns encoded {
-        encoded.stream.tones == share.tones()
+        encoded.stream.tones == search.tones()
       }
     }
   } by {
-    finds_the_same(share.excerpt, share.rounds.count, share.progress, share.is_finished, limit)
+    finds_the_same(search.excerpt, search.rounds.count, search.progress, search.is_finished, limit)
   }
 }
 

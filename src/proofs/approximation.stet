@@ -16,7 +16,7 @@ spec fn Change.after(self) -> Residual {
 spec fn Change.step(self, at: Int) -> Int {
   claim @after().sum(at) == @before().sum(at) + result
 
-  if @is_undo { -share_of(@tone, at) } else { share_of(@tone, at) }
+  if @is_undo { -sample_of(@tone, at) } else { sample_of(@tone, at) }
 }
 
 spec fn Change.gain_before(self, end: Int) -> Int {

@@ -2,31 +2,33 @@
 part of encoder
 
 // The tones that the stream has of this song, counting from the song's start.
-spec fn Share.tones(self) -> [Tone] { @progress.steps.first_items(@taken).map(step => step.tone) }
+spec fn SongSearch.tones(self) -> [Tone] {
+  @progress.steps.first_items(@taken).map(step => step.tone)
+}
 
 // Whether these are the searches of separate songs of the recording.
-spec fn are_songs_of(shares: [Share], start: Residual) -> Bool {
-  start.tones.is_empty() and every k in 0..shares.size {
-    shares[k].song.end <= start.recording.size
-      and shares[k].progress.start == unplayed(shares[k].song, start.recording)
-      and every earlier in 0..k { shares[earlier].song.end <= shares[k].song.start }
+spec fn are_songs_of(searches: [SongSearch], start: Residual) -> Bool {
+  start.tones.is_empty() and every k in 0..searches.size {
+    searches[k].song.end <= start.recording.size
+      and searches[k].progress.start == unplayed(searches[k].song, start.recording)
+      and every earlier in 0..k { searches[earlier].song.end <= searches[k].song.start }
   }
 }
 
 // Whether these tones are just those that the songs have given.
-spec fn are_given(shares: [Share], tones: [Tone]) -> Bool {
+spec fn are_given(searches: [SongSearch], tones: [Tone]) -> Bool {
   (every tone in tones {
-    any k in 0..shares.size { shares[k].song.has(tone) }
-  }) and every k in 0..shares.size { shares[k].song.part_of(tones) == shares[k].tones() }
+    any k in 0..searches.size { searches[k].song.has(tone) }
+  }) and every k in 0..searches.size { searches[k].song.part_of(tones) == searches[k].tones() }
 }
 
-// Whether only their searches differ, which may have gone further.
-spec fn has_searched_on(share: Share, before: Share) -> Bool {
-  share.song == before.song
-    and share.taken == before.taken
-    and share.progress.start == before.progress.start
-    and before.progress.steps.is_prefix_of(share.progress.steps)
-    and (share.has_dropped_out() or not before.has_dropped_out())
+// Whether it has at most found more steps since then.
+spec fn has_searched_on(search: SongSearch, before: SongSearch) -> Bool {
+  search.song == before.song
+    and search.taken == before.taken
+    and search.progress.start == before.progress.start
+    and before.progress.steps.is_prefix_of(search.progress.steps)
+    and (search.has_dropped_out() or not before.has_dropped_out())
 }
 
 proof fn gain_in_place(song: Song, whole: Residual, own: Residual, tone: Tone, placed: Tone) {
@@ -81,22 +83,28 @@ proof fn same_fall(
 }
 
 // `step` is the next one of the song at `index`, moved to its place.
-proof fn step_in_place(shares: [Share], start: Residual, steps: [Step], index: Int, step: Step) {
-  require 0 <= index < shares.size, shares[index].taken < shares[index].progress.steps.size
-  require are_songs_of(shares, start), are_given(shares, after(start, steps).tones)
-  require all_gain(start, steps), shares[index].is_next(step)
+proof fn step_in_place(
+  searches: [SongSearch],
+  start: Residual,
+  steps: [Step],
+  index: Int,
+  step: Step,
+) {
+  require 0 <= index < searches.size, searches[index].taken < searches[index].progress.steps.size
+  require are_songs_of(searches, start), are_given(searches, after(start, steps).tones)
+  require all_gain(start, steps), searches[index].is_next(step)
 
   claim all_gain(start, steps + [step])
 
-  share = shares[index]
-  own = after(share.progress.start, share.progress.steps[..share.taken])
-  next = share.progress.steps[share.taken]
+  search = searches[index]
+  own = after(search.progress.start, search.progress.steps[..search.taken])
+  next = search.progress.steps[search.taken]
   prove next.gain > 0 and next.gain == own.gain_of(next.tone)
-  gain_in_place(share.song, after(start, steps), own, next.tone, step.tone)
+  gain_in_place(search.song, after(start, steps), own, next.tone, step.tone)
 }
 
 // Whether this is its next step, moved to its place.
-spec fn Share.is_next(self, step: Step) -> Bool {
+spec fn SongSearch.is_next(self, step: Step) -> Bool {
   @progress.steps.get(@taken) is some(next)
     and step.gain == next.gain
     and @song.has(step.tone)
@@ -104,28 +112,28 @@ spec fn Share.is_next(self, step: Step) -> Bool {
 }
 
 proof fn one_more_given(
-  before: [Share],
-  shares: [Share],
+  before: [SongSearch],
+  searches: [SongSearch],
   tones: [Tone],
   index: Int,
   step: Step,
   start: Residual,
 ) {
-  require 0 <= index < before.size, shares.size == before.size
+  require 0 <= index < before.size, searches.size == before.size
   require are_songs_of(before, start), are_given(before, tones), before[index].is_next(step)
-  require every k in 0..shares.size {
-    shares[k].song == before[k].song
-      and shares[k].progress.steps == before[k].progress.steps
-      and shares[k].taken == before[k].taken + (if k == index { 1 } else { 0 })
+  require every k in 0..searches.size {
+    searches[k].song == before[k].song
+      and searches[k].progress.steps == before[k].progress.steps
+      and searches[k].taken == before[k].taken + (if k == index { 1 } else { 0 })
   }
 
-  claim are_given(shares, tones + [step.tone])
+  claim are_given(searches, tones + [step.tone])
 
-  prove every k in 0..shares.size {
-    shares[k].song.part_of(tones + [step.tone]) == shares[k].tones()
+  prove every k in 0..searches.size {
+    searches[k].song.part_of(tones + [step.tone]) == searches[k].tones()
   } by {
-    prove shares[k].song.part_of(tones + [step.tone])
-      == shares[k].song.part_of(tones) + shares[k].song.part_of([step.tone])
-    prove shares[k].song.has(step.tone) == (k == index)
+    prove searches[k].song.part_of(tones + [step.tone])
+      == searches[k].song.part_of(tones) + searches[k].song.part_of([step.tone])
+    prove searches[k].song.has(step.tone) == (k == index)
   }
 }

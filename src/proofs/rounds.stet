@@ -62,8 +62,8 @@ proof fn same_gain(a: Residual, b: Residual, tone: Tone, end: Int) {
 
   if end > 0 {
     same_gain(a, b, tone, end - 1)
-    prove a.plus(tone).sum(end - 1) == a.sum(end - 1) + share_of(tone, end - 1)
-    prove b.plus(tone).sum(end - 1) == b.sum(end - 1) + share_of(tone, end - 1)
+    prove a.plus(tone).sum(end - 1) == a.sum(end - 1) + sample_of(tone, end - 1)
+    prove b.plus(tone).sum(end - 1) == b.sum(end - 1) + sample_of(tone, end - 1)
     prove a.plus(tone).recorded(end - 1)
       == a.recorded(end - 1)
       == b.recorded(end - 1)

@@ -2,33 +2,33 @@
 part of encoder
 
 // Whether the next tone of the song at `a` comes before that of the song at `b`.
-spec fn is_before(shares: [Share], a: Int, b: Int) -> Bool {
-  require 0 <= a < shares.size, 0 <= b < shares.size
+spec fn is_before(searches: [SongSearch], a: Int, b: Int) -> Bool {
+  require 0 <= a < searches.size, 0 <= b < searches.size
 
-  goes_first(shares[a].song, shares[a].taken, shares[b].song, shares[b].taken)
+  goes_first(searches[a].song, searches[a].taken, searches[b].song, searches[b].taken)
 }
 
 // Whether each song's last tone came before the next of every song that may have more.
-spec fn are_fair(shares: [Share]) -> Bool {
-  every a in 0..shares.size {
-    every b in 0..shares.size {
-      shares[a].taken == 0
-        or shares[b].has_dropped_out()
-        or goes_first(shares[a].song, shares[a].taken - 1, shares[b].song, shares[b].taken)
+spec fn are_fair(searches: [SongSearch]) -> Bool {
+  every a in 0..searches.size {
+    every b in 0..searches.size {
+      searches[a].taken == 0
+        or searches[b].has_dropped_out()
+        or goes_first(searches[a].song, searches[a].taken - 1, searches[b].song, searches[b].taken)
     }
   }
 }
 
-proof fn stays_fair(before: [Share], shares: [Share], index: Int) {
-  require 0 <= index < before.size, shares.size == before.size, are_fair(before)
+proof fn stays_fair(before: [SongSearch], searches: [SongSearch], index: Int) {
+  require 0 <= index < before.size, searches.size == before.size, are_fair(before)
   require every k in 0..before.size { before[k].has_dropped_out() or is_before(before, index, k) }
-  require every k in 0..shares.size {
-    shares[k].song == before[k].song
-      and shares[k].taken == before[k].taken + (if k == index { 1 } else { 0 })
-      and (shares[k].has_dropped_out() or not before[k].has_dropped_out())
+  require every k in 0..searches.size {
+    searches[k].song == before[k].song
+      and searches[k].taken == before[k].taken + (if k == index { 1 } else { 0 })
+      and (searches[k].has_dropped_out() or not before[k].has_dropped_out())
   }
 
-  claim are_fair(shares)
+  claim are_fair(searches)
 }
 
 // Two medleys that differ only in their counts take the same turns, until one of them stops.

@@ -1,6 +1,6 @@
 // A stream that's being built, and how close it is to the recording. The search only proposes
 // tones. This module decides, in exact integers, whether one would help the listener.
-import /src/player { exact_sum, heard, limited, share_of }
+import /src/player { exact_sum, heard, limited, sample_of }
 import /src/header { Header }
 import /src/stream { Stream }
 import /src/tone { Tone }
@@ -140,7 +140,7 @@ proof fn gain_is_exact(
 ) {
   require sums.size == target.size, tone.end() <= target.size, wave.size == tone.length()
   require every at in 0..sums.size { sums[at] == exact_sum(tones, at) }
-  require every n in 0..wave.size { wave[n] == share_of(tone, tone.start + n) }
+  require every n in 0..wave.size { wave[n] == sample_of(tone, tone.start + n) }
   require 0 <= end <= target.size
 
   claim error_before(target, tones, end) - error_before(target, tones + [tone], end) == gain_before(
@@ -152,8 +152,8 @@ proof fn gain_is_exact(
 
   if end > 0 {
     gain_is_exact(target, tones, sums, tone, wave, end - 1)
-    prove exact_sum(tones + [tone], end - 1) == sums[end - 1] + share_of(tone, end - 1)
+    prove exact_sum(tones + [tone], end - 1) == sums[end - 1] + sample_of(tone, end - 1)
     prove miss_squared(target, tones, end - 1) - miss_squared(target, tones + [tone], end - 1)
-      == gain_at(target[end - 1], sums[end - 1], share_of(tone, end - 1))
+      == gain_at(target[end - 1], sums[end - 1], sample_of(tone, end - 1))
   }
 }
