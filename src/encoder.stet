@@ -4,7 +4,7 @@ part medley, proofs/alone, proofs/encoder, proofs/medley, proofs/turns
 import ./header { Header }
 import ./player
 import ./pursuit { Step, after, all_gain, one_more }
-import ./residual { Residual }
+import ./residual { Residual, unplayed }
 import ./rounds
 import ./search
 import ./song { Song, songs_fit }
@@ -52,7 +52,7 @@ pub fn encode_tiles(
   // It only stops short when the search has nothing left.
   claim result.stream.tones.size == max_tones or last rounds.next returned none
 
-  start: ProofOnly<Residual> = proof_only(Residual { recording: recording.samples, tones: [] })
+  start: ProofOnly<Residual> = proof_only(unplayed(recording.samples))
   header = Header { rate, sample_count: recording.sample_count() }
   energy = recording.energy
   steps = find_steps(recording, max_tones, caution)
@@ -80,7 +80,7 @@ pub proof fn shorter_is_a_cut(
 
 // Takes whole rounds until it has at least `count` steps, or there are no more.
 fn find_steps(take recording: Tiled, count: Size, caution: F32) -> List<Step> {
-  claim all_gain(Residual { recording: recording.samples, tones: [] }, result)
+  claim all_gain(unplayed(recording.samples), result)
   claim result.size >= count or last rounds.next returned none
 
   var progress = Progress.new(recording)
@@ -96,9 +96,9 @@ type Progress { tiles: List<Tile>, steps: List<Step>, start: ProofOnly<Residual>
   claim all_gain(@start, @steps) and hold(@tiles, after(@start, @steps))
 
 fn Progress.new(take recording: Tiled) -> Progress {
-  claim result.start == Residual { recording: recording.samples, tones: [] }
+  claim result.start == unplayed(recording.samples)
 
-  start: ProofOnly<Residual> = proof_only(Residual { recording: recording.samples, tones: [] })
+  start: ProofOnly<Residual> = proof_only(unplayed(recording.samples))
   var tiles = recording.into_tiles()
   search.prepare(edit tiles)
   Progress { tiles, steps: [], start }

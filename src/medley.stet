@@ -10,14 +10,14 @@ pub fn encode_songs(take recording: Tiled, header: Header, max_tones: Size) -> E
 
   // Each tone lowers the squared error of what's played, and the report is exact.
   claim left.always_improves()
-  claim result.energy == header.songs.sum(song => unplayed(song, recording.samples).error())
+  claim result.energy == header.songs.sum(song => unplayed_song(song, recording.samples).error())
   claim result.energy - result.error == left.first(0).error() - left.error()
   claim result.stream.header == header and result.stream.tones.size <= max_tones
 
   // A song's tones are exactly those that encoding it alone gives, for that many.
   claim every song in header.songs {
     own = song.part_of(result.stream.tones)
-    encodes_to(unplayed(song, recording.samples).recording, own.size, own)
+    encodes_to(unplayed_song(song, recording.samples).recording, own.size, own)
   }
 
   // No song has a tone that another was due first, unless that one has no more.
@@ -34,19 +34,19 @@ pub fn encode_songs(take recording: Tiled, header: Header, max_tones: Size) -> E
   claim result.stream.tones.size == max_tones
     or every song in header.songs { has_no_more(song, recording.samples, result.stream.tones) }
 
-  start: ProofOnly<Residual> = proof_only(Residual { recording: recording.samples, tones: [] })
+  start: ProofOnly<Residual> = proof_only(unplayed(recording.samples))
   excerpts = cut_into(recording, header.songs)
   energy = excerpts.sum(excerpt => excerpt.energy)
-  prove energy == header.songs.sum(song => unplayed(song, start.recording).error()) by {
+  prove energy == header.songs.sum(song => unplayed_song(song, start.recording).error()) by {
     prove every k, song in header.songs {
-      excerpts[k].energy == unplayed(song, start.recording).error()
+      excerpts[k].energy == unplayed_song(song, start.recording).error()
     }
   }
 
   medley = take_turns(Medley.new(header.songs, excerpts, start), max_tones)
   prove every k in 0..header.songs.size {
     own = header.songs[k].part_of(after(start, medley.steps).tones)
-    encodes_to(unplayed(header.songs[k], start.recording).recording, own.size, own)
+    encodes_to(unplayed_song(header.songs[k], start.recording).recording, own.size, own)
   } by {
     search_is_alone(medley.searches[k], medley.searches[k].taken)
   }
@@ -73,7 +73,7 @@ pub proof fn shorter_medley_is_a_cut(recording: Tiled, header: Header, fewer: Si
   }
 
   if encode_songs(recording, header, fewer) returns _ {
-    start = Residual { recording: recording.samples, tones: [] }
+    start = unplayed(recording.samples)
     medleys_agree(
       Medley.new(header.songs, cut_into(recording, header.songs), proof_only(start)),
       fewer,
@@ -91,7 +91,7 @@ spec fn goes_first(song: Song, count: Int, other: Song, other_count: Int) -> Boo
 // Whether a song has all the tones that encoding it alone can give.
 spec fn has_no_more(song: Song, recording: [i16], tones: [Tone]) -> Bool {
   own = song.part_of(tones)
-  encodes_to(unplayed(song, recording).recording, own.size + 1, own)
+  encodes_to(unplayed_song(song, recording).recording, own.size + 1, own)
 }
 
 // Whether `encode` gives just these tones for these samples, when it's asked for `count`.
@@ -108,14 +108,14 @@ spec fn encodes_to(samples: [i16], count: Int, tones: [Tone]) -> Bool {
 }
 
 // A song's samples, with no tones yet.
-spec fn unplayed(song: Song, recording: [i16]) -> Residual {
-  Residual { recording: recording.slice(song.start, song.end) else [], tones: [] }
+spec fn unplayed_song(song: Song, recording: [i16]) -> Residual {
+  unplayed(recording.slice(song.start, song.end) else [])
 }
 
 // It takes the recording, so that it's freed before the searches begin.
 fn cut_into(take recording: Tiled, songs: [Song]) -> List<Tiled> {
   claim result.size == songs.size and every k in 0..songs.size {
-    result[k].samples == unplayed(songs[k], recording.samples).recording
+    result[k].samples == unplayed_song(songs[k], recording.samples).recording
       and is_plainly_tiled(result[k])
   }
 
@@ -149,7 +149,7 @@ fn Medley.new(songs: [Song], take excerpts: List<Tiled>, start: ProofOnly<Residu
   proved require start.tones.is_empty() and start.recording.size <= max_samples
   proved require songs_fit(songs, start.recording.size)
   proved require excerpts.size == songs.size and every k in 0..songs.size {
-    excerpts[k].samples == unplayed(songs[k], start.recording).recording
+    excerpts[k].samples == unplayed_song(songs[k], start.recording).recording
       and is_plainly_tiled(excerpts[k])
   }
 
@@ -160,7 +160,7 @@ fn Medley.new(songs: [Song], take excerpts: List<Tiled>, start: ProofOnly<Residu
     invariant searches.size == index and every k in 0..index {
       searches[k].song == songs[k]
         and searches[k].taken == 0
-        and searches[k].progress.start == unplayed(songs[k], start.recording)
+        and searches[k].progress.start == unplayed_song(songs[k], start.recording)
     }
 
     searches.push(SongSearch.new(songs[index], excerpt))
@@ -245,7 +245,7 @@ fn SongSearch.new(song: Song, take tiled: Tiled) -> SongSearch {
   proved require is_plainly_tiled(tiled)
 
   claim result.song == song and result.taken == 0
-  claim result.progress.start == Residual { recording: tiled.samples, tones: [] }
+  claim result.progress.start == unplayed(tiled.samples)
 
   excerpt: ProofOnly<Tiled> = proof_only(tiled)
   SongSearch { song, progress: Progress.new(tiled), excerpt }

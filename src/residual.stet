@@ -5,6 +5,9 @@ import ./tone { Tone }
 // What some tones leave of a recording.
 pub spec data Residual { recording: List<i16>, tones: List<Tone> }
 
+// A recording with no tones yet, so that all of it is left.
+pub spec fn unplayed(recording: [i16]) -> Residual { Residual { recording, tones: [] } }
+
 // Silence follows the recording's last sample.
 pub spec fn Residual.recorded(self, at: Int) -> Int { Int(@recording.get(at) else 0) }
 
@@ -58,7 +61,7 @@ pub spec fn energy_of(samples: [i16]) -> Int { samples.sum(sample => Int(sample)
 pub proof fn error_of_silence(recording: [i16], end: Int) {
   require 0 <= end <= recording.size
 
-  claim Residual { recording, tones: [] }.error_before(end) == energy_of(recording[..end])
+  claim unplayed(recording).error_before(end) == energy_of(recording[..end])
 
   if end > 0 { error_of_silence(recording, end - 1) }
 }

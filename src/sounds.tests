@@ -3,7 +3,7 @@ import math { tau }
 import random
 import ./bands { Depth }
 import ./draft { Draft }
-import ./residual { Residual }
+import ./residual { Residual, unplayed }
 import ./tile { Tile, tiles_of }
 import ./tone { Tone, envelope, rise_rates }
 
@@ -15,7 +15,7 @@ pub fn bands_of(sound: [F32]) -> List<Tile> {
 }
 
 // Tests keep no proof-only values, so any residual will do.
-pub fn any_residual() -> ProofOnly<Residual> { proof_only(Residual { recording: [], tones: [] }) }
+pub fn any_residual() -> ProofOnly<Residual> { proof_only(unplayed([])) }
 
 pub fn band_of(tiles: [Tile], depth: Depth, from: Int, to: Int) -> List<F32> {
   var samples = List.filled(to - from, F32(0))

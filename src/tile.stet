@@ -6,7 +6,7 @@ import ./bank
 import ./frames { Frames, Rank }
 import ./page { Page, page_size }
 import ./player { exact_sum }
-import ./residual { Residual, energy_of, error_of_silence }
+import ./residual { Residual, energy_of, error_of_silence, unplayed }
 import ./tone { SampleCount, Tone }
 
 pub const tile_size = 1 << 15
@@ -155,9 +155,9 @@ pub type Tiled {
   pub readonly energy: Int,  // The sum of the squares of its samples.
   pub readonly samples: ProofOnly<List<i16>>,
 }
-  claim hold(@tiles, Residual { recording: @samples, tones: [] })
+  claim hold(@tiles, unplayed(@samples))
   claim @tiles[0].index == 0
-  claim @energy == Residual { recording: @samples, tones: [] }.error()
+  claim @energy == unplayed(@samples).error()
 
 pub fn Tiled.sample_count(self) -> SampleCount {
   claim result == @samples.size
@@ -177,7 +177,7 @@ pub fn Tiled.samples_between(self, from: Size, to: Size) -> List<i16> {
     at = from + samples.size
     (tile, number) = (@tiles[at / tile_size], at % tile_size / page_size)
     page = tile.pages[number]
-    prove page.holds(Residual { recording: @samples, tones: [] }, tile.page_start(number))
+    prove page.holds(unplayed(@samples), tile.page_start(number))
     samples.extend(page.untouched()[at % page_size..].first_items(to - at))
   }
 
@@ -201,7 +201,7 @@ pub fn Tiler.finish(take self) -> Tiled {
   spec padded = @samples
   var tiles = take @tiles
   for edit tile in tiles { tile.sample_count = sample_count }
-  prove every k in 0..tiles.size { tiles[k].holds(Residual { recording: samples, tones: [] }) } by {
+  prove every k in 0..tiles.size { tiles[k].holds(unplayed(samples)) } by {
     new_tile_holds(tiles[k], samples, padded)
   }
 

@@ -10,7 +10,7 @@ spec fn SongSearch.tones(self) -> [Tone] {
 spec fn are_songs_of(searches: [SongSearch], start: Residual) -> Bool {
   start.tones.is_empty() and every k in 0..searches.size {
     searches[k].song.end <= start.recording.size
-      and searches[k].progress.start == unplayed(searches[k].song, start.recording)
+      and searches[k].progress.start == unplayed_song(searches[k].song, start.recording)
       and every earlier in 0..k { searches[earlier].song.end <= searches[k].song.start }
   }
 }

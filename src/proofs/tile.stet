@@ -29,5 +29,5 @@ proof fn new_tile_holds(tile: Tile, samples: [i16], padded: [i16]) {
   require (tile.index + 1) * tile_size <= padded.size
   require every at in 0..padded.size { padded[at] == (samples.get(at) else 0) }
 
-  claim tile.holds(Residual { recording: samples, tones: [] })
+  claim tile.holds(unplayed(samples))
 }
