@@ -25,6 +25,9 @@ spec fn Encoded.left_of(self, recording: [i16]) -> Residual {
 }
 
 // Stops at `max_tones`, or sooner if it finds no tone that would help.
+//
+// The command doesn't call this. The tests do, and the claims on songs use it to say what encoding
+// a song alone gives.
 pub fn encode(recording: Recording, max_tones: Size, caution: F32 = usual_caution) -> Encoded {
   claim result.left_of(recording.samples).always_improves()
   claim result.error == result.left_of(recording.samples).error()

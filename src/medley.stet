@@ -195,14 +195,19 @@ fn Medley.take_turn(edit self) -> Bool {
   true
 }
 
+// A search runs ahead by one step for each this many that the stream has taken from it. So the
+// cores meet less often as the stream grows, and only about 3% more steps are found than it needs.
+// This changes the time that it takes, and never the tones.
+const taken_per_step_ahead = 32
+
 // A short song can't keep the cores busy by itself. So when one song needs a step, they all search,
 // until they're a little ahead of the stream.
 fn search_ahead(edit searches: [SongSearch]) {
   claim every k in 0..searches.size { has_searched_on(searches[k], (old searches)[k]) }
 
-  searches.parallel_each(
-    (_, edit search) => search.search_until(search.taken + search.taken / 32 + 1)
-  )
+  searches.parallel_each((_, edit search) => {
+    search.search_until(search.taken + search.taken / taken_per_step_ahead + 1)
+  })
 }
 
 // The song with the fewest tones so far per sample, and the earliest on a tie.
@@ -235,7 +240,7 @@ type SongSearch {
   is_finished: Bool = false,  // Whether the search has nothing left.
   taken: Size = 0,            // How many of its steps the stream has.
   excerpt: ProofOnly<Tiled>,
-  rounds: ProofOnly<Rounds> = proof_only(Rounds { count: 0 }),
+  rounds: ProofOnly<RoundCount> = proof_only(RoundCount { count: 0 }),
 }
   claim @taken <= @progress.steps.size
   claim is_plainly_tiled(@excerpt) and @progress.start.recording == @excerpt.samples
@@ -279,7 +284,7 @@ fn SongSearch.search_until(edit self, count: Int) {
     invariant has_reached(@excerpt, @rounds.count, @progress, @is_finished)
 
     if @progress.take_round(usual_caution) {
-      @rounds = proof_only(Rounds { count: @rounds.count + 1 })
+      @rounds = proof_only(RoundCount { count: @rounds.count + 1 })
     } else {
       @is_finished = true
     }

@@ -25,6 +25,8 @@ const extensible_tag = 0xfffe
 // to be read here.
 pub fn is_mark(bytes: [u8]) -> Bool { bytes == "RIFF".bytes or bytes == "RF64".bytes }
 
+// Reads a whole file, and ignores its warnings. Only tests call this, since the command has to read
+// long recordings a piece at a time.
 pub fn parse(bytes: [u8]) -> Recording fails Problem {
   var reader = Reader.new()
   samples = reader.add(bytes)

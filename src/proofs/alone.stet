@@ -12,7 +12,9 @@ fn next_round(progress: Progress) -> (Progress, Bool)? {
   (next, has_more)
 }
 
-spec data Rounds { count: Int }
+// A proof-only Int has 64 bits, so a proof would have to show that counting rounds can't overflow
+// it. A spec type's Int has no limit.
+spec data RoundCount { count: Int }
 
 // A search after this many rounds, if it has that many.
 spec fn progress_after(excerpt: Tiled, count: Int) -> Progress? {
