@@ -7,8 +7,8 @@
 //   tone, 11 bytes     start (31), span (6), pitch (14), phase (6), level (7),
 //                      attack (3), glide + 1024 (11), curve + 512 (10)
 //
-// A curve is at least -508, so a tone's last byte is never zero. That tells it from the zeros that
-// some downloaders fill a file with, even if they only begin partway through it.
+// A curve is at least `min_curve`, so a tone's last byte is never zero. That tells it from the
+// zeros that some downloaders fill a file with, even if they only begin partway through it.
 //
 // There's no checksum, so a flipped bit can change a tone or the header.
 import ./header { Damaged, Header, parse_header }
@@ -171,18 +171,8 @@ fn unpack(low: u64, high: u32) -> Tone {
   }
 }
 
-// A stream that's cut anywhere after its header reads back with the same length, sample rate
-// and songs, and with exactly the whole tones before the cut.
-pub fn survives_cut(stream: Stream, size: Size) -> Bool {
-  require stream.header.size() <= size <= stream.size()
-
-  claim succeeds and result
-
-  piece = parse(stream.bytes()[..size]).stream
-  piece.header == stream.header and piece.tones == stream.tones[..tones_within(stream.header, size)]
-}
-
-// So does one that's padded with zeros from there on.
+// A stream that's cut anywhere after its header reads back with the same length, sample rate and
+// songs, and with exactly the whole tones before the cut. Any number of zeros may follow, or none.
 pub fn survives_padding(stream: Stream, size: Size, zeros: Size) -> Bool {
   require stream.header.size() <= size <= stream.size()
 

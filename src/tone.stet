@@ -21,14 +21,19 @@ pub type SampleCount = Int where 0 <= it <= max_samples
 // In samples per second. A WAV file's header has to hold twice this.
 pub type SampleRate = Int where 1 <= it < 1 << 31
 
+// A curve's ten bits go down to -512, but the four lowest values would end a tone with a zero byte,
+// and a reader takes that for padding (stream.stet).
+pub const min_curve = -508
+pub const max_curve = 511
+
 pub type Start = Int where 0 <= it < 1 << 31
-pub type Span = Int where 0 <= it < 64         // Four steps double the length.
-pub type Attack = Int where 0 <= it < 8        // From a sharp strike to a slow swell.
-pub type Pitch = Int where 0 <= it < 1 << 14   // The steps are finest for low sounds.
-pub type Glide = Int where -1024 <= it < 1024  // In half cycles.
-pub type Curve = Int where -508 <= it < 512    // In whole cycles. Any lower would read as padding.
-pub type Phase = Int where 0 <= it < 64        // In 64ths of a cycle.
-pub type Level = Int where 0 <= it < 128       // Eight steps double the amplitude.
+pub type Span = Int where 0 <= it < 64                   // Four steps double the length.
+pub type Attack = Int where 0 <= it < 8                  // From a sharp strike to a slow swell.
+pub type Pitch = Int where 0 <= it < 1 << 14             // The steps are finest for low sounds.
+pub type Glide = Int where -1024 <= it < 1024            // In half cycles.
+pub type Curve = Int where min_curve <= it <= max_curve  // In whole cycles.
+pub type Phase = Int where 0 <= it < 64                  // In 64ths of a cycle.
+pub type Level = Int where 0 <= it < 128                 // Eight steps double the amplitude.
 
 pub const max_length = 7 << 15
 pub const max_amplitude = 15 << 12

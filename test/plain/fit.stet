@@ -4,12 +4,16 @@ import ./bands { Bands, Depth }
 import ./draft { Draft, Measurement }
 import /src/tone {
   Attack, Level, Pitch, SampleCount, Span, Tone, eighths_of, envelope, envelope_peaks, frequency_of,
-  length_of, rise_rates,
+  length_of, max_curve, min_curve, rise_rates,
 }
 
 // Tuning stops when a round adds less than this share to the gain.
 const worthwhile = 0.0005
 const max_rounds = 12
+
+// Tuning keeps a little inside the glides and curves that a tone can have.
+const max_tuned_glide = 1000.0
+const max_tuned_curve = 500.0
 
 // A change to a draft's angle, as a polynomial in u. Under one envelope, the bends of degree 0 to 3
 // are orthogonal, so each can be tuned or rounded without disturbing the others.
@@ -158,8 +162,8 @@ fn survives_rounding(draft: Draft) -> Bool {
   pitch = nearest_pitch(unaliased(draft).frequency)
   cycles_per_step = F64(2 * pitch + 1) * frequency_of(1) * F64(draft.length())
   cycles_per_step <= 0.75
-    and glide_steps(draft).abs() <= 1000.0
-    and curve_steps(draft).abs() <= 500.0
+    and glide_steps(draft).abs() <= max_tuned_glide
+    and curve_steps(draft).abs() <= max_tuned_curve
 }
 
 // Whether the draft is under the quietest level. Its samples would round to little of use, and in
@@ -175,7 +179,7 @@ fn curve_steps(draft: Draft) -> F64 { draft.curve * F64(draft.length()).powi(3) 
 // Rounds from the curve down to the level, and lets each parameter make up for those before it.
 fn rounded(draft: Draft, residual: Bands, depth: Depth) -> Tone? {
   var near = unaliased(draft)
-  curve = nearest(curve_steps(near), -512, 511)
+  curve = nearest(curve_steps(near), min_curve, max_curve)
   near = near.bent(bends[near.attack][3].terms, F64(curve) - curve_steps(near))
   glide = nearest(glide_steps(near), -1024, 1023)
   near = near.bent(bends[near.attack][2].terms, (F64(glide) - glide_steps(near)) / 2.0)
