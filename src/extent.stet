@@ -27,6 +27,7 @@ pub fn Extent.new(size: u32) -> Extent {
   claim (result.stated is :zero) == (size == 0)
   claim (result.stated is :unknown) == (size == 0xffff_ffff)
   claim if result.stated is :exactly(stated) { stated == size }
+  claim result.given.bytes == 0
 
   match size {
     0 => Extent { stated: :zero }

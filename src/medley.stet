@@ -196,8 +196,8 @@ fn Medley.take_turn(edit self) -> Bool {
 }
 
 // A search runs ahead by one step for each this many that the stream has taken from it. So the
-// cores meet less often as the stream grows, and only about 3% more steps are found than it needs.
-// This changes the time that it takes, and never the tones.
+// cores meet less often as the stream grows, and running ahead adds only about 3% to the steps that
+// are found. This changes the time that it takes, and never the tones.
 const taken_per_step_ahead = 32
 
 // A short song can't keep the cores busy by itself. So when one song needs a step, they all search,
