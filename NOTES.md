@@ -41,9 +41,9 @@
   before that frame, and its one warning about its size says so. Only the earlier frames count for the
   other warnings.
 - What follows a size of 0 is kept in memory for as long as it may be tags, which can be all of it.
-- If any other file goes on after its stated size with anything but whole chunks, the rest is left out,
-  with a warning, and the command still succeeds. That includes a header that counts only the first
-  part of the sound, such as a pipe's that states 0x7FFFF000 and goes on past 2 GiB.
+- Any other file gets the warning that it goes on if anything but whole chunks follows its stated size.
+  That includes a header that counts only the first part of the sound, such as a pipe's that states
+  0x7FFFF000 and goes on past 2 GiB.
 - A last tag that's one byte short counts as a whole chunk, even if its size is even.
 - A file is refused if it ends before its sound begins, or if it has all of a stated size that isn't
   whole frames, as 0x7FFFF000 isn't with 24 bits. So is one with a sample that isn't finite, unless
@@ -81,10 +81,9 @@
 - A size counts the whole header, and is rounded down to a whole tone. K is 1,000 bytes and Ki is
   1,024. A size under 12 is a wrong command line. One of 12 or more that can't hold a header's songs
   exits with 1, giving the bytes needed. Cutting to more than a stream has keeps all of it.
-- Part of a tone at the end of a stream is left out, with a warning, and the command still succeeds.
-- It also succeeds when a stream ends early at a bad tone. The warning gives that tone's offset, even if
-  `cut` wouldn't have kept it. If the tone's last byte is zero, the warning says that it hasn't arrived,
-  even if it also lies outside the recording.
+- When a stream ends early at a bad tone, the warning gives that tone's offset, even if `cut` wouldn't
+  have kept it. If the tone's last byte is zero, the warning says that it hasn't arrived, even if it
+  also lies outside the recording.
 - A header that's cut short or impossible is refused, as is one whose songs break the rules for a list.
   But one flipped bit in a header can still turn three seconds into a WAV file of 2 GB.
 
